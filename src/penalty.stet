@@ -1,0 +1,72 @@
+// A link's penalty, which grows at each drop and fades by half in each half-life.
+
+// A time, counted from when the machine started, so that setting the date doesn't move it. A time
+// in an earlier boot is negative.
+pub type Uptime = Duration
+
+pub type Points = Int where it >= 0
+pub type Threshold = Int where it >= 1, "must be at least 1"
+pub type Period = Duration where it > 0s, "must be more than 0s"
+
+pub const points_per_drop = 1000
+
+pub data Policy {
+  half_life: Period,
+  withhold_at: Threshold,
+  restore_at: Threshold,
+  max_hold: Period,
+}
+
+// Three drops in a few minutes are flapping, and two never are.
+pub const usual_policy = Policy { half_life: 15m, withhold_at: 2500, restore_at: 750, max_hold: 1h }
+
+// This only changes at a drop. Its value at any later time is worked out from there, so it doesn't
+// matter how often anyone looks, or whether the daemon was running.
+pub data Penalty {
+  dropped_at: Uptime = 0s,
+  points_at_drop: Points = 0,
+  was_flapping: Bool = false,  // whether the latest drop left the link flapping
+}
+
+pub fn Penalty.points(self, policy: Policy, now: Uptime) -> Points {
+  if now <= @dropped_at { return @points_at_drop }
+
+  half_lives = (now - @dropped_at).float_seconds() / policy.half_life.float_seconds()
+  faded = F64(@points_at_drop) * F64(0.5).pow(half_lives)
+  faded.round().to_int() else panic("fading only makes a penalty smaller")
+}
+
+// How long after its latest drop a flapping link counts as steady again.
+fn Penalty.hold(self, policy: Policy) -> Duration {
+  claim result <= policy.max_hold
+
+  if @points_at_drop <= policy.restore_at { return 0s }
+
+  half_lives = (F64(@points_at_drop) / F64(policy.restore_at)).log2()
+  match Duration.from_float_seconds(half_lives * policy.half_life.float_seconds()) {
+    some(time_to_fade) => min(time_to_fade, policy.max_hold)
+    none => policy.max_hold  // Fading would take longer than any Duration.
+  }
+}
+
+// When a flapping link will count as steady, if it doesn't drop again.
+pub fn Penalty.steady_at(self, policy: Policy) -> Uptime { @dropped_at + @hold(policy) }
+
+pub fn Penalty.is_flapping(self, policy: Policy, now: Uptime) -> Bool {
+  // No penalty, however large, outlasts the limit.
+  claim if result { now < @dropped_at + policy.max_hold }
+
+  @was_flapping and now < @steady_at(policy)
+}
+
+pub fn Penalty.after_drop(self, policy: Policy, now: Uptime) -> Penalty {
+  claim result.dropped_at == now
+  claim result.points(policy, now) == @points(policy, now) + points_per_drop
+
+  points = @points(policy, now) + points_per_drop
+  Penalty {
+    dropped_at: now,
+    points_at_drop: points,
+    was_flapping: points >= policy.withhold_at or @is_flapping(policy, now),
+  }
+}
