@@ -1,0 +1,23 @@
+test "places are numbered, two links may join the same ones, and comments are skipped" {
+  text = "# the village\n\na hall hill\r\n  b\thill farm # the long one\nspare farm hill"
+  expect parse(text) == [
+    Entry { name: "a", from: 0, to: 1 },
+    Entry { name: "b", from: 1, to: 2 },
+    Entry { name: "spare", from: 2, to: 1 },
+  ]
+}
+
+test "a mistake is reported with its line" {
+  mistakes: List<(Text, Problem)> = [
+    ("b hill", :wrong_shape),
+    ("b hill old farm", :wrong_shape),
+    ("--all hill farm", :option_name),
+    ("b\u{0} hill farm", :unprintable),
+    ("{"b".repeat(256)} hill farm", :long_name),
+    ("a hill farm", :repeated_name),
+    ("b hill hill", :same_place),
+  ]
+  for (line, problem) in mistakes {
+    expect parse("a hall hill\n{line}") fails e and e == Invalid { line_number: 2, problem }
+  }
+}
