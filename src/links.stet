@@ -1,0 +1,52 @@
+// What the daemon knows about one link.
+import ./layout { Place }
+import ./penalty { Penalty, Policy, Uptime, points_per_drop }
+
+pub type State = up | down
+
+pub type Action = withhold | restore
+
+// What the operator's command has done to a link. In the last two cases, it may or may not be
+// withheld.
+pub type Service =
+  | in_use
+  | withheld
+  | unsure  // a command has begun, and we haven't seen it end
+  | failed(Action, retry_at: Uptime)
+
+pub data Link {
+  name: Text,
+  from: Place,
+  to: Place,
+  reported: State? = none,
+  is_heard: Bool = false,  // whether it has been reported since the daemon started
+  penalty: Penalty = Penalty {},
+  service: Service = :in_use,
+}
+
+pub fn Link.of(entry: layout.Entry) -> Link {
+  Link { name: entry.name, from: entry.from, to: entry.to }
+}
+
+// Takes in a monitor's report, and returns whether it was news.
+pub fn Link.hear(edit self, state: State, policy: Policy, now: Uptime) -> Bool {
+  claim self == Link { ..old self, reported: state, is_heard: true, penalty: @penalty }
+  claim result == (self != old self)
+
+  // A drop adds a penalty, and no other report does.
+  claim if old @reported == :up and state == :down {
+    @penalty.dropped_at == now
+      and @penalty.points_at_drop == (old @penalty).points(policy, now) + points_per_drop
+  } else {
+    @penalty == old @penalty
+  }
+
+  is_news = @reported != state or not @is_heard
+  if @reported == :up and state == :down { @penalty = @penalty.after_drop(policy, now) }
+  @reported = state
+  @is_heard = true
+  is_news
+}
+
+// Whether households can rely on this link now.
+pub fn Link.is_carrying(self) -> Bool { @is_heard and @reported == :up and @service is :in_use }
