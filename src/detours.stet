@@ -1,0 +1,70 @@
+// Finds out whether the mesh can do without a link.
+import graph { UnionFind }
+import ./layout { Place }
+import ./links { Link }
+
+// Whether the link joins one of these places to the rest of the village.
+pub spec fn leads_out(link: Link, places: List<Place>) -> Bool {
+  places.has(link.from) != places.has(link.to)
+}
+
+// Whether these places have a way out, other than `links[without]`, that's known to be working and
+// in use.
+pub spec fn has_way_out(places: List<Place>, mesh: [Link], without: Int) -> Bool {
+  any at in 0..mesh.size {
+    at != without
+      and leads_out(mesh[at], places)
+      and mesh[at].is_heard
+      and mesh[at].reported == :up
+      and mesh[at].service is :in_use
+  }
+}
+
+// However the village is divided in two, this link isn't all that joins the parts.
+pub spec fn cuts_nobody_off(mesh: [Link], at: Int) -> Bool {
+  0 <= at < mesh.size and every places: List<Place> {
+    if leads_out(mesh[at], places) { has_way_out(places, mesh, at) }
+  }
+}
+
+// Whether other links that are carrying traffic join this one's ends.
+pub fn has_detour(mesh: [Link], at: Size) -> Bool {
+  require at < mesh.size
+  claim result == cuts_nobody_off(mesh, at)
+
+  var islands = UnionFind.new()
+  for other, link in mesh {
+    invariant every places: List<Place> {
+      if not has_way_out(places, mesh, at) {
+        every a: Place {
+          every b: Place {
+            if islands.smallest_in_set(a) == islands.smallest_in_set(b) {
+              places.has(a) == places.has(b)
+            }
+          }
+        }
+      }
+    }
+
+    invariant every done in 0..other {
+      if done != at and mesh[done].is_carrying() {
+        islands.smallest_in_set(mesh[done].from) == islands.smallest_in_set(mesh[done].to)
+      }
+    }
+
+    if other != at and link.is_carrying() { _ = islands.union(link.from, link.to) }
+  }
+
+  // If the ends are on different islands, then either island would be cut off.
+  spec root = islands.smallest_in_set(mesh[at].from)
+  spec island = range_list(0, 1 << 32)
+    .map(n => Place(n))
+    .filter(place => islands.smallest_in_set(place) == root)
+  prove every place: Place {
+    island.has(place) == (islands.smallest_in_set(place) == root)
+  }
+
+  prove not has_way_out(island, mesh, at)
+
+  islands.find(mesh[at].from) == islands.find(mesh[at].to)
+}
