@@ -48,5 +48,7 @@ pub fn Link.hear(edit self, state: State, policy: Policy, now: Uptime) -> Bool {
   is_news
 }
 
+pub fn Link.is_known_up(self) -> Bool { @is_heard and @reported == :up }
+
 // Whether households can rely on this link now.
-pub fn Link.is_carrying(self) -> Bool { @is_heard and @reported == :up and @service is :in_use }
+pub fn Link.is_carrying(self) -> Bool { @is_known_up() and @service is :in_use }

@@ -1,0 +1,109 @@
+// Decides which command to run next. Each choice is made afresh from what the commands have really
+// done, so one link is never withheld on the strength of another that has yet to be restored.
+import ./detours { cuts_nobody_off, has_detour }
+import ./links { Action, Link }
+import ./penalty { Policy, Uptime }
+
+pub data Step { action: Action, at: Size }
+
+// Whether this command failed for the link, and it's too soon to try it again.
+fn is_waiting_to_retry(link: Link, action: Action, now: Uptime) -> Bool {
+  link.service is :failed(failed, retry_at) and failed == action and now < retry_at
+}
+
+fn should_be_withheld(mesh: [Link], at: Size, policy: Policy, now: Uptime) -> Bool {
+  require at < mesh.size
+
+  mesh[at].penalty.is_flapping(policy, now) and has_detour(mesh, at)
+}
+
+// The positions of the links that need this command now.
+fn due(mesh: [Link], action: Action, policy: Policy, now: Uptime) -> List<Size> {
+  List<Size>.filled_by(mesh.size, at => at).filter(at => {
+    is_needed = match action {
+      :withhold => mesh[at].service is not :withheld and should_be_withheld(mesh, at, policy, now)
+      :restore => mesh[at].service is not :in_use and not should_be_withheld(mesh, at, policy, now)
+    }
+
+    is_needed and not is_waiting_to_retry(mesh[at], action, now)
+  })
+}
+
+// A first try goes before any retry, and retries take turns, so that a link whose command always
+// hangs can't keep the others waiting for good.
+fn turn(link: Link, action: Action) -> Uptime {
+  if link.service is :failed(failed, retry_at) and failed == action { retry_at } else { -forever }
+}
+
+pub fn next_step(mesh: [Link], policy: Policy, now: Uptime) -> Step? {
+  claim if result is some(step) { step.at < mesh.size }
+
+  // A link is only ever withheld if it's flapping, and nobody would be cut off.
+  claim if result is some(step) and step.action is :withhold {
+    mesh[step.at].penalty.is_flapping(policy, now) and cuts_nobody_off(mesh, step.at)
+  }
+
+  // The next step is a restore for as long as any link that may be withheld cuts somebody off, or
+  // is past its time or the limit. Only a link whose restore has just failed is left to wait.
+  claim if result?.action != :restore {
+    every at, link in mesh {
+      link.service is :in_use
+        or (link.service is :failed(:restore, retry_at) and now < retry_at)
+        or (cuts_nobody_off(mesh, at)
+          and now < link.penalty.steady_at(policy)
+          and now < link.penalty.dropped_at + policy.max_hold)
+    }
+  }
+
+  // A flapping link is only left in use if somebody depends on it.
+  claim if result is none {
+    every at, link in mesh {
+      if link.service is :in_use and link.penalty.is_flapping(policy, now) {
+        not cuts_nobody_off(mesh, at)
+      }
+    }
+  }
+
+  // Links that reconnect somebody go first. Of those, the best may make the rest needless.
+  to_restore = due(mesh, :restore, policy, now)
+  if to_restore.min_by(at => {
+    link = mesh[at]
+    (
+      turn(link, :restore),
+      has_detour(mesh, at),
+      not link.is_known_up(),
+      link.penalty.points(policy, now),
+    )
+  }) is some(best) {
+    return Step { action: :restore, at: best }
+  }
+
+  to_withhold = due(mesh, :withhold, policy, now)
+  worst =
+    try to_withhold.min_by(at => (turn(mesh[at], :withhold), -mesh[at].penalty.points(policy, now)))
+  Step { action: :withhold, at: worst }
+}
+
+// The next time at which a step may become due without any news, or `forever`.
+pub fn next_deadline(mesh: [Link], policy: Policy, now: Uptime) -> Uptime {
+  claim every link in mesh {
+    if link.penalty.is_flapping(policy, now) { result <= link.penalty.steady_at(policy) }
+  }
+
+  claim every link in mesh {
+    if link.service is :failed(_, retry_at) and now < retry_at { result <= retry_at }
+  }
+
+  var deadline = forever
+  for link in mesh {
+    if link.penalty.is_flapping(policy, now) {
+      deadline = min(deadline, link.penalty.steady_at(policy))
+    }
+
+    if link.service is :failed(_, retry_at) and now < retry_at {
+      deadline = min(deadline, retry_at)
+    }
+  }
+
+  deadline
+}

@@ -1,0 +1,171 @@
+import ./layout
+import ./links { State }
+import ./penalty { usual_policy }
+
+// A mesh whose commands take no time, and fail for the links in `broken`.
+type Village { mesh: List<Link>, now: Uptime = 0s, broken: Set<Text> = Set() }
+
+fn Village.new(text: Str) -> Village {
+  var village = Village { mesh: layout.parse(text).map(entry => Link.of(entry)) }
+  for edit link in village.mesh { _ = link.hear(:up, usual_policy, 0s) }
+  village
+}
+
+fn Village.report(edit self, name: Str, state: State) {
+  for edit link in @mesh {
+    if link.name == name { _ = link.hear(state, usual_policy, @now) }
+  }
+}
+
+fn Village.flap(edit self, name: Str, times: Int = 3) {
+  for _ in 0..times {
+    @report(name, :down)
+    @report(name, :up)
+  }
+}
+
+// Takes every step that's due, and lists them.
+fn Village.settle(edit self) -> Text {
+  var steps = List<Text>()
+  while next_step(@mesh, usual_policy, @now) is some(step) {
+    edit link = @mesh[step.at]
+    line = "{step.action.name} {link.name}"
+    expect not steps.has(line)  // The daemon never makes a link flap by itself.
+    steps.push(line)
+    link.service = if @broken.has(link.name) {
+      :failed(step.action, @now + 5s)
+    } else if step.action is :withhold {
+      :withheld
+    } else {
+      :in_use
+    }
+  }
+
+  steps.join(", ")
+}
+
+const ring_with_spur = "a hall hill\nb hill mill\nc mill hall\nspur mill farm"
+const three_to_the_farm = "a hall farm\nb hall farm\nc hall farm"
+
+test "a flapping link is withheld until its deadline, unless it's the only way" {
+  var village = Village(ring_with_spur)
+  village.flap("a")
+  village.flap("spur")
+  expect village.settle() == "withhold a"
+  expect next_deadline(village.mesh, usual_policy, 0s) == 30m
+
+  village.now = 30m - 1ms
+  expect village.settle() == ""
+  village.now = 30m
+  expect village.settle() == "restore a"
+  expect next_deadline(village.mesh, usual_policy, 30m) == forever
+}
+
+test "a withheld link is lent back while its detour is down" {
+  var village = Village(ring_with_spur)
+  village.flap("a")
+  expect village.settle() == "withhold a"
+  village.report("b", :down)
+  expect village.settle() == "restore a"
+  village.report("b", :up)
+  expect village.settle() == "withhold a"
+}
+
+test "when every way is flapping, the calmest stays, and isn't swapped while it's up" {
+  var village = Village(three_to_the_farm)
+  for (name, times) in [("a", 5), ("b", 3), ("c", 4)] { village.flap(name, times) }
+  expect village.settle() == "withhold a, withhold c"
+  village.flap("b", 10)
+  expect village.settle() == ""
+  village.report("b", :down)
+  expect village.settle() == "restore c, withhold b"
+}
+
+test "one link stays when the penalties are tied" {
+  var village = Village(three_to_the_farm)
+  for name in ["a", "b", "c"] { village.flap(name) }
+  expect village.settle() == "withhold a, withhold b"
+}
+
+test "if every way is down, all are left ready for the first that comes up" {
+  var village = Village(three_to_the_farm)
+  for name in ["a", "b"] { village.flap(name) }
+  _ = village.settle()
+  for name in ["a", "b", "c"] { village.report(name, :down) }
+  expect village.settle() == "restore a, restore b"
+}
+
+test "if one link can't be restored, another takes its place" {
+  var village = Village(three_to_the_farm)
+  for name in ["a", "b"] { village.flap(name) }
+  _ = village.settle()
+  village.broken.add("a")
+  village.report("c", :down)
+  expect village.settle() == "restore a, restore b, withhold a"
+}
+
+test "a failed withhold waits to be tried again, but not to be undone" {
+  var village = Village(ring_with_spur)
+  village.broken.add("a")
+  village.flap("a")
+  expect village.settle() == "withhold a"
+  expect next_deadline(village.mesh, usual_policy, 0s) == 5s
+  village.now = 5s
+  expect village.settle() == "withhold a"
+  village.report("b", :down)
+  expect village.settle() == "restore a"
+}
+
+const place_count = 5
+
+// For each pair of places, whether these links join them, by Warshall's algorithm.
+fn who_reaches_whom(usable: [Link]) -> List<List<Bool>> {
+  var reaches = List.filled_by(place_count, a => List.filled_by(place_count, b => a == b))
+  for link in usable {
+    reaches[link.from][link.to] = true
+    reaches[link.to][link.from] = true
+  }
+
+  for via in 0..place_count {
+    for a in 0..place_count {
+      for b in 0..place_count {
+        if reaches[a][via] and reaches[via][b] { reaches[a][b] = true }
+      }
+    }
+  }
+
+  reaches
+}
+
+type Name = a | b | c | d | e | f | g
+type Weather = gust(Name) | report(Name, State) | calm(minutes: u8)
+
+test "in any weather, nobody is cut off and no link is held past the limit" (
+  ends: [(u8, u8); 7],
+  days: List<Weather>,
+) {
+  var text = ""
+  for at, (from, step) in ends {
+    to = Int(from) + 1 + Int(step) % (place_count - 1)
+    text.add("{Name.all[at].name} {from % place_count} {to % place_count}\n")
+  }
+
+  var village = Village(text), changed_at = Map<Text, Uptime>()
+  for weather in days {
+    match weather {
+      :gust(link) => village.flap(link.name)
+      :report(link, state) => village.report(link.name, state)
+      :calm(minutes) => village.now += 1m * Int(minutes)
+    }
+
+    if weather is :gust(link) | :report(link, :down) { changed_at[link.name] = village.now }
+    _ = village.settle()
+
+    working = village.mesh.filter(link => link.reported == :up)
+    expect who_reaches_whom(working.filter(link => link.service is :in_use))
+      == who_reaches_whom(working)
+    for link in village.mesh {
+      if link.service is :withheld { expect village.now - changed_at[link.name] < 1h }
+    }
+  }
+}
