@@ -1,0 +1,29 @@
+// Tells the time, on a machine whose date may be wrong or may be set while we run.
+import io
+import json { Json }
+import time
+import unix { Process }
+import ./penalty { Uptime }
+
+// One instant by each of the machine's clocks, so that a later run can tell how long ago it was.
+pub data Stamp is Json { boot_id: Text, uptime: time.Milliseconds, date: Moment }
+
+pub fn uptime() -> Uptime {
+  Duration.from_ms(Process.read_clock(:since_boot) / 1_000_000)
+}
+
+pub fn boot_id() -> Text { io.read_text("/proc/sys/kernel/random/boot_id").trim() }
+
+pub fn Stamp.now(boot: Str) -> Stamp {
+  Stamp { boot_id: boot, uptime: uptime(), date: Clock.now() }
+}
+
+pub fn Stamp.since(self, earlier: Stamp) -> Duration {
+  claim if @uptime >= 0s { result >= 0s }
+
+  if @boot_id == earlier.boot_id and @uptime >= earlier.uptime { return @uptime - earlier.uptime }
+
+  // Only the date spans a reboot, but a router with no battery wakes up in the past. At least the
+  // whole of this boot has gone by.
+  max(@date - earlier.date, @uptime)
+}

@@ -1,0 +1,101 @@
+// What one run of the daemon leaves for the next.
+import json { Json }
+import time
+import ./clocks { Stamp }
+import ./layout
+import ./links { Link, State }
+import ./penalty { Penalty, Points, Uptime }
+
+pub data Snapshot { at: Stamp, links: Map<Text, SavedLink> }
+
+pub Snapshot is Json { is_saved = true }
+
+pub data SavedLink {
+  reported: State?,
+  points_at_drop: Points,
+  ms_since_drop: time.Milliseconds,
+  was_flapping: Bool,
+  may_be_withheld: Bool,
+}
+
+fn SavedLink.of(link: Link, now: Uptime) -> SavedLink {
+  SavedLink {
+    reported: link.reported,
+    points_at_drop: link.penalty.points_at_drop,
+    ms_since_drop: now - link.penalty.dropped_at,
+    was_flapping: link.penalty.was_flapping,
+    may_be_withheld: link.service is not :in_use,
+  }
+}
+
+// `saved_at` is the time of the save, by this run's clock.
+fn SavedLink.resume(self, entry: layout.Entry, saved_at: Uptime) -> Link {
+  Link {
+    ..Link.of(entry),
+    reported: @reported,
+    penalty: Penalty {
+      dropped_at: saved_at - @ms_since_drop,
+      points_at_drop: @points_at_drop,
+      was_flapping: @was_flapping,
+    },
+    service: if @may_be_withheld { :unsure } else { :in_use },
+  }
+}
+
+// A restart leaves a penalty as it was, but older by the time that the daemon was away.
+pub proof fn penalty_outlasts_restart(
+  link: Link,
+  entry: layout.Entry,
+  stopped: Uptime,
+  started: Uptime,
+  away: Duration,
+) {
+  // Durations stop growing at 36,000 years, so this is for times within 1,000.
+  require every time in [link.penalty.dropped_at, stopped, started, away] {
+    time.abs() <= 24h * 365_250
+  }
+
+  claim if SavedLink.of(link, stopped).resume(entry, started - away) returns resumed {
+    started - resumed.penalty.dropped_at == stopped - link.penalty.dropped_at + away
+      and resumed.penalty.points_at_drop == link.penalty.points_at_drop
+      and resumed.penalty.was_flapping == link.penalty.was_flapping
+      and resumed.reported == link.reported
+      and (resumed.service is :in_use) == (link.service is :in_use)
+      and not resumed.is_heard
+  }
+}
+
+pub fn Snapshot.of(mesh: [Link], now: Stamp) -> Snapshot {
+  Snapshot { at: now, links: Map.of(mesh, link => (link.name, SavedLink.of(link, now.uptime))) }
+}
+
+// No link drops a trillion times, and a number near Int's limit would overflow at the next drop.
+const most_believable_points = 1_000_000_000_000_000
+
+// Returns none if the file is damaged.
+pub fn Snapshot.decode(file: [u8]) -> Snapshot? {
+  snapshot = try json.try_decode<Snapshot>(try file.utf8())
+  for _, link in snapshot.links {
+    if link.ms_since_drop < 0s or link.points_at_drop > most_believable_points { return none }
+  }
+
+  snapshot
+}
+
+pub fn Snapshot.resume(self, entries: [layout.Entry], now: Stamp) -> List<Link> {
+  saved_at = now.uptime - now.since(@at)
+  entries.map(entry => match @links.get(entry.name) {
+    some(link) => link.resume(entry, saved_at)
+    none => Link.of(entry)
+  })
+}
+
+// The links that may still be withheld, though they've been taken out of the layout.
+pub fn Snapshot.abandoned(self, entries: [layout.Entry]) -> List<Text> {
+  names = Set.of(entries.map(entry => entry.name))
+  @links.filter_map((name, link) => if link.may_be_withheld and not names.has(name) {
+    name
+  } else {
+    none
+  })
+}

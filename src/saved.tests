@@ -1,0 +1,45 @@
+import ./penalty { usual_policy }
+
+const stopped = Stamp { boot_id: "first", uptime: 5h, date: Moment.from_seconds(1_800_000_000) }
+const started = Stamp { boot_id: "second", uptime: 1m, date: stopped.date + 10m }
+
+fn saved_file() -> Text {
+  penalty = Penalty { dropped_at: 5h - 5m, points_at_drop: 3000, was_flapping: true }
+  mesh = [
+    Link {
+      name: "a",
+      from: 0,
+      to: 1,
+      reported: :down,
+      is_heard: true,
+      penalty,
+      service: :withheld,
+    },
+    Link { name: "b", from: 0, to: 1 },
+  ]
+  json.encode(Snapshot.of(mesh, stopped))
+}
+
+fn read_back() -> Snapshot {
+  Snapshot.decode(saved_file()) else panic("it was just written")
+}
+
+test "a penalty fades through a reboot, and follows its link's name in a new layout" {
+  mesh = read_back().resume(layout.parse("new hall mill\na hall farm"), started)
+  expect mesh[0] == Link { name: "new", from: 0, to: 1 }
+  expect mesh[1].penalty.points(usual_policy, started.uptime) == 1500
+  expect mesh[1].penalty.steady_at(usual_policy) == started.uptime + 15m
+  expect mesh[1].reported == :down and not mesh[1].is_heard and mesh[1].service is :unsure
+}
+
+test "a withheld link that has left the layout isn't forgotten" {
+  expect read_back().abandoned([]) == ["a"]
+  expect read_back().abandoned(layout.parse("a hall farm")).is_empty()
+}
+
+test "a file that's cut short or has impossible numbers is damaged" {
+  file = saved_file()
+  expect Snapshot.decode(file.bytes[..file.size - 1]) is none
+  expect Snapshot.decode(file.replace(":300000,", ":-300000,")) is none
+  expect Snapshot.decode(file.replace(":3000,", ":{each(-1, Int.max_value())},")) is none
+}
