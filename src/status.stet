@@ -1,0 +1,84 @@
+// Describes each link for the operator, with when a withheld one should return.
+import json { Json }
+import time
+import unicode
+import ./detours { has_detour }
+import ./links { Link, State }
+import ./penalty { Policy, Uptime }
+
+pub table Use     | label: Str {
+  in_use          | "in use"
+  needed          | "flapping, but needed"
+  withheld        | "withheld"
+  changing        | "changing"
+  withhold_failed | "withhold failed"
+  restore_failed  | "restore failed"
+}
+
+pub data Row {
+  link: Text,
+  state: State?,  // none until this run of the daemon has heard a report
+  penalty: Int,
+  use: Use,
+  returns: Return?,
+}
+
+pub data Return { at: Moment, in_seconds: Int }
+
+pub Row is Json { writes_null = true }
+
+fn use_of(mesh: [Link], at: Size, policy: Policy, now: Uptime) -> Use {
+  match mesh[at].service {
+    :in_use if mesh[at].penalty.is_flapping(policy, now) and not has_detour(mesh, at) => :needed
+    :in_use => :in_use
+    :withheld => :withheld
+    :unsure => :changing
+    :failed(:withhold, _) => :withhold_failed
+    :failed(:restore, _) => :restore_failed
+  }
+}
+
+// Times are rounded up, so that a link is never promised too early.
+fn expected_return(link: Link, policy: Policy, now: Uptime, date: Moment) -> Return? {
+  if link.service is not :withheld { return none }
+
+  // A link can be overdue while another's command is running.
+  left = max(link.penalty.steady_at(policy) - now, 0s)
+  Return {
+    at: Moment.from_seconds((date + left).micros().ceil_div(1_000_000)),
+    in_seconds: left.round_up(1s).seconds(),
+  }
+}
+
+pub fn rows(mesh: [Link], policy: Policy, now: Uptime, date: Moment) -> List<Row> {
+  List.filled_by(mesh.size, at => {
+    link = mesh[at]
+    Row {
+      link: link.name,
+      state: if link.is_heard { link.reported } else { none },
+      penalty: link.penalty.points(policy, now),
+      use: use_of(mesh, at, policy, now),
+      returns: expected_return(link, policy, now, date),
+    }
+  })
+}
+
+fn Return.describe(self) -> Text {
+  "{time.Timestamp.of(@at)} (in {@in_seconds / 60}m {(@in_seconds % 60).zero_pad(2)}s)"
+}
+
+pub fn as_table(status: [Row]) -> Text {
+  var lines: List<List<Text>> = [["LINK", "STATE", "PENALTY", "USE", "RETURNS"]]
+  for row in status {
+    var cells: List<Text> = [
+      row.link,
+      row.state?.name else "unknown",
+      "{row.penalty}",
+      row.use.label,
+    ]
+    if row.returns is some(expected) { cells.push(expected.describe()) }
+    lines.push(cells)
+  }
+
+  unicode.format_table(lines, [:left, :left, :right])
+}

@@ -1,0 +1,34 @@
+import ./penalty { Penalty, usual_policy }
+
+const date = Moment.from_seconds(1_800_000_000)
+
+fn flapping(name: Str, service: links.Service) -> Link {
+  penalty = Penalty { points_at_drop: 3000, was_flapping: true }
+  Link { name, from: 0, to: 1, reported: :up, is_heard: true, penalty, service }
+}
+
+test "the table shows what has become of each link" {
+  mesh = [
+    Link { name: "steady", from: 0, to: 1, reported: :up, is_heard: true },
+    Link { name: "silent", from: 0, to: 1, reported: :up },
+    flapping("gusty", :withheld),
+    Link { ..flapping("spur", :in_use), to: 2 },
+    Link { ..flapping("slow", :unsure), reported: :down },
+    flapping("stuck", :failed(:restore, 0s)),
+  ]
+  expect as_table(rows(mesh, usual_policy, 15m - 500ms, date)) == """
+    LINK    STATE    PENALTY  USE                   RETURNS
+    steady  up             0  in use
+    silent  unknown        0  in use
+    gusty   up          1501  withheld              2027-01-15T08:15:01Z (in 15m 01s)
+    spur    up          1501  flapping, but needed
+    slow    down        1501  changing
+    stuck   up          1501  restore failed
+
+    """
+}
+
+test "an overdue link is expected now" {
+  expect rows([flapping("a", :withheld)], usual_policy, 31m, date)[0].returns
+    == Return { at: date, in_seconds: 0 }
+}
