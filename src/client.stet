@@ -1,0 +1,37 @@
+// The commands that talk to a running daemon.
+import error
+import net
+import streams { LineReader }
+import system
+import tasks
+import ./links { State }
+import ./protocol { Reply }
+import ./status
+
+const patience = 30s
+
+fn ask(socket: Path, request: Str) -> Reply {
+  var lines = LineReader.new(system.no_limit)
+  tasks.limit_waits(patience, () => {
+    connection = net.connect_at(socket)
+    connection.add("{request}\n")
+    if not connection.next_line(edit lines) { fail error.other("the daemon hung up") }
+  })
+
+  reply = Reply.parse(lines.line()) else fail nonsense()
+  if reply is :error(message) { fail error.other("{system.unquoted_line(message)}") }
+  reply
+}
+
+fn nonsense() -> error.Error { error.other("the daemon's reply makes no sense") }
+
+pub fn report(socket: Path, link: Str, state: State) {
+  // A line break would smuggle in a second report.
+  if link.bytes.any(byte => byte.is_space()) { fail error.other("a link's name is one word") }
+  if ask(socket, "{link} {state.name}") is not :done { fail nonsense() }
+}
+
+pub fn fetch_status(socket: Path) -> List<status.Row> {
+  :status(rows) = ask(socket, "status") else fail nonsense()
+  rows
+}
