@@ -5,3 +5,5 @@ limits src/main.stet
   may read $--layout, /proc/sys/kernel/random/boot_id
   may listen on $--socket
   may connect to $--socket
+  may run $--run *
+  only src/hook may use programs

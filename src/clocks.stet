@@ -8,9 +8,7 @@ import ./penalty { Uptime }
 // One instant by each of the machine's clocks, so that a later run can tell how long ago it was.
 pub data Stamp is Json { boot_id: Text, uptime: time.Milliseconds, date: Moment }
 
-pub fn uptime() -> Uptime {
-  Duration.from_ms(Process.read_clock(:since_boot) / 1_000_000)
-}
+pub fn uptime() -> Uptime { 1us * (Process.read_clock(:since_boot) / 1000) }
 
 pub fn boot_id() -> Text { io.read_text("/proc/sys/kernel/random/boot_id").trim() }
 

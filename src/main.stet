@@ -7,6 +7,7 @@ import json
 import sockets
 import ./client
 import ./daemon
+import ./hook { Hook }
 import ./layout
 import ./links { State }
 import ./penalty { Period, Policy, Threshold, usual_policy }
@@ -21,6 +22,8 @@ type Calm =
 data Serve {
   socket: cli.File,                                   // the Unix socket to listen on
   layout: cli.File,                                   // has a line LINK PLACE PLACE for each link
+  run: cli.Setting,                                   // is given `withhold LINK` or `restore LINK`
+  timeout: Period = 10s,                              // how long that program may take
   half_life: Period = usual_policy.half_life,         // how long a penalty takes to fade by half
   withhold_at: Threshold = usual_policy.withhold_at,  // withhold at this penalty; a drop adds 1000
   restore_at: Threshold = usual_policy.restore_at,    // restore once it has faded to this
@@ -39,7 +42,11 @@ data Status {
 }
 
 Calm is cli.Cli
-Serve is cli.Cli { socket as "--socket PATH", layout as "--layout FILE" }
+
+Serve is cli.Cli {
+  socket as "--socket PATH", layout as "--layout FILE", run as "--run PROGRAM"
+}
+
 Report is cli.Cli { socket as "--socket PATH", link as "LINK", state as "STATE" }
 Status is cli.Cli { socket as "--socket PATH" }
 
@@ -53,7 +60,7 @@ fn serve(options: Serve) {
   }
 
   sockets.receive_signals([:term, :int, :hup], signals => {
-    daemon.run(entries, policy, options.socket.path(), signals)
+    daemon.run(entries, policy, Hook(options.run, options.timeout), options.socket.path(), signals)
   })
 }
 

@@ -1,0 +1,58 @@
+// Runs the operator's command, as `PROGRAM withhold LINK` or `PROGRAM restore LINK`. Only one runs
+// at a time, since it may well edit a file that all the links share.
+import children { Children }
+import cli
+import exec { any_argument }
+import ./links { Action }
+
+pub type Hook { program: cli.Setting, timeout: Duration, running: Children<Job> }
+
+pub data Job { action: Action, link: Text }
+pub data Outcome { job: Job, is_done: Bool }
+
+pub fn Hook.new(program: cli.Setting, timeout: Duration) -> Hook {
+  Hook { program, timeout, running: Children<Job>.new(max_queued_bytes: 0) }
+}
+
+pub fn Hook.is_busy(self) -> Bool { not @running.is_empty() }
+
+pub fn Hook.start(edit self, job: Job) {
+  require not @is_busy()
+
+  // A command that's cut short loses all that it started, which could otherwise withhold the link
+  // after we've restored it. One that ends by itself may leave a service running, as ifup does.
+  options = exec.Start { output: :inherit, error: :inherit, group: :tree_until_exit }
+  program = @program.setting()
+  started =
+    exec.start("{program} {any_argument(job.action.name)} {any_argument(job.link)}", options)
+  _ = @running.add(job, started, @timeout, exec.StopOptions { grace: 1s })
+}
+
+// Waits for the command to end, or to be canceled.
+pub fn Hook.wait(edit self) { @running.wait() }
+
+// Logs and returns how the command ended, if `wait` has seen it end.
+pub fn Hook.outcome(edit self) -> Outcome? {
+  :exited(job, result) = try @running.next() else panic("the command has no pipes")
+  Log.line("{job.link}: {job.action.name} {describe(result.status)}")
+  Outcome { job, is_done: result.status is :exited(0) }
+}
+
+// Waits for the command, if one is running, and returns how it ended.
+pub fn Hook.finish(edit self) -> Outcome? {
+  if @is_busy() { @wait() }
+  @outcome()
+}
+
+fn describe(status: exec.ExitStatus) -> LogLine {
+  match status {
+    :exited(0) => "done"
+    :exited(code) => "failed with exit code {code}"
+    :killed(signal) => "was killed by signal {signal}"
+    :timed_out => "took too long"
+    :needs_terminal => "needed a terminal"
+    :too_large | :canceled => "was stopped"
+    :not_runnable => "didn't start, as --run isn't a program that can be run"
+    :failed(e) => "didn't start: {e}"
+  }
+}
