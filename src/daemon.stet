@@ -1,4 +1,5 @@
 // The event loop, which owns all the state.
+import error
 import sockets { SignalQueue }
 import tasks
 import ./callers { Batch, Callers }
@@ -10,51 +11,53 @@ import ./penalty { Policy, Uptime }
 import ./plan { Step }
 import ./protocol { Reply, Request }
 import ./status
+import ./store { Loaded, Store }
 
 const retry_delay = 5s
 
 // Waits stand still while the machine is suspended, and penalties don't.
 const longest_wait = 1m
 
+// After a reboot that loses the date, the time since the last save is lost too. So we save this
+// often while a link is flapping, or repeated power cuts could keep its penalty from fading.
+const checkpoint_interval = 5m
+
+pub data Options { policy: Policy, socket: Path, folder: Path }
+
 type Daemon {
   policy: Policy,
   mesh: List<Link>,
   positions: Map<Text, Size>,  // where each link is in `mesh`
+  abandoned: List<Text>,
   hook: Hook,
+  store: Store,
   plan_at: Uptime = 0s,  // no step is due before this
-}
-
-pub data LeftWithheld { count: Int }
-
-LeftWithheld is Shown {
-  fn text(self) -> LogLine {
-    "couldn't restore {@count} of the links, so they may still be withheld"
-  }
+  save_at: Uptime = 0s,  // nor a save before this
+  is_saving_broken: Bool = false,
 }
 
 // Runs until a signal arrives, and then restores every link.
-pub fn run(
-  entries: [layout.Entry],
-  policy: Policy,
-  take command: Hook,
-  socket: Path,
-  signals: SignalQueue,
-) {
-  var daemon = Daemon(entries.map(entry => Link.of(entry)), policy, command)
-  daemon.serve(Callers.listen(socket), signals)
+pub fn run(entries: [layout.Entry], options: Options, take command: Hook, signals: SignalQueue) {
+  var daemon = Daemon(entries, options, command)
+  monitors = Callers.listen(options.socket)
+  daemon.restore_abandoned()
+  daemon.serve(monitors, signals)
   daemon.restore_all()
 }
 
-fn Daemon.new(take mesh: List<Link>, policy: Policy, take command: Hook) -> Daemon {
+fn Daemon.new(entries: [layout.Entry], options: Options, take command: Hook) -> Daemon {
+  folder = Store.open(options.folder)
+  Loaded { mesh, abandoned } = folder.load(entries)
   var positions = Map<Text, Size>()
   for at, link in mesh { positions[link.name] = at }
-  Daemon { policy, mesh, positions, hook: command }
+  Daemon { policy: options.policy, mesh, positions, abandoned, hook: command, store: folder }
 }
 
 fn Daemon.serve(edit self, take monitors: Callers, signals: SignalQueue) {
   Log.line("watching {@mesh.size} links")
   loop {
     @start_next_step()
+    @save_if_due()
 
     patience = @time_to_wait()
     (_, signal) = tasks.cancel_when_with(
@@ -66,6 +69,7 @@ fn Daemon.serve(edit self, take monitors: Callers, signals: SignalQueue) {
     if @hook.outcome() is some(outcome) { @end_step(outcome) }
     while monitors.next() is some(batch) {
       @take_reports(batch)
+      @save_if_due()
       monitors.answer(batch, request => @reply_to(request))
     }
 
@@ -88,7 +92,16 @@ fn Daemon.start_next_step(edit self) {
 }
 
 fn Daemon.start_step(edit self, step: Step) {
-  @mesh[step.at].service = :unsure
+  previous = replace(edit @mesh[step.at].service, :unsure)
+
+  // The next run has to know what to restore if this one is killed. A restore needs no disk.
+  if step.action is :withhold and not @save() {
+    now = clocks.uptime()
+    @mesh[step.at].service = previous
+    @plan_at = min(now + retry_delay, plan.next_deadline(@mesh, @policy, now))
+    return
+  }
+
   @hook.start(Job { action: step.action, link: @mesh[step.at].name })
 }
 
@@ -100,7 +113,44 @@ fn Daemon.end_step(edit self, outcome: Outcome) {
     :restore => :in_use
   }
 
+  @note_change(now)
+}
+
+fn Daemon.note_change(edit self, now: Uptime) {
   @plan_at = now
+  @save_at = now
+}
+
+fn Daemon.save_if_due(edit self) {
+  if clocks.uptime() >= @save_at { _ = @save() }
+}
+
+// Returns whether it worked. A bad disk mustn't stop the daemon, which has links to restore.
+fn Daemon.save(edit self) -> Bool {
+  now = clocks.uptime()
+  @store.save(@mesh, @abandoned) catch e {
+    if not @is_saving_broken {
+      Log.line("can't save, so no more links will be withheld: {e}")
+    }
+
+    @is_saving_broken = true
+    @save_at = now + retry_delay
+    return false
+  }
+
+  if @is_saving_broken { Log.line("saving works again") }
+  @is_saving_broken = false
+  is_any_flapping = @mesh.any(link => link.penalty.is_flapping(@policy, now))
+  @save_at = if is_any_flapping { now + checkpoint_interval } else { forever }
+  true
+}
+
+// Each gets one try in each run, since its radio may be gone for good.
+fn Daemon.restore_abandoned(edit self) {
+  for link in replace(edit @abandoned, []) {
+    @hook.start(Job { action: :restore, link })
+    if @hook.finish()?.is_done != true { @abandoned.push(link) }
+  }
 }
 
 // Once we've stopped, nothing would bring a link back when it's needed or its time is up.
@@ -113,8 +163,13 @@ fn Daemon.restore_all(edit self) {
     if @hook.finish() is some(outcome) { @end_step(outcome) }
   }
 
+  is_saved = @save()
   count = @mesh.count(link => link.service is not :in_use)
-  if count > 0 { fail LeftWithheld { count } }
+  if count > 0 {
+    fail error.other("{count} of the links may still be withheld")
+  }
+
+  if not is_saved { fail error.other("the penalties couldn't be saved") }
 }
 
 fn Daemon.take_reports(edit self, batch: Batch) {
@@ -129,12 +184,13 @@ fn Daemon.hear(edit self, at: Size, state: State) {
   if not link.hear(state, @policy, now) { return }
 
   Log.line("{link.name}: {state.name}, penalty {link.penalty.points(@policy, now)}")
-  @plan_at = now
+  @note_change(now)
 }
 
 fn Daemon.reply_to(self, request: Request) -> Reply {
   match request {
     :report(name, _) if not @positions.has(name) => :error("the layout has no such link")
+    :report(_, _) if @is_saving_broken => :error("the report was taken, but couldn't be saved")
     :report(_, _) => :done
     :status => :status(status.rows(@mesh, @policy, clocks.uptime(), Clock.now()))
     :malformed => :error("expected LINK up, LINK down or status")

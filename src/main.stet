@@ -12,6 +12,14 @@ import ./layout
 import ./links { State }
 import ./penalty { Period, Policy, Threshold, usual_policy }
 import ./status
+import ./store { Store }
+
+// A link is never withheld until the disk says that it may be.
+claim before Hook.start(_, job) {
+  job.action is :restore
+    or (last Store.save(_, mesh, _) returned _
+      and mesh.any(link => link.name == job.link and link.service is not :in_use))
+}
 
 // Withholds flapping radio links from a mesh, unless that would cut somebody off.
 type Calm =
@@ -22,6 +30,7 @@ type Calm =
 data Serve {
   socket: cli.File,                                   // the Unix socket to listen on
   layout: cli.File,                                   // has a line LINK PLACE PLACE for each link
+  state: cli.File,                                    // the folder to keep penalties in
   run: cli.Setting,                                   // is given `withhold LINK` or `restore LINK`
   timeout: Period = 10s,                              // how long that program may take
   half_life: Period = usual_policy.half_life,         // how long a penalty takes to fade by half
@@ -44,7 +53,10 @@ data Status {
 Calm is cli.Cli
 
 Serve is cli.Cli {
-  socket as "--socket PATH", layout as "--layout FILE", run as "--run PROGRAM"
+  socket as "--socket PATH"
+  layout as "--layout FILE"
+  state as "--state FOLDER"
+  run as "--run PROGRAM"
 }
 
 Report is cli.Cli { socket as "--socket PATH", link as "LINK", state as "STATE" }
@@ -59,8 +71,14 @@ fn serve(options: Serve) {
     max_hold: options.max_hold,
   }
 
+  daemon_options = daemon.Options {
+    policy,
+    socket: options.socket.path(),
+    folder: options.state.path(),
+  }
+
   sockets.receive_signals([:term, :int, :hup], signals => {
-    daemon.run(entries, policy, Hook(options.run, options.timeout), options.socket.path(), signals)
+    daemon.run(entries, daemon_options, Hook(options.run, options.timeout), signals)
   })
 }
 

@@ -3,16 +3,20 @@ import exec { Script }
 import net
 import tasks
 import server/scenarios {
-  CommandResult, HostProcess, main_host, move_clock, run_command, start_command, wait, write_file,
+  CommandResult, HostProcess, main_host, move_clock, power_loss, read_file, run_command,
+  set_disk_fault, start_command, wait, write_file,
 }
+import ./saved
 
 with scenarios
 
 const ring_with_spur = "a hall hill\nb hill mill\nc mill hall\nspur mill farm\n"
-const serve_command = "serve --socket calm.sock --layout layout --run route"
+const serve_command = "serve --socket calm.sock --layout layout --state state --run route"
+const boot_id_file = "/proc/sys/kernel/random/boot_id"
 
 fn with_village(scene: fn()) {
-  scenarios.run(main, autostart: false, files: [("layout", ring_with_spur)], () => {
+  files: [(Str, [u8])] = [("layout", ring_with_spur), (boot_id_file, "1")]
+  scenarios.run(main, autostart: false, files: files, () => {
     Exec.register("route", Script {})
     scene()
   })
@@ -219,5 +223,99 @@ test "a daemon that's told to stop restores its links, or says that it couldn't"
     process.signal(each(:term, :int, :hup))
     expect process.wait_for_exit(5s) == code
     expect commands() == "withhold a, restore a"
+  })
+}
+
+test "a penalty keeps fading while the daemon is away" {
+  with_village(() => {
+    process = start_with_a_withheld()
+    report("a", :down)
+    process.signal(each(:term, :kill))
+    wait(15m - 1s)
+    _ = start_daemon()
+
+    // The detour may have dropped meanwhile, so it isn't relied on until it's heard from.
+    expect row("a").penalty == 2000 and commands() == "withhold a, restore a"
+    report("a", :down)
+    report_all_up()
+    expect row("a").penalty == 2000 and commands() == "withhold a, restore a, withhold a"
+  })
+}
+
+test "the time that a link has served is saved as it passes" {
+  with_village(() => {
+    _ = start_with_a_withheld()
+    wait(6m)
+    power_loss()
+    snapshot =
+      saved.Snapshot.decode(read_file("state/state.json") else "") else panic("it's damaged")
+    expect snapshot.links["a"].ms_since_drop >= 5m
+  })
+}
+
+test "whatever fails, no link is left withheld and no acknowledged drop is lost" {
+  with_village(() => {
+    _ = start_daemon("--half-life 10000h")
+    report_all_up()
+    flap("a", 2)
+    answer = simulate(() => {
+      third_drop = run_command("report --socket calm.sock a down")
+      wait(1s)
+      third_drop
+    })
+
+    power_loss()
+    _ = start_daemon("--half-life 10000h")
+    expect commands() == "" or commands().ends_with("restore a")
+    expect row("a").penalty == 3000 or (answer.exit_code != 0 and row("a").penalty == 2000)
+  })
+}
+
+test "with a full disk, links are restored but not withheld" {
+  with_village(() => {
+    _ = start_with_a_withheld()
+    set_disk_fault(:full)
+    for state in ["down", "up"] {
+      expect run_command("report --socket calm.sock b {state}") == CommandResult {
+        exit_code: 1,
+        stderr: "calm: the report was taken, but couldn't be saved\n",
+      }
+
+      expect commands() == "withhold a, restore a"
+    }
+
+    set_disk_fault(:ok)
+    wait(5s)
+    expect commands() == "withhold a, restore a, withhold a"
+    report("b", :up)
+  })
+}
+
+test "a damaged state file is set aside, and every link is restored" {
+  with_village(() => {
+    start_with_a_withheld().signal(:kill)
+    write_file("state/state.json", "garbage")
+    _ = start_daemon()
+    expect commands() == "withhold a, restore a, restore b, restore c, restore spur"
+    expect read_file("state/damaged.json") == "garbage"
+  })
+}
+
+test "a withheld link that leaves the layout is tried at each start until it's restored" {
+  with_village(() => {
+    start_with_a_withheld().signal(:kill)
+    write_file("layout", "b hill mill")
+    Exec.register_once("route", Script { code: 1 })
+    for _ in 0..3 { start_daemon().signal(:kill) }
+    expect commands() == "withhold a, restore a, restore a"
+  })
+}
+
+test "a second daemon leaves the first alone" {
+  with_village(() => {
+    _ = start_with_a_withheld()
+    expect run_command(serve_command)
+      == CommandResult { exit_code: 1, stderr: "calm: another daemon is using state\n" }
+    expect commands() == "withhold a" and row("a").use is :withheld
   })
 }

@@ -65,8 +65,19 @@ pub proof fn penalty_outlasts_restart(
   }
 }
 
-pub fn Snapshot.of(mesh: [Link], now: Stamp) -> Snapshot {
-  Snapshot { at: now, links: Map.of(mesh, link => (link.name, SavedLink.of(link, now.uptime))) }
+pub fn Snapshot.of(mesh: [Link], abandoned: [Text], now: Stamp) -> Snapshot {
+  var by_name = Map.of(mesh, link => (link.name, SavedLink.of(link, now.uptime)))
+  for name in abandoned {
+    by_name[name] = SavedLink {
+      reported: none,
+      points_at_drop: 0,
+      ms_since_drop: 0s,
+      was_flapping: false,
+      may_be_withheld: true,
+    }
+  }
+
+  Snapshot { at: now, links: by_name }
 }
 
 // No link drops a trillion times, and a number near Int's limit would overflow at the next drop.

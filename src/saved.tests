@@ -17,7 +17,7 @@ fn saved_file() -> Text {
     },
     Link { name: "b", from: 0, to: 1 },
   ]
-  json.encode(Snapshot.of(mesh, stopped))
+  json.encode(Snapshot.of(mesh, [], stopped))
 }
 
 fn read_back() -> Snapshot {

@@ -1,0 +1,46 @@
+// The daemon's folder, which holds state.json.
+import error
+import io
+import json
+import ./clocks { Stamp }
+import ./layout
+import ./links { Link }
+import ./saved { Snapshot }
+
+pub type Store { folder: Path, boot_id: Text, _lock: io.Lock }
+
+pub data Loaded {
+  mesh: List<Link>,
+  abandoned: List<Text> = [],  // links that may be withheld, and are no longer in the layout
+}
+
+pub fn Store.open(folder: Path) -> Store {
+  io.make_folders(folder)
+
+  // The system releases the lock however this process ends, so it's never left stale.
+  lock = io.lock("{folder}/", 0s) catch io.Error { reason: :busy, .. } {
+    fail error.other("another daemon is using {folder.display()}")
+  }
+
+  Store { folder, boot_id: clocks.boot_id(), _lock: lock }
+}
+
+pub fn Store.load(self, entries: [layout.Entry]) -> Loaded {
+  file = io.read("{@folder}/state.json") catch io.Error { reason: :missing, .. } {
+    return Loaded { mesh: entries.map(entry => Link.of(entry)) }
+  }
+
+  if Snapshot.decode(file) is some(snapshot) {
+    mesh = snapshot.resume(entries, Stamp.now(@boot_id))
+    return Loaded { mesh, abandoned: snapshot.abandoned(entries) }
+  }
+
+  // Refusing to start would leave links withheld until somebody came to mend the file.
+  Log.line("state.json is damaged, so its penalties are lost and every link will be restored")
+  io.save("{@folder}/damaged.json", file) catch e { Log.line("couldn't keep a copy of it: {e}") }
+  Loaded { mesh: entries.map(entry => Link { ..Link.of(entry), service: :unsure }) }
+}
+
+pub fn Store.save(self, mesh: [Link], abandoned: [Text]) {
+  io.save("{@folder}/state.json", json.encode(Snapshot.of(mesh, abandoned, Stamp.now(@boot_id))))
+}
