@@ -13,7 +13,7 @@ const patience = 30s
 fn ask(socket: Path, request: Str) -> Reply {
   var lines = LineReader.new(system.no_limit)
   tasks.limit_waits(patience, () => {
-    connection = net.connect_at(socket)
+    connection = net.connect_at(socket) catch e { fail error.other("can't reach the daemon: {e}") }
     connection.add("{request}\n")
     if not connection.next_line(edit lines) { fail error.other("the daemon hung up") }
   })

@@ -122,7 +122,11 @@ test "requests may be split or run together, and a bad one spoils no other" {
 
 test "mistakes are explained" {
   with_village(() => {
-    expect run_command("status --socket calm.sock").exit_code == 1
+    expect run_command("status --socket calm.sock") == CommandResult {
+      exit_code: 1,
+      stderr: "calm: can't reach the daemon: \"./calm.sock\": refused\n",
+    }
+
     for option in ["--restore-at 2500", "--restore-at 0", "--half-life 0s", "--max-hold 0s"] {
       expect run_command("{serve_command} {option}").exit_code == 2
     }
