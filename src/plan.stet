@@ -55,7 +55,12 @@ pub fn next_step(mesh: [Link], policy: Policy, now: Uptime) -> Step? {
     }
   }
 
-  // A flapping link is only left in use if somebody depends on it.
+  // A flapping link is only restored, or left in use, if somebody depends on it.
+  claim if result is some(step) and step.action is :restore {
+    mesh[step.at].service is not :in_use
+      and not (mesh[step.at].penalty.is_flapping(policy, now) and cuts_nobody_off(mesh, step.at))
+  }
+
   claim if result is none {
     every at, link in mesh {
       if link.service is :in_use and link.penalty.is_flapping(policy, now) {
