@@ -19,3 +19,24 @@
 5. No link is left withheld and forgotten, whether the command fails, the disk fills or the power
    goes.
 6. A withheld link that stays steady returns by the time that the status gave.
+
+## Other rules
+- A link's first report is never a drop, even if it says down. Staying down counts as steady.
+- A flapping link is withheld while it's down too, but only if it has a way round. Otherwise it's
+  left ready for the moment that it comes up.
+- Of flapping links that could stand in for each other, the one with the highest penalty is withheld
+  first. The one left in use isn't swapped for a calmer one while it's up.
+- A penalty has no ceiling, so a link that's restored by the limit may be withheld at its next drop.
+- A link's name is one word of at most 255 bytes, with no control character or #, and doesn't begin
+  with - or +. Links work both ways, and several may join the same two places.
+- A report is answered `ok` once it's saved. While the disk fails, reports are acted on but answered
+  with an error, and links are restored but not withheld.
+- Setting the date doesn't move a penalty. Across a reboot, the time away goes by the date, and is at
+  least the time since the boot. A machine that loses its date may lose the time that it was off, and
+  up to five minutes before that.
+- A damaged state.json is copied to damaged.json, its penalties are lost, and every link is restored.
+- A link that leaves the layout while it may be withheld gets one restore at each start, until one
+  succeeds.
+- A stopping daemon tries each restore once. If one fails it exits with 1, and the next run retries.
+- The daemon serves 512 connections at once. It closes one that's idle for ten minutes, or that
+  leaves its replies unread. A status may reflect reports sent just after it on the same connection.
