@@ -78,7 +78,8 @@ fn Daemon.serve(edit self, take monitors: Callers, signals: SignalQueue) {
 }
 
 fn Daemon.time_to_wait(self) -> Duration {
-  if @hook.is_busy() { longest_wait } else { (@plan_at - clocks.uptime()).clamp(0s, longest_wait) }
+  wake_at = if @hook.is_busy() { @save_at } else { min(@plan_at, @save_at) }
+  (wake_at - clocks.uptime()).clamp(0s, longest_wait)
 }
 
 fn Daemon.start_next_step(edit self) {
@@ -92,11 +93,11 @@ fn Daemon.start_next_step(edit self) {
 }
 
 fn Daemon.start_step(edit self, step: Step) {
+  now = clocks.uptime()
   previous = replace(edit @mesh[step.at].service, :unsure)
 
   // The next run has to know what to restore if this one is killed. A restore needs no disk.
   if step.action is :withhold and not @save() {
-    now = clocks.uptime()
     @mesh[step.at].service = previous
     @plan_at = min(now + retry_delay, plan.next_deadline(@mesh, @policy, now))
     return

@@ -295,6 +295,21 @@ test "with a full disk, links are restored but not withheld" {
   })
 }
 
+test "a failed save is tried again without being prompted" {
+  with_village(() => {
+    _ = start_daemon("--half-life 10000h")
+    report("a", :up)
+    set_disk_fault(:full)
+    expect run_command("report --socket calm.sock a down").exit_code == 1
+    wait(3s)
+    set_disk_fault(:ok)
+    wait(3s)
+    power_loss()
+    _ = start_daemon("--half-life 10000h")
+    expect row("a").penalty == 1000
+  })
+}
+
 test "a damaged state file is set aside, and every link is restored" {
   with_village(() => {
     start_with_a_withheld().signal(:kill)
