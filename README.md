@@ -73,15 +73,17 @@ a disk that outlasts a reboot. Exit codes are 1 for a failure and 2 for a wrong 
 
 Proved, for every layout:
 - The planner only chooses to withhold a link if it's flapping, and other links that are reported up
-  and in use join its ends. It only leaves a flapping link in use if they don't.
+  and in use join its ends. It only leaves a flapping link in use if they don't, or if
+  withholding it has just failed.
 - It chooses a restore before anything else while any withheld link has no such way round, or last
   dropped `--max-hold` ago, unless that link's restore has just failed.
-- Going from up to down adds 1000 to a link's penalty, and no other report changes it.
+- Going from up to down adds one drop's points to a link's penalty, and no other report changes it.
 - A link that's rebuilt from its saved record has the same penalty, older by the time away.
 - A withhold command only starts once a save that marks the link as perhaps withheld has succeeded.
 
 Only tested:
-- The arithmetic of fading, the return times in the status, and reading the layout.
+- The arithmetic of fading and of the two thresholds, the status's return times, and reading the
+  layout.
 - Writing and reading the state file, and working out the time away.
 - That the daemon asks the planner on time and does what it says. Simulated runs cover failing
   commands, kills, power cuts, a full disk, a changed date and monitors that report at once. The
