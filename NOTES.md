@@ -35,8 +35,9 @@
   least the time since the boot. A machine that loses its date may lose the time that it was off, and
   up to five minutes before that.
 - A damaged state.json is copied to damaged.json, its penalties are lost, and every link is restored.
-- A link that leaves the layout while it may be withheld gets one restore at each start, until one
-  succeeds.
+- A link that leaves the layout while it may be withheld gets one restore in each run, until one
+  succeeds. That waits until no link in the layout is due one, or else until the daemon stops, and
+  goes before any withhold. Its failure doesn't change the exit code.
 - A stopping daemon tries each restore once. If one fails it exits with 1, and the next run retries.
 - The daemon serves 512 connections at once. It closes one that's idle for ten minutes, or that
   leaves its replies unread. A status may reflect reports sent just after it on the same connection.

@@ -28,7 +28,8 @@ type Daemon {
   policy: Policy,
   mesh: List<Link>,
   positions: Map<Text, Size>,  // where each link is in `mesh`
-  abandoned: List<Text>,
+  abandoned: List<Text>,       // links that may be withheld, and are no longer in the layout
+  untried: List<Text>,         // those of them that this run has yet to try, with the next one last
   hook: Hook,
   store: Store,
   plan_at: Uptime = 0s,  // no step is due before this
@@ -40,7 +41,6 @@ type Daemon {
 pub fn run(entries: [layout.Entry], options: Options, take command: Hook, signals: SignalQueue) {
   var daemon = Daemon(entries, options, command)
   monitors = Callers.listen(options.socket)
-  daemon.restore_abandoned()
   daemon.serve(monitors, signals)
   daemon.restore_all()
 }
@@ -50,7 +50,16 @@ fn Daemon.new(entries: [layout.Entry], options: Options, take command: Hook) -> 
   Loaded { mesh, abandoned } = folder.load(entries)
   var positions = Map<Text, Size>()
   for at, link in mesh { positions[link.name] = at }
-  Daemon { policy: options.policy, mesh, positions, abandoned, hook: command, store: folder }
+  untried = abandoned.reversed()
+  Daemon {
+    policy: options.policy,
+    mesh,
+    positions,
+    abandoned,
+    untried,
+    hook: command,
+    store: folder,
+  }
 }
 
 fn Daemon.serve(edit self, take monitors: Callers, signals: SignalQueue) {
@@ -86,7 +95,10 @@ fn Daemon.start_next_step(edit self) {
   now = clocks.uptime()
   if @hook.is_busy() or now < @plan_at { return }
 
-  match plan.next_step(@mesh, @policy, now) {
+  planned = plan.next_step(@mesh, @policy, now)
+  if planned?.action != :restore and @start_abandoned() { return }
+
+  match planned {
     some(step) => @start_step(step)
     none => @plan_at = plan.next_deadline(@mesh, @policy, now)
   }
@@ -106,15 +118,31 @@ fn Daemon.start_step(edit self, step: Step) {
   @hook.start(Job { action: step.action, link: @mesh[step.at].name })
 }
 
+// Starts to restore a link that has left the layout, or returns false if all have been tried. Each
+// gets one try in each run, since its radio may be gone for good.
+fn Daemon.start_abandoned(edit self) -> Bool {
+  link = @untried.pop() else return false
+  @hook.start(Job { action: :restore, link })
+  true
+}
+
 fn Daemon.end_step(edit self, outcome: Outcome) {
   now = clocks.uptime()
-  @mesh[@positions[outcome.job.link]].service = match outcome.job.action {
-    action if not outcome.is_done => :failed(action, now + retry_delay)
-    :withhold => :withheld
-    :restore => :in_use
+  if @positions.get(outcome.job.link) is some(at) {
+    @mesh[at].service = match outcome.job.action {
+      action if not outcome.is_done => :failed(action, now + retry_delay)
+      :withhold => :withheld
+      :restore => :in_use
+    }
+  } else if outcome.is_done {
+    @abandoned.retain(name => name != outcome.job.link)
   }
 
   @note_change(now)
+}
+
+fn Daemon.finish_step(edit self) {
+  if @hook.finish() is some(outcome) { @end_step(outcome) }
 }
 
 fn Daemon.note_change(edit self, now: Uptime) {
@@ -146,23 +174,17 @@ fn Daemon.save(edit self) -> Bool {
   true
 }
 
-// Each gets one try in each run, since its radio may be gone for good.
-fn Daemon.restore_abandoned(edit self) {
-  for link in replace(edit @abandoned, []) {
-    @hook.start(Job { action: :restore, link })
-    if @hook.finish()?.is_done != true { @abandoned.push(link) }
-  }
-}
-
 // Once we've stopped, nothing would bring a link back when it's needed or its time is up.
 fn Daemon.restore_all(edit self) {
-  if @hook.finish() is some(outcome) { @end_step(outcome) }
+  @finish_step()
   for at in 0..@mesh.size {
     if @mesh[at].service is :in_use { continue }
 
     @start_step(Step { action: :restore, at })
-    if @hook.finish() is some(outcome) { @end_step(outcome) }
+    @finish_step()
   }
+
+  while @start_abandoned() { @finish_step() }
 
   is_saved = @save()
   count = @mesh.count(link => link.service is not :in_use)
