@@ -1,6 +1,10 @@
 # Notes
 
 ## Open questions
+- **Should the fixed limit and the status's time include the time that commands take?** We say that
+  `--max-hold` and the status give the time when a restore falls due, and rule 7 limits the wait
+  after that. A status that allowed for every command hanging would seldom be near the truth. To
+  shorten the wait, commands would have to be safe to run side by side.
 - **Should a link stay withheld while the daemon is stopped?** We say no, since nothing would bring
   it back if a household came to need it. A stopping daemon restores every link, and keeps the
   penalties.
@@ -12,13 +16,18 @@
 
 ## Rules that must always hold
 1. Nobody is cut off by a withheld link. A link is only withheld while working links that are in use
-   join its two ends, and it's restored when they no longer do.
+   join its two ends, and its restore falls due as soon as they no longer do.
 2. Hearing the same thing twice costs a link nothing. Only a drop adds a penalty.
-3. A link that stops dropping is back within the fixed limit, however bad it was.
+3. A link that stops dropping is back within a fixed limit, however bad it was: its restore falls due
+   at most `--max-hold` after its last drop, and then rule 7 applies.
 4. A restart neither forgives a penalty nor stops it from fading.
 5. No link is left withheld and forgotten, whether the command fails, the disk fills or the power
    goes.
-6. A withheld link that stays steady returns by the time that the status gave.
+6. If a withheld link stays steady, its restore falls due by the time that the status gave.
+7. A restore that's due only waits for the command that's running, and for at most one restore of each
+   other link that's out of use. So if N links are out of use, itself included, it has ended within
+   (N + 1) × (`--timeout` + 1 s), plus the time that the daemon spends planning and saving. If it
+   failed, it falls due again 5 s later. A stop or a restart begins the wait afresh.
 
 ## Other rules
 - A link's first report is never a drop, even if it says down. Staying down counts as steady.

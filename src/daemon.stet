@@ -6,14 +6,12 @@ import ./callers { Batch, Callers }
 import ./clocks
 import ./hook { Hook, Job, Outcome }
 import ./layout
-import ./links { Link, State }
+import ./links { Link, Service, State, retry_delay }
 import ./penalty { Policy, Uptime }
 import ./plan { Step }
 import ./protocol { Reply, Request }
 import ./status
 import ./store { Loaded, Store }
-
-const retry_delay = 5s
 
 // Waits stand still while the machine is suspended, and penalties don't.
 const longest_wait = 1m
@@ -129,11 +127,7 @@ fn Daemon.start_abandoned(edit self) -> Bool {
 fn Daemon.end_step(edit self, outcome: Outcome) {
   now = clocks.uptime()
   if @positions.get(outcome.job.link) is some(at) {
-    @mesh[at].service = match outcome.job.action {
-      action if not outcome.is_done => :failed(action, now + retry_delay)
-      :withhold => :withheld
-      :restore => :in_use
-    }
+    @mesh[at].service = Service.after(outcome.job.action, outcome.is_done, now)
   } else if outcome.is_done {
     @abandoned.retain(name => name != outcome.job.link)
   }

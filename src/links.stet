@@ -14,6 +14,23 @@ pub type Service =
   | unsure  // a command has begun, and we haven't seen it end
   | failed(Action, retry_at: Uptime)
 
+pub const retry_delay = 5s
+
+// What has become of a link whose command has just ended.
+pub fn Service.after(action: Action, is_done: Bool, now: Uptime) -> Service {
+  // A command is only believed if it succeeded.
+  claim (result is :in_use) == (is_done and action is :restore)
+  claim (result is :withheld) == (is_done and action is :withhold)
+  claim if not is_done { result == :failed(action, now + 5s) }
+
+  if not is_done { return :failed(action, now + retry_delay) }
+
+  match action {
+    :withhold => :withheld
+    :restore => :in_use
+  }
+}
+
 pub data Link {
   name: Text,
   from: Place,

@@ -1,6 +1,7 @@
 // These tests run the real daemon and its clients on a simulated machine.
 import exec { Script }
 import net
+import sim
 import tasks
 import server/scenarios {
   CommandResult, HostProcess, main_host, move_clock, power_loss, read_file, run_command,
@@ -170,6 +171,57 @@ test "the worst link is back at the limit, even if the date is changed" {
     expect commands() == "withhold a"
     wait(1s)
     expect commands() == "withhold a, restore a"
+  })
+}
+
+// Eleven links join two places, and all but the last are withheld together.
+fn start_with_ten_withheld(options: Str) {
+  names = List.filled_by(11, number => "link{number}")
+  write_file("layout", names.map(name => "{name} hall farm\n").join(""))
+  _ = start_daemon(options)
+  gusts = names[..10].map(name => "{name} down\n{name} up\n".repeat(3))
+  _ = converse([names.map(name => "{name} up\n").join(""), gusts.join("")])
+  expect commands().count("withhold") == 10
+}
+
+test "links that fall due together take turns from the time that the status gave" {
+  sim.set_max_delay(0ms)  // Only the commands take time.
+  with_village(() => {
+    Exec.register("route", Script { steps: [:sleep(1s)] }, ["restore"])
+    start_with_ten_withheld("--max-hold 3s")
+    expect row("link9").returns?.in_seconds == 3
+    wait(2700ms)
+    for count in 0..=10 {
+      expect commands().count("restore") == count
+      wait(900ms)
+    }
+
+    for number in 0..10 { expect row("link{number}").use is :in_use }
+  })
+}
+
+test "restores that always hang each delay another link's just once" {
+  sim.set_max_delay(0ms)  // Only the commands take time.
+  with_village(() => {
+    stuck = Script { steps: [:sleep(24h)], ignores_signals: true }
+    for number in 0..9 { Exec.register("route", stuck, ["restore", "link{number}"]) }
+    start_with_ten_withheld("--max-hold 3s --timeout 2s")
+    wait(3s + (2s + 1s) * 9)  // the limit, and then each stuck restore's timeout and grace
+    expect commands().count("restore link9") == 1 and row("link9").use is :in_use
+  })
+}
+
+test "a link that somebody needs goes before those whose time is up" {
+  with_village(() => {
+    write_file("layout", "x hall hill\ny hall hill\nspare mill farm\n{ring_with_spur}")
+    Exec.register("route", Script { steps: [:sleep(1s)] }, ["restore"])
+    _ = start_with_a_withheld("--max-hold 3s")
+    for link in ["x", "y"] { flap(link, 4) }
+    flap("spare", 5)
+    wait(3s)
+    report("spur", :down)
+    wait(4s)
+    expect commands().ends_with("withhold spare, restore a, restore spare, restore x, restore y")
   })
 }
 

@@ -1,10 +1,21 @@
 // Decides which command to run next. Each choice is made afresh from what the commands have really
 // done, so one link is never withheld on the strength of another that has yet to be restored.
 import ./detours { cuts_nobody_off, has_detour }
-import ./links { Action, Link }
+import ./links { Action, Link, Service }
 import ./penalty { Policy, Uptime }
 
 pub data Step { action: Action, at: Size }
+
+// A link that may be withheld is owed a restore if that cuts somebody off, or it's steady, or it's
+// past the limit. Only one whose restore has just failed is left to wait.
+pub spec fn is_owed_restore(mesh: [Link], at: Int, policy: Policy, now: Uptime) -> Bool {
+  0 <= at < mesh.size
+    and mesh[at].service is not :in_use
+    and not (mesh[at].service is :failed(:restore, retry_at) and now < retry_at)
+    and (not cuts_nobody_off(mesh, at)
+      or not mesh[at].penalty.is_flapping(policy, now)
+      or now >= mesh[at].penalty.dropped_at + policy.max_hold)
+}
 
 // Whether this command failed for the link, and it's too soon to try it again.
 fn is_waiting_to_retry(link: Link, action: Action, now: Uptime) -> Bool {
@@ -55,6 +66,15 @@ pub fn next_step(mesh: [Link], policy: Policy, now: Uptime) -> Step? {
     }
   }
 
+  // A restore that's owed is only put off for another, whose turn is no later.
+  claim every at in 0..mesh.size {
+    if is_owed_restore(mesh, at, policy, now) {
+      result is some(step)
+        and step.action is :restore
+        and turn(mesh[step.at], :restore) <= turn(mesh[at], :restore)
+    }
+  }
+
   // A flapping link is only restored, or left in use, if somebody depends on it.
   claim if result is some(step) and step.action is :restore {
     mesh[step.at].service is not :in_use
@@ -87,6 +107,42 @@ pub fn next_step(mesh: [Link], policy: Policy, now: Uptime) -> Step? {
   worst =
     try to_withhold.min_by(at => (turn(mesh[at], :withhold), -mesh[at].penalty.points(policy, now)))
   Step { action: :withhold, at: worst }
+}
+
+spec fn may_go_before(other: Link, link: Link) -> Bool {
+  other.service is not :in_use and turn(other, :restore) <= turn(link, :restore)
+}
+
+// How many restores may start before this link's has ended, counting its own.
+spec fn place_in_line(link: Link, mesh: [Link]) -> Int {
+  mesh.count(other => may_go_before(other, link))
+}
+
+// Each command is an owed link's own restore, or moves it up the line, even if it fails. So it
+// waits for at most one restore of each other link that's out of use.
+pub proof fn each_command_shortens_the_line(
+  mesh: [Link],
+  at: Size,
+  policy: Policy,
+  now: Uptime,
+  is_done: Bool,
+  ended_at: Uptime,
+) {
+  require is_owed_restore(mesh, at, policy, now), 0s <= now <= ended_at < forever
+
+  claim 1 <= place_in_line(mesh[at], mesh) <= mesh.count(link => link.service is not :in_use)
+  claim if next_step(mesh, policy, now) returns some(step) {
+    tried = Link { ..mesh[step.at], service: Service.after(step.action, is_done, ended_at) }
+    step.at == at
+      or place_in_line(mesh[at], mesh.with_item_at(step.at, tried))
+        == place_in_line(mesh[at], mesh) - 1
+  }
+
+  if next_step(mesh, policy, now) is some(step) {
+    tried = Link { ..mesh[step.at], service: Service.after(step.action, is_done, ended_at) }
+    prove may_go_before(mesh[step.at], mesh[at])
+    prove not may_go_before(tried, mesh[at])
+  }
 }
 
 // The next time at which a step may become due without any news, or `forever`.
