@@ -36,17 +36,20 @@ pub fn Penalty.points(self, policy: Policy, now: Uptime) -> Points {
   faded.round().to_int() else panic("fading only makes a penalty smaller")
 }
 
+// How long after its latest drop the penalty has faded to the lower threshold, or none if that's
+// longer than any Duration.
+fn Penalty.time_to_fade(self, policy: Policy) -> Duration? {
+  if @points_at_drop <= policy.restore_at { return 0s }
+
+  half_lives = (F64(@points_at_drop) / F64(policy.restore_at)).log2()
+  Duration.from_float_seconds(half_lives * policy.half_life.float_seconds())
+}
+
 // How long after its latest drop a flapping link counts as steady again.
 fn Penalty.hold(self, policy: Policy) -> Duration {
   claim result <= policy.max_hold
 
-  if @points_at_drop <= policy.restore_at { return 0s }
-
-  half_lives = (F64(@points_at_drop) / F64(policy.restore_at)).log2()
-  match Duration.from_float_seconds(half_lives * policy.half_life.float_seconds()) {
-    some(time_to_fade) => min(time_to_fade, policy.max_hold)
-    none => policy.max_hold  // Fading would take longer than any Duration.
-  }
+  min(@time_to_fade(policy) else policy.max_hold, policy.max_hold)
 }
 
 // When a flapping link will count as steady, if it doesn't drop again.
@@ -56,12 +59,30 @@ pub fn Penalty.is_flapping(self, policy: Policy, now: Uptime) -> Bool {
   // No penalty, however large, outlasts the limit.
   claim if result { now < @dropped_at + policy.max_hold }
 
+  // Flapping ends as soon as the penalty has faded or the limit has passed, and no sooner.
+  claim result
+    == (@was_flapping
+      and now < @dropped_at + policy.max_hold
+      and not (@time_to_fade(policy) is some(time) and now >= @dropped_at + time))
+
   @was_flapping and now < @steady_at(policy)
 }
 
 pub fn Penalty.after_drop(self, policy: Policy, now: Uptime) -> Penalty {
   claim result.dropped_at == now
   claim result.points(policy, now) == @points(policy, now) + points_per_drop
+
+  // A steady link only begins to flap at the upper threshold.
+  claim if result.is_flapping(policy, now) and not @is_flapping(policy, now) {
+    result.points(policy, now) >= policy.withhold_at
+  }
+
+  // A drop that reaches it, or that finds the link flapping, leaves it so until it's steady.
+  claim every later: Uptime {
+    result.is_flapping(policy, later)
+      == (later < result.steady_at(policy)
+        and (result.points_at_drop >= policy.withhold_at or @is_flapping(policy, now)))
+  }
 
   points = @points(policy, now) + points_per_drop
   Penalty {

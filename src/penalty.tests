@@ -28,6 +28,34 @@ test "between the thresholds, a drop prolongs flapping but doesn't begin it" {
   expect not after_drops([0s, 0s, 0s, 31m]).is_flapping(usual_policy, 31m)
 }
 
+test "flapping begins exactly at the upper threshold" {
+  withhold_at = each(1999, 2000, 2001)
+  policy = Policy { ..usual_policy, withhold_at, restore_at: withhold_at - 1 }
+  expect after_drops([0s, 0s], policy).is_flapping(policy, 0s) == (withhold_at <= 2000)
+}
+
+type Positive = u32 where it >= 1
+
+// The prover can't follow `pow` and `log2`, so this is what checks that the two agree.
+test "under any policy, flapping ends at the lower threshold" (
+  restore_at: Positive,
+  excess: Positive,
+  half_life_ms: Positive,
+  dropped_at_ms: i32,
+) {
+  half_life = Duration.from_ms(half_life_ms)
+  policy = Policy { half_life, withhold_at: Int(restore_at) + 1, restore_at, max_hold: forever }
+  penalty = Penalty {
+    dropped_at: Duration.from_ms(dropped_at_ms),
+    points_at_drop: Int(restore_at) + excess,
+    was_flapping: true,
+  }
+
+  steady_at = penalty.steady_at(policy)
+  expect penalty.points(policy, steady_at - 1us) >= restore_at
+  expect penalty.points(policy, steady_at + 1us) <= restore_at
+}
+
 test "the limit ends a hold that fading wouldn't" {
   policy = Policy { ..usual_policy, half_life: each(15m, forever) }
   expect after_drops(List.filled(10_000, 5m), policy).steady_at(policy) == 65m
