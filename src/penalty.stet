@@ -4,6 +4,9 @@
 // in an earlier boot is negative.
 pub type Uptime = Duration
 
+// Times stop growing at 18,000 years or more, so claims that add them are for those within 1,000.
+pub spec fn is_plausible(time: Duration) -> Bool { time.abs() <= 24h * 365_250 }
+
 pub type Points = Int where it >= 0
 pub type Threshold = Int where it >= 1, "must be at least 1"
 pub type Period = Duration where it > 0s, "must be more than 0s"

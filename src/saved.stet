@@ -4,7 +4,7 @@ import time
 import ./clocks { Stamp }
 import ./layout
 import ./links { Link, State }
-import ./penalty { Penalty, Points, Uptime }
+import ./penalty { Penalty, Points, Uptime, is_plausible }
 
 pub data Snapshot { at: Stamp, links: Map<Text, SavedLink> }
 
@@ -50,10 +50,7 @@ pub proof fn penalty_outlasts_restart(
   started: Uptime,
   away: Duration,
 ) {
-  // Durations stop growing at 36,000 years, so this is for times within 1,000.
-  require every time in [link.penalty.dropped_at, stopped, started, away] {
-    time.abs() <= 24h * 365_250
-  }
+  require every time in [link.penalty.dropped_at, stopped, started, away] { is_plausible(time) }
 
   claim if SavedLink.of(link, stopped).resume(entry, started - away) returns resumed {
     started - resumed.penalty.dropped_at == stopped - link.penalty.dropped_at + away

@@ -4,7 +4,8 @@ import time
 import unicode
 import ./detours { has_detour }
 import ./links { Link, State }
-import ./penalty { Policy, Uptime }
+import ./penalty { Policy, Uptime, is_plausible }
+import ./plan { is_owed_restore }
 
 pub table Use     | label: Str {
   in_use          | "in use"
@@ -23,6 +24,7 @@ pub data Row {
   returns: Return?,
 }
 
+// When a link's restore falls due. It may then have to wait for other links' commands.
 pub data Return { at: Moment, in_seconds: Int }
 
 pub Row is Json { writes_null = true }
@@ -44,13 +46,44 @@ fn expected_return(link: Link, policy: Policy, now: Uptime, date: Moment) -> Ret
 
   // A link can be overdue while another's command is running.
   left = max(link.penalty.steady_at(policy) - now, 0s)
+  exact = date + left
   Return {
-    at: Moment.from_seconds((date + left).micros().ceil_div(1_000_000)),
+    // The last Moment of all can't be rounded up.
+    at: Moment.checked_from_seconds(exact.micros().ceil_div(1_000_000)) else exact,
     in_seconds: left.round_up(1s).seconds(),
   }
 }
 
+spec fn has_plausible_times(link: Link, policy: Policy, now: Uptime, date: Moment) -> Bool {
+  is_plausible(link.penalty.steady_at(policy))
+    and is_plausible(now)
+    and is_plausible(date - Moment.epoch())
+}
+
 pub fn rows(mesh: [Link], policy: Policy, now: Uptime, date: Moment) -> List<Row> {
+  claim result.size == mesh.size and every at, row in result {
+    row.link == mesh[at].name and (row.returns is not none) == (mesh[at].service is :withheld)
+  }
+
+  // From either of the times that a row gives, the planner owes its link a restore.
+  claim every at, row in result {
+    if row.returns is some(expected) and has_plausible_times(mesh[at], policy, now, date) {
+      every later: Uptime {
+        if later >= now + (expected.at - date) or later >= now + 1s * expected.in_seconds {
+          is_owed_restore(mesh, at, policy, later)
+        }
+      }
+    }
+  }
+
+  // Neither is as much as a second later than it has to be.
+  claim every at, row in result {
+    if row.returns is some(expected) and has_plausible_times(mesh[at], policy, now, date) {
+      left = max(mesh[at].penalty.steady_at(policy) - now, 0s)
+      expected.at - date < left + 1s and 1s * expected.in_seconds < left + 1s
+    }
+  }
+
   List.filled_by(mesh.size, at => {
     link = mesh[at]
     Row {

@@ -32,3 +32,9 @@ test "an overdue link is expected now" {
   expect rows([flapping("a", :withheld)], usual_policy, 31m, date)[0].returns
     == Return { at: date, in_seconds: 0 }
 }
+
+test "a hold that outlasts the calendar doesn't crash the daemon" {
+  policy = Policy { ..usual_policy, half_life: 1h * 200_000_000, max_hold: 1h * 200_000_000 }
+  expect as_table(rows([flapping("a", :withheld)], policy, 0s, date))
+    .contains("(in 12000000000m 00s)")
+}
