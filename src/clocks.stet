@@ -19,6 +19,17 @@ pub fn Stamp.now(boot: Str) -> Stamp {
 pub fn Stamp.since(self, earlier: Stamp) -> Duration {
   claim if @uptime >= 0s { result >= 0s }
 
+  // Within one boot it's exact, whatever the date says.
+  claim if @boot_id == earlier.boot_id and 0s <= earlier.uptime <= @uptime {
+    earlier.uptime + result == @uptime
+  }
+
+  // Across a reboot it's the least that both the date and the time since the boot allow.
+  claim if @boot_id != earlier.boot_id {
+    by_date = @date - earlier.date
+    result >= by_date and result >= @uptime and (result == by_date or result == @uptime)
+  }
+
   if @boot_id == earlier.boot_id and @uptime >= earlier.uptime { return @uptime - earlier.uptime }
 
   // Only the date spans a reboot, but a router with no battery wakes up in the past. At least the

@@ -37,6 +37,8 @@ fn number_place(edit places: Map<Text, Place>, name: Str) -> Place {
 }
 
 pub fn parse(text: Str) -> List<Entry> {
+  claim if succeeds { result.all_distinct(entry => entry.name) }
+
   var entries = List<Entry>(), names = Set<Text>(), places = Map<Text, Place>()
   for index, line in text.lines() {
     line_number = index + 1

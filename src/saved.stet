@@ -62,7 +62,24 @@ pub proof fn penalty_outlasts_restart(
   }
 }
 
+pub spec fn are_named_once(mesh: [Link], abandoned: [Text]) -> Bool {
+  mesh.all_distinct(link => link.name) and every link in mesh { not abandoned.has(link.name) }
+}
+
+pub spec fn may_be_withheld(name: Text, mesh: [Link], abandoned: [Text]) -> Bool {
+  abandoned.has(name) or any link in mesh { link.name == name and link.service is not :in_use }
+}
+
 pub fn Snapshot.of(mesh: [Link], abandoned: [Text], now: Stamp) -> Snapshot {
+  claim result.at == now
+  claim if are_named_once(mesh, abandoned) {
+    every link in mesh {
+      result.links.get(link.name) == SavedLink.of(link, now.uptime)
+    }
+  }
+
+  claim every name in abandoned { result.links.get(name)?.may_be_withheld == true }
+
   var by_name = Map.of(mesh, link => (link.name, SavedLink.of(link, now.uptime)))
   for name in abandoned {
     by_name[name] = SavedLink {
@@ -82,6 +99,15 @@ const most_believable_points = 1_000_000_000_000_000
 
 // Returns none if the file is damaged.
 pub fn Snapshot.decode(file: [u8]) -> Snapshot? {
+  // What was written reads back, unless its numbers are impossible.
+  claim every written: Snapshot {
+    if json.spells(file, written) and every _, link in written.links {
+      link.ms_since_drop >= 0s and link.points_at_drop <= most_believable_points
+    } {
+      result == written
+    }
+  }
+
   snapshot = try json.try_decode<Snapshot>(try file.utf8())
   for _, link in snapshot.links {
     if link.ms_since_drop < 0s or link.points_at_drop > most_believable_points { return none }
@@ -91,6 +117,13 @@ pub fn Snapshot.decode(file: [u8]) -> Snapshot? {
 }
 
 pub fn Snapshot.resume(self, entries: [layout.Entry], now: Stamp) -> List<Link> {
+  claim result.size == entries.size and every at, link in result {
+    link.name == entries[at].name
+      and link.from == entries[at].from
+      and link.to == entries[at].to
+      and not link.is_heard
+  }
+
   saved_at = now.uptime - now.since(@at)
   entries.map(entry => match @links.get(entry.name) {
     some(link) => link.resume(entry, saved_at)
@@ -100,10 +133,60 @@ pub fn Snapshot.resume(self, entries: [layout.Entry], now: Stamp) -> List<Link> 
 
 // The links that may still be withheld, though they've been taken out of the layout.
 pub fn Snapshot.abandoned(self, entries: [layout.Entry]) -> List<Text> {
+  claim every name: Text {
+    result.has(name)
+      == (@links.get(name)?.may_be_withheld == true
+        and every entry in entries { entry.name != name })
+  }
+
   names = Set.of(entries.map(entry => entry.name))
   @links.filter_map((name, link) => if link.may_be_withheld and not names.has(name) {
     name
   } else {
     none
   })
+}
+
+// Every link that's still in the layout gets its own penalty back, wherever it's listed now.
+pub proof fn snapshot_keeps_every_penalty(
+  mesh: [Link],
+  abandoned: [Text],
+  stopped: Stamp,
+  entries: [layout.Entry],
+  started: Stamp,
+) {
+  require are_named_once(mesh, abandoned)
+  require every time in [stopped.uptime, started.uptime, started.since(stopped)] {
+    is_plausible(time)
+  }
+
+  claim if Snapshot.of(mesh, abandoned, stopped).resume(entries, started) returns resumed {
+    every link in mesh {
+      every back in resumed {
+        if back.name == link.name and is_plausible(link.penalty.dropped_at) {
+          started.uptime - back.penalty.dropped_at
+              == stopped.uptime - link.penalty.dropped_at + started.since(stopped)
+            and back.penalty.points_at_drop == link.penalty.points_at_drop
+            and back.penalty.was_flapping == link.penalty.was_flapping
+            and back.reported == link.reported
+        }
+      }
+    }
+  }
+}
+
+// The next run knows of every link that may be withheld, however the layout has changed.
+pub proof fn snapshot_forgets_no_withheld_link(
+  mesh: [Link],
+  abandoned: [Text],
+  stopped: Stamp,
+  entries: [layout.Entry],
+  started: Stamp,
+  name: Text,
+) {
+  require are_named_once(mesh, abandoned), may_be_withheld(name, mesh, abandoned)
+
+  claim if Snapshot.of(mesh, abandoned, stopped) returns snapshot {
+    may_be_withheld(name, snapshot.resume(entries, started), snapshot.abandoned(entries))
+  }
 }

@@ -5,7 +5,7 @@ import json
 import ./clocks { Stamp }
 import ./layout
 import ./links { Link }
-import ./saved { Snapshot }
+import ./saved { Snapshot, are_named_once }
 
 pub type Store { folder: Path, boot_id: Text, _lock: io.Lock }
 
@@ -26,6 +26,36 @@ pub fn Store.open(folder: Path) -> Store {
 }
 
 pub fn Store.load(self, entries: [layout.Entry]) -> Loaded {
+  // The mesh is the layout, and no link counts as a way round yet.
+  claim if succeeds {
+    result.mesh.size == entries.size and every at, link in result.mesh {
+      link.name == entries[at].name
+        and link.from == entries[at].from
+        and link.to == entries[at].to
+        and not link.is_heard
+        and not result.abandoned.has(link.name)
+    }
+  }
+
+  // A sound file is resumed, and a damaged one leaves every link to be restored.
+  claim after io.read(_, _) returned file { Snapshot.decode(file) called }
+  claim if succeeds {
+    Snapshot.decode never returned some(_)
+      or (last Snapshot.decode returned some(snapshot)
+        and last Stamp.now returned now
+        and result.mesh == snapshot.resume(entries, now)
+        and result.abandoned == snapshot.abandoned(entries))
+  }
+
+  claim if succeeds and Snapshot.decode returned none {
+    every link in result.mesh { link.service is :unsure }
+  }
+
+  // A file that can't be read isn't taken for a fresh start.
+  claim if succeeds {
+    every io.read(_, _) failed problem { problem.reason is :missing }
+  }
+
   file = io.read("{@folder}/state.json") catch io.Error { reason: :missing, .. } {
     return Loaded { mesh: entries.map(entry => Link.of(entry)) }
   }
@@ -42,5 +72,12 @@ pub fn Store.load(self, entries: [layout.Entry]) -> Loaded {
 }
 
 pub fn Store.save(self, mesh: [Link], abandoned: [Text]) {
+  claim if succeeds { io.save returned _ }
+  claim before io.save(_, file, is_durable) {
+    is_durable
+      and last Snapshot.of(mesh, abandoned, _) returned snapshot
+      and json.spells(file, snapshot)
+  }
+
   io.save("{@folder}/state.json", json.encode(Snapshot.of(mesh, abandoned, Stamp.now(@boot_id))))
 }
