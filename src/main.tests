@@ -8,6 +8,7 @@ import server/scenarios {
   set_disk_fault, start_command, wait, write_file,
 }
 import ./saved
+import ./village { Model, Name, Temper, Village, Wiring, route, saving_time, serve_options }
 
 with scenarios
 
@@ -45,9 +46,12 @@ fn flap(link: Str, times: Int = 3) {
   }
 }
 
+fn all_rows() -> List<status.Row> {
+  json.decode<List<status.Row>>(run_command("status --socket calm.sock --json").stdout)
+}
+
 fn row(link: Str) -> status.Row {
-  rows = json.decode<List<status.Row>>(run_command("status --socket calm.sock --json").stdout)
-  rows.first_where(found => found.link == link) else panic("the status lacks a link")
+  all_rows().first_where(found => found.link == link) else panic("the status lacks a link")
 }
 
 // The commands that the daemon has run, once it has had a moment to act.
@@ -185,7 +189,7 @@ fn start_with_ten_withheld(options: Str) {
 }
 
 test "links that fall due together take turns from the time that the status gave" {
-  sim.set_max_delay(0ms)  // Only the commands take time.
+  sim.set_max_delay(0ms)  // Only commands and saves take time.
   with_village(() => {
     Exec.register("route", Script { steps: [:sleep(1s)] }, ["restore"])
     start_with_ten_withheld("--max-hold 3s")
@@ -201,7 +205,7 @@ test "links that fall due together take turns from the time that the status gave
 }
 
 test "restores that always hang each delay another link's just once" {
-  sim.set_max_delay(0ms)  // Only the commands take time.
+  sim.set_max_delay(0ms)  // Only commands and saves take time.
   with_village(() => {
     stuck = Script { steps: [:sleep(24h)], ignores_signals: true }
     for number in 0..9 { Exec.register("route", stuck, ["restore", "link{number}"]) }
@@ -442,5 +446,100 @@ test "a second daemon leaves the first alone" {
     expect run_command(serve_command)
       == CommandResult { exit_code: 1, stderr: "calm: another daemon is using state\n" }
     expect commands() == "withhold a" and row("a").use is :withheld
+  })
+}
+
+type Ending = stop | crash | power_cut
+
+type Weather =
+  | gust(Name)
+  | storm
+  | report(Name, State)
+  | roll_call  // every monitor repeats itself
+  | calm(seconds: u8)
+  | temper(Name, Temper)
+  | restart(Ending, seconds_away: u8, listed_first: Name)
+
+type Season = List<Weather> where it.size <= 20
+
+// Lets the daemon act on what has just happened, and checks that it does.
+fn watch() {
+  time = Clock.now()
+  wait(saving_time)
+  Village.check_not_idle(time)
+}
+
+fn tell(link: Name, is_up: Bool) {
+  Village.note_report(link, is_up, Clock.now())
+  report(link.name, if is_up { :up } else { :down })
+  Village.note_answer()
+  watch()
+}
+
+fn gust(link: Name) {
+  for is_up in [true, false, true, false, true, false, true] { tell(link, is_up) }
+}
+
+fn end_run(process: HostProcess, ending: Ending) {
+  Village.note_stop()
+  match ending {
+    :stop => process.signal(:term)
+    :crash => process.signal(:kill)
+    :power_cut => power_loss()
+  }
+
+  exit_code = process.wait_for_exit(15s)
+  if ending is :stop {
+    expect exit_code == 1 or (exit_code == 0 and not Village.is_any_held())
+  } else {
+    Village.note_kill(Clock.now())
+  }
+}
+
+fn endure(edit process: HostProcess, weather: Weather) {
+  match weather {
+    :gust(link) => gust(link)
+    :storm => for link in Name.all { gust(link) }
+    :report(link, state) => tell(link, state is :up)
+    :roll_call => for link in Name.all { tell(link, Village.is_up(link)) }
+    :calm(seconds) => for _ in 0..seconds {
+      wait(1s)
+      watch()
+    }
+    :temper(link, temper) => Village.set_temper(link, temper)
+    :restart(ending, seconds_away, listed_first) => {
+      end_run(process, ending)
+      wait(Duration.from_seconds(seconds_away))
+      write_file("layout", Village.layout(listed_first))
+      process = start_daemon(serve_options)
+      watch()
+    }
+  }
+
+  for found in all_rows() {
+    link = Name.from_name(found.link) else panic("the layout has no such link")
+    Village.check_status(link, found.penalty, found.returns?.at, Clock.now())
+  }
+}
+
+test "the daemon keeps the rules in any weather, whatever its commands do" (
+  wirings: [Wiring; 6],
+  season: Season,
+) with Village = Model(wirings) {
+  set_time_limit(120s)
+
+  // Only commands and saves take time, so the daemon has no other excuse for being late.
+  sim.set_max_delay(0ms)
+  files: [(Str, [u8])] = [(boot_id_file, "1")]
+  scenarios.run(main, autostart: false, files: files, other_programs: _ => route(), () => {
+    write_file("layout", Village.layout(:a))
+    var process = start_daemon(serve_options)
+    endure(edit process, :roll_call)
+    for weather in season { endure(edit process, weather) }
+
+    // Once the commands work and the wind has dropped, every link comes back.
+    for link in Name.all { Village.set_temper(link, :quick) }
+    endure(edit process, :calm(45))
+    expect not Village.is_any_held()
   })
 }

@@ -1,0 +1,218 @@
+// A model of a village, which plays the operator's command and judges the daemon by the rules in
+// NOTES.md. It shares no code with the daemon.
+import tasks
+
+pub const serve_options = "--half-life 20s --max-hold 45s --timeout 2s"
+const half_life = 20s
+const max_hold = 45s
+const timeout = 2s
+const retry_delay = 5s
+const place_count = 4
+
+// A simulated save takes a few milliseconds, and the daemon may make several before a command.
+pub const saving_time = 20ms
+
+pub type Name = a | b | c | d | e | f
+
+// How the operator's command behaves for a link.
+pub table Temper | takes: Duration | is_done: Bool {
+  quick          | 0s              | true
+  slow           | 1500ms          | true
+  failing        | 300ms           | false
+  hanging        | 24h             | false
+}
+
+data Radio {
+  from: Int,
+  to: Int,
+  temper: Temper,
+  is_up: Bool = true,
+  is_heard: Bool = false,  // by this run of the daemon
+  drops: List<Moment> = [],
+  is_held: Bool = false,  // from when a withhold starts until a restore succeeds
+  restore_failed_at: Moment = Moment.epoch(),
+  promised_at: Moment? = none,    // the return time that a status has given since its last drop
+  passed_by: List<Name>? = none,  // whose commands have started while its restore was due
+}
+
+fn Radio.points(self, now: Moment) -> F64 {
+  var points = 0.0
+  for drop in @drops {
+    points += 1000.0 / F64(2.0).pow((now - drop).float_seconds() / half_life.float_seconds())
+  }
+
+  points
+}
+
+// The daemon rounds to a whole point at each drop and each status, and a save can put its time for
+// them a few milliseconds from ours, in which a drop fades by less than half a point.
+fn Radio.margin(self) -> F64 { F64(@drops.size + 1) }
+
+fn Radio.is_surely_steady(self, now: Moment) -> Bool {
+  dropped_at = @drops.last() else return true
+  now >= dropped_at + max_hold
+    or @points(now) < 750.0 - @margin()
+    or (@promised_at is some(promised) and now >= promised)
+}
+
+fn Radio.is_surely_flapping(self, now: Moment) -> Bool {
+  dropped_at = @drops.last() else return false
+  now < dropped_at + max_hold
+    and @points(dropped_at) > 2500.0 + @margin()
+    and @points(now) > 750.0 + @margin()
+}
+
+fn has_way_round(radios: [Radio], link: Name) -> Bool {
+  var reached = Set.of([radios[Int(link)].from])
+  for _ in 0..place_count {
+    for at, radio in radios {
+      is_usable = at != Int(link) and radio.is_up and radio.is_heard and not radio.is_held
+      if is_usable and (reached.has(radio.from) or reached.has(radio.to)) {
+        reached.extend([radio.from, radio.to])
+      }
+    }
+  }
+
+  reached.has(radios[Int(link)].to)
+}
+
+fn is_restore_due(radios: [Radio], link: Name, now: Moment) -> Bool {
+  radio = radios[Int(link)]
+  radio.is_held
+    and now >= radio.restore_failed_at + retry_delay
+    and (radio.is_surely_steady(now) or not has_way_round(radios, link))
+}
+
+fn is_withhold_due(radios: [Radio], link: Name, now: Moment) -> Bool {
+  radio = radios[Int(link)]
+  not radio.is_held and radio.is_surely_flapping(now) and has_way_round(radios, link)
+}
+
+pub type Model {
+  radios: List<Radio>,
+  busy_until: Moment = Moment.epoch(),
+  unanswered_drop: Name? = none,  // the daemon may not have read this one yet
+}
+
+pub shared port Village = Model {
+  layout,
+  is_up,
+  is_any_held,
+  set_temper,
+  note_report,
+  note_answer,
+  note_stop,
+  note_kill,
+  check_status,
+  check_not_idle,
+  start_command,
+  put_back,
+}
+
+// Each link joins the place `from` to another, which `step` chooses.
+pub data Wiring { from: u8, step: u8, temper: Temper }
+
+pub fn Model.new(wirings: [Wiring; 6]) -> Model {
+  radios = wirings.map(wiring => Radio {
+    from: wiring.from % place_count,
+    to: (Int(wiring.from) + 1 + wiring.step % (place_count - 1)) % place_count,
+    temper: wiring.temper,
+  })
+
+  Model { radios }
+}
+
+// The layout's file, which lists `first` first.
+pub fn Model.layout(self, first: Name) -> Text {
+  Name.all
+    .sorted_by(link => link != first)
+    .map(link => "{link.name} {@radios[Int(link)].from} {@radios[Int(link)].to}\n")
+    .join("")
+}
+
+pub fn Model.is_up(self, link: Name) -> Bool { @radios[Int(link)].is_up }
+pub fn Model.is_any_held(self) -> Bool { @radios.any(radio => radio.is_held) }
+
+pub fn Model.set_temper(edit self, link: Name, temper: Temper) {
+  @radios[Int(link)].temper = temper
+}
+
+pub fn Model.note_report(edit self, link: Name, is_up: Bool, now: Moment) {
+  edit radio = @radios[Int(link)]
+  if radio.is_up and not is_up {
+    radio.drops.push(now)
+    radio.promised_at = none
+    if radio.is_heard { @unanswered_drop = link }
+  }
+
+  radio.is_up = is_up
+  radio.is_heard = true
+}
+
+pub fn Model.note_answer(edit self) { @unanswered_drop = none }
+
+pub fn Model.note_stop(edit self) {
+  for edit radio in @radios {
+    radio.is_heard = false
+    radio.passed_by = none
+  }
+}
+
+// A command dies with the daemon.
+pub fn Model.note_kill(edit self, now: Moment) { @busy_until = now }
+
+pub fn Model.check_status(edit self, link: Name, penalty: Int, returns: Moment?, now: Moment) {
+  edit radio = @radios[Int(link)]
+  expect (F64(penalty) - radio.points(now)).abs() <= radio.margin()
+  radio.promised_at = radio.promised_at else returns
+}
+
+// Checks that the daemon wasn't idle at `time`, a moment ago, with a command due.
+pub fn Model.check_not_idle(edit self, time: Moment) {
+  for link in Name.all {
+    is_owed = is_restore_due(@radios, link, time)
+    if is_owed or is_withhold_due(@radios, link, time) { expect @busy_until >= time }
+
+    edit radio = @radios[Int(link)]
+    radio.passed_by = if is_owed { radio.passed_by else [] } else { none }
+  }
+}
+
+fn Model.start_command(edit self, link: Name, is_restore: Bool, now: Moment) -> Temper {
+  expect now >= @busy_until
+  if not is_restore {
+    var known = copy @radios
+    if @unanswered_drop is some(dropped) { known[Int(dropped)].is_up = true }
+    expect has_way_round(known, link)
+    expect not @radios[Int(link)].is_surely_steady(now - saving_time)
+  }
+
+  // Only a restore goes ahead of one that's due, and only once.
+  for waiting in Name.all {
+    if not is_restore_due(@radios, waiting, now) { @radios[Int(waiting)].passed_by = none }
+    if edit @radios[Int(waiting)].passed_by is some(ahead) {
+      expect is_restore and not ahead.has(link)
+      ahead.push(link)
+    }
+  }
+
+  edit radio = @radios[Int(link)]
+  @busy_until = now + min(radio.temper.takes, timeout)
+  if not is_restore { radio.is_held = true }
+  if is_restore and not radio.temper.is_done { radio.restore_failed_at = @busy_until }
+  radio.temper
+}
+
+fn Model.put_back(edit self, link: Name) { @radios[Int(link)].is_held = false }
+
+// The `main` of the operator's command.
+pub fn route() -> u8 {
+  [action, name] = Env.args() else panic("it takes an action and a link")
+  link = Name.from_name(name) else panic("there's no such link")
+  is_restore = action == "restore"
+  temper = Village.start_command(link, is_restore, Clock.now())
+  if tasks.sleep(temper.takes) is not :woke or not temper.is_done { return 1 }
+
+  if is_restore { Village.put_back(link) }
+  0
+}
