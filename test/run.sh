@@ -75,6 +75,21 @@ kill $daemon
 wait $daemon
 expect_commands 'restore a'
 
+# A withhold dies with the daemon, or it could take effect after the next run's restore.
+start
+touch hang
+rm sleeper
+report_all_up
+expect_commands 'withhold a'
+eventually [ -s sleeper ]
+kill -9 $daemon
+wait $daemon || true
+eventually [ ! -e "/proc/$(cat sleeper)" ]
+start
+expect_commands 'restore a'
+kill $daemon
+wait $daemon
+
 # The limit brings a link back, with no report to prompt it.
 start --max-hold 3s
 report_all_up
