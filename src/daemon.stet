@@ -2,13 +2,14 @@
 import error
 import sockets { SignalQueue }
 import tasks
+import unix { SignalKind }
 import ./callers { Batch, Callers }
 import ./clocks
 import ./hook { Hook, Job, Outcome }
 import ./layout
 import ./links { Link, Service, State, retry_delay }
 import ./penalty { Policy, Uptime }
-import ./plan { Step }
+import ./plan { Step, is_any_restore_owed }
 import ./protocol { Reply, Request }
 import ./status
 import ./store { Loaded, Store }
@@ -20,6 +21,8 @@ const longest_wait = 1m
 // often while a link is flapping, or repeated power cuts could keep its penalty from fading.
 const checkpoint_interval = 5m
 
+const at_once: Uptime = 0s
+
 pub data Options { policy: Policy, socket: Path, folder: Path }
 
 type Daemon {
@@ -30,13 +33,22 @@ type Daemon {
   untried: List<Text>,         // those of them that this run has yet to try, with the next one last
   hook: Hook,
   store: Store,
-  plan_at: Uptime = 0s,  // no step is due before this
-  save_at: Uptime = 0s,  // nor a save before this
+  plan_at: Uptime = at_once,  // no step is due before this
+  save_at: Uptime = at_once,  // nor a save before this
   is_saving_broken: Bool = false,
 }
+  claim every at, link in @mesh { @positions.get(link.name) == at }
+  claim every name, at in @positions { at < @mesh.size and @mesh[at].name == name }
+
+  // Whatever changes the mesh, the next plan is never put off until after a restore is owed.
+  claim every time: Uptime {
+    if 0s <= time < @plan_at { not is_any_restore_owed(@mesh, @policy, time) }
+  }
 
 // Runs until a signal arrives, and then restores every link.
 pub fn run(entries: [layout.Entry], options: Options, take command: Hook, signals: SignalQueue) {
+  proved require entries.all_distinct(entry => entry.name)
+
   var daemon = Daemon(entries, options, command)
   monitors = Callers.listen(options.socket)
   daemon.serve(monitors, signals)
@@ -44,6 +56,8 @@ pub fn run(entries: [layout.Entry], options: Options, take command: Hook, signal
 }
 
 fn Daemon.new(entries: [layout.Entry], options: Options, take command: Hook) -> Daemon {
+  proved require entries.all_distinct(entry => entry.name)
+
   folder = Store.open(options.folder)
   Loaded { mesh, abandoned } = folder.load(entries)
   var positions = Map<Text, Size>()
@@ -62,58 +76,111 @@ fn Daemon.new(entries: [layout.Entry], options: Options, take command: Hook) -> 
 
 fn Daemon.serve(edit self, take monitors: Callers, signals: SignalQueue) {
   Log.line("watching {@mesh.size} links")
-  loop {
-    @start_next_step()
-    @save_if_due()
+  while @run_round(edit monitors, signals) is none {}
+}
 
-    patience = @time_to_wait()
-    (_, signal) = tasks.cancel_when_with(
-      edit @hook,
-      () => tasks.race(() => monitors.wait(), () => signals.next(patience)),
-      (edit command) => command.wait(),
-    )
-
-    if @hook.outcome() is some(outcome) { @end_step(outcome) }
-    while monitors.next() is some(batch) {
-      @take_reports(batch)
-      @save_if_due()
-      monitors.answer(batch, request => @reply_to(request))
-    }
-
-    if signal is not none { return }
+// Does what's due, waits, and takes in what has happened. Returns any signal that arrived.
+fn Daemon.run_round(edit self, edit monitors: Callers, signals: SignalQueue) -> SignalKind? {
+  // It plans before it waits, and it overlooks no command's outcome and no caller's reports.
+  claim before Daemon.wait_for_news { Daemon.start_next_step returned _ }
+  claim before Daemon.start_next_step(_, time) { last clocks.uptime returned now and now == time }
+  claim before Daemon.wait_for_news(_, _, _, time) {
+    last clocks.uptime returned now and now == time
   }
+
+  claim after Daemon.wait_for_news returned _ { Hook.outcome called }
+  claim after Hook.outcome returned some(outcome) { Daemon.end_step(_, outcome) called }
+  claim after Callers.next returned some(batch) { Daemon.take_reports(_, batch) called }
+  claim last Callers.next returned none
+
+  @start_next_step(clocks.uptime())
+  @save_if_due()
+
+  signal = @wait_for_news(edit monitors, signals, clocks.uptime())
+  if @hook.outcome() is some(outcome) { @end_step(outcome, clocks.uptime()) }
+  while monitors.next() is some(batch) {
+    @take_reports(batch)
+    @save_if_due()
+    monitors.answer(batch, request => @reply_to(request))
+  }
+
+  signal
 }
 
-fn Daemon.time_to_wait(self) -> Duration {
+fn Daemon.wait_for_news(
+  edit self,
+  edit monitors: Callers,
+  signals: SignalQueue,
+  now: Uptime,
+) -> SignalKind? {
+  // Unless a command is running, it never asks to sleep through a time when a restore is owed.
+  claim before SignalQueue.next(_, limit) {
+    (old @hook).is_busy() or every time: Uptime {
+      if 0s <= now <= time < now + limit { not is_any_restore_owed(old @mesh, old @policy, time) }
+    }
+  }
+
   wake_at = if @hook.is_busy() { @save_at } else { min(@plan_at, @save_at) }
-  (wake_at - clocks.uptime()).clamp(0s, longest_wait)
+  patience = (wake_at - now).clamp(0s, longest_wait)
+  (_, signal) = tasks.cancel_when_with(
+    edit @hook,
+    () => tasks.race(() => monitors.wait(), () => signals.next(patience)),
+    (edit command) => command.wait(),
+  )
+
+  signal
 }
 
-fn Daemon.start_next_step(edit self) {
-  now = clocks.uptime()
+fn Daemon.start_next_step(edit self, now: Uptime) {
+  // A restore that's owed starts unless a command is running, even if the disk has failed.
+  claim if not (old @hook).is_busy()
+      and now >= 0s
+      and is_any_restore_owed(old @mesh, @policy, now) {
+    any Hook.start(_, job) returned _ { job.action is :restore }
+  }
+
+  // It asks the planner when that's due, and only a failed save keeps it from starting a command.
+  claim if not (old @hook).is_busy() and now >= old @plan_at { plan.next_step called }
+  claim after plan.next_step returned some(_) { Hook.start called or Store.save failed _ }
+
+  // It's the planned command, on the planned link. A link that has left the layout can only go
+  // ahead of a withhold.
+  claim before Hook.start(_, job) {
+    last plan.next_step(old @mesh, old @policy, now) returned planned
+      and ((planned is some(step)
+          and job.action == step.action
+          and job.link == (old @mesh).get(step.at)?.name)
+        or (planned?.action != :restore
+          and job.action is :restore
+          and (old @untried).has(job.link)))
+  }
+
   if @hook.is_busy() or now < @plan_at { return }
 
   planned = plan.next_step(@mesh, @policy, now)
   if planned?.action != :restore and @start_abandoned() { return }
 
   match planned {
-    some(step) => @start_step(step)
+    some(step) => if not @start_step(step) {
+      @plan_at = min(now + retry_delay, plan.next_deadline(@mesh, @policy, now))
+    }
     none => @plan_at = plan.next_deadline(@mesh, @policy, now)
   }
 }
 
-fn Daemon.start_step(edit self, step: Step) {
-  now = clocks.uptime()
+// Returns whether it started.
+fn Daemon.start_step(edit self, step: Step) -> Bool {
+  @plan_at = at_once
   previous = replace(edit @mesh[step.at].service, :unsure)
 
   // The next run has to know what to restore if this one is killed. A restore needs no disk.
   if step.action is :withhold and not @save() {
     @mesh[step.at].service = previous
-    @plan_at = min(now + retry_delay, plan.next_deadline(@mesh, @policy, now))
-    return
+    return false
   }
 
   @hook.start(Job { action: step.action, link: @mesh[step.at].name })
+  true
 }
 
 // Starts to restore a link that has left the layout, or returns false if all have been tried. Each
@@ -124,24 +191,30 @@ fn Daemon.start_abandoned(edit self) -> Bool {
   true
 }
 
-fn Daemon.end_step(edit self, outcome: Outcome) {
-  now = clocks.uptime()
+fn Daemon.end_step(edit self, outcome: Outcome, now: Uptime) {
+  // The outcome is recorded for the command's own link, and then planned on and saved.
+  claim @mesh.size == (old @mesh).size and every at, link in old @mesh {
+    @mesh[at]
+      == if link.name == outcome.job.link {
+        Link { ..link, service: Service.after(outcome.job.action, outcome.is_done, now) }
+      } else {
+        link
+      }
+  }
+
+  claim @plan_at == at_once and @save_at == at_once
+
   if @positions.get(outcome.job.link) is some(at) {
     @mesh[at].service = Service.after(outcome.job.action, outcome.is_done, now)
   } else if outcome.is_done {
     @abandoned.retain(name => name != outcome.job.link)
   }
 
-  @note_change(now)
+  (@plan_at, @save_at) = (at_once, at_once)
 }
 
 fn Daemon.finish_step(edit self) {
-  if @hook.finish() is some(outcome) { @end_step(outcome) }
-}
-
-fn Daemon.note_change(edit self, now: Uptime) {
-  @plan_at = now
-  @save_at = now
+  if @hook.finish() is some(outcome) { @end_step(outcome, clocks.uptime()) }
 }
 
 fn Daemon.save_if_due(edit self) {
@@ -174,7 +247,7 @@ fn Daemon.restore_all(edit self) {
   for at in 0..@mesh.size {
     if @mesh[at].service is :in_use { continue }
 
-    @start_step(Step { action: :restore, at })
+    _ = @start_step(Step { action: :restore, at })
     @finish_step()
   }
 
@@ -190,18 +263,42 @@ fn Daemon.restore_all(edit self) {
 }
 
 fn Daemon.take_reports(edit self, batch: Batch) {
+  // Every report goes to the link that it names, and no other link is touched.
+  claim every request in batch.requests {
+    if request is :report(name, state) and (old @positions).get(name) is some(at) {
+      Daemon.hear(_, at, state) called
+    }
+  }
+
+  claim before Daemon.hear(daemon, at, state) {
+    at < daemon.mesh.size and batch.requests.has(:report(daemon.mesh[at].name, state))
+  }
+
   for request in batch.requests {
     if request is :report(name, state) and @positions.get(name) is some(at) { @hear(at, state) }
   }
 }
 
 fn Daemon.hear(edit self, at: Size, state: State) {
+  // The link hears the report once, and any change is planned on and saved.
+  claim Link.hear.calls.size == 1
+  claim before Link.hear(link, heard, policy, time) {
+    (old @mesh).get(at) == link
+      and heard == state
+      and policy == old @policy
+      and last clocks.uptime returned now
+      and now == time
+  }
+
+  claim every Link.hear(link) returned _ { @mesh == (old @mesh).with_item_at(at, link) }
+  claim @mesh == old @mesh or (@plan_at == at_once and @save_at == at_once)
+
   now = clocks.uptime()
   edit link = @mesh[at]
   if not link.hear(state, @policy, now) { return }
 
   Log.line("{link.name}: {state.name}, penalty {link.penalty.points(@policy, now)}")
-  @note_change(now)
+  (@plan_at, @save_at) = (at_once, at_once)
 }
 
 fn Daemon.reply_to(self, request: Request) -> Reply {

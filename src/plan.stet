@@ -17,6 +17,10 @@ pub spec fn is_owed_restore(mesh: [Link], at: Int, policy: Policy, now: Uptime) 
       or now >= mesh[at].penalty.dropped_at + policy.max_hold)
 }
 
+pub spec fn is_any_restore_owed(mesh: [Link], policy: Policy, now: Uptime) -> Bool {
+  any at in 0..mesh.size { is_owed_restore(mesh, at, policy, now) }
+}
+
 // Whether this command failed for the link, and it's too soon to try it again.
 fn is_waiting_to_retry(link: Link, action: Action, now: Uptime) -> Bool {
   link.service is :failed(failed, retry_at) and failed == action and now < retry_at
@@ -153,6 +157,12 @@ pub fn next_deadline(mesh: [Link], policy: Policy, now: Uptime) -> Uptime {
 
   claim every link in mesh {
     if link.service is :failed(_, retry_at) and now < retry_at { result <= retry_at }
+  }
+
+  claim if not is_any_restore_owed(mesh, policy, now) {
+    every time: Uptime {
+      if time < result { not is_any_restore_owed(mesh, policy, time) }
+    }
   }
 
   var deadline = forever
