@@ -40,6 +40,15 @@ type Daemon {
   claim every at, link in @mesh { @positions.get(link.name) == at }
   claim every name, at in @positions { at < @mesh.size and @mesh[at].name == name }
 
+  claim every name in @abandoned + @untried { not @positions.has(name) }
+
+  // A link never counts as in use while the operator's command may have left it withheld.
+  claim every name: Text {
+    if @hook.held.has(name) {
+      @positions.get(name) is some(at) and @mesh.get(at)?.service != :in_use
+    }
+  }
+
   // Whatever changes the mesh, the next plan is never put off until after a restore is owed.
   claim every time: Uptime {
     if 0s <= time < @plan_at { not is_any_restore_owed(@mesh, @policy, time) }
@@ -47,7 +56,7 @@ type Daemon {
 
 // Runs until a signal arrives, and then restores every link.
 pub fn run(entries: [layout.Entry], options: Options, take command: Hook, signals: SignalQueue) {
-  proved require entries.all_distinct(entry => entry.name)
+  proved require entries.all_distinct(entry => entry.name), command.held.is_empty()
 
   var daemon = Daemon(entries, options, command)
   monitors = Callers.listen(options.socket)
@@ -56,7 +65,7 @@ pub fn run(entries: [layout.Entry], options: Options, take command: Hook, signal
 }
 
 fn Daemon.new(entries: [layout.Entry], options: Options, take command: Hook) -> Daemon {
-  proved require entries.all_distinct(entry => entry.name)
+  proved require entries.all_distinct(entry => entry.name), command.held.is_empty()
 
   folder = Store.open(options.folder)
   Loaded { mesh, abandoned } = folder.load(entries)
@@ -192,6 +201,10 @@ fn Daemon.start_abandoned(edit self) -> Bool {
 }
 
 fn Daemon.end_step(edit self, outcome: Outcome, now: Uptime) {
+  proved require if outcome.is_done and outcome.job.action is :restore {
+    not @hook.held.has(outcome.job.link)
+  }
+
   // The outcome is recorded for the command's own link, and then planned on and saved.
   claim @mesh.size == (old @mesh).size and every at, link in old @mesh {
     @mesh[at]
@@ -200,6 +213,10 @@ fn Daemon.end_step(edit self, outcome: Outcome, now: Uptime) {
       } else {
         link
       }
+  }
+
+  claim every name in old @abandoned {
+    @abandoned.has(name) == not (outcome.is_done and name == outcome.job.link)
   }
 
   claim @plan_at == at_once and @save_at == at_once
@@ -223,6 +240,9 @@ fn Daemon.save_if_due(edit self) {
 
 // Returns whether it worked. A bad disk mustn't stop the daemon, which has links to restore.
 fn Daemon.save(edit self) -> Bool {
+  claim result == (Store.save(_, old @mesh, old @abandoned) returned _)
+  claim @is_saving_broken == not result
+
   now = clocks.uptime()
   @store.save(@mesh, @abandoned) catch e {
     if not @is_saving_broken {
@@ -243,6 +263,10 @@ fn Daemon.save(edit self) -> Bool {
 
 // Once we've stopped, nothing would bring a link back when it's needed or its time is up.
 fn Daemon.restore_all(edit self) {
+  claim if succeeds {
+    every link in @mesh { link.service is :in_use }
+  }
+
   @finish_step()
   for at in 0..@mesh.size {
     if @mesh[at].service is :in_use { continue }

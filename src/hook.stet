@@ -5,7 +5,14 @@ import cli
 import exec { any_argument }
 import ./links { Action }
 
-pub type Hook { program: cli.Setting, timeout: Duration, running: Children<Job> }
+pub type Hook {
+  program: cli.Setting,
+  timeout: Duration,
+  running: Children<Job>,
+
+  // The links for which a withhold has started, and no restore has succeeded since.
+  pub readonly held: ProofOnly<SpecSet<Text>> = proof_only(SpecSet<Text>()),
+}
 
 pub data Job { action: Action, link: Text }
 pub data Outcome { job: Job, is_done: Bool }
@@ -18,6 +25,14 @@ pub fn Hook.is_busy(self) -> Bool { not @running.is_empty() }
 
 pub fn Hook.start(edit self, job: Job) {
   require not @is_busy()
+  claim every link: Text {
+    @held.has(link) == ((old @held).has(link) or job == Job { action: :withhold, link })
+  }
+
+  // The program is started once, and watched as this job, with the time limit. Its arguments are
+  // only tested.
+  claim exec.start.calls.size == 1
+  claim any Children<Job>.add(_, key, _, limit, _) returned _ { key == job and limit == @timeout }
 
   // A command that's cut short loses all that it started, which could otherwise withhold the link
   // after we've restored it. One that ends by itself may leave a service running, as ifup does.
@@ -26,6 +41,7 @@ pub fn Hook.start(edit self, job: Job) {
   started =
     exec.start("{program} {any_argument(job.action.name)} {any_argument(job.link)}", options)
   _ = @running.add(job, started, @timeout, exec.StopOptions { grace: 1s })
+  if job.action is :withhold { @held = proof_only(@held.with_key(job.link)) }
 }
 
 // Waits for the command to end, or to be canceled.
@@ -33,9 +49,22 @@ pub fn Hook.wait(edit self) { @running.wait() }
 
 // Logs and returns how the command ended, if `wait` has seen it end.
 pub fn Hook.outcome(edit self) -> Outcome? {
+  // A command has only succeeded if it exited with 0.
+  claim if result is some(ended) {
+    last Children<Job>.next returned some(:exited(key, run))
+      and ended == Outcome { job: key, is_done: run.status is :exited(0) }
+  }
+
+  claim every link: Text {
+    restored = Outcome { job: Job { action: :restore, link }, is_done: true }
+    @held.has(link) == ((old @held).has(link) and result != restored)
+  }
+
   :exited(job, result) = try @running.next() else panic("the command has no pipes")
   Log.line("{job.link}: {job.action.name} {describe(result.status)}")
-  Outcome { job, is_done: result.status is :exited(0) }
+  is_done = result.status is :exited(0)
+  if is_done and job.action is :restore { @held = proof_only(@held.without(job.link)) }
+  Outcome { job, is_done }
 }
 
 // Waits for the command, if one is running, and returns how it ended.

@@ -7,6 +7,7 @@ import json
 import sockets
 import ./client
 import ./daemon
+import ./detours { cuts_nobody_off }
 import ./hook { Hook }
 import ./layout
 import ./links { State }
@@ -20,6 +21,16 @@ claim before Hook.start(_, job) {
     or (last Store.save(_, mesh, _) returned _
       and mesh.any(link => link.name == job.link and link.service is not :in_use))
 }
+
+// A withhold only starts if other links, which are known to be up and in use, join the link's ends.
+claim before Hook.start(_, job) {
+  job.action is :restore
+    or (last Store.save(_, mesh, _) returned _
+      and any at in 0..mesh.size { mesh[at].name == job.link and cuts_nobody_off(mesh, at) })
+}
+
+// No command can get round those two rules.
+claim never uses Exec.spawn except [Hook.start]
 
 // Withholds flapping radio links from a mesh, unless that would cut somebody off.
 type Calm =

@@ -72,6 +72,9 @@ pub fn Store.load(self, entries: [layout.Entry]) -> Loaded {
 }
 
 pub fn Store.save(self, mesh: [Link], abandoned: [Text]) {
+  proved require are_named_once(mesh, abandoned)
+
+  // The file holds the snapshot of just these links.
   claim if succeeds { io.save returned _ }
   claim before io.save(_, file, is_durable) {
     is_durable
