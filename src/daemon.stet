@@ -39,7 +39,6 @@ type Daemon {
 }
   claim every at, link in @mesh { @positions.get(link.name) == at }
   claim every name, at in @positions { at < @mesh.size and @mesh[at].name == name }
-
   claim every name in @abandoned + @untried { not @positions.has(name) }
 
   // A link never counts as in use while the operator's command may have left it withheld.
@@ -66,6 +65,13 @@ pub fn run(entries: [layout.Entry], options: Options, take command: Hook, signal
 
 fn Daemon.new(entries: [layout.Entry], options: Options, take command: Hook) -> Daemon {
   proved require entries.all_distinct(entry => entry.name), command.held.is_empty()
+
+  // It starts from just what the last run left.
+  claim if succeeds {
+    last Store.load(_, entries) returned loaded
+      and result.mesh == loaded.mesh
+      and result.abandoned == loaded.abandoned
+  }
 
   folder = Store.open(options.folder)
   Loaded { mesh, abandoned } = folder.load(entries)

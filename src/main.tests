@@ -166,6 +166,18 @@ test "a flapping link is withheld, and returns when the status said" {
   })
 }
 
+test "the operator's own thresholds are the ones that count" {
+  with_village(() => {
+    _ = start_daemon("--withhold-at 1000 --restore-at 125 --half-life 1m")
+    report_all_up()
+    flap("a", 1)
+    wait(179s)
+    expect commands() == "withhold a"
+    wait(1s)
+    expect commands() == "withhold a, restore a"
+  })
+}
+
 test "the worst link is back at the limit, even if the date is changed" {
   with_village(() => {
     _ = start_with_a_withheld("--max-hold 2m")
@@ -299,6 +311,18 @@ test "a penalty keeps fading while the daemon is away" {
     report("a", :down)
     report_all_up()
     expect row("a").penalty == 2000 and commands() == "withhold a, restore a, withhold a"
+  })
+}
+
+test "the date only counts as time away across a reboot" {
+  with_village(() => {
+    _ = start_with_a_withheld("--half-life 1000h")
+    power_loss()
+    has_rebooted = each(false, true)
+    if has_rebooted { write_file(boot_id_file, "2") }
+    move_clock(1000h)
+    _ = start_daemon("--half-life 1000h")
+    expect row("a").penalty == if has_rebooted { 1500 } else { 3000 }
   })
 }
 
