@@ -142,6 +142,8 @@ pub proof fn each_command_shortens_the_line(
         == place_in_line(mesh[at], mesh) - 1
   }
 
+  // The link that's tried was ahead. Afterward it's in use, or its retry is at the back of the
+  // line.
   if next_step(mesh, policy, now) is some(step) {
     tried = Link { ..mesh[step.at], service: Service.after(step.action, is_done, ended_at) }
     prove may_go_before(mesh[step.at], mesh[at])
