@@ -43,7 +43,9 @@
 - Setting the date doesn't move a penalty. Across a reboot, the time away goes by the date, and is at
   least the time since the boot. A machine that loses its date may lose the time that it was off, and
   up to five minutes before that.
-- A damaged state.json is copied to damaged.json, its penalties are lost, and every link is restored.
+- A damaged state.json is copied to damaged.json, its penalties are lost, and every link in the
+  layout is restored.
+- A link that leaves the layout loses its penalty.
 - A link that leaves the layout while it may be withheld gets one restore in each run, until one
   succeeds. That waits until no link in the layout is due one, or else until the daemon stops, and
   goes before any withhold. Its failure doesn't change the exit code.

@@ -55,8 +55,15 @@ stopped.
 
 **Your command** (`--run PROGRAM`) is run as `PROGRAM withhold LINK` or `PROGRAM restore LINK`. It
 should exit with 0 once that's so, even if it was so already. One that fails or takes too long is
-tried again 5 seconds later. Commands run one at a time, so a slow one delays the next restore.
-Withhold a link by taking it out of the routing, and leave its radio on for the monitor to see.
+due again 5 seconds later. Withhold a link by taking it out of the routing, and leave its radio on
+for the monitor to see.
+
+**A link's restore falls due** when it's steady, which is the time under RETURNS, or sooner if it
+loses its way round. Commands run one at a time, so it may then wait for the one that's running, and
+for one restore of each other link that's out of use. If ten fall due together and each takes 1 s,
+the last is back 10 s after its RETURNS. At worst, with N links out of use, a steady link's restore
+has ended `--max-hold` + (N + 1) × (`--timeout` + 1 s) after its last drop, plus the time that the
+daemon spends planning and saving.
 
 **Your monitors** run `calm report` at each change, and again every minute or so. The repeats matter,
 since after a restart no link is relied on as a way round until it's reported up.
@@ -71,23 +78,60 @@ a disk that outlasts a reboot. Exit codes are 1 for a failure and 2 for a wrong 
 
 ## How sure it is
 
-Proved, for every layout:
-- The planner only chooses to withhold a link if it's flapping, and other links that are reported up
-  and in use join its ends. It only leaves a flapping link in use if they don't, or if
-  withholding it has just failed.
-- It chooses a restore before anything else while any withheld link has no such way round, or last
-  dropped `--max-hold` ago, unless that link's restore has just failed.
-- Going from up to down adds one drop's points to a link's penalty, and no other report changes it.
-- A link that's rebuilt from its saved record has the same penalty, older by the time away.
-- A withhold command only starts once a save that marks the link as perhaps withheld has succeeded.
+The numbers are those of the rules in NOTES.md.
 
-Only tested:
-- The arithmetic of fading and of the two thresholds, the status's return times, and reading the
-  layout.
-- Writing and reading the state file, and working out the time away.
-- That the daemon asks the planner on time and does what it says. Simulated runs cover failing
-  commands, kills, power cuts, a full disk, a changed date and monitors that report at once. The
-  scripts in test/ run the real program.
+### Proved, for every layout
+- **Nobody is cut off (1).** The daemon only starts a withhold if the link is flapping, and other
+  links join its ends that are reported up in this run and in use. From then until a restore exits
+  with 0, the link doesn't count as in use. The planner only rests with a flapping link in use if it
+  has no way round.
+- **A restore starts when it's due (1, 3).** It's due once a link that may be withheld has no way
+  round, is steady, or last dropped `--max-hold` ago, unless its restore has just failed. If no
+  command is running, the daemon never asks to sleep past that time, and its next round starts a
+  restore of a link in the layout, even if the disk has failed.
+- **The daemon follows its planner.** Each report that's news, and each command's end, makes a new
+  plan due. It starts the planned job, except that a link which has left the layout may go ahead of
+  a withhold. The outcome is recorded for that job's link alone.
+- **The wait is limited (7).** While a link's restore is due, each planned command is that restore,
+  or leaves one link fewer that can go ahead of it, even if it fails.
+- **Only a drop costs anything (2).** Going from up to down adds one drop's points to a link's
+  penalty, and no other report changes it.
+- **The thresholds.** A drop only makes a steady link flap if its penalty reaches `--withhold-at`.
+  One that reaches it, or that finds the link flapping, leaves it flapping until the time worked out
+  for fading to `--restore-at`, or for `--max-hold` if that's less.
+- **The status (6).** Each withheld link has a return time, from which its restore is due unless it
+  drops again. That's rounded up by less than a second.
+- **A restart keeps each penalty (4).** The file that's written reads back as the same snapshot,
+  unless it has impossible numbers. Each link that's still in the layout gets its own penalty back,
+  older by the time away. Within one boot, that time is exact. Across a reboot it's the change in the
+  date, or the time since the boot if that's more.
+- **No withheld link is forgotten (5).** A withhold only starts once a save that marks the link as
+  perhaps withheld has succeeded. A run that reads a snapshot knows of every link that's marked in
+  it, even one that has left the layout. A damaged file marks every link in the layout. A stop only
+  succeeds if all of those are in use.
 
+The proofs that add times together are for times within 1,000 years. None says that the daemon can't
+crash or hang.
+
+### Only tested
+- The arithmetic of fading, and that the time worked out for it really reaches `--restore-at`.
+- Rule 7's limit in seconds. That needs a wait to end on time, or as soon as a report comes or a
+  command ends, and a command to be stopped at `--timeout`.
+- That your command gets its job's action and link as arguments, that an exit is matched to the job
+  that was started, and that a command dies with the daemon.
+- That each change is saved before a report is answered `ok`, and that a save outlasts a power cut.
+- That a link which has left the layout gets its restore.
+- Reading the options, the layout, the clocks and the socket's lines, and printing the status.
+
+The whole daemon is run through drawn weather on drawn layouts of six links, with slow, failing and
+hanging commands, stops, kills and power cuts. A separate model (src/village.tests) judges it. Other
+simulated runs cover a full disk, a changed date or layout, and monitors that report at once. The
+scripts in test/ run the real program. A real reboot hasn't been tried.
+
+### Checked as it runs
+The daemon panics sooner than start a command while it's still watching another.
+
+### Not covered
 The daemon only knows what it's told, so a household can be cut off from when its way round drops
-until that's reported and the restore has run.
+until that's reported and the restore has run. A disk or a log that hangs holds up the daemon, and a
+command that even SIGKILL can't end takes 10 s more to give up on.
