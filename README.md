@@ -121,7 +121,8 @@ crash or hang.
   that was started, and that a command dies with the daemon.
 - That each change is saved before a report is answered `ok`, and that a save outlasts a power cut.
 - That a link which has left the layout gets its restore.
-- Reading the options, the layout, the clocks and the socket's lines, and printing the status.
+- Reading the options, the layout, the clocks and the socket's lines.
+- That the status which is printed comes from the daemon's current state.
 
 The whole daemon is run through drawn weather on drawn layouts of six links, with slow, failing and
 hanging commands, stops, kills and power cuts. A separate model (src/village.tests) judges it. Other
@@ -129,7 +130,7 @@ simulated runs cover a full disk, a changed date or layout, and monitors that re
 scripts in test/ run the real program. A real reboot hasn't been tried.
 
 ### Checked as it runs
-The daemon panics sooner than start a command while it's still watching another.
+Each start of a command checks that no other is still being watched, and panics if one is.
 
 ### Not covered
 The daemon only knows what it's told, so a household can be cut off from when its way round drops

@@ -56,6 +56,8 @@ type Daemon {
 // Runs until a signal arrives, and then restores every link.
 pub fn run(entries: [layout.Entry], options: Options, take command: Hook, signals: SignalQueue) {
   proved require entries.all_distinct(entry => entry.name), command.held.is_empty()
+  claim never uses Hook.start except [Daemon.start_next_step, Daemon.restore_all]
+  claim if succeeds { Daemon.restore_all returned _ }
 
   var daemon = Daemon(entries, options, command)
   monitors = Callers.listen(options.socket)
@@ -269,6 +271,7 @@ fn Daemon.save(edit self) -> Bool {
 
 // Once we've stopped, nothing would bring a link back when it's needed or its time is up.
 fn Daemon.restore_all(edit self) {
+  claim before Hook.start(_, job) { job.action is :restore }
   claim if succeeds {
     every link in @mesh { link.service is :in_use }
   }
