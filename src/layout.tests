@@ -21,3 +21,8 @@ test "a mistake is reported with its line" {
     expect parse("a hall hill\n{line}") fails e and e == Invalid { line_number: 2, problem }
   }
 }
+
+test "a house number isn't taken for a comment" {
+  house = each("house#", "house #")
+  expect parse("a hall {house}1\nb hall {house}2") fails Invalid { line_number: 1, .. }
+}
