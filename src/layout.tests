@@ -26,3 +26,29 @@ test "a house number isn't taken for a comment" {
   house = each("house#", "house #")
   expect parse("a hall {house}1\nb hall {house}2") fails Invalid { line_number: 1, .. }
 }
+
+table Syllable | spelling: Str {
+  word         | "farm"
+  capital      | "Farm"
+  accent       | "färm"
+  digit        | "1"
+  dash         | "-"
+  dot          | "."
+  semicolon    | ";"
+  slashes      | "//"
+  hash         | "#"
+  one          | " #1"
+  two          | " #2"
+  second_word  | " east"
+}
+
+// Places that are taken for one would make a way round where there's none.
+test "a layout is refused, or has just the places that were written" (names: [[Syllable; 2]; 2]) {
+  places = names.map(name => "old{name.map(syllable => "{syllable.spelling}").join("")}")
+  entries = parse("a hall {places[0]}\nb hall {places[1]}") catch _ {
+    expect places.any(place => place.has(' ') or place.has('#'))
+    return
+  }
+
+  expect entries.size == 2 and (entries[0].to == entries[1].to) == (places[0] == places[1])
+}
