@@ -38,6 +38,8 @@
 - A penalty has no ceiling, so a link that's restored by the limit may be withheld at its next drop.
 - A link's name is one word of at most 255 bytes, with no control character or #, and doesn't begin
   with - or +. Links work both ways, and several may join the same two places.
+- A comment in the layout is a line that begins with #, or the rest of a line from a # that stands
+  alone. Any other # is refused, since it may be part of a place's name, as in `house #2`.
 - A report is answered `ok` once it's saved. While the disk fails, reports are acted on but answered
   with an error, and links are restored but not withheld.
 - Setting the date doesn't move a penalty. Across a reboot, the time away goes by the date, and is at

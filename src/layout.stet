@@ -15,6 +15,7 @@ pub table Problem | message: LogLine {
   long_name       | "a link's name can't be longer than 255 bytes"
   repeated_name   | "an earlier link has the same name"
   same_place      | "a link has to join two different places"
+  stray_hash      | "a name can't have a #, and a comment's # needs a space on each side"
 }
 
 pub data Invalid { line_number: Int, problem: Problem }
@@ -31,6 +32,15 @@ fn problem_with_name(name: Str) -> Problem? {
   none
 }
 
+// Returns none for a # that may be part of a name. If `house#1` and `house #2` were cut down to
+// `house`, one house's link would pass for a way to the other.
+fn words_before_comment(line: Str) -> List<Str>? {
+  words = line.words().list()
+  at = words.find_where(word => word.has('#')) else return words
+  is_comment = words[at] == "#" or (at == 0 and words[at].starts_with("#"))
+  if is_comment { copy words[..at] } else { none }
+}
+
 fn number_place(edit places: Map<Text, Place>, name: Str) -> Place {
   next = Place(places.size)
   places.get_or_insert(name, next)
@@ -42,8 +52,7 @@ pub fn parse(text: Str) -> List<Entry> {
   var entries = List<Entry>(), names = Set<Text>(), places = Map<Text, Place>()
   for index, line in text.lines() {
     line_number = index + 1
-    (content, _) = line.cut('#')
-    words = content.words().list()
+    words = words_before_comment(line) else fail Invalid { line_number, problem: :stray_hash }
     if words.is_empty() { continue }
 
     [name, from, to] = words else fail Invalid { line_number, problem: :wrong_shape }

@@ -7,6 +7,11 @@ test "places are numbered, two links may join the same ones, and comments are sk
   ]
 }
 
+test "a comment that has a line to itself needs no space" {
+  start = each("", "  ", "\u{feff}")
+  expect parse("{start}#a hall hill\n## house#1").is_empty()
+}
+
 test "a mistake is reported with its line" {
   mistakes: List<(Text, Problem)> = [
     ("b hill", :wrong_shape),
@@ -16,6 +21,7 @@ test "a mistake is reported with its line" {
     ("{"b".repeat(256)} hill farm", :long_name),
     ("a hill farm", :repeated_name),
     ("b hill hill", :same_place),
+    ("b#2 hill farm", :stray_hash),
   ]
   for (line, problem) in mistakes {
     expect parse("a hall hill\n{line}") fails e and e == Invalid { line_number: 2, problem }
