@@ -7,6 +7,7 @@ import server/scenarios {
   CommandResult, HostProcess, main_host, move_clock, power_loss, read_file, run_command,
   set_disk_fault, start_command, wait, write_file,
 }
+import ./clocks { Stamp }
 import ./saved
 import ./village { Model, Name, Temper, Village, Wiring, route, saving_time, serve_options }
 
@@ -334,6 +335,25 @@ test "the time that a link has served is saved as it passes" {
     snapshot =
       saved.Snapshot.decode(read_file("state/state.json") else "") else panic("it's damaged")
     expect snapshot.links["a"].ms_since_drop >= 5m
+  })
+}
+
+// The penalty that the next run would give link a, on a machine that wakes up with no date. The
+// simulated machine's time since the boot never starts again, so this does the run's reading.
+fn penalty_after_power_cut() -> Int {
+  power_loss()
+  snapshot = saved.Snapshot.decode(read_file("state/state.json") else "") else panic("it's damaged")
+  boot = Stamp { boot_id: "2", uptime: 0s, date: Moment.epoch() }
+  snapshot.resume(layout.parse(ring_with_spur), boot)[0].penalty.points(usual_policy, 0s)
+}
+
+test "a power cut doesn't bring back the penalty of drops that never counted as flapping" {
+  with_village(() => {
+    _ = start_daemon()
+    report_all_up()
+    flap("a", 2)
+    wait(4h)
+    expect row("a").penalty == 0 and penalty_after_power_cut() == 0
   })
 }
 
