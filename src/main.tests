@@ -357,6 +357,26 @@ test "a power cut doesn't bring back the penalty of drops that never counted as 
   })
 }
 
+type Drops = Int where 1 <= it <= 30
+
+test "whenever the power goes, a penalty loses at most five minutes of fading" (
+  drops: Drops,
+  quiet_minutes: u8,
+  is_needed: Bool,
+) {
+  sim.set_max_delay(0ms)  // A checkpoint only has a second to spare.
+  with_village(() => {
+    _ = start_daemon()
+    report_all_up()
+    if is_needed { report("b", :down) }
+    _ = converse(["a down\na up\n".repeat(drops)])
+    wait(1m * Int(quiet_minutes))
+    earlier = row("a").penalty
+    wait(5m + 1s)
+    expect penalty_after_power_cut() <= earlier
+  })
+}
+
 test "whatever fails, no link is left withheld and no acknowledged drop is lost" {
   with_village(() => {
     _ = start_daemon("--half-life 10000h")
