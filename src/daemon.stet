@@ -18,7 +18,7 @@ import ./store { Loaded, Store }
 const longest_wait = 1m
 
 // After a reboot that loses the date, the time since the last save is lost too. So we save this
-// often while a link is flapping, or repeated power cuts could keep its penalty from fading.
+// often while any link has a penalty, or a power cut would bring back points that had faded.
 const checkpoint_interval = 5m
 
 const at_once: Uptime = 0s
@@ -264,8 +264,8 @@ fn Daemon.save(edit self) -> Bool {
 
   if @is_saving_broken { Log.line("saving works again") }
   @is_saving_broken = false
-  is_any_flapping = @mesh.any(link => link.penalty.is_flapping(@policy, now))
-  @save_at = if is_any_flapping { now + checkpoint_interval } else { forever }
+  is_any_fading = @mesh.any(link => link.penalty.points(@policy, now) > 0)
+  @save_at = if is_any_fading { now + checkpoint_interval } else { forever }
   true
 }
 
