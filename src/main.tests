@@ -504,6 +504,35 @@ test "links that have left the layout outlast a stop or a kill during their rest
   })
 }
 
+// Restarts the daemon with spare links to the farm that it has to restore, by these scripts, and
+// with a withheld link that has left the layout.
+fn restart_with_spares(restores: [Script]) {
+  spares = List.filled_by(restores.size, number => "spare{number}")
+  kept = ring_with_spur + spares.map(name => "{name} mill farm\n").join("")
+  write_file("layout", "{kept}gone mill farm")
+  process = start_daemon()
+  report_all_up()
+  for link in spares + ["gone"] { flap(link, 4) }
+  expect commands().count("withhold") == spares.size + 1
+  process.signal(:kill)
+
+  write_file("layout", kept)
+  for at, script in restores { Exec.register("route", script, ["restore", spares[at]]) }
+  Exec.calls = []
+  _ = start_daemon()
+  for link in ["a", "b", "c"] { report(link, :up) }
+}
+
+test "two restores that always hang don't keep a flapping link in use" {
+  with_village(() => {
+    stuck = Script { steps: [:sleep(24h)] }
+    restart_with_spares([stuck, stuck])
+    flap("a")
+    wait(1m)
+    expect row("a").use is :withheld and commands().contains("restore gone")
+  })
+}
+
 test "a second daemon leaves the first alone" {
   with_village(() => {
     _ = start_with_a_withheld()
