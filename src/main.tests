@@ -533,6 +533,34 @@ test "two restores that always hang don't keep a flapping link in use" {
   })
 }
 
+// Checks that the command has been started, and that no other went ahead of it twice since the
+// daemon had started `start_count` of them.
+fn expect_turn_for(command: Str, start_count: Int) {
+  started = commands().split(',').map(line => line.trim())
+  at = started.find(command) else panic("{command} never got its turn")
+  ahead = started[min(start_count, at)..at]
+  for line in ahead { expect ahead.count(other => other == line) == 1 }
+}
+
+type Seconds = Int where 0 <= it <= 12
+type Failures = List<Seconds> where it.size <= 8  // how long each link's restore takes to fail
+
+test "however restores fail, each only goes ahead of other work once" (
+  failures: Failures,
+  seconds_to_gust: u8,
+) {
+  with_village(() => {
+    restart_with_spares(failures.map(seconds => Script { steps: [:sleep(1s * seconds)], code: 1 }))
+    wait(2m + 1s * Int(seconds_to_gust))
+    expect_turn_for("restore gone", 0)
+
+    flap("a")
+    start_count = Exec.calls.count(call => call[0] == "route")
+    wait(2m)
+    expect_turn_for("withhold a", start_count)
+  })
+}
+
 test "a second daemon leaves the first alone" {
   with_village(() => {
     _ = start_with_a_withheld()
