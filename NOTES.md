@@ -5,6 +5,9 @@
   `--max-hold` and the status give the time when a restore falls due, and rule 7 limits the wait
   after that. A status that allowed for every command hanging would seldom be near the truth. To
   shorten the wait, commands would have to be safe to run side by side.
+- **May a withhold go ahead of a restore that has failed?** We say yes, one for each round of retries
+  (rule 8), or two unreachable radios would stop every withhold. The price is that a household whose
+  link's restore has failed may wait for two more commands.
 - **Should a link stay withheld while the daemon is stopped?** We say no, since nothing would bring
   it back if a household came to need it. A stopping daemon restores every link, and keeps the
   penalties.
@@ -27,7 +30,10 @@
 7. A restore that's due only waits for the command that's running, and for at most one restore of each
    other link that's out of use. So if N links are out of use, itself included, it has ended within
    (N + 1) × (`--timeout` + 1 s), plus the time that the daemon spends planning and saving. If it
-   failed, it falls due again 5 s later. A stop or a restart begins the wait afresh.
+   failed, it falls due again 5 s later. That retry may also wait for one command under rule 8, and
+   for the restore that undoes it, which makes N + 3. A stop or a restart begins the wait afresh.
+8. Restores that keep failing don't shut out other work. After a restore fails, and before it's
+   retried, one withhold gets a turn, or one restore of a link that has left the layout.
 
 ## Other rules
 - A link's first report is never a drop, even if it says down. Staying down counts as steady.
@@ -49,8 +55,8 @@
   layout is restored.
 - A link that leaves the layout loses its penalty.
 - A link that leaves the layout while it may be withheld gets one restore in each run, until one
-  succeeds. That waits until no link in the layout is due one, or else until the daemon stops, and
-  goes before any withhold. Its failure doesn't change the exit code.
+  succeeds. That waits until no link in the layout is due one, or for a turn under rule 8, and goes
+  before any withhold. Its failure doesn't change the exit code.
 - A stopping daemon tries each restore once. If one fails it exits with 1, and the next run retries.
 - The daemon serves 512 connections at once. It closes one that's idle for ten minutes, or that
   leaves its replies unread. A status may reflect reports sent just after it on the same connection.

@@ -63,7 +63,8 @@ loses its way round. Commands run one at a time, so it may then wait for the one
 for one restore of each other link that's out of use. If ten fall due together and each takes 1 s,
 the last is back 10 s after its RETURNS. At worst, with N links out of use, a steady link's restore
 has ended `--max-hold` + (N + 1) × (`--timeout` + 1 s) after its last drop, plus the time that the
-daemon spends planning and saving.
+daemon spends planning and saving. If it fails, its retry may wait for two commands more, so that
+restores which keep failing can't stop every withhold.
 
 **Your monitors** run `calm report` at each change, and again every minute or so. The repeats matter,
 since after a restart no link is relied on as a way round until it's reported up.
@@ -88,12 +89,13 @@ The numbers are those of the rules in NOTES.md.
 - **A restore starts when it's due (1, 3).** It's due once a link that may be withheld has no way
   round, is steady, or last dropped `--max-hold` ago, unless its restore has just failed. If no
   command is running, the daemon never asks to sleep past that time, and its next round starts a
-  restore of a link in the layout, even if the disk has failed.
+  restore of a link in the layout, even if the disk has failed. Only a retry may give way first, and
+  only to one command.
 - **The daemon follows its planner.** Each report that's news, and each command's end, makes a new
-  plan due. It starts the planned job, except that a link which has left the layout may go ahead of
-  a withhold. The outcome is recorded for that job's link alone.
-- **The wait is limited (7).** While a link's restore is due, each planned command is that restore,
-  or leaves one link fewer that can go ahead of it, even if it fails.
+  plan due. It only starts a planned job, or the restore of a link that has left the layout. The
+  outcome is recorded for that job's link alone.
+- **The wait is limited (7).** While a link's restore is due, each planned restore is that one, or
+  leaves one link fewer that can go ahead of it, even if it fails.
 - **Only a drop costs anything (2).** Going from up to down adds one drop's points to a link's
   penalty, and no other report changes it.
 - **The thresholds.** A drop only makes a steady link flap if its penalty reaches `--withhold-at`.
@@ -120,7 +122,7 @@ crash or hang.
 - That your command gets its job's action and link as arguments, that an exit is matched to the job
   that was started, and that a command dies with the daemon.
 - That each change is saved before a report is answered `ok`, and that a save outlasts a power cut.
-- That a link which has left the layout gets its restore.
+- That failing restores give way (8), and that a link which has left the layout gets its restore.
 - Reading the options, the layout, the clocks and the socket's lines.
 - That the status which is printed comes from the daemon's current state.
 

@@ -9,7 +9,7 @@ import ./hook { Hook, Job, Outcome }
 import ./layout
 import ./links { Link, Service, State, retry_delay }
 import ./penalty { Policy, Uptime }
-import ./plan { Step, is_any_restore_owed }
+import ./plan { is_any_restore_owed, is_owed_restore }
 import ./protocol { Reply, Request }
 import ./status
 import ./store { Loaded, Store }
@@ -36,6 +36,7 @@ type Daemon {
   plan_at: Uptime = at_once,  // no step is due before this
   save_at: Uptime = at_once,  // nor a save before this
   is_saving_broken: Bool = false,
+  gave_way_at: Uptime = 0s,  // when a command other than a restore in the layout last had a chance
 }
   claim every at, link in @mesh { @positions.get(link.name) == at }
   claim every name, at in @positions { at < @mesh.size and @mesh[at].name == name }
@@ -149,54 +150,80 @@ fn Daemon.wait_for_news(
 }
 
 fn Daemon.start_next_step(edit self, now: Uptime) {
-  // A restore that's owed starts unless a command is running, even if the disk has failed.
+  // If a restore is owed, some command starts unless one is running, even if the disk has failed.
   claim if not (old @hook).is_busy()
       and now >= 0s
       and is_any_restore_owed(old @mesh, @policy, now) {
-    any Hook.start(_, job) returned _ { job.action is :restore }
+    Hook.start returned _
   }
 
-  // It asks the planner when that's due, and only a failed save keeps it from starting a command.
-  claim if not (old @hook).is_busy() and now >= old @plan_at { plan.next_step called }
-  claim after plan.next_step returned some(_) { Hook.start called or Store.save failed _ }
+  // It's a restore in the layout, if the owed one is a first try or has already given way once.
+  claim every at, link in old @mesh {
+    if not (old @hook).is_busy()
+        and now >= 0s
+        and is_owed_restore(old @mesh, at, @policy, now)
+        and not plan.must_give_way(link, old @gave_way_at) {
+      any Hook.start(_, job) returned _ { job.action is :restore and @positions.has(job.link) }
+    }
+  }
 
-  // It's the planned command, on the planned link. A link that has left the layout can only go
-  // ahead of a withhold.
+  claim @gave_way_at == old @gave_way_at or @gave_way_at == now
+  claim if plan.next_withhold called or Daemon.start_abandoned called { @gave_way_at == now }
+
+  // It asks the planner when that's due, and only a failed save keeps it from starting a withhold.
+  claim if not (old @hook).is_busy() and now >= old @plan_at {
+    Hook.start called or plan.next_withhold called
+  }
+
+  claim after plan.next_withhold returned some(_) { Hook.start called or Store.save failed _ }
+
+  // It's a planned command, on the planned link, or the restore of one that has left the layout.
   claim before Hook.start(_, job) {
-    last plan.next_step(old @mesh, old @policy, now) returned planned
-      and ((planned is some(step)
-          and job.action == step.action
-          and job.link == (old @mesh).get(step.at)?.name)
-        or (planned?.action != :restore
-          and job.action is :restore
-          and (old @untried).has(job.link)))
+    match job.action {
+      :withhold => last plan.next_withhold(old @mesh, old @policy, now) returned some(at)
+        and job.link == (old @mesh).get(at)?.name
+      :restore => (old @untried).has(job.link)
+        or (last plan.next_restore(old @mesh, old @policy, now) returned some(at)
+          and job.link == (old @mesh).get(at)?.name)
+    }
   }
 
   if @hook.is_busy() or now < @plan_at { return }
 
-  planned = plan.next_step(@mesh, @policy, now)
-  if planned?.action != :restore and @start_abandoned() { return }
-
-  match planned {
-    some(step) => if not @start_step(step) {
-      @plan_at = min(now + retry_delay, plan.next_deadline(@mesh, @policy, now))
-    }
-    none => @plan_at = plan.next_deadline(@mesh, @policy, now)
+  restore = plan.next_restore(@mesh, @policy, now)
+  if restore is some(at) and not plan.must_give_way(@mesh[at], @gave_way_at) {
+    return @start_restore(at)
   }
+
+  @gave_way_at = now
+  if @start_abandoned() { return }
+
+  withhold = plan.next_withhold(@mesh, @policy, now)
+  if withhold is some(at) and @start_withhold(at) { return }
+  if restore is some(at) { return @start_restore(at) }
+
+  deadline = plan.next_deadline(@mesh, @policy, now)
+  @plan_at = if withhold is none { deadline } else { min(now + retry_delay, deadline) }
+}
+
+fn Daemon.start_restore(edit self, at: Size) {
+  @plan_at = at_once
+  @mesh[at].service = :unsure
+  @hook.start(Job { action: :restore, link: @mesh[at].name })
 }
 
 // Returns whether it started.
-fn Daemon.start_step(edit self, step: Step) -> Bool {
+fn Daemon.start_withhold(edit self, at: Size) -> Bool {
   @plan_at = at_once
-  previous = replace(edit @mesh[step.at].service, :unsure)
+  previous = replace(edit @mesh[at].service, :unsure)
 
-  // The next run has to know what to restore if this one is killed. A restore needs no disk.
-  if step.action is :withhold and not @save() {
-    @mesh[step.at].service = previous
+  // The next run has to know what to restore if this one is killed.
+  if not @save() {
+    @mesh[at].service = previous
     return false
   }
 
-  @hook.start(Job { action: step.action, link: @mesh[step.at].name })
+  @hook.start(Job { action: :withhold, link: @mesh[at].name })
   true
 }
 
@@ -280,7 +307,7 @@ fn Daemon.restore_all(edit self) {
   for at in 0..@mesh.size {
     if @mesh[at].service is :in_use { continue }
 
-    _ = @start_step(Step { action: :restore, at })
+    @start_restore(at)
     @finish_step()
   }
 

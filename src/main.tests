@@ -533,6 +533,18 @@ test "two restores that always hang don't keep a flapping link in use" {
   })
 }
 
+test "a withhold that always hangs only goes ahead of each retry once" {
+  with_village(() => {
+    stuck = Script { steps: [:sleep(24h)] }
+    restart_with_spares([stuck, stuck])
+    Exec.register("route", stuck, ["withhold"])
+    flap("a")
+    wait(75s)
+    retries = "restore spare0, restore spare1"
+    expect commands() == "{retries}, restore gone, {retries}, withhold a, {retries}, withhold a"
+  })
+}
+
 // Checks that the command has been started, and that no other went ahead of it twice since the
 // daemon had started `start_count` of them.
 fn expect_turn_for(command: Str, start_count: Int) {
@@ -643,12 +655,7 @@ fn endure(edit process: HostProcess, weather: Weather) {
   }
 }
 
-test "the daemon keeps the rules in any weather, whatever its commands do" (
-  wirings: [Wiring; 6],
-  season: Season,
-) with Village = Model(wirings) {
-  set_time_limit(120s)
-
+fn live_through(season: [Weather]) {
   // Only commands and saves take time, so the daemon has no other excuse for being late.
   sim.set_max_delay(0ms)
   files: [(Str, [u8])] = [(boot_id_file, "1")]
@@ -663,4 +670,21 @@ test "the daemon keeps the rules in any weather, whatever its commands do" (
     endure(edit process, :calm(45))
     expect not Village.is_any_held()
   })
+}
+
+test "the daemon keeps the rules in any weather, whatever its commands do" (
+  wirings: [Wiring; 6],
+  season: Season,
+) with Village = Model(wirings) {
+  set_time_limit(120s)
+  live_through(season)
+}
+
+// It takes four of the model's hanging restores to leave no gap, and that's seldom drawn.
+test "the daemon keeps the rules when retries have to give way"
+    with Village = Model([Wiring { from: 0, step: 0, temper: :quick }; 6]) {
+  var season = List<Weather>()
+  for link in Name.all[..4] { season.extend([:gust(link), :temper(link, :hanging)]) }
+  season.extend([:calm(50), :gust(:e), :calm(10), :report(:f, :down), :calm(10)])
+  live_through(season)
 }

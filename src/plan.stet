@@ -1,10 +1,8 @@
 // Decides which command to run next. Each choice is made afresh from what the commands have really
 // done, so one link is never withheld on the strength of another that has yet to be restored.
 import ./detours { cuts_nobody_off, has_detour }
-import ./links { Action, Link, Service }
+import ./links { Action, Link, Service, retry_delay }
 import ./penalty { Policy, Uptime }
-
-pub data Step { action: Action, at: Size }
 
 // A link that may be withheld is owed a restore if that cuts somebody off, or it's steady, or it's
 // past the limit. Only one whose restore has just failed is left to wait.
@@ -50,17 +48,21 @@ fn turn(link: Link, action: Action) -> Uptime {
   if link.service is :failed(failed, retry_at) and failed == action { retry_at } else { -forever }
 }
 
-pub fn next_step(mesh: [Link], policy: Policy, now: Uptime) -> Step? {
-  claim if result is some(step) { step.at < mesh.size }
-
-  // A link is only ever withheld if it's flapping, and nobody would be cut off.
-  claim if result is some(step) and step.action is :withhold {
-    mesh[step.at].penalty.is_flapping(policy, now) and cuts_nobody_off(mesh, step.at)
+// Whether this link's restore has failed since restores last gave way to another command. If so,
+// they have to give way again before it's retried, or two that hang would shut out all other work.
+pub fn must_give_way(link: Link, gave_way_at: Uptime) -> Bool {
+  // A first try never does, and nor does a retry that was already due when they last gave way.
+  claim if result and gave_way_at >= 0s {
+    link.service is :failed(:restore, retry_at) and retry_at > gave_way_at
   }
 
-  // The next step is a restore for as long as any link that may be withheld cuts somebody off, or
-  // is past its time or the limit. Only a link whose restore has just failed is left to wait.
-  claim if result?.action != :restore {
+  turn(link, :restore) > gave_way_at + retry_delay
+}
+
+pub fn next_restore(mesh: [Link], policy: Policy, now: Uptime) -> Size? {
+  // There's a restore for as long as any link that may be withheld cuts somebody off, or is past
+  // its time or the limit. Only a link whose restore has just failed is left to wait.
+  claim if result is none {
     every at, link in mesh {
       link.service is :in_use
         or (link.service is :failed(:restore, retry_at) and now < retry_at)
@@ -73,18 +75,38 @@ pub fn next_step(mesh: [Link], policy: Policy, now: Uptime) -> Step? {
   // A restore that's owed is only put off for another, whose turn is no later.
   claim every at in 0..mesh.size {
     if is_owed_restore(mesh, at, policy, now) {
-      result is some(step)
-        and step.action is :restore
-        and turn(mesh[step.at], :restore) <= turn(mesh[at], :restore)
+      result is some(best) and turn(mesh[best], :restore) <= turn(mesh[at], :restore)
     }
   }
 
-  // A flapping link is only restored, or left in use, if somebody depends on it.
-  claim if result is some(step) and step.action is :restore {
-    mesh[step.at].service is not :in_use
-      and not (mesh[step.at].penalty.is_flapping(policy, now) and cuts_nobody_off(mesh, step.at))
+  // A flapping link is only restored if somebody depends on it.
+  claim if result is some(best) {
+    best < mesh.size
+      and mesh[best].service is not :in_use
+      and not (mesh[best].penalty.is_flapping(policy, now) and cuts_nobody_off(mesh, best))
   }
 
+  // Links that reconnect somebody go first. Of those, the best may make the rest needless.
+  due(mesh, :restore, policy, now).min_by(at => {
+    link = mesh[at]
+    (
+      turn(link, :restore),
+      has_detour(mesh, at),
+      not link.is_known_up(),
+      link.penalty.points(policy, now),
+    )
+  })
+}
+
+pub fn next_withhold(mesh: [Link], policy: Policy, now: Uptime) -> Size? {
+  // A link is only ever withheld if it's flapping, and nobody would be cut off.
+  claim if result is some(worst) {
+    worst < mesh.size
+      and mesh[worst].penalty.is_flapping(policy, now)
+      and cuts_nobody_off(mesh, worst)
+  }
+
+  // A flapping link is only left in use if somebody depends on it.
   claim if result is none {
     every at, link in mesh {
       if link.service is :in_use and link.penalty.is_flapping(policy, now) {
@@ -93,24 +115,8 @@ pub fn next_step(mesh: [Link], policy: Policy, now: Uptime) -> Step? {
     }
   }
 
-  // Links that reconnect somebody go first. Of those, the best may make the rest needless.
-  to_restore = due(mesh, :restore, policy, now)
-  if to_restore.min_by(at => {
-    link = mesh[at]
-    (
-      turn(link, :restore),
-      has_detour(mesh, at),
-      not link.is_known_up(),
-      link.penalty.points(policy, now),
-    )
-  }) is some(best) {
-    return Step { action: :restore, at: best }
-  }
-
-  to_withhold = due(mesh, :withhold, policy, now)
-  worst =
-    try to_withhold.min_by(at => (turn(mesh[at], :withhold), -mesh[at].penalty.points(policy, now)))
-  Step { action: :withhold, at: worst }
+  due(mesh, :withhold, policy, now)
+    .min_by(at => (turn(mesh[at], :withhold), -mesh[at].penalty.points(policy, now)))
 }
 
 spec fn may_go_before(other: Link, link: Link) -> Bool {
@@ -122,9 +128,9 @@ spec fn place_in_line(link: Link, mesh: [Link]) -> Int {
   mesh.count(other => may_go_before(other, link))
 }
 
-// Each command is an owed link's own restore, or moves it up the line, even if it fails. So it
-// waits for at most one restore of each other link that's out of use.
-pub proof fn each_command_shortens_the_line(
+// Each restore is an owed link's own, or moves it up the line, even if it fails. So it waits for at
+// most one restore of each other link that's out of use.
+pub proof fn each_restore_shortens_the_line(
   mesh: [Link],
   at: Size,
   policy: Policy,
@@ -135,18 +141,18 @@ pub proof fn each_command_shortens_the_line(
   require is_owed_restore(mesh, at, policy, now), 0s <= now <= ended_at < forever
 
   claim 1 <= place_in_line(mesh[at], mesh) <= mesh.count(link => link.service is not :in_use)
-  claim if next_step(mesh, policy, now) returns some(step) {
-    tried = Link { ..mesh[step.at], service: Service.after(step.action, is_done, ended_at) }
-    step.at == at
-      or place_in_line(mesh[at], mesh.with_item_at(step.at, tried))
+  claim if next_restore(mesh, policy, now) returns some(best) {
+    tried = Link { ..mesh[best], service: Service.after(:restore, is_done, ended_at) }
+    best == at
+      or place_in_line(mesh[at], mesh.with_item_at(best, tried))
         == place_in_line(mesh[at], mesh) - 1
   }
 
   // The link that's tried was ahead. Afterward it's in use, or its retry is at the back of the
   // line.
-  if next_step(mesh, policy, now) is some(step) {
-    tried = Link { ..mesh[step.at], service: Service.after(step.action, is_done, ended_at) }
-    prove may_go_before(mesh[step.at], mesh[at])
+  if next_restore(mesh, policy, now) is some(best) {
+    tried = Link { ..mesh[best], service: Service.after(:restore, is_done, ended_at) }
+    prove may_go_before(mesh[best], mesh[at])
     prove not may_go_before(tried, mesh[at])
   }
 }

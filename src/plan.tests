@@ -24,10 +24,17 @@ fn Village.flap(edit self, name: Str, times: Int = 3) {
   }
 }
 
+data Step { action: Action, at: Size }
+
+fn Village.next_step(self) -> Step? {
+  if next_restore(@mesh, usual_policy, @now) is some(at) { return Step { action: :restore, at } }
+  Step { action: :withhold, at: try next_withhold(@mesh, usual_policy, @now) }
+}
+
 // Takes every step that's due, and lists them.
 fn Village.settle(edit self) -> Text {
   var steps = List<Text>()
-  while next_step(@mesh, usual_policy, @now) is some(step) {
+  while @next_step() is some(step) {
     edit link = @mesh[step.at]
     line = "{step.action.name} {link.name}"
     expect not steps.has(line)  // The daemon never makes a link flap by itself.

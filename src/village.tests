@@ -32,7 +32,8 @@ data Radio {
   is_held: Bool = false,  // from when a withhold starts until a restore succeeds
   restore_failed_at: Moment = Moment.epoch(),
   promised_at: Moment? = none,    // the return time that a status has given since its last drop
-  passed_by: List<Name>? = none,  // whose commands have started while its restore was due
+  passed_by: List<Name>? = none,  // whose restores have started while its own was due
+  may_give_way: Bool = false,     // its restore has failed, and no withhold has passed the retry
 }
 
 fn Radio.points(self, now: Moment) -> F64 {
@@ -60,6 +61,20 @@ fn Radio.is_surely_flapping(self, now: Moment) -> Bool {
   now < dropped_at + max_hold
     and @points(dropped_at) > 2500.0 + @margin()
     and @points(now) > 750.0 + @margin()
+}
+
+// Each other restore only goes ahead of one that's due once. A single withhold may go ahead of a
+// retry, and so may the restore that undoes it.
+fn Radio.check_passed_by(edit self, link: Name, is_restore: Bool) {
+  edit ahead = @passed_by else return
+  if is_restore {
+    expect not ahead.has(link)
+    ahead.push(link)
+  } else {
+    expect @may_give_way
+    @may_give_way = false
+    ahead.retain(other => other != link)
+  }
 }
 
 fn has_way_round(radios: [Radio], link: Name) -> Bool {
@@ -155,6 +170,7 @@ pub fn Model.note_stop(edit self) {
   for edit radio in @radios {
     radio.is_heard = false
     radio.passed_by = none
+    radio.may_give_way = false
   }
 }
 
@@ -187,17 +203,14 @@ fn Model.start_command(edit self, link: Name, is_restore: Bool, now: Moment) -> 
     expect not @radios[Int(link)].is_surely_steady(now - saving_time)
   }
 
-  // Only a restore goes ahead of one that's due, and only once.
   for waiting in Name.all {
     if not is_restore_due(@radios, waiting, now) { @radios[Int(waiting)].passed_by = none }
-    if edit @radios[Int(waiting)].passed_by is some(ahead) {
-      expect is_restore and not ahead.has(link)
-      ahead.push(link)
-    }
+    @radios[Int(waiting)].check_passed_by(link, is_restore)
   }
 
   edit radio = @radios[Int(link)]
   @busy_until = now + min(radio.temper.takes, timeout)
+  radio.may_give_way = is_restore and not radio.temper.is_done
   if not is_restore { radio.is_held = true }
   if is_restore and not radio.temper.is_done { radio.restore_failed_at = @busy_until }
   radio.temper
