@@ -58,5 +58,7 @@
   succeeds. That waits until no link in the layout is due one, or for a turn under rule 8, and goes
   before any withhold. Its failure doesn't change the exit code.
 - A stopping daemon tries each restore once. If one fails it exits with 1, and the next run retries.
+- If nobody reads the log, the daemon keeps 1 MB of lines and drops the rest, and later says how many.
+  A stop then restores links as usual, but takes up to 20 s more to exit.
 - The daemon serves 512 connections at once. It closes one that's idle for ten minutes, or that
   leaves its replies unread. A status may reflect reports sent just after it on the same connection.

@@ -136,5 +136,5 @@ Each start of a command checks that no other is still being watched, and panics 
 
 ### Not covered
 The daemon only knows what it's told, so a household can be cut off from when its way round drops
-until that's reported and the restore has run. A disk or a log that hangs holds up the daemon, and a
-command that even SIGKILL can't end takes 10 s more to give up on.
+until that's reported and the restore has run. A disk that hangs holds up the daemon, and a command
+that even SIGKILL can't end takes 10 s more to give up on.

@@ -4,7 +4,9 @@
 import cli
 import io
 import json
+import serving
 import sockets
+import tasks
 import ./client
 import ./daemon
 import ./detours { cuts_nobody_off }
@@ -73,8 +75,16 @@ Serve is cli.Cli {
 Report is cli.Cli { socket as "--socket PATH", link as "LINK", state as "STATE" }
 Status is cli.Cli { socket as "--socket PATH" }
 
-fn serve(options: Serve) {
-  entries = layout.parse(io.read_text(options.layout.path()))
+// While this runs, log lines that aren't read in time are dropped. It needs a task of its own,
+// since a command that's started from a serving task loses its variables and can't use sudo.
+fn keep_log_from_blocking() {
+  _serving = serving.begin()
+  _ = tasks.sleep(forever)
+}
+
+fn run_daemon(entries: [layout.Entry], options: Serve, signals: sockets.SignalQueue) {
+  proved require entries.all_distinct(entry => entry.name)
+
   policy = Policy {
     half_life: options.half_life,
     withhold_at: options.withhold_at,
@@ -88,9 +98,15 @@ fn serve(options: Serve) {
     folder: options.state.path(),
   }
 
-  sockets.receive_signals([:term, :int, :hup], signals => {
-    daemon.run(entries, daemon_options, Hook(options.run, options.timeout), signals)
-  })
+  tasks.cancel_when(
+    () => daemon.run(entries, daemon_options, Hook(options.run, options.timeout), signals),
+    keep_log_from_blocking,
+  )
+}
+
+fn serve(options: Serve) {
+  entries = layout.parse(io.read_text(options.layout.path()))
+  sockets.receive_signals([:term, :int, :hup], signals => run_daemon(entries, options, signals))
 }
 
 fn print_status(options: Status) {

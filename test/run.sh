@@ -5,6 +5,7 @@ set -eu
 cat > route <<'END'
 #!/bin/sh
 echo "$1 $2" >> commands
+echo "$ROUTER $(grep NoNewPrivs /proc/self/status)" > inherited
 if [ -e hang ]; then
   rm hang
   sleep 60 &
@@ -15,6 +16,7 @@ END
 chmod +x route
 printf 'a hall hill\nb hill mill\nc mill hall\nspur mill farm\n' > layout
 : > commands
+export ROUTER=hall
 
 eventually() {
   for _ in $(seq 300); do
@@ -53,6 +55,9 @@ flap a
 expect_commands 'withhold a'
 eventually shows '^a .* withheld .*Z (in '
 eventually shows '^spur .* needed'
+
+# The command has the operator's variables, and may use sudo if the operator may.
+[ "$(cat inherited)" = "hall $(grep NoNewPrivs /proc/self/status)" ]
 
 # After a kill, it's restored until its detour has been heard from.
 kill -9 $daemon
