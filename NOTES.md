@@ -16,6 +16,22 @@
   their reports. The price is that a restart restores each withheld link for a short while.
 - **What if a monitor falls silent?** The spec gives no reporting interval, so its last report stands
   until the daemon restarts.
+- **Where should the command's output go?** It shares the daemon's. If that's a pipe whose reader has
+  died or stalled, a restore that prints can fail every time, and leave a household cut off.
+  Discarding the output would lose its error messages, and relaying it could kill a service that the
+  command leaves running.
+- **Should a start that fails restore links first?** It doesn't. After a crash, a mistake in the
+  layout or a socket that can't be made exits with 1, and links stay withheld until a start succeeds.
+- **Should a missing state.json restore every link?** We take it for a first start. So if it's lost
+  between a crash and the restart, withheld links are forgotten. The alternative runs a restore for
+  every link at the first start too.
+- **Should a reboot trust the date?** It does. If the last save had a date that was far too early,
+  and the next start has the right one, penalties are forgiven. Counting only the time since the boot
+  would stop them fading while the machine is off.
+- **Should idle callers make room for new ones?** They don't, so 512 open connections shut out further
+  reports until one closes, which takes ten minutes if it's idle.
+- **Should a link whose withhold failed have a return time?** It has none, though a withhold that timed
+  out may have taken effect. It's restored when a withheld one would be.
 
 ## Rules that must always hold
 1. Nobody is cut off by a withheld link. A link is only withheld while working links that are in use
@@ -36,7 +52,8 @@
    retried, one withhold gets a turn, or one restore of a link that has left the layout.
 
 ## Other rules
-- A link's first report is never a drop, even if it says down. Staying down counts as steady.
+- A link's first report ever is never a drop, even if it says down. After a restart, down is a drop
+  if the link was up before. Staying down counts as steady.
 - A flapping link is withheld while it's down too, but only if it has a way round. Otherwise it's
   left ready for the moment that it comes up.
 - Of flapping links that could stand in for each other, the one with the highest penalty is withheld

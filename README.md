@@ -56,7 +56,9 @@ stopped.
 **Your command** (`--run PROGRAM`) is run as `PROGRAM withhold LINK` or `PROGRAM restore LINK`. It
 should exit with 0 once that's so, even if it was so already. One that fails or takes too long is
 due again 5 seconds later. Withhold a link by taking it out of the routing, and leave its radio on
-for the monitor to see.
+for the monitor to see. Keep the command outside the `--state` folder, or it won't be run. It shares
+the daemon's output, so if that's a pipe, have it send its own elsewhere. Otherwise a restore that
+prints can fail for as long as the pipe is closed or unread.
 
 **A link's restore falls due** when it's steady, which is the time under RETURNS, or sooner if it
 loses its way round. Commands run one at a time, so it may then wait for the one that's running, and
@@ -101,12 +103,13 @@ The numbers are those of the rules in NOTES.md.
 - **The thresholds.** A drop only makes a steady link flap if its penalty reaches `--withhold-at`.
   One that reaches it, or that finds the link flapping, leaves it flapping until the time worked out
   for fading to `--restore-at`, or for `--max-hold` if that's less.
-- **The status (6).** Each withheld link has a return time, from which its restore is due unless it
-  drops again. That's rounded up by less than a second.
-- **A restart keeps each penalty (4).** The file that's written reads back as the same snapshot,
+- **The status (6).** Each link that's shown as withheld has a return time, from which its restore is
+  due unless it drops again. That's rounded up by less than a second. A link whose command is running
+  or has failed may be withheld too, and has no time.
+- **A restart keeps each saved penalty (4).** The file that's written reads back as the same snapshot,
   unless it has impossible numbers. Each link that's still in the layout gets its own penalty back,
   older by the time away. Within one boot, that time is exact. Across a reboot it's the change in the
-  date, or the time since the boot if that's more.
+  date, or the time since the boot if that's more, so a wrong date can forgive a penalty.
 - **No withheld link is forgotten (5).** A withhold only starts once a save that marks the link as
   perhaps withheld has succeeded. A run that reads a snapshot knows of every link that's marked in
   it, even one that has left the layout. A damaged file marks every link in the layout. A stop only
@@ -121,9 +124,11 @@ crash or hang.
   command ends, and a command to be stopped at `--timeout`.
 - That your command gets its job's action and link as arguments, that an exit is matched to the job
   that was started, and that a command dies with the daemon.
-- That each change is saved before a report is answered `ok`, and that a save outlasts a power cut.
+- That each change is saved before a report is answered `ok`, that a fading penalty is saved every
+  five minutes, and that a save outlasts a power cut.
 - That failing restores give way (8), and that a link which has left the layout gets its restore.
 - Reading the options, the layout, the clocks and the socket's lines.
+- That a log which nobody reads doesn't hold up the daemon.
 - That the status which is printed comes from the daemon's current state.
 
 The whole daemon is run through drawn weather on drawn layouts of six links, with slow, failing and
