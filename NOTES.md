@@ -16,10 +16,6 @@
   their reports. The price is that a restart restores each withheld link for a short while.
 - **What if a monitor falls silent?** The spec gives no reporting interval, so its last report stands
   until the daemon restarts.
-- **Where should the command's output go?** It shares the daemon's. If that's a pipe whose reader has
-  died or stalled, a restore that prints can fail every time, and leave a household cut off.
-  Discarding the output would lose its error messages, and relaying it could kill a service that the
-  command leaves running.
 - **Should a start that fails restore links first?** It doesn't. After a crash, a mistake in the
   layout or a socket that can't be made exits with 1, and links stay withheld until a start succeeds.
 - **Should a missing state.json restore every link?** We take it for a first start. So if it's lost
@@ -45,11 +41,13 @@
 6. If a withheld link stays steady, its restore falls due by the time that the status gave.
 7. A restore that's due only waits for the command that's running, and for at most one restore of each
    other link that's out of use. So if N links are out of use, itself included, it has ended within
-   (N + 1) × (`--timeout` + 1 s), plus the time that the daemon spends planning and saving. If it
+   (N + 1) × (`--timeout` + 1 s), plus the time that the daemon spends planning, saving and logging. If it
    failed, it falls due again 5 s later. That retry may also wait for one command under rule 8, and
    for the restore that undoes it, which makes N + 3. A stop or a restart begins the wait afresh.
 8. Restores that keep failing don't shut out other work. After a restore fails, and before it's
    retried, one withhold gets a turn, or one restore of a link that has left the layout.
+9. Printing never makes a command fail or wait, and never kills a service that it leaves running,
+   whatever has become of the daemon's output.
 
 ## Other rules
 - A link's first report ever is never a drop, even if it says down. After a restart, down is a drop
@@ -77,5 +75,6 @@
 - A stopping daemon tries each restore once. If one fails it exits with 1, and the next run retries.
 - If nobody reads the log, the daemon keeps 1 MB of lines and drops the rest, and later says how many.
   A stop then restores links as usual, but takes up to 20 s more to exit.
+- If `calm record` can't be started, the command still runs, and all its output is lost.
 - The daemon serves 512 connections at once. It closes one that's idle for ten minutes, or that
   leaves its replies unread. A status may reflect reports sent just after it on the same connection.

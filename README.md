@@ -56,16 +56,21 @@ stopped.
 **Your command** (`--run PROGRAM`) is run as `PROGRAM withhold LINK` or `PROGRAM restore LINK`. It
 should exit with 0 once that's so, even if it was so already. One that fails or takes too long is
 due again 5 seconds later. Withhold a link by taking it out of the routing, and leave its radio on
-for the monitor to see. Keep the command outside the `--state` folder, or it won't be run. It shares
-the daemon's output, so if that's a pipe, have it send its own elsewhere. Otherwise a restore that
-prints can fail for as long as the pipe is closed or unread.
+for the monitor to see. Keep the command outside the `--state` folder, or it won't be run.
+
+**What your command prints,** on either of its outputs, goes to a `calm record` process that keeps
+the last 4,096 bytes. When the command ends, those go to the log (standard error) if it failed, and
+to the daemon's standard output if it succeeded. They're lost if the daemon can't write them, which
+the command never notices. A service that it leaves running may go on printing, even after the
+daemon has gone, but its words are dropped. Its `calm record` lasts as long as it does, and shows in
+`ps` as `/proc/self/exe record`. Don't kill that, or the service loses its reader.
 
 **A link's restore falls due** when it's steady, which is the time under RETURNS, or sooner if it
 loses its way round. Commands run one at a time, so it may then wait for the one that's running, and
 for one restore of each other link that's out of use. If ten fall due together and each takes 1 s,
 the last is back 10 s after its RETURNS. At worst, with N links out of use, a steady link's restore
 has ended `--max-hold` + (N + 1) × (`--timeout` + 1 s) after its last drop, plus the time that the
-daemon spends planning and saving. If it fails, its retry may wait for two commands more, so that
+daemon spends planning, saving and logging. If it fails, its retry may wait for two commands more, so that
 restores which keep failing can't stop every withhold.
 
 **Your monitors** run `calm report` at each change, and again every minute or so. The repeats matter,
@@ -128,7 +133,8 @@ crash or hang.
   five minutes, and that a save outlasts a power cut.
 - That failing restores give way (8), and that a link which has left the layout gets its restore.
 - Reading the options, the layout, the clocks and the socket's lines.
-- That a log which nobody reads doesn't hold up the daemon.
+- That a log which nobody reads doesn't hold up the daemon, that printing harms no command or
+  service, and that a failing command's last words are logged.
 - That the status which is printed comes from the daemon's current state.
 
 The whole daemon is run through drawn weather on drawn layouts of six links, with slow, failing and

@@ -6,5 +6,5 @@ limits src/main.stet
   may edit $--state
   may listen on $--socket
   may connect to $--socket
-  may run $--run *
-  only src/hook may use programs
+  may run $--run *, /proc/self/exe record *
+  only src/hook, src/recorder may use programs

@@ -3,12 +3,17 @@
 import children { Children }
 import cli
 import exec { any_argument }
+import io
+import system
+import tasks
 import ./links { Action }
+import ./recorder { Recorder }
 
 pub type Hook {
   program: cli.Setting,
   timeout: Duration,
   running: Children<Job>,
+  recorder: Recorder,
 
   // The links for which a withhold has started, and no restore has succeeded since.
   pub readonly held: ProofOnly<SpecSet<Text>> = proof_only(SpecSet<Text>()),
@@ -18,7 +23,7 @@ pub data Job { action: Action, link: Text }
 pub data Outcome { job: Job, is_done: Bool }
 
 pub fn Hook.new(program: cli.Setting, timeout: Duration) -> Hook {
-  Hook { program, timeout, running: Children<Job>.new(max_queued_bytes: 0) }
+  Hook { program, timeout, running: Children<Job>.new(max_queued_bytes: 0), recorder: Recorder() }
 }
 
 pub fn Hook.is_busy(self) -> Bool { not @running.is_empty() }
@@ -36,7 +41,13 @@ pub fn Hook.start(edit self, job: Job) {
 
   // A command that's cut short loses all that it started, which could otherwise withhold the link
   // after we've restored it. One that ends by itself may leave a service running, as ifup does.
-  options = exec.Start { output: :inherit, error: :inherit, group: :tree_until_exit }
+  options = exec.Start {
+    group: :tree_until_exit,
+    output: @recorder.begin(),
+    error: :same_as_output,
+    input_permit: exec.any_input(),  // It gets no input, but any pipe of ours needs this.
+  }
+
   program = @program.setting()
   started =
     exec.start("{program} {any_argument(job.action.name)} {any_argument(job.link)}", options)
@@ -63,6 +74,7 @@ pub fn Hook.outcome(edit self) -> Outcome? {
   :exited(job, result) = try @running.next() else panic("the command has no pipes")
   Log.line("{job.link}: {job.action.name} {describe(result.status)}")
   is_done = result.status is :exited(0)
+  pass_on(@recorder.end(), job, is_done)
   if is_done and job.action is :restore { @held = proof_only(@held.without(job.link)) }
   Outcome { job, is_done }
 }
@@ -71,6 +83,20 @@ pub fn Hook.outcome(edit self) -> Outcome? {
 pub fn Hook.finish(edit self) -> Outcome? {
   if @is_busy() { @wait() }
   @outcome()
+}
+
+// Neither the log nor standard output may hold up the next command, so what they can't take is
+// lost.
+fn pass_on(last_words: [u8], job: Job, is_done: Bool) {
+  if last_words.is_empty() { return }
+
+  if is_done {
+    tasks.limit_waits(10ms, () => io.write_stdout(last_words)) catch _ {}
+  } else {
+    for line in last_words.utf8_lossy().lines() {
+      Log.line("{job.link}: {job.action.name} printed: {system.unquoted_line(line)}")
+    }
+  }
 }
 
 fn describe(status: exec.ExitStatus) -> LogLine {

@@ -14,6 +14,7 @@ import ./hook { Hook }
 import ./layout
 import ./links { State }
 import ./penalty { Period, Policy, Threshold, usual_policy }
+import ./recorder
 import ./status
 import ./store { Store }
 
@@ -39,6 +40,7 @@ type Calm =
   | serve(Serve)    // run the daemon
   | report(Report)  // tell the daemon that a link is up or down
   | status(Status)  // list the links, and when each withheld one should return
+  | record          // used by `serve`, to take a command's output
 
 data Serve {
   socket: cli.File,                                   // the Unix socket to listen on
@@ -119,6 +121,7 @@ fn run(command: Calm) {
     :serve(options) => serve(options)
     :report(options) => client.report(options.socket.path(), options.link, options.state)
     :status(options) => print_status(options)
+    :record => recorder.record()
   }
 }
 

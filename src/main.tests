@@ -17,9 +17,13 @@ const ring_with_spur = "a hall hill\nb hill mill\nc mill hall\nspur mill farm\n"
 const serve_command = "serve --socket calm.sock --layout layout --state state --run route"
 const boot_id_file = "/proc/sys/kernel/random/boot_id"
 
+fn run_program(name: Str) -> u8 {
+  if name == "route" { route() } else { main() }
+}
+
 fn with_village(scene: fn()) {
   files: [(Str, [u8])] = [("layout", ring_with_spur), (boot_id_file, "1")]
-  scenarios.run(main, autostart: false, files: files, () => {
+  scenarios.run(main, autostart: false, files: files, other_programs: run_program, () => {
     Exec.register("route", Script {})
     scene()
   })
@@ -284,6 +288,36 @@ test "a restore that fails, hangs or can't start is tried again" {
     expect row("a").use is :restore_failed
     wait(5s)
     expect commands() == "withhold a, restore a, restore a" and row("a").use is :needed
+  })
+}
+
+test "the end of a command's output is logged if it fails, and otherwise printed" {
+  with_village(() => {
+    process = start_with_a_withheld()
+    filler = "x".repeat(each(0, 4090, 200_000))
+    code = each(0, 1)
+    Exec.register("route", Script { steps: [:stdout("{filler}one\n"), :stderr("two\n")], code })
+    report("b", :down)
+    wait(1s)
+
+    kept = filler.last_bytes(4096 - 8)
+    if code == 0 {
+      expect process.stdout() == "{kept}one\ntwo\n" and not process.stderr().contains("two")
+    } else {
+      expect process.stdout() == ""
+      label = "\"a\": restore printed:"
+      expect process.stderr().ends_with("{label} {kept}one\n{label} two\n")
+    }
+  })
+}
+
+test "a command still runs if there's nothing to take its output" {
+  with_village(() => {
+    _ = start_with_a_withheld()
+    Exec.register("/proc/self/exe", Script { runnable: false })
+    Exec.register("route", Script { steps: [:stdout("x".repeat(200_000))] })
+    report("b", :down)
+    expect commands() == "withhold a, restore a" and row("a").use is :needed
   })
 }
 
@@ -659,7 +693,7 @@ fn live_through(season: [Weather]) {
   // Only commands and saves take time, so the daemon has no other excuse for being late.
   sim.set_max_delay(0ms)
   files: [(Str, [u8])] = [(boot_id_file, "1")]
-  scenarios.run(main, autostart: false, files: files, other_programs: _ => route(), () => {
+  scenarios.run(main, autostart: false, files: files, other_programs: run_program, () => {
     write_file("layout", Village.layout(:a))
     var process = start_daemon(serve_options)
     endure(edit process, :roll_call)

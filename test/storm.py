@@ -72,6 +72,9 @@ try:
     in_use = [pair for name, pair in links.items() if name not in held]
     assert len(in_use) == len(places) - 1 and reached_by(in_use) == set(places)
 
+    # All those commands have left it no processes to watch, or their pipes.
+    assert len(os.listdir(f"/proc/{daemon.pid}/fd")) < 30
+
     never_reads = connect()
     never_reads.sendall(b"status\n" * 9000)
     assert ask(["link0 up"]) == ["ok"]
