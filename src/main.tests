@@ -4,8 +4,8 @@ import net
 import sim
 import tasks
 import server/scenarios {
-  CommandResult, HostProcess, main_host, move_clock, power_loss, read_file, run_command,
-  set_disk_fault, start_command, wait, write_file,
+  CommandResult, HostProcess, main_host, move_clock, power_loss, read_file, remove_file,
+  run_command, set_disk_fault, start_command, wait, write_file,
 }
 import ./clocks { Stamp }
 import ./saved
@@ -613,6 +613,57 @@ test "a second daemon leaves the first alone" {
     expect run_command(serve_command)
       == CommandResult { exit_code: 1, stderr: "calm: another daemon is using state\n" }
     expect commands() == "withhold a" and row("a").use is :withheld
+  })
+}
+
+test "a second daemon with a bad layout leaves the first alone" {
+  with_village(() => {
+    _ = start_with_a_withheld()
+    write_file("layout", "{ring_with_spur}d hall")
+    expect run_command(serve_command).exit_code == 1
+    expect commands() == "withhold a" and row("a").use is :withheld
+  })
+}
+
+test "a start with a bad layout restores the withheld link, and keeps its penalty" {
+  with_village(() => {
+    start_with_a_withheld().signal(:kill)
+    write_file("layout", "{ring_with_spur}d hall")
+    result = run_command(serve_command)
+    expect result.exit_code == 1 and result.stderr.starts_with("calm: line 5 of the layout")
+    expect commands() == "withhold a, restore a"
+
+    write_file("layout", ring_with_spur)
+    wait(50s)
+    _ = start_daemon()
+    expect 2800 <= row("a").penalty <= 3000
+    report_all_up()
+    expect commands().ends_with("restore a, withhold a") and row("a").use is :withheld
+  })
+}
+
+fn block_socket() {
+  main_host().run_function(() => {
+    {
+      io.remove("calm.sock")
+      io.make_folders("calm.sock")
+    } catch e {
+      panic("{e}")
+    }
+  })
+}
+
+test "a restore that fails in a failed start is tried again by the next" {
+  with_village(() => {
+    start_with_a_withheld().signal(:kill)
+    block_socket()
+    Exec.register_once("route", Script { code: 1 })
+    expect run_command(serve_command).exit_code == 1
+    expect commands() == "withhold a, restore a"
+
+    remove_file("calm.sock")
+    _ = start_daemon()
+    expect commands() == "withhold a, restore a, restore a"
   })
 }
 
