@@ -667,6 +667,73 @@ test "a restore that fails in a failed start is tried again by the next" {
   })
 }
 
+type Obstacle = bad_layout | no_layout | blocked_socket | no_boot_id
+
+fn put_in_the_way(obstacle: Obstacle) {
+  match obstacle {
+    :bad_layout => write_file("layout", "d hall")
+    :no_layout => remove_file("layout")
+    :blocked_socket => block_socket()
+    :no_boot_id => remove_file(boot_id_file)
+  }
+}
+
+// One of the spare links to the farm, when the daemon is killed.
+data Spare { is_withheld: Bool, leaves_layout: Bool, restore: Temper }
+type Spares = List<Spare> where it.size <= 4
+
+test "whatever stops a start, it tries each withheld link once and changes nothing else" (
+  spares: Spares,
+  obstacle: Obstacle,
+  is_disk_full: Bool,
+  is_told_to_stop: Bool,
+) {
+  with_village(() => {
+    lines = List.filled_by(spares.size, at => "spare{at} mill farm\n")
+    write_file("layout", ring_with_spur + lines.join(""))
+    first = start_daemon()
+    report_all_up()
+    var restores = List<Text>(), kept = copy ring_with_spur
+    for at, spare in spares {
+      flap("spare{at}", if spare.is_withheld { 4 } else { 2 })
+      if spare.is_withheld { restores.push("restore spare{at}") }
+      if not spare.leaves_layout { kept.add(lines[at]) }
+      code = if spare.restore.is_done { 0 } else { 1 }
+      script = Script { steps: [:sleep(spare.restore.takes)], code }
+      Exec.register("route", script, ["restore", "spare{at}"])
+    }
+
+    expect commands().count("withhold") == restores.size
+    first.signal(:kill)
+    saved_state = read_file("state/state.json")
+
+    Exec.calls = []
+    write_file("layout", kept)
+    put_in_the_way(obstacle)
+    if is_disk_full { set_disk_fault(:full, optional: true) }
+    second = start_command(serve_command)
+    wait(1s)
+    if is_told_to_stop { second.signal(:term) }
+    expect second.wait_for_exit(1m) == 1 and second.stderr().starts_with("calm: ")
+    expect commands() == restores.join(", ")
+    expect read_file("state/state.json") == saved_state
+  })
+}
+
+test "a start that fails runs no command without a sound command line and saved state" {
+  with_village(() => {
+    start_with_a_withheld().signal(:kill)
+    put_in_the_way(each(Obstacle.all))
+    expect run_command("{serve_command} --timeout 0s").exit_code == 2
+
+    write_file("state/state.json", "garbage")
+    expect run_command(serve_command).exit_code == 1
+    remove_file("state/state.json")
+    expect run_command(serve_command).exit_code == 1
+    expect commands() == "withhold a" and read_file("state/state.json") is none
+  })
+}
+
 type Ending = stop | crash | power_cut
 
 type Weather =

@@ -39,6 +39,14 @@ def commands():
     return read("commands").splitlines()
 
 
+def fill(output):
+    os.set_blocking(output, False)
+    with contextlib.suppress(BlockingIOError):
+        while True:
+            os.write(output, b"x")
+    os.set_blocking(output, True)
+
+
 def wait_until(is_ready, seconds=30):
     deadline = time.monotonic() + seconds
     while not is_ready():

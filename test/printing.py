@@ -16,14 +16,6 @@ def shout(size):
     return f"head -c {size} /dev/zero; head -c {size} /dev/zero >&2; echo done > /dev/stderr"
 
 
-def fill(output):
-    os.set_blocking(output, False)
-    with contextlib.suppress(BlockingIOError):
-        while True:
-            os.write(output, b"x")
-    os.set_blocking(output, True)
-
-
 def socket_pair():
     return [end.detach() for end in socket.socketpair()]
 

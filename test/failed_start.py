@@ -1,0 +1,42 @@
+#!/usr/bin/env python3
+# A start that fails restores the withheld link, whatever has become of its output.
+import os
+import sys
+
+sys.dont_write_bytecode = True
+from farm import *
+
+
+def spoil_layout():
+    write("layout", "a hall farm\nb hall farm\nc hall\n")
+
+
+def block_socket():
+    os.remove("calm.sock")
+    os.mkdir("calm.sock")
+
+
+for put_in_the_way in [spoil_layout, block_socket]:
+    for is_closed in [True, False]:
+        new_farm()
+        with started(stderr=subprocess.DEVNULL):
+            withhold_a()
+
+        put_in_the_way()
+        write_route("echo acting")
+        reader, output = os.pipe()
+        os.close(reader) if is_closed else fill(output)
+        with started(stdout=output, stderr=output) as daemon:
+            wait_until(lambda: commands() == ["restore a"], seconds=4)
+            if not is_closed:
+                os.close(reader)
+            assert daemon.wait(30) == 1 and commands() == ["restore a"]
+
+# A second daemon leaves the first alone, even with a bad layout.
+new_farm()
+with started(stderr=subprocess.DEVNULL):
+    withhold_a()
+    spoil_layout()
+    with started(stderr=subprocess.DEVNULL) as second:
+        assert second.wait(30) == 1
+    assert commands() == [] and uses() == ["withheld", "in_use"]
