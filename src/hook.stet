@@ -35,8 +35,9 @@ pub fn Hook.start(edit self, job: Job) {
   }
 
   // The program is started once, and watched as this job, with the time limit. Its arguments are
-  // only tested.
-  claim exec.start.calls.size == 1
+  // only tested. The only other start is its recorder's, which is detached.
+  claim exec.start.calls.size == 1 + exec.start_detached.calls.size
+  claim exec.start_detached.calls.size <= 1
   claim any Children<Job>.add(_, key, _, limit, _) returned _ { key == job and limit == @timeout }
 
   // A command that's cut short loses all that it started, which could otherwise withhold the link
