@@ -16,8 +16,6 @@
   their reports. The price is that a restart restores each withheld link for a short while.
 - **What if a monitor falls silent?** The spec gives no reporting interval, so its last report stands
   until the daemon restarts.
-- **Should a start that fails restore links first?** It doesn't. After a crash, a mistake in the
-  layout or a socket that can't be made exits with 1, and links stay withheld until a start succeeds.
 - **Should a missing state.json restore every link?** We take it for a first start. So if it's lost
   between a crash and the restart, withheld links are forgotten. The alternative runs a restore for
   every link at the first start too.
@@ -37,7 +35,7 @@
    at most `--max-hold` after its last drop, and then rule 7 applies.
 4. A restart neither forgives a penalty nor stops it from fading.
 5. No link is left withheld and forgotten, whether the command fails, the disk fills or the power
-   goes.
+   goes, and whatever becomes of the log, the saved state or a start.
 6. If a withheld link stays steady, its restore falls due by the time that the status gave.
 7. A restore that's due only waits for the command that's running, and for at most one restore of each
    other link that's out of use. So if N links are out of use, itself included, it has ended within
@@ -48,6 +46,7 @@
    retried, one withhold gets a turn, or one restore of a link that has left the layout.
 9. Printing never makes a command fail or wait, and never kills a service that it leaves running,
    whatever has become of the daemon's output.
+10. A start that fails never withholds a link, forgives a penalty or disturbs a running daemon.
 
 ## Other rules
 - A link's first report ever is never a drop, even if it says down. After a restart, down is a drop
@@ -73,6 +72,8 @@
   succeeds. That waits until no link in the layout is due one, or for a turn under rule 8, and goes
   before any withhold. Its failure doesn't change the exit code.
 - A stopping daemon tries each restore once. If one fails it exits with 1, and the next run retries.
+- A start that fails doesn't change state.json, so the next start restores the same links again, even
+  those whose restores worked. A signal doesn't cut its restores short.
 - If nobody reads the log, the daemon keeps 1 MB of lines and drops the rest, and later says how many.
   A stop then restores links as usual, but takes up to 20 s more to exit.
 - If `calm record` can't be started, the command still runs, and all its output is lost.

@@ -84,6 +84,10 @@ Send the line `LINK up`, `LINK down` or `status`, and read a line back: `ok`, `e
 layout. Have it restarted after a crash, since links stay withheld until then, and keep `--state` on
 a disk that outlasts a reboot. Exit codes are 1 for a failure and 2 for a wrong command line.
 
+**A start that fails** gives its error, tries once to restore each link that the saved state says may
+be withheld, and exits with 1. It keeps every penalty, and the next start tries those restores again.
+It runs no command if another daemon is using the state, or if there's no readable saved state.
+
 ## How sure it is
 
 The numbers are those of the rules in NOTES.md.
@@ -119,6 +123,9 @@ The numbers are those of the rules in NOTES.md.
   perhaps withheld has succeeded. A run that reads a snapshot knows of every link that's marked in
   it, even one that has left the layout. A damaged file marks every link in the layout. A stop only
   succeeds if all of those are in use.
+- **A failed start restores links, and does no harm (5, 10).** It withholds nothing and saves no
+  penalty. If it gets the state's lock and reads a snapshot, it starts a restore of each link that's
+  marked there, and otherwise it starts no command.
 
 The proofs that add times together are for times within 1,000 years. None says that the daemon can't
 crash or hang.
@@ -132,6 +139,7 @@ crash or hang.
 - That each change is saved before a report is answered `ok`, that a fading penalty is saved every
   five minutes, and that a save outlasts a power cut.
 - That failing restores give way (8), and that a link which has left the layout gets its restore.
+- That a failed start tries each restore just once, and waits for it.
 - Reading the options, the layout, the clocks and the socket's lines.
 - That a log which nobody reads doesn't hold up the daemon, that printing harms no command or
   service, and that a failing command's last words are logged.

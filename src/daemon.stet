@@ -1,5 +1,4 @@
 // The event loop, which owns all the state.
-import error
 import sockets { SignalQueue }
 import tasks
 import unix { SignalKind }
@@ -24,6 +23,18 @@ const checkpoint_interval = 5m
 const at_once: Uptime = 0s
 
 pub data Options { policy: Policy, socket: Path, folder: Path }
+
+// The only way for a daemon to fail once it has started.
+pub type UncleanStop = withheld(count: Int) | unsaved
+
+UncleanStop is Shown {
+  fn text(self) -> LogLine {
+    match self {
+      :withheld(count) => "{count} of the links may still be withheld"
+      :unsaved => "the penalties couldn't be saved"
+    }
+  }
+}
 
 type Daemon {
   policy: Policy,
@@ -59,6 +70,10 @@ pub fn run(entries: [layout.Entry], options: Options, take command: Hook, signal
   proved require entries.all_distinct(entry => entry.name), command.held.is_empty()
   claim never uses Hook.start except [Daemon.start_next_step, Daemon.restore_all]
   claim if succeeds { Daemon.restore_all returned _ }
+  claim if fails UncleanStop { Daemon.restore_all called }
+
+  // A start that fails has run no command, and saved no penalty.
+  claim if fails and not fails UncleanStop { Hook.start never called and Store.save never called }
 
   var daemon = Daemon(entries, options, command)
   monitors = Callers.listen(options.socket)
@@ -315,11 +330,8 @@ fn Daemon.restore_all(edit self) {
 
   is_saved = @save()
   count = @mesh.count(link => link.service is not :in_use)
-  if count > 0 {
-    fail error.other("{count} of the links may still be withheld")
-  }
-
-  if not is_saved { fail error.other("the penalties couldn't be saved") }
+  if count > 0 { fail UncleanStop.withheld(count) }
+  if not is_saved { fail UncleanStop.unsaved }
 }
 
 fn Daemon.take_reports(edit self, batch: Batch) {

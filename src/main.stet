@@ -8,13 +8,14 @@ import serving
 import sockets
 import tasks
 import ./client
-import ./daemon
+import ./daemon { UncleanStop }
 import ./detours { cuts_nobody_off }
 import ./hook { Hook }
 import ./layout
 import ./links { State }
 import ./penalty { Period, Policy, Threshold, usual_policy }
 import ./recorder
+import ./recovery
 import ./status
 import ./store { Store }
 
@@ -84,9 +85,16 @@ fn keep_log_from_blocking() {
   _ = tasks.sleep(forever)
 }
 
-fn run_daemon(entries: [layout.Entry], options: Serve, signals: sockets.SignalQueue) {
-  proved require entries.all_distinct(entry => entry.name)
+// Runs work that has links to restore, so neither a signal nor the log may end it or hold it up.
+fn undisturbed<E>(work: fn(sockets.SignalQueue) fails E) {
+  sockets.receive_signals(
+    [:term, :int, :hup],
+    signals => tasks.cancel_when(() => work(signals), keep_log_from_blocking),
+  )
+}
 
+fn run_daemon(options: Serve) {
+  entries = layout.parse(io.read_text(options.layout.path()))
   policy = Policy {
     half_life: options.half_life,
     withhold_at: options.withhold_at,
@@ -100,15 +108,32 @@ fn run_daemon(entries: [layout.Entry], options: Serve, signals: sockets.SignalQu
     folder: options.state.path(),
   }
 
-  tasks.cancel_when(
-    () => daemon.run(entries, daemon_options, Hook(options.run, options.timeout), signals),
-    keep_log_from_blocking,
+  undisturbed(
+    signals => daemon.run(entries, daemon_options, Hook(options.run, options.timeout), signals)
   )
 }
 
-fn serve(options: Serve) {
-  entries = layout.parse(io.read_text(options.layout.path()))
-  sockets.receive_signals([:term, :int, :hup], signals => run_daemon(entries, options, signals))
+fn give_up(options: Serve, problem: LogLine) {
+  undisturbed(_ => {
+    Log.line("calm: {problem}")
+    recovery.restore_withheld(options.state.path(), Hook(options.run, options.timeout))
+  })
+}
+
+fn serve(options: Serve) -> u8 {
+  // Either the daemon ran until it was stopped, or its start failed and links were seen to.
+  claim daemon.run returned _
+    or daemon.run failed UncleanStop
+    or (recovery.restore_withheld called and result == 1)
+
+  run_daemon(options) catch e {
+    if e is UncleanStop(problem) { return io.report(1, "calm: {problem}") }
+
+    give_up(options, "{e}")
+    return 1
+  }
+
+  0
 }
 
 fn print_status(options: Status) {
@@ -116,17 +141,18 @@ fn print_status(options: Status) {
   io.write_stdout(if options.json { "{json.encode(rows)}\n" } else { status.as_table(rows) })
 }
 
-fn run(command: Calm) {
+fn run(command: Calm) -> u8 {
   match command {
-    :serve(options) => serve(options)
+    :serve(options) => return serve(options)
     :report(options) => client.report(options.socket.path(), options.link, options.state)
     :status(options) => print_status(options)
     :record => recorder.record()
   }
+
+  0
 }
 
 fn main() -> u8 {
   command = cli.read<Calm>("calm") catch e { return cli.report(e) }
-  run(command) catch e { return io.report(1, "calm: {e}") }
-  0
+  run(command) catch e { io.report(1, "calm: {e}") }
 }

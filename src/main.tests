@@ -642,11 +642,12 @@ test "a start with a bad layout restores the withheld link, and keeps its penalt
   })
 }
 
-fn block_socket() {
+// Puts a folder where the socket should be, or takes it away.
+fn block_socket(is_blocked: Bool = true) {
   main_host().run_function(() => {
     {
       io.remove("calm.sock")
-      io.make_folders("calm.sock")
+      if is_blocked { io.make_folders("calm.sock") }
     } catch e {
       panic("{e}")
     }
@@ -661,7 +662,7 @@ test "a restore that fails in a failed start is tried again by the next" {
     expect run_command(serve_command).exit_code == 1
     expect commands() == "withhold a, restore a"
 
-    remove_file("calm.sock")
+    block_socket(false)
     _ = start_daemon()
     expect commands() == "withhold a, restore a, restore a"
   })

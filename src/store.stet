@@ -14,15 +14,24 @@ pub data Loaded {
   abandoned: List<Text> = [],  // links that may be withheld, and are no longer in the layout
 }
 
-pub fn Store.open(folder: Path) -> Store {
-  io.make_folders(folder)
+// The system releases the lock however this process ends, so it's never left stale.
+pub fn lock(folder: Path) -> io.Lock {
+  claim if succeeds { io.lock returned _ }
 
-  // The system releases the lock however this process ends, so it's never left stale.
-  lock = io.lock("{folder}/", 0s) catch io.Error { reason: :busy, .. } {
+  io.lock("{folder}/", 0s) catch io.Error { reason: :busy, .. } {
     fail error.other("another daemon is using {folder.display()}")
   }
+}
 
-  Store { folder, boot_id: clocks.boot_id(), _lock: lock }
+// Returns none if state.json is missing, damaged or can't be read.
+pub fn read_snapshot(folder: Path) -> Snapshot? {
+  file = io.read("{folder}/state.json") catch _ { return none }
+  Snapshot.decode(file)
+}
+
+pub fn Store.open(folder: Path) -> Store {
+  io.make_folders(folder)
+  Store { folder, _lock: lock(folder), boot_id: clocks.boot_id() }
 }
 
 pub fn Store.load(self, entries: [layout.Entry]) -> Loaded {
