@@ -40,3 +40,20 @@ with started(stderr=subprocess.DEVNULL):
     with started(stderr=subprocess.DEVNULL) as second:
         assert second.wait(30) == 1
     assert commands() == [] and uses() == ["withheld", "in_use"]
+
+# A command that could never be run is refused at once, by name.
+for run in ["./nothing", "nothing", "./plain", "./folder", "state/route", "./shortcut"]:
+    new_farm()
+    os.mkdir("state")
+    os.mkdir("folder")
+    write("plain", read("route"))
+    write("state/route", read("route"), 0o755)
+    os.symlink("state/route", "shortcut")
+    with started(run=run, stderr=subprocess.PIPE, text=True) as daemon:
+        error = daemon.communicate(timeout=10)[1].splitlines()[-1]
+        assert daemon.returncode == 1 and error.startswith("calm: ") and run in error
+        assert commands() == []
+
+new_farm()
+with started(run="echo", stdout=subprocess.DEVNULL, stderr=subprocess.DEVNULL):
+    withhold_a()
