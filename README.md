@@ -56,7 +56,8 @@ stopped.
 **Your command** (`--run PROGRAM`) is run as `PROGRAM withhold LINK` or `PROGRAM restore LINK`. It
 should exit with 0 once that's so, even if it was so already. One that fails or takes too long is
 due again 5 seconds later. Withhold a link by taking it out of the routing, and leave its radio on
-for the monitor to see. Keep the command outside the `--state` folder, or it won't be run.
+for the monitor to see. It may be a bare name on the PATH. The daemon refuses to start if it's
+missing, isn't executable or lies in the `--state` folder. A script's `#!` line isn't checked.
 
 **What your command prints,** on either of its outputs, goes to a `calm record` process that keeps
 the last 4,096 bytes. When the command ends, those go to the log (standard error) if it failed, and

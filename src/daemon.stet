@@ -75,6 +75,7 @@ pub fn run(entries: [layout.Entry], options: Options, take command: Hook, signal
   // A start that fails has run no command, and saved no penalty.
   claim if fails and not fails UncleanStop { Hook.start never called and Store.save never called }
 
+  command.check_program()
   var daemon = Daemon(entries, options, command)
   monitors = Callers.listen(options.socket)
   daemon.serve(monitors, signals)

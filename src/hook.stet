@@ -2,6 +2,7 @@
 // at a time, since it may well edit a file that all the links share.
 import children { Children }
 import cli
+import error
 import exec { any_argument }
 import io
 import system
@@ -24,6 +25,20 @@ pub data Outcome { job: Job, is_done: Bool }
 
 pub fn Hook.new(program: cli.Setting, timeout: Duration) -> Hook {
   Hook { program, timeout, running: Children<Job>.new(max_queued_bytes: 0), recorder: Recorder() }
+}
+
+// Fails if the program could never be started. The limits deny one that the daemon could overwrite.
+pub fn Hook.check_program(self) {
+  program = @program.setting()
+  exec.check_exists("{program}") catch problem {
+    hint: LogLine = if problem is :denied {
+      ". It has to be an executable file outside the --state folder"
+    } else {
+      ""
+    }
+
+    fail error.other("can't run {@program.text()}: {problem}{hint}")
+  }
 }
 
 pub fn Hook.is_busy(self) -> Bool { not @running.is_empty() }
