@@ -474,6 +474,23 @@ test "a damaged state file is set aside, and every link is restored" {
   })
 }
 
+test "a start with no saved state restores every link once, and reports no damage" {
+  with_village(() => {
+    start_with_a_withheld().signal(:kill)
+    remove_file("state/state.json")
+    process = start_daemon()
+    restored = "withhold a, restore a, restore b, restore c, restore spur"
+    expect commands() == restored
+    expect all_rows().all(found => found.use is :in_use and found.penalty == 0)
+    expect read_file("state/damaged.json") is none and not process.stderr().contains("damaged")
+
+    process.signal(:term)
+    expect process.wait_for_exit(1s) == 0
+    _ = start_daemon()
+    expect commands() == restored
+  })
+}
+
 test "a withheld link that leaves the layout is tried at each start until it's restored" {
   with_village(() => {
     start_with_a_withheld().signal(:kill)
