@@ -752,7 +752,7 @@ test "a start that fails runs no command without a sound command line and saved 
   })
 }
 
-type Ending = stop | crash | power_cut
+type Ending = stop | crash | power_cut | crash_and_lost_state
 
 type Weather =
   | gust(Name)
@@ -787,7 +787,7 @@ fn end_run(process: HostProcess, ending: Ending) {
   Village.note_stop()
   match ending {
     :stop => process.signal(:term)
-    :crash => process.signal(:kill)
+    :crash | :crash_and_lost_state => process.signal(:kill)
     :power_cut => power_loss()
   }
 
@@ -796,6 +796,11 @@ fn end_run(process: HostProcess, ending: Ending) {
     expect exit_code == 1 or (exit_code == 0 and not Village.is_any_held())
   } else {
     Village.note_kill(Clock.now())
+  }
+
+  if ending is :crash_and_lost_state {
+    remove_file("state/state.json")
+    Village.note_lost_state()
   }
 }
 
@@ -856,5 +861,14 @@ test "the daemon keeps the rules when retries have to give way"
   var season = List<Weather>()
   for link in Name.all[..4] { season.extend([:gust(link), :temper(link, :hanging)]) }
   season.extend([:calm(50), :gust(:e), :calm(10), :report(:f, :down), :calm(10)])
+  live_through(season)
+}
+
+test "the daemon keeps the rules when its state is lost" (tempers: [Temper; 6])
+    with Village = Model([Wiring { from: 0, step: 0, temper: :quick }; 6]) {
+  set_time_limit(120s)
+  var season: List<Weather> = [:gust(:a), :gust(:b)]
+  for at, link in Name.all { season.push(:temper(link, tempers[at])) }
+  season.extend([:restart(:crash_and_lost_state, 0, :a), :calm(15), :gust(:a), :gust(:c)])
   live_through(season)
 }

@@ -46,7 +46,7 @@ pub fn Store.load(self, entries: [layout.Entry]) -> Loaded {
     }
   }
 
-  // A sound file is resumed, and a damaged one leaves every link to be restored.
+  // A sound file is resumed, and anything else leaves every link to be restored.
   claim after io.read(_, _) returned file { Snapshot.decode(file) called }
   claim if succeeds {
     Snapshot.decode never returned some(_)
@@ -56,7 +56,7 @@ pub fn Store.load(self, entries: [layout.Entry]) -> Loaded {
         and result.abandoned == snapshot.abandoned(entries))
   }
 
-  claim if succeeds and Snapshot.decode returned none {
+  claim if succeeds and Snapshot.decode never returned some(_) {
     every link in result.mesh { link.service is :unsure }
   }
 

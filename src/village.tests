@@ -118,6 +118,7 @@ pub shared port Village = Model {
   note_answer,
   note_stop,
   note_kill,
+  note_lost_state,
   check_status,
   check_not_idle,
   start_command,
@@ -176,6 +177,19 @@ pub fn Model.note_stop(edit self) {
 
 // A command dies with the daemon.
 pub fn Model.note_kill(edit self, now: Moment) { @busy_until = now }
+
+// Any link may be withheld for all that the daemon knows, and its next report can't be a drop.
+pub fn Model.note_lost_state(edit self) {
+  for edit radio in @radios {
+    radio = Radio {
+      from: radio.from,
+      to: radio.to,
+      temper: radio.temper,
+      is_up: false,
+      is_held: true,
+    }
+  }
+}
 
 pub fn Model.check_status(edit self, link: Name, penalty: Int, returns: Moment?, now: Moment) {
   edit radio = @radios[Int(link)]
