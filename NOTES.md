@@ -16,9 +16,6 @@
   their reports. The price is that a restart restores each withheld link for a short while.
 - **What if a monitor falls silent?** The spec gives no reporting interval, so its last report stands
   until the daemon restarts.
-- **Should a missing state.json restore every link?** We take it for a first start. So if it's lost
-  between a crash and the restart, withheld links are forgotten. The alternative runs a restore for
-  every link at the first start too.
 - **Should a reboot trust the date?** It does. If the last save had a date that was far too early,
   and the next start has the right one, penalties are forgiven. Counting only the time since the boot
   would stop them fading while the machine is off.
@@ -67,6 +64,8 @@
   up to five minutes before that.
 - A damaged state.json is copied to damaged.json, its penalties are lost, and every link in the
   layout is restored.
+- A link that leaves the layout while the saved state is lost or damaged can't be known, and isn't
+  restored.
 - A link that leaves the layout loses its penalty.
 - A link that leaves the layout while it may be withheld gets one restore in each run, until one
   succeeds. That waits until no link in the layout is due one, or for a turn under rule 8, and goes

@@ -31,6 +31,10 @@ kill $!
 ```
 
 ```text
+restore north
+restore ridge
+restore river
+restore lane
 withhold ridge
 LINK   STATE  PENALTY  USE                   RETURNS
 north  up           0  in use
@@ -40,8 +44,8 @@ lane   up        2998  flapping, but needed
 restore ridge
 ```
 
-Both links flapped, but the lane is the farm's only one. The ridge came back because the daemon was
-stopped.
+The daemon had no saved state, so it began by restoring every link. Two links flapped, but the lane
+is the farm's only one. The ridge came back because the daemon was stopped.
 
 ## Running it
 
@@ -85,6 +89,9 @@ Send the line `LINK up`, `LINK down` or `status`, and read a line back: `ok`, `e
 layout. Have it restarted after a crash, since links stay withheld until then, and keep `--state` on
 a disk that outlasts a reboot. Exit codes are 1 for a failure and 2 for a wrong command line.
 
+**A start with no saved state** restores every link in the layout, since a first start can't be told
+from one whose state.json was lost. Any penalties are lost then.
+
 **A start that fails** gives its error, tries once to restore each link that the saved state says may
 be withheld, and exits with 1. It keeps every penalty, and the next start tries those restores again.
 It runs no command if another daemon is using the state, or if there's no readable saved state.
@@ -122,8 +129,8 @@ The numbers are those of the rules in NOTES.md.
   date, or the time since the boot if that's more, so a wrong date can forgive a penalty.
 - **No withheld link is forgotten (5).** A withhold only starts once a save that marks the link as
   perhaps withheld has succeeded. A run that reads a snapshot knows of every link that's marked in
-  it, even one that has left the layout. A damaged file marks every link in the layout. A stop only
-  succeeds if all of those are in use.
+  it, even one that has left the layout. A missing or damaged file marks every link in the layout. A
+  stop only succeeds if all of those are in use.
 - **A failed start restores links, and does no harm (5, 10).** It withholds nothing and saves no
   penalty. If it gets the state's lock and reads a snapshot, it starts a restore of each link that's
   marked there, and otherwise it starts no command.

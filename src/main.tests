@@ -21,9 +21,15 @@ fn run_program(name: Str) -> u8 {
   if name == "route" { route() } else { main() }
 }
 
+// What a daemon leaves if nothing has happened. Without it, a start restores every link.
+fn blank_state() -> Text {
+  json.encode(saved.Snapshot.of([], [], Stamp { boot_id: "1", uptime: 0s, date: Moment.epoch() }))
+}
+
 fn with_village(scene: fn()) {
   files: [(Str, [u8])] = [("layout", ring_with_spur), (boot_id_file, "1")]
   scenarios.run(main, autostart: false, files: files, other_programs: run_program, () => {
+    write_file("state/state.json", blank_state())
     Exec.register("route", Script {})
     scene()
   })
@@ -836,6 +842,7 @@ fn live_through(season: [Weather]) {
   files: [(Str, [u8])] = [(boot_id_file, "1")]
   scenarios.run(main, autostart: false, files: files, other_programs: run_program, () => {
     write_file("layout", Village.layout(:a))
+    write_file("state/state.json", blank_state())
     var process = start_daemon(serve_options)
     endure(edit process, :roll_call)
     for weather in season { endure(edit process, weather) }

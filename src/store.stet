@@ -14,6 +14,11 @@ pub data Loaded {
   abandoned: List<Text> = [],  // links that may be withheld, and are no longer in the layout
 }
 
+// With no snapshot to go by, any link may be withheld.
+fn Loaded.unknown(entries: [layout.Entry]) -> Loaded {
+  Loaded { mesh: entries.map(entry => Link { ..Link.of(entry), service: :unsure }) }
+}
+
 // The system releases the lock however this process ends, so it's never left stale.
 pub fn lock(folder: Path) -> io.Lock {
   claim if succeeds { io.lock returned _ }
@@ -65,8 +70,9 @@ pub fn Store.load(self, entries: [layout.Entry]) -> Loaded {
     every io.read(_, _) failed problem { problem.reason is :missing }
   }
 
+  // A first start can't be told from one whose file was lost while links were withheld.
   file = io.read("{@folder}/state.json") catch io.Error { reason: :missing, .. } {
-    return Loaded { mesh: entries.map(entry => Link.of(entry)) }
+    return Loaded.unknown(entries)
   }
 
   if Snapshot.decode(file) is some(snapshot) {
@@ -77,7 +83,7 @@ pub fn Store.load(self, entries: [layout.Entry]) -> Loaded {
   // Refusing to start would leave links withheld until somebody came to mend the file.
   Log.line("state.json is damaged, so its penalties are lost and every link will be restored")
   io.save("{@folder}/damaged.json", file) catch e { Log.line("couldn't keep a copy of it: {e}") }
-  Loaded { mesh: entries.map(entry => Link { ..Link.of(entry), service: :unsure }) }
+  Loaded.unknown(entries)
 }
 
 pub fn Store.save(self, mesh: [Link], abandoned: [Text]) {

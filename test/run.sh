@@ -47,8 +47,11 @@ expect_commands() {
 
 trap 'kill -9 $daemon 2> /dev/null || true' EXIT
 
-# A link in the ring is withheld, and the farm's only link isn't.
+# With no saved state, any link may have been left withheld.
 start
+expect_commands 'restore a,restore b,restore c,restore spur'
+
+# A link in the ring is withheld, and the farm's only link isn't.
 report_all_up
 flap spur
 flap a

@@ -17,7 +17,7 @@ with open("layout", "w") as layout:
     for name, (a, b) in links.items():
         layout.write(f"{name} {a[0]},{a[1]} {b[0]},{b[1]}\n")
 with open("route", "w") as route:
-    route.write('#!/bin/sh\nif [ "$1" = withhold ]; then : > "held/$2"; else rm "held/$2"; fi\n')
+    route.write('#!/bin/sh\nif [ "$1" = withhold ]; then : > "held/$2"; else rm -f "held/$2"; fi\n')
 os.chmod("route", 0o755)
 os.mkdir("held")
 

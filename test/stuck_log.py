@@ -8,7 +8,7 @@ import time
 with open("layout", "w") as layout:
     layout.write("a hall farm\nb hall farm\nspur farm barn\n")
 with open("route", "w") as route:
-    route.write('#!/bin/sh\nif [ "$1" = withhold ]; then : > "held/$2"; else rm "held/$2"; fi\n')
+    route.write('#!/bin/sh\nif [ "$1" = withhold ]; then : > "held/$2"; else rm -f "held/$2"; fi\n')
 os.chmod("route", 0o755)
 os.mkdir("held")
 
