@@ -19,8 +19,6 @@
 - **Should a reboot trust the date?** It does. If the last save had a date that was far too early,
   and the next start has the right one, penalties are forgiven. Counting only the time since the boot
   would stop them fading while the machine is off.
-- **Should idle callers make room for new ones?** They don't, so 512 open connections shut out further
-  reports until one closes, which takes ten minutes if it's idle.
 - **Should a link whose withhold failed have a return time?** It has none, though a withhold that timed
   out may have taken effect. It's restored when a withheld one would be.
 
@@ -76,5 +74,6 @@
 - If nobody reads the log, the daemon keeps 1 MB of lines and drops the rest, and later says how many.
   A stop then restores links as usual, but takes up to 20 s more to exit.
 - If `calm record` can't be started, the command still runs, and all its output is lost.
-- The daemon serves 512 connections at once. It closes one that's idle for ten minutes, or that
-  leaves its replies unread. A status may reflect reports sent just after it on the same connection.
+- The daemon serves 512 connections at once. One more displaces the caller that has sent nothing for
+  longest. It also closes one that's idle for ten minutes, or that leaves its replies unread. A status
+  may reflect reports sent just after it on the same connection.

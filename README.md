@@ -83,7 +83,8 @@ since after a restart no link is relied on as a way round until it's reported up
 
 **The socket** can be used directly, by anyone who may write to it. The daemon's umask sets its mode.
 Send the line `LINK up`, `LINK down` or `status`, and read a line back: `ok`, `error MESSAGE`, or for
-`status`, `ok` and the JSON that `calm status --json` prints.
+`status`, `ok` and the JSON that `calm status --json` prints. If 512 connections are open, a new
+one displaces the one that has been idle longest.
 
 **SIGTERM, SIGINT or SIGHUP** restores every link and stops the daemon. Restart it to change the
 layout. Have it restarted after a crash, since links stay withheld until then, and keep `--state` on
@@ -148,6 +149,7 @@ crash or hang.
   five minutes, and that a save outlasts a power cut.
 - That failing restores give way (8), and that a link which has left the layout gets its restore.
 - That a failed start tries each restore just once, and waits for it.
+- That a new caller displaces the one that has been idle longest.
 - Reading the options, the layout, the clocks and the socket's lines.
 - That a log which nobody reads doesn't hold up the daemon, that printing harms no command or
   service, and that a failing command's last words are logged.

@@ -4,18 +4,22 @@ import net
 import streams { LineReader }
 import ./protocol { Reply, Request }
 
-// Idle connections are closed, so that leaked ones can't shut the monitors out for good.
+const place_count = 512
+
+// There's room for one more connection, so that a new caller can come in and displace another.
 const limits = conns.Limits {
   max_unsent_bytes: 1 << 20,
-  max_connections: 512,
+  max_connections: place_count + 1,
   idle_timeout: 10m,
   write_timeout: 30s,
 }
 
+type Caller { reader: LineReader, heard_at: MonotonicTime }
+
 pub type Callers {
   listener: net.Conn,
   connections: Conns<Int>,
-  readers: Map<Int, LineReader> = Map(),
+  callers: Map<Int, Caller> = Map(),
   accepted_count: Int = 0,
 }
 
@@ -32,15 +36,10 @@ pub fn Callers.wait(edit self) { @connections.wait_and_accept([@listener.id()]) 
 pub fn Callers.next(edit self) -> Batch? {
   while @connections.next() is some(event) {
     match take event {
-      :accepted(connection, _) => {
-        @accepted_count += 1
-        if @connections.add(@accepted_count, connection) {
-          @readers[@accepted_count] = LineReader.new(protocol.max_request_bytes)
-        }
-      }
+      :accepted(connection, _) => @admit(connection)
       :data(caller, bytes) => return @read(caller, bytes, is_last: false)
       :read_closed(caller) => return @read(caller, [], is_last: true)
-      :closed(caller, _) => _ = @readers.swap_remove(caller)
+      :closed(caller, _) => _ = @callers.swap_remove(caller)
       :writable(_) => {}
     }
   }
@@ -48,8 +47,23 @@ pub fn Callers.next(edit self) -> Batch? {
   none
 }
 
+fn Callers.admit(edit self, take connection: net.Conn) {
+  @accepted_count += 1
+  if not @connections.add(@accepted_count, connection) { return }
+
+  if @callers.size >= place_count
+      and @callers.keys().min_by(id => (@callers[id].heard_at, id)) is some(idlest) {
+    @connections.abort(idlest)
+  }
+
+  reader = LineReader.new(protocol.max_request_bytes)
+  @callers[@accepted_count] = Caller { reader, heard_at: Clock.monotonic() }
+}
+
 fn Callers.read(edit self, caller: Int, take bytes: List<u8>, is_last: Bool) -> Batch {
-  edit reader = @readers.get(caller) else panic("a caller has a reader until it's closed")
+  edit known = @callers.get(caller) else panic("a caller is known until it's closed")
+  known.heard_at = Clock.monotonic()
+  edit reader = known.reader
   var requests = List<Request>()
   loop {
     has_line = reader.next_from_buffer(edit bytes, is_last) catch _ {
