@@ -225,6 +225,28 @@ test "a flapping link is withheld, and returns when the status said" {
   })
 }
 
+test "a link whose withhold is running or has failed shows when it returns" {
+  with_village(() => {
+    Exec.register("route", Script { steps: [:sleep(24h)] }, ["withhold"])
+    _ = start_daemon("--timeout 1s")
+    report_all_up()
+    _ = converse(["a down\na up\n".repeat(3)])
+    returns_at = row("a").returns?.at else panic("a has no return time")
+    expect (returns_at - Clock.now() - 30m).abs() <= 1s
+
+    var uses = Set<status.Use>()
+    for _ in 0..40 {
+      wait(250ms)
+      found = row("a")
+      uses.add(found.use)
+      expect found.returns is some(expected) and (expected.at - returns_at).abs() <= 1s
+      expect row("b").returns is none
+    }
+
+    expect uses == Set.of([status.Use.changing, :withhold_failed])
+  })
+}
+
 test "the operator's own thresholds are the ones that count" {
   with_village(() => {
     _ = start_daemon("--withhold-at 1000 --restore-at 125 --half-life 1m")
