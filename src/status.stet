@@ -62,7 +62,8 @@ spec fn has_plausible_times(link: Link, policy: Policy, now: Uptime, date: Momen
 
 pub fn rows(mesh: [Link], policy: Policy, now: Uptime, date: Moment) -> List<Row> {
   claim result.size == mesh.size and every at, row in result {
-    row.link == mesh[at].name and (row.returns is not none) == (mesh[at].service is :withheld)
+    row.link == mesh[at].name
+      and (row.returns is not none) == (mesh[at].service is :withheld | :failed(:withhold, _))
   }
 
   // From either of the times that a row gives, the planner owes its link a restore.

@@ -30,6 +30,7 @@ data Radio {
   is_heard: Bool = false,  // by this run of the daemon
   drops: List<Moment> = [],
   is_held: Bool = false,  // from when a withhold starts until a restore succeeds
+  is_withholding: Bool = false,  // from when a withhold starts until a restore does, or a stop
   restore_failed_at: Moment = Moment.epoch(),
   promised_at: Moment? = none,    // the return time that a status has given since its last drop
   passed_by: List<Name>? = none,  // whose restores have started while its own was due
@@ -170,6 +171,7 @@ pub fn Model.note_answer(edit self) { @unanswered_drop = none }
 pub fn Model.note_stop(edit self) {
   for edit radio in @radios {
     radio.is_heard = false
+    radio.is_withholding = false
     radio.passed_by = none
     radio.may_give_way = false
   }
@@ -194,6 +196,7 @@ pub fn Model.note_lost_state(edit self) {
 pub fn Model.check_status(edit self, link: Name, penalty: Int, returns: Moment?, now: Moment) {
   edit radio = @radios[Int(link)]
   expect (F64(penalty) - radio.points(now)).abs() <= radio.margin()
+  if radio.is_withholding { expect returns is not none }
   radio.promised_at = radio.promised_at else returns
 }
 
@@ -225,6 +228,7 @@ fn Model.start_command(edit self, link: Name, is_restore: Bool, now: Moment) -> 
   edit radio = @radios[Int(link)]
   @busy_until = now + min(radio.temper.takes, timeout)
   radio.may_give_way = is_restore and not radio.temper.is_done
+  radio.is_withholding = not is_restore
   if not is_restore { radio.is_held = true }
   if is_restore and not radio.temper.is_done { radio.restore_failed_at = @busy_until }
   radio.temper
