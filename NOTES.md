@@ -19,8 +19,6 @@
 - **Should a reboot trust the date?** It does. If the last save had a date that was far too early,
   and the next start has the right one, penalties are forgiven. Counting only the time since the boot
   would stop them fading while the machine is off.
-- **Should a link whose withhold failed have a return time?** It has none, though a withhold that timed
-  out may have taken effect. It's restored when a withheld one would be.
 
 ## Rules that must always hold
 1. Nobody is cut off by a withheld link. A link is only withheld while working links that are in use
@@ -31,7 +29,8 @@
 4. A restart neither forgives a penalty nor stops it from fading.
 5. No link is left withheld and forgotten, whether the command fails, the disk fills or the power
    goes, and whatever becomes of the log, the saved state or a start.
-6. If a withheld link stays steady, its restore falls due by the time that the status gave.
+6. If a withheld link stays steady, its restore falls due by the time that the status gave. That
+   includes a link whose withhold is still running or has failed.
 7. A restore that's due only waits for the command that's running, and for at most one restore of each
    other link that's out of use. So if N links are out of use, itself included, it has ended within
    (N + 1) × (`--timeout` + 1 s), plus the time that the daemon spends planning, saving and logging. If it

@@ -121,9 +121,10 @@ The numbers are those of the rules in NOTES.md.
 - **The thresholds.** A drop only makes a steady link flap if its penalty reaches `--withhold-at`.
   One that reaches it, or that finds the link flapping, leaves it flapping until the time worked out
   for fading to `--restore-at`, or for `--max-hold` if that's less.
-- **The status (6).** Each link that's shown as withheld has a return time, from which its restore is
-  due unless it drops again. That's rounded up by less than a second. A link whose command is running
-  or has failed may be withheld too, and has no time.
+- **The status (6).** Each link that's withheld, or whose withhold is running or has failed, has a
+  return time, from which its restore is due unless it drops again. That's rounded up by less than a
+  second. A link whose restore is running or has failed may be withheld too, and has no time. Nor has
+  one that an earlier run left, until this run's first command for it.
 - **A restart keeps each saved penalty (4).** The file that's written reads back as the same snapshot,
   unless it has impossible numbers. Each link that's still in the layout gets its own penalty back,
   older by the time away. Within one boot, that time is exact. Across a reboot it's the change in the

@@ -231,7 +231,7 @@ fn Daemon.start_restore(edit self, at: Size) {
 // Returns whether it started.
 fn Daemon.start_withhold(edit self, at: Size) -> Bool {
   @plan_at = at_once
-  previous = replace(edit @mesh[at].service, :unsure)
+  previous = replace(edit @mesh[at].service, :withholding)
 
   // The next run has to know what to restore if this one is killed.
   if not @save() {

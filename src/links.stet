@@ -6,12 +6,13 @@ pub type State = up | down
 
 pub type Action = withhold | restore
 
-// What the operator's command has done to a link. In the last two cases, it may or may not be
+// What the operator's command has done to a link. In the last three cases, it may or may not be
 // withheld.
 pub type Service =
   | in_use
   | withheld
-  | unsure  // a command has begun, and we haven't seen it end
+  | withholding  // its withhold is running
+  | unsure       // its restore is running, or an earlier run may have left it withheld
   | failed(Action, retry_at: Uptime)
 
 pub const retry_delay = 5s

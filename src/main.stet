@@ -19,11 +19,11 @@ import ./recovery
 import ./status
 import ./store { Store }
 
-// A link is never withheld until the disk says that it may be.
+// A link is never withheld until the disk says that it may be, and the status knows of it.
 claim before Hook.start(_, job) {
   job.action is :restore
     or (last Store.save(_, mesh, _) returned _
-      and mesh.any(link => link.name == job.link and link.service is not :in_use))
+      and mesh.any(link => link.name == job.link and link.service is :withholding))
 }
 
 // A withhold only starts if other links, which are known to be up and in use, join the link's ends.

@@ -34,7 +34,7 @@ fn use_of(mesh: [Link], at: Size, policy: Policy, now: Uptime) -> Use {
     :in_use if mesh[at].penalty.is_flapping(policy, now) and not has_detour(mesh, at) => :needed
     :in_use => :in_use
     :withheld => :withheld
-    :unsure => :changing
+    :withholding | :unsure => :changing
     :failed(:withhold, _) => :withhold_failed
     :failed(:restore, _) => :restore_failed
   }
@@ -42,7 +42,8 @@ fn use_of(mesh: [Link], at: Size, policy: Policy, now: Uptime) -> Use {
 
 // Times are rounded up, so that a link is never promised too early.
 fn expected_return(link: Link, policy: Policy, now: Uptime, date: Moment) -> Return? {
-  if link.service is not :withheld { return none }
+  // A withhold may have taken effect even if it hasn't ended, or has failed.
+  if link.service is not :withheld | :withholding | :failed(:withhold, _) { return none }
 
   // A link can be overdue while another's command is running.
   left = max(link.penalty.steady_at(policy) - now, 0s)
@@ -63,7 +64,8 @@ spec fn has_plausible_times(link: Link, policy: Policy, now: Uptime, date: Momen
 pub fn rows(mesh: [Link], policy: Policy, now: Uptime, date: Moment) -> List<Row> {
   claim result.size == mesh.size and every at, row in result {
     row.link == mesh[at].name
-      and (row.returns is not none) == (mesh[at].service is :withheld | :failed(:withhold, _))
+      and (row.returns is not none)
+        == (mesh[at].service is :withheld | :withholding | :failed(:withhold, _))
   }
 
   // From either of the times that a row gives, the planner owes its link a restore.

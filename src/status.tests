@@ -15,6 +15,8 @@ test "the table shows what has become of each link" {
     Link { ..flapping("spur", :in_use), to: 2 },
     Link { ..flapping("slow", :unsure), reported: :down },
     flapping("stuck", :failed(:restore, 0s)),
+    flapping("going", :withholding),
+    flapping("hung", :failed(:withhold, 0s)),
   ]
   expect as_table(rows(mesh, usual_policy, 15m - 500ms, date)) == """
     LINK    STATE    PENALTY  USE                   RETURNS
@@ -24,6 +26,8 @@ test "the table shows what has become of each link" {
     spur    up          1501  flapping, but needed
     slow    down        1501  changing
     stuck   up          1501  restore failed
+    going   up          1501  changing              2027-01-15T08:15:01Z (in 15m 01s)
+    hung    up          1501  withhold failed       2027-01-15T08:15:01Z (in 15m 01s)
 
     """
 }

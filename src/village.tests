@@ -29,7 +29,7 @@ data Radio {
   is_up: Bool = true,
   is_heard: Bool = false,  // by this run of the daemon
   drops: List<Moment> = [],
-  is_held: Bool = false,  // from when a withhold starts until a restore succeeds
+  is_held: Bool = false,         // from when a withhold starts until a restore succeeds
   is_withholding: Bool = false,  // from when a withhold starts until a restore does, or a stop
   restore_failed_at: Moment = Moment.epoch(),
   promised_at: Moment? = none,    // the return time that a status has given since its last drop
