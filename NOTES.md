@@ -1,24 +1,7 @@
 # Notes
 
 ## Open questions
-- **Should the fixed limit and the status's time include the time that commands take?** We say that
-  `--max-hold` and the status give the time when a restore falls due, and rule 7 limits the wait
-  after that. A status that allowed for every command hanging would seldom be near the truth. To
-  shorten the wait, commands would have to be safe to run side by side.
-- **May a withhold go ahead of a restore that has failed?** We say yes, one for each round of retries
-  (rule 8), or two unreachable radios would stop every withhold. The price is that a household whose
-  link's restore has failed may wait for two more commands.
-- **Should a link stay withheld while the daemon is stopped?** We say no, since nothing would bring
-  it back if a household came to need it. A stopping daemon restores every link, and keeps the
-  penalties.
-- **Can reports from before a restart be trusted?** We say no, since a link may have dropped unheard.
-  A link only counts as a way round once this run has heard that it's up, so monitors have to repeat
-  their reports. The price is that a restart restores each withheld link for a short while.
-- **What if a monitor falls silent?** The spec gives no reporting interval, so its last report stands
-  until the daemon restarts.
-- **Should a reboot trust the date?** It does. If the last save had a date that was far too early,
-  and the next start has the right one, penalties are forgiven. Counting only the time since the boot
-  would stop them fading while the machine is off.
+None.
 
 ## Rules that must always hold
 1. Nobody is cut off by a withheld link. A link is only withheld while working links that are in use
@@ -43,6 +26,13 @@
 10. A start that fails never withholds a link, forgives a penalty or disturbs a running daemon.
 
 ## Other rules
+- `--max-hold` and RETURNS give the time when a restore falls due, and rule 7 limits the wait after
+  that.
+- A withhold may go ahead of a restore's retry, one for each round of retries (rule 8).
+- A stopping daemon restores every link, and keeps the penalties.
+- Reports from before a restart aren't relied on. A link only counts as a way round once this run has
+  heard that it's up, so a restart restores each withheld link for a short while.
+- A silent monitor's last report stands until the daemon restarts.
 - A link's first report ever is never a drop, even if it says down. After a restart, down is a drop
   if the link was up before. Staying down counts as steady.
 - A flapping link is withheld while it's down too, but only if it has a way round. Otherwise it's
@@ -56,9 +46,9 @@
   alone. Any other # is refused, since it may be part of a place's name, as in `house #2`.
 - A report is answered `ok` once it's saved. While the disk fails, reports are acted on but answered
   with an error, and links are restored but not withheld.
-- Setting the date doesn't move a penalty. Across a reboot, the time away goes by the date, and is at
-  least the time since the boot. A machine that loses its date may lose the time that it was off, and
-  up to five minutes before that.
+- Setting the date doesn't move a penalty. A reboot trusts the date: the time away goes by it, and is
+  at least the time since the boot. A machine that loses its date may lose the time that it was off,
+  and up to five minutes before that.
 - A damaged state.json is copied to damaged.json, its penalties are lost, and every link in the
   layout is restored.
 - A link that leaves the layout while the saved state is lost or damaged can't be known, and isn't

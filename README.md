@@ -167,4 +167,5 @@ Each start of a command checks that no other is still being watched, and panics 
 ### Not covered
 The daemon only knows what it's told, so a household can be cut off from when its way round drops
 until that's reported and the restore has run. A disk that hangs holds up the daemon, and a command
-that even SIGKILL can't end takes 10 s more to give up on.
+that even SIGKILL can't end takes 10 s more to give up on. A reboot trusts the date, so if the last
+save had one that was far too early, and the next start has the right one, penalties are forgiven.
