@@ -4,20 +4,11 @@ import net
 import streams { LineReader }
 import ./protocol { Reply, Request }
 
-const place_count = 512
-
-// There's room for one more connection, so that a new caller can come in and displace another.
-const limits = conns.Limits {
-  max_unsent_bytes: 1 << 20,
-  max_connections: place_count + 1,
-  idle_timeout: 10m,
-  write_timeout: 30s,
-}
-
 type Caller { reader: LineReader, heard_at: MonotonicTime }
 
 pub type Callers {
   listener: net.Conn,
+  place_count: Size,
   connections: Conns<Int>,
   callers: Map<Int, Caller> = Map(),
   accepted_count: Int = 0,
@@ -26,8 +17,16 @@ pub type Callers {
 // The requests that came from one caller in one read.
 pub data Batch { caller: Int, requests: List<Request>, is_last: Bool }
 
-pub fn Callers.listen(socket: Path) -> Callers {
-  Callers { listener: net.listen_at(socket), connections: Conns<Int>.new(limits) }
+pub fn Callers.listen(socket: Path, place_count: Size = 512) -> Callers {
+  // There's room for one more connection, so that a new caller can come in and displace another.
+  limits = conns.Limits {
+    max_unsent_bytes: 1 << 20,
+    max_connections: place_count + 1,
+    idle_timeout: 10m,
+    write_timeout: 30s,
+  }
+
+  Callers { listener: net.listen_at(socket), place_count, connections: Conns<Int>.new(limits) }
 }
 
 pub fn Callers.wait(edit self) { @connections.wait_and_accept([@listener.id()]) }
@@ -51,7 +50,7 @@ fn Callers.admit(edit self, take connection: net.Conn) {
   @accepted_count += 1
   if not @connections.add(@accepted_count, connection) { return }
 
-  if @callers.size >= place_count
+  if @callers.size >= @place_count
       and @callers.keys().min_by(id => (@callers[id].heard_at, id)) is some(idlest) {
     @connections.abort(idlest)
   }

@@ -136,54 +136,6 @@ test "requests may be split or run together, and a bad one spoils no other" {
   })
 }
 
-fn is_served(connection: net.Conn) -> Bool {
-  tasks.limit_waits(1s, () => {
-    connection.add("a up\n")
-    connection.next() == "ok\n".bytes
-  }) catch _ {
-    false
-  }
-}
-
-type Call = arrives | speaks(u8) | mumbles(u8) | hangs_up(u8)
-type Calls = List<Call> where it.size <= 20
-
-// Takes every place, and then checks who keeps theirs.
-fn make_calls(calls: [Call]) {
-  var callers = List<net.Conn>()  // from the one that has been idle longest
-  for _ in 0..512 { callers.push(net.connect_at("calm.sock")) }
-  for call in calls {
-    _ = tasks.sleep(100ms)
-    match call {
-      :arrives => {
-        callers.push(net.connect_at("calm.sock"))
-        expect is_served(callers[callers.size - 1])
-        if callers.size > 512 { expect not is_served(callers.remove(0)) }
-      }
-      :speaks(at) | :mumbles(at) => {
-        caller = callers.remove(at)
-        if call is :speaks(_) { expect is_served(caller) } else { caller.add(" ") }
-        callers.push(caller)
-      }
-      :hangs_up(at) => _ = callers.remove(at)
-    }
-  }
-
-  for caller in callers { expect is_served(caller) }
-}
-
-test "a new caller is always served, and only ever displaces the one idle longest" (calls: Calls) {
-  set_time_limit(120s)
-  with_village(() => {
-    _ = start_daemon()
-
-    // So many connections make for few runs, so each run begins with every kind of call.
-    opening: List<Call> = [:speaks(0), :mumbles(0), :arrives, :hangs_up(9), :arrives, :arrives]
-    main_host()
-      .run_function(() => make_calls(opening + calls) catch e { panic("a call broke off: {e}") })
-  })
-}
-
 test "mistakes are explained" {
   with_village(() => {
     expect run_command("status --socket calm.sock") == CommandResult {

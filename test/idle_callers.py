@@ -18,9 +18,12 @@ with started(stderr=subprocess.DEVNULL):
     subprocess.run([program, *"report --socket calm.sock b down".split()], timeout=2, check=True)
     wait_until(lambda: commands() == ["restore a"])
 
-    assert idle[0].recv(1) == b""
-    idle[-1].sendall(b"status\n")
-    assert idle[-1].makefile().readline().startswith("ok [")
+    # The last eight and the report each displaced one.
+    for connection in idle[:9]:
+        assert connection.recv(1) == b""
+    for connection in idle[9:]:
+        connection.sendall(b"status\n")
+        assert connection.makefile().readline().startswith("ok [")
 
 # Nor do callers that arrive in a crowd just behind it, while the daemon is busy.
 new_farm()
