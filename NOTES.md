@@ -16,9 +16,9 @@ None.
    includes a link whose withhold is still running or has failed.
 7. A restore that's due only waits for the command that's running, and for at most one restore of each
    other link that's out of use. So if N links are out of use, itself included, it has ended within
-   (N + 1) × (`--timeout` + 1 s), plus the time that the daemon spends planning, saving and logging. If it
-   failed, it falls due again 5 s later. That retry may also wait for one command under rule 8, and
-   for the restore that undoes it, which makes N + 3. A stop or a restart begins the wait afresh.
+   (N + 1) × (`--timeout` + 1 s), plus the time that the daemon spends planning, saving and logging.
+   If it failed, it falls due again 5 s later. That retry may also wait for one command under rule 8,
+   and for the restore that undoes it, which makes N + 3. A stop or a restart begins the wait afresh.
 8. Restores that keep failing don't shut out other work. After a restore fails, and before it's
    retried, one withhold gets a turn, or one restore of a link that has left the layout.
 9. Printing never makes a command fail or wait, and never kills a service that it leaves running,

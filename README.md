@@ -60,8 +60,8 @@ is the farm's only one. The ridge came back because the daemon was stopped.
 **Your command** (`--run PROGRAM`) is run as `PROGRAM withhold LINK` or `PROGRAM restore LINK`. It
 should exit with 0 once that's so, even if it was so already. One that fails or takes too long is
 due again 5 seconds later. Withhold a link by taking it out of the routing, and leave its radio on
-for the monitor to see. It may be a bare name on the PATH. The daemon refuses to start if it's
-missing, isn't executable or lies in the `--state` folder. A script's `#!` line isn't checked.
+for the monitor to see. The program may be a bare name on the PATH. The daemon refuses to start if
+it's missing, isn't executable or lies in the `--state` folder. A script's `#!` line isn't checked.
 
 **What your command prints,** on either of its outputs, goes to a `calm record` process that keeps
 the last 4,096 bytes. When the command ends, those go to the log (standard error) if it failed, and
@@ -75,8 +75,8 @@ loses its way round. Commands run one at a time, so it may then wait for the one
 for one restore of each other link that's out of use. If ten fall due together and each takes 1 s,
 the last is back 10 s after its RETURNS. At worst, with N links out of use, a steady link's restore
 has ended `--max-hold` + (N + 1) × (`--timeout` + 1 s) after its last drop, plus the time that the
-daemon spends planning, saving and logging. If it fails, its retry may wait for two commands more, so that
-restores which keep failing can't stop every withhold.
+daemon spends planning, saving and logging. If it fails, its retry may wait for two commands more,
+so that restores which keep failing can't stop every withhold.
 
 **Your monitors** run `calm report` at each change, and again every minute or so. The repeats matter,
 since after a restart no link is relied on as a way round until it's reported up.
@@ -133,9 +133,9 @@ The numbers are those of the rules in NOTES.md.
   perhaps withheld has succeeded. A run that reads a snapshot knows of every link that's marked in
   it, even one that has left the layout. A missing or damaged file marks every link in the layout. A
   stop only succeeds if all of those are in use.
-- **A failed start restores links, and does no harm (5, 10).** It withholds nothing and saves no
-  penalty. If it gets the state's lock and reads a snapshot, it starts a restore of each link that's
-  marked there, and otherwise it starts no command.
+- **A failed start restores links, and does no harm (5, 10).** It withholds nothing, saves no penalty
+  and exits with 1. It tries for the state's lock, and then for a snapshot. If it gets both, it starts
+  a restore of each link that's marked there, and otherwise it starts no command.
 
 The proofs that add times together are for times within 1,000 years. None says that the daemon can't
 crash or hang.
@@ -149,7 +149,8 @@ crash or hang.
 - That each change is saved before a report is answered `ok`, that a fading penalty is saved every
   five minutes, and that a save outlasts a power cut.
 - That failing restores give way (8), and that a link which has left the layout gets its restore.
-- That a failed start tries each restore just once, and waits for it.
+- That a failed start finds the saved snapshot, holds the lock to its end, and tries each restore just
+  once. That a `--run` which can't be run is refused.
 - That a new caller displaces the one that has been idle longest.
 - Reading the options, the layout, the clocks and the socket's lines.
 - That a log which nobody reads doesn't hold up the daemon, that printing harms no command or
@@ -157,9 +158,9 @@ crash or hang.
 - That the status which is printed comes from the daemon's current state.
 
 The whole daemon is run through drawn weather on drawn layouts of six links, with slow, failing and
-hanging commands, stops, kills and power cuts. A separate model (src/village.tests) judges it. Other
-simulated runs cover a full disk, a changed date or layout, and monitors that report at once. The
-scripts in test/ run the real program. A real reboot hasn't been tried.
+hanging commands, stops, kills, power cuts and lost state. A separate model (src/village.tests) judges
+it. Other simulated runs cover a full disk, a changed date or layout, failed starts, and monitors that
+report at once. The scripts in test/ run the real program. A real reboot hasn't been tried.
 
 ### Checked as it runs
 Each start of a command checks that no other is still being watched, and panics if one is.

@@ -9,6 +9,10 @@ pub fn restore_withheld(folder: Path, take command: Hook) {
   claim before Hook.start(_, job) { job.action is :restore and store.lock(folder) returned _ }
   claim never uses files except [files.read, store.lock, Hook.start]
 
+  // Only the lock can keep it from looking.
+  claim store.lock(folder) called
+  claim after store.lock returned _ { store.read_snapshot(folder) called }
+
   // It restores just the links that the saved state marks, whatever the layout says.
   claim before Hook.start(_, job) {
     last store.read_snapshot(folder) returned some(snapshot)
