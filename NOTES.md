@@ -6,7 +6,8 @@ None.
 ## Rules that must always hold
 1. Nobody is cut off by a withheld link. A link is only withheld while working links that are in use
    join its two ends, and its restore falls due as soon as they no longer do.
-2. Hearing the same thing twice costs a link nothing. Only a drop adds a penalty.
+2. Hearing the same thing twice costs a link nothing. Only a drop adds a penalty, and a monitor that
+   repeats itself never adds one, whatever other monitors say, and even across a restart.
 3. A link that stops dropping is back within a fixed limit, however bad it was: its restore falls due
    at most `--max-hold` after its last drop, and then rule 7 applies.
 4. A restart neither forgives a penalty nor stops it from fading.
@@ -24,36 +25,49 @@ None.
 9. Printing never makes a command fail or wait, and never kills a service that it leaves running,
    whatever has become of the daemon's output.
 10. A start that fails never withholds a link, forgives a penalty or disturbs a running daemon.
+11. No link is withheld, or left withheld, on the strength of an expired report, or of a link that any
+    monitor has down.
 
 ## Other rules
 - `--max-hold` and RETURNS give the time when a restore falls due, and rule 7 limits the wait after
   that.
 - A withhold may go ahead of a restore's retry, one for each round of retries (rule 8).
 - A stopping daemon restores every link, and keeps the penalties.
-- Reports from before a restart aren't relied on. A link only counts as a way round once this run has
-  heard that it's up, so a restart restores each withheld link for a short while.
-- A silent monitor's last report stands until the daemon restarts.
-- A link's first report ever is never a drop, even if it says down. After a restart, down is a drop
-  if the link was up before. Staying down counts as steady.
-- A flapping link is withheld while it's down too, but only if it has a way round. Otherwise it's
-  left ready for the moment that it comes up.
+- Ups don't outlast a restart, and only an up link is a way round, so a restart restores each withheld
+  link for a short while.
+- An up lasts for `--stale-after` from when the daemon read it, and has expired at that very moment.
+- A down stands until the same monitor says up, even across a restart. A down in an older saved state
+  is the unnamed monitor's.
+- A drop is a down for a link that no monitor had down, except as its first report ever. So up,
+  silent, down is one drop, and so is up, a restart, down. Staying down or silent counts as steady.
+- A flapping link is withheld while it's down or silent too, but only if it has a way round. Otherwise
+  it's left ready for the moment that it comes up.
+- The log names a link once each time that it goes silent, whether or not that calls for a restore.
+- A repeat that only renews an unexpired up, or repeats a down, writes nothing to the disk or the log,
+  unless it's the link's first report in this run.
+- A link keeps eight monitors at most, counting the unnamed one and an earlier run's downs. A ninth
+  displaces the one whose up is oldest, or is refused if all eight say down. A refused report counts
+  as never said: it doesn't end `unknown`, and the same down may be a drop later.
 - Of flapping links that could stand in for each other, the one with the highest penalty is withheld
   first. The one left in use isn't swapped for a calmer one while it's up.
 - A penalty has no ceiling, so a link that's restored by the limit may be withheld at its next drop.
 - A link's name is one word of at most 255 bytes, with no control character or #, and doesn't begin
-  with - or +. Links work both ways, and several may join the same two places.
+  with - or +. So is a monitor's, and `calm report` exits with 1 for a bad one.
+- Links work both ways, and several may join the same two places.
 - A comment in the layout is a line that begins with #, or the rest of a line from a # that stands
   alone. Any other # is refused, since it may be part of a place's name, as in `house #2`.
 - A report is answered `ok` once it's saved. While the disk fails, reports are acted on but answered
   with an error, and links are restored but not withheld.
-- Setting the date doesn't move a penalty. A reboot trusts the date: the time away goes by it, and is
-  at least the time since the boot. A machine that loses its date may lose the time that it was off,
-  and up to five minutes before that.
-- A damaged state.json is copied to damaged.json, its penalties are lost, and every link in the
-  layout is restored.
+- Setting the date doesn't move a penalty or an expiry. A reboot trusts the date: the time away goes
+  by it, and is at least the time since the boot. A machine that loses its date may lose the time that
+  it was off, and up to five minutes before that.
+- A damaged state.json is copied to damaged.json, its penalties and downs are lost, and every link in
+  the layout is restored.
+- A down that was lost with the saved state, or that couldn't be saved, is new to the next run, so its
+  repeat may be a drop.
 - A link that leaves the layout while the saved state is lost or damaged can't be known, and isn't
   restored.
-- A link that leaves the layout loses its penalty.
+- A link that leaves the layout loses its penalty and its downs.
 - A link that leaves the layout while it may be withheld gets one restore in each run, until one
   succeeds. That waits until no link in the layout is due one, or for a turn under rule 8, and goes
   before any withhold. Its failure doesn't change the exit code.
