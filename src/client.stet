@@ -4,9 +4,9 @@ import net
 import streams { LineReader }
 import system
 import tasks
-import ./links { State }
 import ./protocol { Reply }
 import ./status
+import ./words { State }
 
 const patience = 30s
 

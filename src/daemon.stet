@@ -6,12 +6,13 @@ import ./callers { Batch, Callers }
 import ./clocks
 import ./hook { Hook, Job, Outcome }
 import ./layout
-import ./links { Link, Service, State, retry_delay }
+import ./links { Link, Service, retry_delay }
 import ./penalty { Policy, Uptime }
 import ./plan { is_any_restore_owed, is_owed_restore }
 import ./protocol { Reply, Request }
 import ./status
 import ./store { Loaded, Store }
+import ./words { State }
 
 // Waits stand still while the machine is suspended, and penalties don't.
 const longest_wait = 1m
@@ -355,7 +356,7 @@ fn Daemon.take_reports(edit self, batch: Batch) {
 fn Daemon.hear(edit self, at: Size, state: State) {
   // The link hears the report once, and any change is planned on and saved.
   claim Link.hear.calls.size == 1
-  claim before Link.hear(link, heard, policy, time) {
+  claim before Link.hear(link, _, heard, policy, time) {
     (old @mesh).get(at) == link
       and heard == state
       and policy == old @policy
@@ -368,7 +369,7 @@ fn Daemon.hear(edit self, at: Size, state: State) {
 
   now = clocks.uptime()
   edit link = @mesh[at]
-  if not link.hear(state, @policy, now) { return }
+  if not link.hear(none, state, @policy, now) { return }
 
   Log.line("{link.name}: {state.name}, penalty {link.penalty.points(@policy, now)}")
   (@plan_at, @save_at) = (at_once, at_once)

@@ -15,7 +15,7 @@ pub spec fn has_way_out(places: List<Place>, mesh: [Link], without: Int) -> Bool
     at != without
       and leads_out(mesh[at], places)
       and mesh[at].is_heard
-      and mesh[at].reported == :up
+      and mesh[at].reported() == :up
       and mesh[at].service is :in_use
   }
 }

@@ -1,6 +1,6 @@
-fn working(text: Str) -> List<Link> {
-  layout.parse(text).map(entry => Link { ..Link.of(entry), reported: :up, is_heard: true })
-}
+import ./samples { told }
+
+fn working(text: Str) -> List<Link> { layout.parse(text).map(entry => told(Link.of(entry), :up)) }
 
 const ring_with_spur = "a hall hill\nb hill mill\nc mill hall\nspur mill farm"
 
@@ -16,7 +16,7 @@ test "a second link between the same places is a detour" {
 test "a detour can't use a link that's down, unheard or perhaps withheld" {
   var mesh = working(ring_with_spur)
   mesh[1] = each(
-    Link { ..mesh[1], reported: :down },
+    told(mesh[1], :down),
     Link { ..mesh[1], is_heard: false },
     Link { ..mesh[1], service: :withheld },
     Link { ..mesh[1], service: :unsure },

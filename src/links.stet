@@ -1,8 +1,7 @@
 // What the daemon knows about one link.
 import ./layout { Place }
 import ./penalty { Penalty, Policy, Uptime, points_per_drop }
-
-pub type State = up | down
+import ./words { Monitor, State, Word, Words }
 
 pub type Action = withhold | restore
 
@@ -36,7 +35,8 @@ pub data Link {
   name: Text,
   from: Place,
   to: Place,
-  reported: State? = none,
+  words: Words = Words(),
+  was_ever_heard: Bool = false,
   is_heard: Bool = false,  // whether it has been reported since the daemon started
   penalty: Penalty = Penalty {},
   service: Service = :in_use,
@@ -47,26 +47,38 @@ pub fn Link.of(entry: layout.Entry) -> Link {
 }
 
 // Takes in a monitor's report, and returns whether it was news.
-pub fn Link.hear(edit self, state: State, policy: Policy, now: Uptime) -> Bool {
-  claim self == Link { ..old self, reported: state, is_heard: true, penalty: @penalty }
-  claim result == (self != old self)
+pub fn Link.hear(edit self, monitor: Monitor, state: State, policy: Policy, now: Uptime) -> Bool {
+  claim self
+    == Link { ..old self, words: @words, was_ever_heard: true, is_heard: true, penalty: @penalty }
+  claim @words.all.has(Word { monitor, state })
 
   // A drop adds a penalty, and no other report does.
-  claim if old @reported == :up and state == :down {
+  claim if state == :down and old @was_ever_heard and not (old @words).has_down() {
     @penalty.dropped_at == now
       and @penalty.points_at_drop == (old @penalty).points(policy, now) + points_per_drop
   } else {
     @penalty == old @penalty
   }
 
-  is_news = @reported != state or not @is_heard
-  if @reported == :up and state == :down { @penalty = @penalty.after_drop(policy, now) }
-  @reported = state
+  // A monitor that repeats itself costs the link nothing, whatever the others have said.
+  claim if (old @words).all.any(word => word.monitor == monitor and word.state == state) {
+    @penalty == old @penalty
+  }
+
+  is_news = @words.last_from(monitor)?.state != state or not @is_heard
+  if state is :down and @reported() == :up { @penalty = @penalty.after_drop(policy, now) }
+  @words.put(Word { monitor, state })
+  @was_ever_heard = true
   @is_heard = true
   is_news
 }
 
-pub fn Link.is_known_up(self) -> Bool { @is_heard and @reported == :up }
+// Whether any monitor has the link down, or none if it has never been reported.
+pub fn Link.reported(self) -> State? {
+  if @words.has_down() { :down } else if @was_ever_heard { :up } else { none }
+}
+
+pub fn Link.is_known_up(self) -> Bool { @is_heard and @reported() == :up }
 
 // Whether households can rely on this link now.
 pub fn Link.is_carrying(self) -> Bool { @is_known_up() and @service is :in_use }

@@ -1,9 +1,13 @@
 import ./penalty { usual_policy }
 
-fn points_after(states: [State]) -> Int {
+fn after(reports: [(Monitor, State)]) -> Link {
   var link = Link { name: "a", from: 0, to: 1 }
-  for state in states { _ = link.hear(state, usual_policy, 0s) }
-  link.penalty.points(usual_policy, 0s)
+  for (monitor, state) in reports { _ = link.hear(monitor, state, usual_policy, 0s) }
+  link
+}
+
+fn points_after(states: [State]) -> Int {
+  after(states.map(state => (none, state))).penalty.points(usual_policy, 0s)
 }
 
 test "only going from up to down is a drop" {
@@ -14,4 +18,20 @@ test "only going from up to down is a drop" {
 
 test "a second monitor that says the same changes nothing" (states: List<State>) {
   expect points_after(states.flat_map(state => List.filled(2, state))) == points_after(states)
+}
+
+test "a link is down until each monitor that said so has said up" {
+  var link = after([("hall", :up), ("hall", :down), ("farm", :down), ("hall", :up), (none, :up)])
+  expect not link.is_known_up()
+  _ = link.hear("farm", :up, usual_policy, 0s)
+  expect link.is_known_up() and link.penalty.points_at_drop == 1000
+}
+
+test "monitors that disagree add nothing by repeating themselves" (are_from_hall: List<Bool>) {
+  var reports: List<(Monitor, State)> = [("hall", :up), ("farm", :down)]
+  for is_from_hall in are_from_hall {
+    reports.push(reports[if is_from_hall { 0 } else { 1 }])
+  }
+
+  expect after(reports).penalty.points_at_drop == 1000
 }

@@ -12,12 +12,12 @@ import ./daemon { UncleanStop }
 import ./detours { cuts_nobody_off }
 import ./hook { Hook }
 import ./layout
-import ./links { State }
 import ./penalty { Period, Policy, Threshold, usual_policy }
 import ./recorder
 import ./recovery
 import ./status
 import ./store { Store }
+import ./words { State }
 
 // A link is never withheld until the disk says that it may be, and the status knows of it.
 claim before Hook.start(_, job) {

@@ -1,19 +1,19 @@
 import ./layout
-import ./links { State }
 import ./penalty { usual_policy }
+import ./words { State }
 
 // A mesh whose commands take no time, and fail for the links in `broken`.
 type Village { mesh: List<Link>, now: Uptime = 0s, broken: Set<Text> = Set() }
 
 fn Village.new(text: Str) -> Village {
   var village = Village { mesh: layout.parse(text).map(entry => Link.of(entry)) }
-  for edit link in village.mesh { _ = link.hear(:up, usual_policy, 0s) }
+  for edit link in village.mesh { _ = link.hear(none, :up, usual_policy, 0s) }
   village
 }
 
 fn Village.report(edit self, name: Str, state: State) {
   for edit link in @mesh {
-    if link.name == name { _ = link.hear(state, usual_policy, @now) }
+    if link.name == name { _ = link.hear(none, state, usual_policy, @now) }
   }
 }
 
@@ -168,7 +168,7 @@ test "in any weather, nobody is cut off and no link is held past the limit" (
     if weather is :gust(link) | :report(link, :down) { changed_at[link.name] = village.now }
     _ = village.settle()
 
-    working = village.mesh.filter(link => link.reported == :up)
+    working = village.mesh.filter(link => link.is_known_up())
     expect who_reaches_whom(working.filter(link => link.service is :in_use))
       == who_reaches_whom(working)
     for link in village.mesh {

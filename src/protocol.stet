@@ -1,8 +1,8 @@
 // What's said on the socket. Each request is a line, and is answered with a line.
 import json
 import ./layout
-import ./links { State }
 import ./status
+import ./words { State }
 
 pub const max_request_bytes = layout.max_name_bytes * 4
 

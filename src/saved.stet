@@ -3,8 +3,9 @@ import json { Json }
 import time
 import ./clocks { Stamp }
 import ./layout
-import ./links { Link, State }
+import ./links { Link }
 import ./penalty { Penalty, Points, Uptime, is_plausible }
+import ./words { State, Word, Words }
 
 pub data Snapshot { at: Stamp, links: Map<Text, SavedLink> }
 
@@ -20,7 +21,7 @@ pub data SavedLink {
 
 fn SavedLink.of(link: Link, now: Uptime) -> SavedLink {
   SavedLink {
-    reported: link.reported,
+    reported: link.reported(),
     points_at_drop: link.penalty.points_at_drop,
     ms_since_drop: now - link.penalty.dropped_at,
     was_flapping: link.penalty.was_flapping,
@@ -30,9 +31,12 @@ fn SavedLink.of(link: Link, now: Uptime) -> SavedLink {
 
 // `saved_at` is the time of the save, by this run's clock.
 fn SavedLink.resume(self, entry: layout.Entry, saved_at: Uptime) -> Link {
+  var downs = Words()
+  if @reported == :down { downs.put(Word { monitor: none, state: :down }) }
   Link {
     ..Link.of(entry),
-    reported: @reported,
+    words: downs,
+    was_ever_heard: @reported is not none,
     penalty: Penalty {
       dropped_at: saved_at - @ms_since_drop,
       points_at_drop: @points_at_drop,
@@ -56,7 +60,7 @@ pub proof fn penalty_outlasts_restart(
     started - resumed.penalty.dropped_at == stopped - link.penalty.dropped_at + away
       and resumed.penalty.points_at_drop == link.penalty.points_at_drop
       and resumed.penalty.was_flapping == link.penalty.was_flapping
-      and resumed.reported == link.reported
+      and resumed.reported() == link.reported()
       and (resumed.service is :in_use) == (link.service is :in_use)
       and not resumed.is_heard
   }
@@ -168,7 +172,7 @@ pub proof fn snapshot_keeps_every_penalty(
               == stopped.uptime - link.penalty.dropped_at + started.since(stopped)
             and back.penalty.points_at_drop == link.penalty.points_at_drop
             and back.penalty.was_flapping == link.penalty.was_flapping
-            and back.reported == link.reported
+            and back.reported() == link.reported()
         }
       }
     }

@@ -1,4 +1,5 @@
 import ./penalty { usual_policy }
+import ./samples { told }
 
 const stopped = Stamp { boot_id: "first", uptime: 5h, date: Moment.from_seconds(1_800_000_000) }
 const started = Stamp { boot_id: "second", uptime: 1m, date: stopped.date + 10m }
@@ -6,15 +7,7 @@ const started = Stamp { boot_id: "second", uptime: 1m, date: stopped.date + 10m 
 fn saved_file() -> Text {
   penalty = Penalty { dropped_at: 5h - 5m, points_at_drop: 3000, was_flapping: true }
   mesh = [
-    Link {
-      name: "a",
-      from: 0,
-      to: 1,
-      reported: :down,
-      is_heard: true,
-      penalty,
-      service: :withheld,
-    },
+    told(Link { name: "a", from: 0, to: 1, penalty, service: :withheld }, :down),
     Link { name: "b", from: 0, to: 1 },
   ]
   json.encode(Snapshot.of(mesh, [], stopped))
@@ -29,7 +22,7 @@ test "a penalty fades through a reboot, and follows its link's name in a new lay
   expect mesh[0] == Link { name: "new", from: 0, to: 1 }
   expect mesh[1].penalty.points(usual_policy, started.uptime) == 1500
   expect mesh[1].penalty.steady_at(usual_policy) == started.uptime + 15m
-  expect mesh[1].reported == :down and not mesh[1].is_heard and mesh[1].service is :unsure
+  expect mesh[1].reported() == :down and not mesh[1].is_heard and mesh[1].service is :unsure
 }
 
 test "a withheld link that has left the layout isn't forgotten" {

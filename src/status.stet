@@ -3,9 +3,10 @@ import json { Json }
 import time
 import unicode
 import ./detours { has_detour }
-import ./links { Link, State }
+import ./links { Link }
 import ./penalty { Policy, Uptime, is_plausible }
 import ./plan { is_owed_restore }
+import ./words { State }
 
 pub table Use     | label: Str {
   in_use          | "in use"
@@ -91,7 +92,7 @@ pub fn rows(mesh: [Link], policy: Policy, now: Uptime, date: Moment) -> List<Row
     link = mesh[at]
     Row {
       link: link.name,
-      state: if link.is_heard { link.reported } else { none },
+      state: if link.is_heard { link.reported() } else { none },
       penalty: link.penalty.points(policy, now),
       use: use_of(mesh, at, policy, now),
       returns: expected_return(link, policy, now, date),

@@ -1,19 +1,20 @@
 import ./penalty { Penalty, usual_policy }
+import ./samples { told }
 
 const date = Moment.from_seconds(1_800_000_000)
 
-fn flapping(name: Str, service: links.Service) -> Link {
+fn flapping(name: Str, service: links.Service, state: State = :up) -> Link {
   penalty = Penalty { points_at_drop: 3000, was_flapping: true }
-  Link { name, from: 0, to: 1, reported: :up, is_heard: true, penalty, service }
+  told(Link { name, from: 0, to: 1, penalty, service }, state)
 }
 
 test "the table shows what has become of each link" {
   mesh = [
-    Link { name: "steady", from: 0, to: 1, reported: :up, is_heard: true },
-    Link { name: "silent", from: 0, to: 1, reported: :up },
+    told(Link { name: "steady", from: 0, to: 1 }, :up),
+    Link { name: "silent", from: 0, to: 1, was_ever_heard: true },
     flapping("gusty", :withheld),
     Link { ..flapping("spur", :in_use), to: 2 },
-    Link { ..flapping("slow", :unsure), reported: :down },
+    flapping("slow", :unsure, :down),
     flapping("stuck", :failed(:restore, 0s)),
     flapping("going", :withholding),
     flapping("hung", :failed(:withhold, 0s)),
