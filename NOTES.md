@@ -52,7 +52,8 @@ None.
   first. The one left in use isn't swapped for a calmer one while it's up.
 - A penalty has no ceiling, so a link that's restored by the limit may be withheld at its next drop.
 - A link's name is one word of at most 255 bytes, with no control character or #, and doesn't begin
-  with - or +. So is a monitor's, and `calm report` exits with 1 for a bad one.
+  with - or +. So is a monitor's, and `calm report` exits with 1 for a bad one, or with 2 if it
+  looks like an option.
 - Links work both ways, and several may join the same two places.
 - A comment in the layout is a line that begins with #, or the rest of a line from a # that stands
   alone. Any other # is refused, since it may be part of a place's name, as in `house #2`.

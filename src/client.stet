@@ -4,9 +4,10 @@ import net
 import streams { LineReader }
 import system
 import tasks
-import ./protocol { Reply }
+import ./layout
+import ./protocol { Reply, bad_monitor_message }
 import ./status
-import ./words { State }
+import ./words { Monitor, State }
 
 const patience = 30s
 
@@ -25,10 +26,15 @@ fn ask(socket: Path, request: Str) -> Reply {
 
 fn nonsense() -> error.Error { error.other("the daemon's reply makes no sense") }
 
-pub fn report(socket: Path, link: Str, state: State) {
+pub fn report(socket: Path, monitor: Monitor, link: Str, state: State) {
   // A line break would smuggle in a second report.
   if link.bytes.any(byte => byte.is_space()) { fail error.other("a link's name is one word") }
-  if ask(socket, "{link} {state.name}") is not :done { fail nonsense() }
+  if monitor is some(name) and not layout.is_name(name) {
+    fail error.other("{system.unquoted_line(bad_monitor_message)}")
+  }
+
+  sender = if monitor is some(name) { "from {name} " } else { "" }
+  if ask(socket, "{sender}{link} {state.name}") is not :done { fail nonsense() }
 }
 
 pub fn fetch_status(socket: Path) -> List<status.Row> {

@@ -9,10 +9,10 @@ import ./layout
 import ./links { Link, Service, retry_delay }
 import ./penalty { Policy, Uptime }
 import ./plan { is_any_restore_owed, is_owed_restore }
-import ./protocol { Reply, Request }
+import ./protocol { Reply, Request, bad_monitor_message }
 import ./status
 import ./store { Loaded, Store }
-import ./words { State }
+import ./words { Monitor, State }
 
 // Waits stand still while the machine is suspended, and penalties don't.
 const longest_wait = 1m
@@ -339,25 +339,28 @@ fn Daemon.restore_all(edit self) {
 fn Daemon.take_reports(edit self, batch: Batch) {
   // Every report goes to the link that it names, and no other link is touched.
   claim every request in batch.requests {
-    if request is :report(name, state) and (old @positions).get(name) is some(at) {
-      Daemon.hear(_, at, state) called
+    if request is :report(monitor, name, state) and (old @positions).get(name) is some(at) {
+      Daemon.hear(_, at, monitor, state) called
     }
   }
 
-  claim before Daemon.hear(daemon, at, state) {
-    at < daemon.mesh.size and batch.requests.has(:report(daemon.mesh[at].name, state))
+  claim before Daemon.hear(daemon, at, monitor, state) {
+    at < daemon.mesh.size and batch.requests.has(:report(monitor, daemon.mesh[at].name, state))
   }
 
   for request in batch.requests {
-    if request is :report(name, state) and @positions.get(name) is some(at) { @hear(at, state) }
+    if request is :report(monitor, name, state) and @positions.get(name) is some(at) {
+      @hear(at, monitor, state)
+    }
   }
 }
 
-fn Daemon.hear(edit self, at: Size, state: State) {
+fn Daemon.hear(edit self, at: Size, monitor: Monitor, state: State) {
   // The link hears the report once, and any change is planned on and saved.
   claim Link.hear.calls.size == 1
-  claim before Link.hear(link, _, heard, policy, time) {
+  claim before Link.hear(link, sender, heard, policy, time) {
     (old @mesh).get(at) == link
+      and sender == monitor
       and heard == state
       and policy == old @policy
       and last clocks.uptime returned now
@@ -369,18 +372,24 @@ fn Daemon.hear(edit self, at: Size, state: State) {
 
   now = clocks.uptime()
   edit link = @mesh[at]
-  if not link.hear(none, state, @policy, now) { return }
+  if not link.hear(monitor, state, @policy, now) { return }
 
-  Log.line("{link.name}: {state.name}, penalty {link.penalty.points(@policy, now)}")
+  points = link.penalty.points(@policy, now)
+  match monitor {
+    some(name) => Log.line("{link.name}: {state.name} from {name}, penalty {points}")
+    none => Log.line("{link.name}: {state.name}, penalty {points}")
+  }
+
   (@plan_at, @save_at) = (at_once, at_once)
 }
 
 fn Daemon.reply_to(self, request: Request) -> Reply {
   match request {
-    :report(name, _) if not @positions.has(name) => :error("the layout has no such link")
-    :report(_, _) if @is_saving_broken => :error("the report was taken, but couldn't be saved")
-    :report(_, _) => :done
+    :report(_, name, _) if not @positions.has(name) => :error("the layout has no such link")
+    :report(_, _, _) if @is_saving_broken => :error("the report was taken, but couldn't be saved")
+    :report(_, _, _) => :done
     :status => :status(status.rows(@mesh, @policy, clocks.uptime(), Clock.now()))
-    :malformed => :error("expected LINK up, LINK down or status")
+    :bad_monitor => :error(bad_monitor_message)
+    :malformed => :error("expected [from MONITOR] LINK up, [from MONITOR] LINK down or status")
   }
 }

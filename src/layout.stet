@@ -32,6 +32,11 @@ fn problem_with_name(name: Str) -> Problem? {
   none
 }
 
+// Whether a layout could give a link this name.
+pub fn is_name(text: Str) -> Bool {
+  text.words().list() == [text] and not text.has('#') and problem_with_name(text) is none
+}
+
 // Returns none for a # that may be part of a name. If `house#1` and `house #2` were cut down to
 // `house`, one house's link would pass for a way to the other.
 fn words_before_comment(line: Str) -> List<Str>? {

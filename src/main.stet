@@ -57,6 +57,7 @@ data Serve {
 
 data Report {
   socket: cli.File,  // the daemon's socket
+  from: Text?,       // the name of the monitor that's reporting
   link: Text,
   state: State,
 }
@@ -75,7 +76,13 @@ Serve is cli.Cli {
   run as "--run PROGRAM"
 }
 
-Report is cli.Cli { socket as "--socket PATH", link as "LINK", state as "STATE" }
+Report is cli.Cli {
+  socket as "--socket PATH"
+  from as "--from MONITOR"
+  link as "LINK"
+  state as "STATE"
+}
+
 Status is cli.Cli { socket as "--socket PATH" }
 
 // While this runs, log lines that aren't read in time are dropped. It needs a task of its own,
@@ -144,7 +151,8 @@ fn print_status(options: Status) {
 fn run(command: Calm) -> u8 {
   match command {
     :serve(options) => return serve(options)
-    :report(options) => client.report(options.socket.path(), options.link, options.state)
+    :report(options) =>
+      client.report(options.socket.path(), options.from, options.link, options.state)
     :status(options) => print_status(options)
     :record => recorder.record()
   }

@@ -10,6 +10,7 @@ import server/scenarios {
 import ./clocks { Stamp }
 import ./saved
 import ./village { Model, Name, Temper, Village, Wiring, route, saving_time, serve_options }
+import ./protocol
 
 with scenarios
 
@@ -44,6 +45,11 @@ fn start_daemon(options: Str = "") -> HostProcess {
 
 fn report(link: Str, state: State) {
   expect run_command("report --socket calm.sock {link} {state.name}") == CommandResult {}
+}
+
+fn report_from(monitor: Str, link: Str, state: State) {
+  expect run_command("report --socket calm.sock --from {monitor} {link} {state.name}")
+    == CommandResult {}
 }
 
 fn report_all_up() {
@@ -129,7 +135,7 @@ test "a drop that several monitors report at once counts once" {
 test "requests may be split or run together, and a bad one spoils no other" {
   with_village(() => {
     _ = start_daemon()
-    malformed = "error expected LINK up, LINK down or status\n"
+    malformed = "error expected [from MONITOR] LINK up, [from MONITOR] LINK down or status\n"
     expect converse(["a u", "p\r\nwhat\n{"x".repeat(5000)}", "x\nz up\na down"])
       == "ok\n{malformed}{malformed}error the layout has no such link\nok\n"
     expect row("a").penalty == 1000
@@ -777,6 +783,91 @@ test "a start that fails runs no command without a sound command line and saved 
     remove_file("state/state.json")
     expect run_command(serve_command).exit_code == 1
     expect commands() == "withhold a" and read_file("state/state.json") is none
+  })
+}
+
+const two_to_the_farm = "a hall farm\nb hall farm\n"
+
+// Makes the daemon's first start, on a farm with two links, and waits out its restores.
+fn start_on_the_farm(options: Str = "") -> HostProcess {
+  write_file("layout", two_to_the_farm)
+  remove_file("state/state.json")
+  process = start_daemon(options)
+  expect commands() == "restore a, restore b"
+  Exec.calls = []
+  process
+}
+
+fn withhold_a() {
+  for link in ["a", "b"] { report(link, :up) }
+  flap("a")
+  expect commands() == "withhold a"
+  Exec.calls = []
+}
+
+// This allows for a few seconds of fading.
+fn has_about(link: Str, points: Int) -> Bool { points * 98 / 100 <= row(link).penalty <= points }
+
+test "a link whose two ends disagree is down, and has dropped just once" {
+  with_village(() => {
+    process = start_on_the_farm()
+    withhold_a()
+    for monitor in ["hall", "farm"] { report_from(monitor, "b", :up) }
+    for _ in 0..10 {
+      report_from("farm", "b", :down)
+      report_from("hall", "b", :up)
+    }
+
+    expect row("b").state == :down and has_about("b", 1000) and commands() == "restore a"
+    expect process.stderr().count(`"b": down from farm, penalty 1000`) == 1
+    report_from("farm", "b", :up)
+    expect row("b").state == :up and commands() == "restore a, withhold a"
+  })
+}
+
+test "an outage that both ends report is one drop, and lasts until both say up" {
+  with_village(() => {
+    _ = start_on_the_farm()
+    for monitor in ["hall", "farm"] {
+      for link in ["a", "b"] { report_from(monitor, link, :up) }
+    }
+
+    for outages in 1..=3 {
+      expect commands() == ""
+      report_from("hall", "a", :down)
+      report_from("farm", "a", :down)
+      report_from("hall", "a", :up)
+      expect row("a").state == :down
+      report_from("farm", "a", :up)
+      expect row("a").state == :up and has_about("a", 1000 * outages)
+    }
+
+    expect commands() == "withhold a" and row("a").use is :withheld
+  })
+}
+
+test "a drop that monitors with different names report at once counts once" {
+  with_village(() => {
+    _ = start_daemon("--half-life 1000h")
+    report("a", :up)
+    _ = simulate(only: [], () => tasks.map_index(3, number => report_from("m{number}", "a", :down)))
+    expect row("a").penalty == 1000
+  })
+}
+
+test "a report with a bad monitor or link is refused, and changes nothing" {
+  with_village(() => {
+    _ = start_on_the_farm()
+    message = protocol.bad_monitor_message
+    expect converse(["from -x b down\nfrom hall c up\n"])
+      == "error {message}\nerror the layout has no such link\n"
+    for name in ["''", "-x", "-", "'a b'", "'x a down\nfrom y'", "' x'", "x#1", "x".repeat(2000)] {
+      expect run_command("report --socket calm.sock --from={name} b down")
+        == CommandResult { exit_code: 1, stderr: "calm: {message}\n" }
+    }
+
+    expect run_command("report --socket calm.sock --from -x b down").exit_code == 2
+    expect all_rows().all(found => found.state is none)
   })
 }
 

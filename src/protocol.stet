@@ -2,18 +2,23 @@
 import json
 import ./layout
 import ./status
-import ./words { State }
+import ./words { Monitor, State }
 
 pub const max_request_bytes = layout.max_name_bytes * 4
 
-pub type Request = report(link: Text, State) | status | malformed
+pub const bad_monitor_message = "a monitor's name has to follow the rules for a link's"
+
+pub type Request = report(Monitor, link: Text, State) | status | bad_monitor | malformed
 
 // The state comes last, so that a report that's cut short can't name the wrong link.
 pub fn Request.parse(line: [u8]) -> Request {
   text = line.utf8() else return :malformed
   match text.words().list() {
     ["status"] => :status
-    [link, word] if State.from_name(word) is some(state) => :report(link, state)
+    [link, word] if State.from_name(word) is some(state) => :report(none, link, state)
+    ["from", monitor, _, _] if not layout.is_name(monitor) => :bad_monitor
+    ["from", monitor, link, word] if State.from_name(word) is some(state) =>
+      :report(monitor, link, state)
     else => :malformed
   }
 }
