@@ -76,11 +76,11 @@ fn Callers.read(edit self, caller: Int, take bytes: List<u8>, is_last: Bool) -> 
   }
 }
 
-// Sends the reply to each of the batch's requests. A caller that lets its replies pile up is
-// dropped.
-pub fn Callers.answer(edit self, batch: Batch, reply_to: fn(Request) -> Reply) {
-  for request in batch.requests {
-    match @connections.send(batch.caller, reply_to(request).line()) {
+// Sends the reply to each of the batch's requests, which `reply_to` is given by position. A caller
+// that lets its replies pile up is dropped.
+pub fn Callers.answer(edit self, batch: Batch, reply_to: fn(Size) -> Reply) {
+  for at in 0..batch.requests.size {
+    match @connections.send(batch.caller, reply_to(at).line()) {
       :queued => {}
       :full => return @connections.abort(batch.caller)
       :closed => return

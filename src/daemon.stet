@@ -6,7 +6,7 @@ import ./callers { Batch, Callers }
 import ./clocks
 import ./hook { Hook, Job, Outcome }
 import ./layout
-import ./links { Link, Service, retry_delay }
+import ./links { Hearing, Link, Service, retry_delay }
 import ./penalty { Policy, Uptime }
 import ./plan { is_any_restore_owed, is_owed_restore }
 import ./protocol { Reply, Request, bad_monitor_message }
@@ -134,9 +134,9 @@ fn Daemon.run_round(edit self, edit monitors: Callers, signals: SignalQueue) -> 
   signal = @wait_for_news(edit monitors, signals, clocks.uptime())
   if @hook.outcome() is some(outcome) { @end_step(outcome, clocks.uptime()) }
   while monitors.next() is some(batch) {
-    @take_reports(batch)
+    refused = @take_reports(batch)
     @save_if_due()
-    monitors.answer(batch, request => @reply_to(request))
+    monitors.answer(batch, at => @reply_to(batch.requests[at], refused.has(at)))
   }
 
   signal
@@ -336,7 +336,8 @@ fn Daemon.restore_all(edit self) {
   if not is_saved { fail UncleanStop.unsaved }
 }
 
-fn Daemon.take_reports(edit self, batch: Batch) {
+// Returns the positions of the requests that a link had no room for.
+fn Daemon.take_reports(edit self, batch: Batch) -> Set<Size> {
   // Every report goes to the link that it names, and no other link is touched.
   claim every request in batch.requests {
     if request is :report(monitor, name, state) and (old @positions).get(name) is some(at) {
@@ -348,15 +349,18 @@ fn Daemon.take_reports(edit self, batch: Batch) {
     at < daemon.mesh.size and batch.requests.has(:report(monitor, daemon.mesh[at].name, state))
   }
 
-  for request in batch.requests {
-    if request is :report(monitor, name, state) and @positions.get(name) is some(at) {
-      @hear(at, monitor, state)
-    }
+  var refused = Set<Size>()
+  for number, request in batch.requests {
+    :report(monitor, name, state) = request else continue
+    at = @positions.get(name) else continue
+    if @hear(at, monitor, state) is :refused { refused.add(number) }
   }
+
+  refused
 }
 
-fn Daemon.hear(edit self, at: Size, monitor: Monitor, state: State) {
-  // The link hears the report once, and any change is planned on and saved.
+fn Daemon.hear(edit self, at: Size, monitor: Monitor, state: State) -> Hearing {
+  // The link hears the report once, and any news is planned on and saved.
   claim Link.hear.calls.size == 1
   claim before Link.hear(link, sender, heard, policy, time) {
     (old @mesh).get(at) == link
@@ -368,11 +372,13 @@ fn Daemon.hear(edit self, at: Size, monitor: Monitor, state: State) {
   }
 
   claim every Link.hear(link) returned _ { @mesh == (old @mesh).with_item_at(at, link) }
-  claim @mesh == old @mesh or (@plan_at == at_once and @save_at == at_once)
+  claim last Link.hear returned hearing and hearing == result
+  claim if result is :news { @plan_at == at_once and @save_at == at_once }
 
   now = clocks.uptime()
   edit link = @mesh[at]
-  if not link.hear(monitor, state, @policy, now) { return }
+  hearing = link.hear(monitor, state, @policy, now)
+  if hearing is not :news { return hearing }
 
   points = link.penalty.points(@policy, now)
   match monitor {
@@ -381,11 +387,13 @@ fn Daemon.hear(edit self, at: Size, monitor: Monitor, state: State) {
   }
 
   (@plan_at, @save_at) = (at_once, at_once)
+  :news
 }
 
-fn Daemon.reply_to(self, request: Request) -> Reply {
+fn Daemon.reply_to(self, request: Request, is_refused: Bool) -> Reply {
   match request {
     :report(_, name, _) if not @positions.has(name) => :error("the layout has no such link")
+    :report(_, _, _) if is_refused => :error("eight other monitors have this link down")
     :report(_, _, _) if @is_saving_broken => :error("the report was taken, but couldn't be saved")
     :report(_, _, _) => :done
     :status => :status(status.rows(@mesh, @policy, clocks.uptime(), Clock.now()))

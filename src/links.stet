@@ -46,11 +46,29 @@ pub fn Link.of(entry: layout.Entry) -> Link {
   Link { name: entry.name, from: entry.from, to: entry.to }
 }
 
-// Takes in a monitor's report, and returns whether it was news.
-pub fn Link.hear(edit self, monitor: Monitor, state: State, policy: Policy, now: Uptime) -> Bool {
-  claim self
-    == Link { ..old self, words: @words, was_ever_heard: true, is_heard: true, penalty: @penalty }
-  claim @words.all.has(Word { monitor, state })
+// What a report turned out to be. A repeat calls for no plan, save or line in the log.
+pub type Hearing = news | repeat | refused
+
+// Takes in a monitor's report.
+pub fn Link.hear(
+  edit self,
+  monitor: Monitor,
+  state: State,
+  policy: Policy,
+  now: Uptime,
+) -> Hearing {
+  claim if result is :refused {
+    self == old self
+  } else {
+    @words.all.has(Word { monitor, state })
+      and self == Link {
+        ..old self,
+        words: @words,
+        was_ever_heard: true,
+        is_heard: true,
+        penalty: @penalty,
+      }
+  }
 
   // A drop adds a penalty, and no other report does.
   claim if state == :down and old @was_ever_heard and not (old @words).has_down() {
@@ -66,11 +84,13 @@ pub fn Link.hear(edit self, monitor: Monitor, state: State, policy: Policy, now:
   }
 
   is_news = @words.last_from(monitor)?.state != state or not @is_heard
-  if state is :down and @reported() == :up { @penalty = @penalty.after_drop(policy, now) }
-  @words.put(Word { monitor, state })
+  is_drop = state is :down and @reported() == :up
+  if not @words.put(Word { monitor, state }) { return :refused }
+
+  if is_drop { @penalty = @penalty.after_drop(policy, now) }
   @was_ever_heard = true
   @is_heard = true
-  is_news
+  if is_news { :news } else { :repeat }
 }
 
 // Whether any monitor has the link down, or none if it has never been reported.

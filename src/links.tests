@@ -35,3 +35,25 @@ test "monitors that disagree add nothing by repeating themselves" (are_from_hall
 
   expect after(reports).penalty.points_at_drop == 1000
 }
+
+fn numbered(numbers: [Int], state: State) -> List<(Monitor, State)> {
+  numbers.map(number => ("m{number}", state))
+}
+
+fn monitors_of(link: Link) -> Text {
+  link.words.all.map(word => word.monitor else "-").sorted().join(" ")
+}
+
+test "a ninth monitor displaces the oldest up, and never a down" {
+  eight = numbered([1], :down) + numbered([2, 3, 4, 5, 6, 7, 8, 2], :up)
+  expect monitors_of(after(eight)) == "m1 m2 m3 m4 m5 m6 m7 m8"
+  expect monitors_of(after(eight + numbered([9], each(State.all)))) == "m1 m2 m4 m5 m6 m7 m8 m9"
+}
+
+test "a ninth monitor is refused if all eight say down" {
+  full = after(numbered([1, 2, 3, 4, 5, 6, 7, 8], :down))
+  var link = copy full
+  expect link.hear(each("m9", none), each(State.all), usual_policy, 0s) is :refused and link == full
+  expect link.hear("m1", :down, usual_policy, 0s) is :repeat
+  expect link.hear("m1", :up, usual_policy, 0s) is :news
+}

@@ -871,6 +871,17 @@ test "a report with a bad monitor or link is refused, and changes nothing" {
   })
 }
 
+const no_room = "eight other monitors have this link down"
+
+test "each report in a batch is refused or not as it finds the link" {
+  with_village(() => {
+    _ = start_on_the_farm()
+    for number in 1..=8 { report_from("m{number}", "a", :down) }
+    expect converse(["from m9 a up\nfrom m1 a up\nfrom m9 a up\nfrom m9 a down\nfrom m1 a up\n"])
+      == "error {no_room}\nok\nok\nok\nerror {no_room}\n"
+  })
+}
+
 type Ending = stop | crash | power_cut | crash_and_lost_state
 
 type Weather =

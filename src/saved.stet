@@ -32,7 +32,7 @@ fn SavedLink.of(link: Link, now: Uptime) -> SavedLink {
 // `saved_at` is the time of the save, by this run's clock.
 fn SavedLink.resume(self, entry: layout.Entry, saved_at: Uptime) -> Link {
   var downs = Words()
-  if @reported == :down { downs.put(Word { monitor: none, state: :down }) }
+  if @reported == :down { _ = downs.put(Word { monitor: none, state: :down }) }
   Link {
     ..Link.of(entry),
     words: downs,

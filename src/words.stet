@@ -5,10 +5,13 @@ pub type State = up | down
 // Reports with no name all come from one monitor, which is none.
 pub type Monitor = Text?
 
+pub const max_monitors = 8
+
 pub data Word { monitor: Monitor, state: State }
 
 pub type Words { pub readonly all: List<Word> = [] }  // in the order that they were said
   claim @all.all_distinct(word => word.monitor)
+  claim @all.size <= max_monitors
 
 pub fn Words.new() -> Words { Words {} }
 
@@ -18,12 +21,28 @@ pub fn Words.last_from(self, monitor: Monitor) -> Word? {
 
 pub fn Words.has_down(self) -> Bool { @all.any(word => word.state is :down) }
 
-pub fn Words.put(edit self, word: Word) {
-  // It replaces the same monitor's word, and no other's.
-  claim every other: Word {
-    @all.has(other) == (other == word or (other.monitor != word.monitor and (old @all).has(other)))
+// Keeps the word in place of the same monitor's last one, or if there's no room, of the oldest up.
+// Returns false if there's no such up.
+pub fn Words.put(edit self, word: Word) -> Bool {
+  spec is_full = (old @all).size == max_monitors
+    and every other in old @all { other.monitor != word.monitor }
+
+  claim result == not (is_full and every other in old @all { other.state is :down })
+  claim if result { @all.has(word) } else { self == old self }
+  claim every kept in @all { kept == word or (old @all).has(kept) }
+
+  // Another monitor's word is only lost to make room, and never if it's a down.
+  claim every other in old @all {
+    @all.has(other) or other.monitor == word.monitor or (is_full and other.state is :up)
   }
 
-  @all.retain(other => other.monitor != word.monitor)
+  if @all.find_where(other => other.monitor == word.monitor) is some(at) {
+    _ = @all.remove(at)
+  } else if @all.size == max_monitors {
+    oldest_up = @all.find_where(other => other.state is :up) else return false
+    _ = @all.remove(oldest_up)
+  }
+
   @all.push(word)
+  true
 }
