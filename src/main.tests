@@ -882,6 +882,58 @@ test "each report in a batch is refused or not as it finds the link" {
   })
 }
 
+test "a down stands across a restart, until its own monitor says up" {
+  with_village(() => {
+    process = start_on_the_farm()
+    report_from("hall", "b", :up)
+    report_from("farm", "b", :down)
+    if each(true, false) { process.signal(:kill) } else { power_loss() }
+    _ = start_daemon()
+    expect row("b").state is none
+
+    report_from("hall", "b", :up)
+    expect row("b").state == :down
+    report_from("farm", "b", :down)
+    expect has_about("b", 1000)
+    report_from("farm", "b", :up)
+    expect row("b").state == :up
+  })
+}
+
+test "a second monitor's down, and the up that ends it, are saved before they're answered" {
+  with_village(() => {
+    _ = start_on_the_farm()
+    report_from("hall", "b", :down)
+    state = each(State.all)
+    report_from("farm", "b", :down)
+    report_from("farm", "b", state)
+    power_loss()
+    _ = start_daemon()
+    report_from("hall", "b", :up)
+    expect row("b").state == state
+  })
+}
+
+// The daemon wrote this before monitors had names, after b was reported up and then down.
+const older_state = """
+  \{"at":\{"boot_id":"cb52b00f","uptime":256314.686,"date":"2027-01-08T07:18:21.110473Z"},
+  "links":\{"a":\{"points_at_drop":0,"ms_since_drop":256314.686,"was_flapping":false,
+  "may_be_withheld":false},"b":\{"reported":"down","points_at_drop":1000,"ms_since_drop":6.599,
+  "was_flapping":false,"may_be_withheld":false}}}
+  """
+
+test "a down in an older saved state is the unnamed monitor's" {
+  with_village(() => {
+    write_file("layout", two_to_the_farm)
+    write_file("state/state.json", older_state)
+    _ = start_daemon("--half-life 100000000h")  // The simulated date is far from the file's.
+    report_from("hall", "b", :up)
+    expect row("b").state == :down
+    report("b", :up)
+    expect row("b").state == :up and has_about("b", 1000)
+  })
+}
+
 type Ending = stop | crash | power_cut | crash_and_lost_state
 
 type Weather =

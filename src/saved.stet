@@ -5,7 +5,7 @@ import ./clocks { Stamp }
 import ./layout
 import ./links { Link }
 import ./penalty { Penalty, Points, Uptime, is_plausible }
-import ./words { State, Word, Words }
+import ./words { Monitors, State, Words }
 
 pub data Snapshot { at: Stamp, links: Map<Text, SavedLink> }
 
@@ -13,6 +13,7 @@ pub Snapshot is Json { is_saved = true }
 
 pub data SavedLink {
   reported: State?,
+  down_by: Monitors = [],
   points_at_drop: Points,
   ms_since_drop: time.Milliseconds,
   was_flapping: Bool,
@@ -22,6 +23,7 @@ pub data SavedLink {
 fn SavedLink.of(link: Link, now: Uptime) -> SavedLink {
   SavedLink {
     reported: link.reported(),
+    down_by: link.words.down_by(),
     points_at_drop: link.penalty.points_at_drop,
     ms_since_drop: now - link.penalty.dropped_at,
     was_flapping: link.penalty.was_flapping,
@@ -31,11 +33,11 @@ fn SavedLink.of(link: Link, now: Uptime) -> SavedLink {
 
 // `saved_at` is the time of the save, by this run's clock.
 fn SavedLink.resume(self, entry: layout.Entry, saved_at: Uptime) -> Link {
-  var downs = Words()
-  if @reported == :down { _ = downs.put(Word { monitor: none, state: :down }) }
+  // Before monitors had names, a file only said that the link was down.
+  down_by: Monitors = if @reported == :down and @down_by.is_empty() { [none] } else { @down_by }
   Link {
     ..Link.of(entry),
-    words: downs,
+    words: Words.of_downs(down_by),
     was_ever_heard: @reported is not none,
     penalty: Penalty {
       dropped_at: saved_at - @ms_since_drop,
@@ -46,7 +48,7 @@ fn SavedLink.resume(self, entry: layout.Entry, saved_at: Uptime) -> Link {
   }
 }
 
-// A restart leaves a penalty as it was, but older by the time that the daemon was away.
+// A restart leaves the downs and the penalty as they were, but that's older by the time away.
 pub proof fn penalty_outlasts_restart(
   link: Link,
   entry: layout.Entry,
@@ -61,6 +63,7 @@ pub proof fn penalty_outlasts_restart(
       and resumed.penalty.points_at_drop == link.penalty.points_at_drop
       and resumed.penalty.was_flapping == link.penalty.was_flapping
       and resumed.reported() == link.reported()
+      and resumed.words.down_by() == link.words.down_by()
       and (resumed.service is :in_use) == (link.service is :in_use)
       and not resumed.is_heard
   }
@@ -101,12 +104,19 @@ pub fn Snapshot.of(mesh: [Link], abandoned: [Text], now: Stamp) -> Snapshot {
 // No link drops a trillion times, and a number near Int's limit would overflow at the next drop.
 const most_believable_points = 1_000_000_000_000_000
 
+// No report could clear a down under a name that the socket refuses.
+fn SavedLink.has_bad_name(self) -> Bool {
+  @down_by.any(monitor => monitor is some(name) and not layout.is_name(name))
+}
+
 // Returns none if the file is damaged.
 pub fn Snapshot.decode(file: [u8]) -> Snapshot? {
-  // What was written reads back, unless its numbers are impossible.
+  // What was written reads back, unless its numbers or names are impossible.
   claim every written: Snapshot {
     if json.spells(file, written) and every _, link in written.links {
-      link.ms_since_drop >= 0s and link.points_at_drop <= most_believable_points
+      link.ms_since_drop >= 0s
+        and link.points_at_drop <= most_believable_points
+        and not link.has_bad_name()
     } {
       result == written
     }
@@ -115,6 +125,7 @@ pub fn Snapshot.decode(file: [u8]) -> Snapshot? {
   snapshot = try json.try_decode<Snapshot>(try file.utf8())
   for _, link in snapshot.links {
     if link.ms_since_drop < 0s or link.points_at_drop > most_believable_points { return none }
+    if link.has_bad_name() { return none }
   }
 
   snapshot
@@ -126,6 +137,7 @@ pub fn Snapshot.resume(self, entries: [layout.Entry], now: Stamp) -> List<Link> 
       and link.from == entries[at].from
       and link.to == entries[at].to
       and not link.is_heard
+      and link.words.all.all(word => word.state is :down)
   }
 
   saved_at = now.uptime - now.since(@at)
@@ -151,7 +163,7 @@ pub fn Snapshot.abandoned(self, entries: [layout.Entry]) -> List<Text> {
   })
 }
 
-// Every link that's still in the layout gets its own penalty back, wherever it's listed now.
+// Every link that's still in the layout gets its own penalty and downs, wherever it's listed now.
 pub proof fn snapshot_keeps_every_penalty(
   mesh: [Link],
   abandoned: [Text],
@@ -173,6 +185,7 @@ pub proof fn snapshot_keeps_every_penalty(
             and back.penalty.points_at_drop == link.penalty.points_at_drop
             and back.penalty.was_flapping == link.penalty.was_flapping
             and back.reported() == link.reported()
+            and back.words.down_by() == link.words.down_by()
         }
       }
     }

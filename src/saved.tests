@@ -36,3 +36,21 @@ test "a file that's cut short or has impossible numbers is damaged" {
   expect Snapshot.decode(file.replace(":300000,", ":-300000,")) is none
   expect Snapshot.decode(file.replace(":3000,", ":{each(-1, Int.max_value())},")) is none
 }
+
+test "each monitor's down outlasts a restart, and no up does" {
+  var link = told(Link { name: "a", from: 0, to: 1 }, :down)
+  for (monitor, state) in [("hall", State.up), ("farm", :down)] {
+    _ = link.hear(monitor, state, usual_policy, 0s)
+  }
+
+  snapshot = Snapshot.decode(json.encode(Snapshot.of([link], [], stopped))) else panic("it's sound")
+  expect snapshot.resume(layout.parse("a hall farm"), started)[0].words
+    == Words.of_downs([none, "farm"])
+}
+
+test "a file whose downs no run could have kept is damaged" {
+  nine = json.encode(List.filled_by(9, number => "m{number}"))
+  for down_by in [nine, "[null,null]", `["-x"]`, `[""]`] {
+    expect Snapshot.decode(saved_file().replace("[null]", down_by)) is none
+  }
+}

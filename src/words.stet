@@ -7,6 +7,11 @@ pub type Monitor = Text?
 
 pub const max_monitors = 8
 
+pub type Monitors = List<Monitor>
+  where it.size <= max_monitors and every i in 0..it.size {
+    every j in 0..i { it[i] != it[j] }
+  }
+
 pub data Word { monitor: Monitor, state: State }
 
 pub type Words { pub readonly all: List<Word> = [] }  // in the order that they were said
@@ -14,6 +19,21 @@ pub type Words { pub readonly all: List<Word> = [] }  // in the order that they 
   claim @all.size <= max_monitors
 
 pub fn Words.new() -> Words { Words {} }
+
+// What's left of the words of an earlier run.
+pub fn Words.of_downs(monitors: Monitors) -> Words {
+  claim result.down_by() == monitors and every word in result.all { word.state is :down }
+
+  Words { all: monitors.map(monitor => Word { monitor, state: :down }) }
+}
+
+pub fn Words.down_by(self) -> Monitors {
+  claim every monitor: Monitor {
+    result.has(monitor) == any word in @all { word.monitor == monitor and word.state is :down }
+  }
+
+  @all.filter(word => word.state is :down).map(word => word.monitor)
+}
 
 pub fn Words.last_from(self, monitor: Monitor) -> Word? {
   @all.first_where(word => word.monitor == monitor)
