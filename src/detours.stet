@@ -2,6 +2,7 @@
 import graph { UnionFind }
 import ./layout { Place }
 import ./links { Link }
+import ./penalty { Uptime }
 
 // Whether the link joins one of these places to the rest of the village.
 pub spec fn leads_out(link: Link, places: List<Place>) -> Bool {
@@ -10,32 +11,32 @@ pub spec fn leads_out(link: Link, places: List<Place>) -> Bool {
 
 // Whether these places have a way out, other than `links[without]`, that's known to be working and
 // in use.
-pub spec fn has_way_out(places: List<Place>, mesh: [Link], without: Int) -> Bool {
+pub spec fn has_way_out(places: List<Place>, mesh: [Link], without: Int, now: Uptime) -> Bool {
   any at in 0..mesh.size {
     at != without
       and leads_out(mesh[at], places)
       and mesh[at].is_heard
-      and mesh[at].reported() == :up
+      and now < mesh[at].words.up_until
       and mesh[at].service is :in_use
   }
 }
 
 // However the village is divided in two, this link isn't all that joins the parts.
-pub spec fn cuts_nobody_off(mesh: [Link], at: Int) -> Bool {
+pub spec fn cuts_nobody_off(mesh: [Link], at: Int, now: Uptime) -> Bool {
   0 <= at < mesh.size and every places: List<Place> {
-    if leads_out(mesh[at], places) { has_way_out(places, mesh, at) }
+    if leads_out(mesh[at], places) { has_way_out(places, mesh, at, now) }
   }
 }
 
 // Whether other links that are carrying traffic join this one's ends.
-pub fn has_detour(mesh: [Link], at: Size) -> Bool {
+pub fn has_detour(mesh: [Link], at: Size, now: Uptime) -> Bool {
   require at < mesh.size
-  claim result == cuts_nobody_off(mesh, at)
+  claim result == cuts_nobody_off(mesh, at, now)
 
   var islands = UnionFind.new()
   for other, link in mesh {
     invariant every places: List<Place> {
-      if not has_way_out(places, mesh, at) {
+      if not has_way_out(places, mesh, at, now) {
         every a: Place {
           every b: Place {
             if islands.smallest_in_set(a) == islands.smallest_in_set(b) {
@@ -47,12 +48,12 @@ pub fn has_detour(mesh: [Link], at: Size) -> Bool {
     }
 
     invariant every done in 0..other {
-      if done != at and mesh[done].is_carrying() {
+      if done != at and mesh[done].is_carrying(now) {
         islands.smallest_in_set(mesh[done].from) == islands.smallest_in_set(mesh[done].to)
       }
     }
 
-    if other != at and link.is_carrying() { _ = islands.union(link.from, link.to) }
+    if other != at and link.is_carrying(now) { _ = islands.union(link.from, link.to) }
   }
 
   // If the ends are on different islands, then either island would be cut off.
@@ -64,7 +65,7 @@ pub fn has_detour(mesh: [Link], at: Size) -> Bool {
     island.has(place) == (islands.smallest_in_set(place) == root)
   }
 
-  prove not has_way_out(island, mesh, at)
+  prove not has_way_out(island, mesh, at, now)
 
   islands.find(mesh[at].from) == islands.find(mesh[at].to)
 }

@@ -60,7 +60,11 @@ pub fn Link.hear(
   claim if result is :refused {
     self == old self
   } else {
-    @words.all.has(Word { monitor, state })
+    @words.all.any(
+      word => word.monitor == monitor
+        and word.state == state
+        and (state is :down or word.expires_at == now + policy.stale_after)
+    )
       and self == Link {
         ..old self,
         words: @words,
@@ -83,14 +87,21 @@ pub fn Link.hear(
     @penalty == old @penalty
   }
 
-  is_news = @words.last_from(monitor)?.state != state or not @is_heard
+  // A repeat can only keep the link up for longer.
+  claim if result is :repeat { old @is_heard and @words.up_until >= old @words.up_until }
+
+  expires_at = if state is :up { now + policy.stale_after } else { forever }
+  is_repeat = @is_heard
+    and @words.last_from(monitor) is some(earlier)
+    and earlier.state == state
+    and now < earlier.expires_at <= expires_at
   is_drop = state is :down and @reported() == :up
-  if not @words.put(Word { monitor, state }) { return :refused }
+  if not @words.put(Word { monitor, state, expires_at }) { return :refused }
 
   if is_drop { @penalty = @penalty.after_drop(policy, now) }
   @was_ever_heard = true
   @is_heard = true
-  if is_news { :news } else { :repeat }
+  if is_repeat { :repeat } else { :news }
 }
 
 // Whether any monitor has the link down, or none if it has never been reported.
@@ -98,7 +109,7 @@ pub fn Link.reported(self) -> State? {
   if @words.has_down() { :down } else if @was_ever_heard { :up } else { none }
 }
 
-pub fn Link.is_known_up(self) -> Bool { @is_heard and @reported() == :up }
+pub fn Link.is_known_up(self, now: Uptime) -> Bool { @is_heard and now < @words.up_until }
 
 // Whether households can rely on this link now.
-pub fn Link.is_carrying(self) -> Bool { @is_known_up() and @service is :in_use }
+pub fn Link.is_carrying(self, now: Uptime) -> Bool { @is_known_up(now) and @service is :in_use }

@@ -22,9 +22,9 @@ test "a second monitor that says the same changes nothing" (states: List<State>)
 
 test "a link is down until each monitor that said so has said up" {
   var link = after([("hall", :up), ("hall", :down), ("farm", :down), ("hall", :up), (none, :up)])
-  expect not link.is_known_up()
+  expect not link.is_known_up(0s)
   _ = link.hear("farm", :up, usual_policy, 0s)
-  expect link.is_known_up() and link.penalty.points_at_drop == 1000
+  expect link.is_known_up(0s) and link.penalty.points_at_drop == 1000
 }
 
 test "monitors that disagree add nothing by repeating themselves" (are_from_hall: List<Bool>) {
@@ -56,4 +56,25 @@ test "a ninth monitor is refused if all eight say down" {
   expect link.hear(each("m9", none), each(State.all), usual_policy, 0s) is :refused and link == full
   expect link.hear("m1", :down, usual_policy, 0s) is :repeat
   expect link.hear("m1", :up, usual_policy, 0s) is :news
+}
+
+test "a link is up until its last up expires, which a repeat puts off" {
+  var link = after([("hall", :up), ("farm", :up)])
+  expect link.is_known_up(5m - 1us) and not link.is_known_up(5m)
+  expect link.hear("hall", :up, usual_policy, 5m - 1us) is :repeat
+  expect link.is_known_up(10m - 2us) and not link.is_known_up(10m - 1us)
+  expect link.hear("farm", :up, usual_policy, 5m) is :news
+}
+
+test "silence is no drop, and doesn't hide one" {
+  var link = after([("hall", :up)])
+  state = each(State.all)
+  _ = link.hear(each("hall", "farm"), state, usual_policy, 1h)
+  expect link.penalty.points_at_drop == if state is :down { 1000 } else { 0 }
+}
+
+test "a down never expires" {
+  var link = after([("farm", :down)])
+  _ = link.hear("hall", :up, usual_policy, 1000h)
+  expect not link.is_known_up(1000h) and link.hear("farm", :down, usual_policy, 1000h) is :repeat
 }

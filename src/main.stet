@@ -8,6 +8,7 @@ import serving
 import sockets
 import tasks
 import ./client
+import ./clocks
 import ./daemon { UncleanStop }
 import ./detours { cuts_nobody_off }
 import ./hook { Hook }
@@ -26,11 +27,12 @@ claim before Hook.start(_, job) {
       and mesh.any(link => link.name == job.link and link.service is :withholding))
 }
 
-// A withhold only starts if other links, which are known to be up and in use, join the link's ends.
+// A withhold only starts if other links, which are still up and in use, join the link's ends.
 claim before Hook.start(_, job) {
   job.action is :restore
     or (last Store.save(_, mesh, _) returned _
-      and any at in 0..mesh.size { mesh[at].name == job.link and cuts_nobody_off(mesh, at) })
+      and last clocks.uptime returned now
+      and any at in 0..mesh.size { mesh[at].name == job.link and cuts_nobody_off(mesh, at, now) })
 }
 
 // No command can get round those two rules.
@@ -53,6 +55,7 @@ data Serve {
   withhold_at: Threshold = usual_policy.withhold_at,  // withhold at this penalty; a drop adds 1000
   restore_at: Threshold = usual_policy.restore_at,    // restore once it has faded to this
   max_hold: Period = usual_policy.max_hold,           // or this long after the last drop
+  stale_after: Period = usual_policy.stale_after,     // how long a report of up lasts
 } where restore_at < withhold_at, "--restore-at has to be below --withhold-at"
 
 data Report {
@@ -107,6 +110,7 @@ fn run_daemon(options: Serve) {
     withhold_at: options.withhold_at,
     restore_at: options.restore_at,
     max_hold: options.max_hold,
+    stale_after: options.stale_after,
   }
 
   daemon_options = daemon.Options {

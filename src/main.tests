@@ -107,7 +107,7 @@ fn converse(pieces: [Text]) -> Text {
 
 test "each drop adds a penalty, which fades" {
   with_village(() => {
-    _ = start_daemon("--half-life 2h")
+    _ = start_daemon("--half-life 2h --stale-after 3h")
     report_all_up()
     flap("a", 2)
     expect row("a").penalty == 2000
@@ -149,7 +149,9 @@ test "mistakes are explained" {
       stderr: "calm: can't reach the daemon: \"./calm.sock\": refused\n",
     }
 
-    for option in ["--restore-at 2500", "--restore-at 0", "--half-life 0s", "--max-hold 0s"] {
+    for option in [
+      "--restore-at 2500", "--restore-at 0", "--half-life 0s", "--max-hold 0s", "--stale-after 0s",
+    ] {
       expect run_command("{serve_command} {option}").exit_code == 2
     }
 
@@ -397,7 +399,7 @@ test "the date only counts as time away across a reboot" {
 
 test "the time that a link has served is saved as it passes" {
   with_village(() => {
-    _ = start_with_a_withheld()
+    _ = start_with_a_withheld("--stale-after 1h")
     wait(6m)
     power_loss()
     snapshot =
@@ -604,7 +606,7 @@ fn restart_with_spares(restores: [Script]) {
   write_file("layout", kept)
   for at, script in restores { Exec.register("route", script, ["restore", spares[at]]) }
   Exec.calls = []
-  _ = start_daemon()
+  _ = start_daemon("--stale-after 1h")
   for link in ["a", "b", "c"] { report(link, :up) }
 }
 
@@ -910,7 +912,7 @@ test "a second monitor's down, and the up that ends it, are saved before they're
     power_loss()
     _ = start_daemon()
     report_from("hall", "b", :up)
-    expect row("b").state == state
+    expect row("b").state?.name == state.name
   })
 }
 
@@ -931,6 +933,77 @@ test "a down in an older saved state is the unnamed monitor's" {
     expect row("b").state == :down
     report("b", :up)
     expect row("b").state == :up and has_about("b", 1000)
+  })
+}
+
+test "a link that goes silent is no way round, whatever the date says" {
+  sim.set_max_delay(0ms)  // Only commands and saves take time.
+  with_village(() => {
+    _ = start_on_the_farm("--stale-after 3s")
+    withhold_a()
+    move_clock(each(0h, -24h, 24h))
+    wait(2650ms)
+    expect commands() == ""
+    wait(100ms)
+    expect commands() == "restore a"
+
+    wait(2s)
+    expect all_rows().all(found => found.state == :silent) and row("a").use is :needed
+    expect row("b").use is :in_use and row("b").penalty == 0
+    report("b", :up)
+    expect commands() == "restore a, withhold a"
+    expect row("a").state == :silent and row("b").penalty == 0
+  })
+}
+
+test "an up lasts for five minutes by default" {
+  with_village(() => {
+    _ = start_with_a_withheld()
+    wait(5m - 2s)
+    expect commands() == "withhold a"
+    wait(2s)
+    expect commands() == "withhold a, restore a"
+  })
+}
+
+test "repeats write nothing, and a withheld link's own silence changes nothing" {
+  with_village(() => {
+    process = start_on_the_farm("--stale-after 3s")
+    withhold_a()
+    returns_at = row("a").returns?.at else panic("a has no return time")
+    written = (read_file("state/state.json"), process.stderr())
+    for _ in 0..6 {
+      wait(1s)
+      for link in ["a", "b"] { report(link, :up) }
+    }
+
+    expect commands() == "" and (read_file("state/state.json"), process.stderr()) == written
+
+    for _ in 0..6 {
+      wait(1s)
+      report("b", :up)
+    }
+
+    found = row("a")
+    expect commands() == "" and found.state == :silent and found.use is :withheld
+    expect found.returns is some(expected) and (expected.at - returns_at).abs() <= 1s
+    report("a", :down)
+    expect has_about("a", 4000)
+  })
+}
+
+test "a repeated down writes nothing, unless it's the link's first report in the run" {
+  with_village(() => {
+    first = start_on_the_farm()
+    for monitor in ["hall", "farm"] { report_from(monitor, "b", :down) }
+    first.signal(:kill)
+    process = start_daemon()
+    report_from("hall", "b", :down)
+    expect process.stderr().contains(`"b": down from hall`)
+
+    written = (read_file("state/state.json"), process.stderr())
+    for monitor in ["hall", "farm"] { report_from(monitor, "b", :down) }
+    expect (read_file("state/state.json"), process.stderr()) == written
   })
 }
 

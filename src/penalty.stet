@@ -18,10 +18,17 @@ pub data Policy {
   withhold_at: Threshold,
   restore_at: Threshold,
   max_hold: Period,
+  stale_after: Period,
 }
 
 // Three drops in a few minutes are flapping, and two never are.
-pub const usual_policy = Policy { half_life: 15m, withhold_at: 2500, restore_at: 750, max_hold: 1h }
+pub const usual_policy = Policy {
+  half_life: 15m,
+  withhold_at: 2500,
+  restore_at: 750,
+  max_hold: 1h,
+  stale_after: 5m,
+}
 
 // This only changes at a drop. Its value at any later time is worked out from there, so it doesn't
 // matter how often anyone looks, or whether the daemon was running.

@@ -44,7 +44,14 @@ test "under any policy, flapping ends at the lower threshold" (
   dropped_at_ms: i32,
 ) {
   half_life = Duration.from_ms(half_life_ms)
-  policy = Policy { half_life, withhold_at: Int(restore_at) + 1, restore_at, max_hold: forever }
+  policy = Policy {
+    ..usual_policy,
+    half_life,
+    withhold_at: Int(restore_at) + 1,
+    restore_at,
+    max_hold: forever,
+  }
+
   penalty = Penalty {
     dropped_at: Duration.from_ms(dropped_at_ms),
     points_at_drop: Int(restore_at) + excess,

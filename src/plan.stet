@@ -10,7 +10,7 @@ pub spec fn is_owed_restore(mesh: [Link], at: Int, policy: Policy, now: Uptime) 
   0 <= at < mesh.size
     and mesh[at].service is not :in_use
     and not (mesh[at].service is :failed(:restore, retry_at) and now < retry_at)
-    and (not cuts_nobody_off(mesh, at)
+    and (not cuts_nobody_off(mesh, at, now)
       or not mesh[at].penalty.is_flapping(policy, now)
       or now >= mesh[at].penalty.dropped_at + policy.max_hold)
 }
@@ -27,7 +27,7 @@ fn is_waiting_to_retry(link: Link, action: Action, now: Uptime) -> Bool {
 fn should_be_withheld(mesh: [Link], at: Size, policy: Policy, now: Uptime) -> Bool {
   require at < mesh.size
 
-  mesh[at].penalty.is_flapping(policy, now) and has_detour(mesh, at)
+  mesh[at].penalty.is_flapping(policy, now) and has_detour(mesh, at, now)
 }
 
 // The positions of the links that need this command now.
@@ -66,7 +66,7 @@ pub fn next_restore(mesh: [Link], policy: Policy, now: Uptime) -> Size? {
     every at, link in mesh {
       link.service is :in_use
         or (link.service is :failed(:restore, retry_at) and now < retry_at)
-        or (cuts_nobody_off(mesh, at)
+        or (cuts_nobody_off(mesh, at, now)
           and now < link.penalty.steady_at(policy)
           and now < link.penalty.dropped_at + policy.max_hold)
     }
@@ -83,7 +83,7 @@ pub fn next_restore(mesh: [Link], policy: Policy, now: Uptime) -> Size? {
   claim if result is some(best) {
     best < mesh.size
       and mesh[best].service is not :in_use
-      and not (mesh[best].penalty.is_flapping(policy, now) and cuts_nobody_off(mesh, best))
+      and not (mesh[best].penalty.is_flapping(policy, now) and cuts_nobody_off(mesh, best, now))
   }
 
   // Links that reconnect somebody go first. Of those, the best may make the rest needless.
@@ -91,8 +91,8 @@ pub fn next_restore(mesh: [Link], policy: Policy, now: Uptime) -> Size? {
     link = mesh[at]
     (
       turn(link, :restore),
-      has_detour(mesh, at),
-      not link.is_known_up(),
+      has_detour(mesh, at, now),
+      not link.is_known_up(now),
       link.penalty.points(policy, now),
     )
   })
@@ -103,14 +103,14 @@ pub fn next_withhold(mesh: [Link], policy: Policy, now: Uptime) -> Size? {
   claim if result is some(worst) {
     worst < mesh.size
       and mesh[worst].penalty.is_flapping(policy, now)
-      and cuts_nobody_off(mesh, worst)
+      and cuts_nobody_off(mesh, worst, now)
   }
 
   // A flapping link is only left in use if somebody depends on it.
   claim if result is none {
     every at, link in mesh {
       if link.service is :in_use and link.penalty.is_flapping(policy, now) {
-        not cuts_nobody_off(mesh, at)
+        not cuts_nobody_off(mesh, at, now)
       }
     }
   }
@@ -167,6 +167,10 @@ pub fn next_deadline(mesh: [Link], policy: Policy, now: Uptime) -> Uptime {
     if link.service is :failed(_, retry_at) and now < retry_at { result <= retry_at }
   }
 
+  claim every link in mesh {
+    if link.is_known_up(now) { result <= link.words.up_until }
+  }
+
   claim if not is_any_restore_owed(mesh, policy, now) {
     every time: Uptime {
       if time < result { not is_any_restore_owed(mesh, policy, time) }
@@ -182,6 +186,8 @@ pub fn next_deadline(mesh: [Link], policy: Policy, now: Uptime) -> Uptime {
     if link.service is :failed(_, retry_at) and now < retry_at {
       deadline = min(deadline, retry_at)
     }
+
+    if link.is_known_up(now) { deadline = min(deadline, link.words.up_until) }
   }
 
   deadline

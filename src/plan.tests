@@ -1,19 +1,20 @@
 import ./layout
-import ./penalty { usual_policy }
+import ./penalty { Period, usual_policy }
 import ./words { State }
 
 // A mesh whose commands take no time, and fail for the links in `broken`.
-type Village { mesh: List<Link>, now: Uptime = 0s, broken: Set<Text> = Set() }
+type Village { mesh: List<Link>, policy: Policy, now: Uptime = 0s, broken: Set<Text> = Set() }
 
-fn Village.new(text: Str) -> Village {
-  var village = Village { mesh: layout.parse(text).map(entry => Link.of(entry)) }
-  for edit link in village.mesh { _ = link.hear(none, :up, usual_policy, 0s) }
+fn Village.new(text: Str, stale_after: Period = forever) -> Village {
+  policy = Policy { ..usual_policy, stale_after }
+  var village = Village { mesh: layout.parse(text).map(entry => Link.of(entry)), policy }
+  for edit link in village.mesh { _ = link.hear(none, :up, policy, 0s) }
   village
 }
 
 fn Village.report(edit self, name: Str, state: State) {
   for edit link in @mesh {
-    if link.name == name { _ = link.hear(none, state, usual_policy, @now) }
+    if link.name == name { _ = link.hear(none, state, @policy, @now) }
   }
 }
 
@@ -27,8 +28,8 @@ fn Village.flap(edit self, name: Str, times: Int = 3) {
 data Step { action: Action, at: Size }
 
 fn Village.next_step(self) -> Step? {
-  if next_restore(@mesh, usual_policy, @now) is some(at) { return Step { action: :restore, at } }
-  Step { action: :withhold, at: try next_withhold(@mesh, usual_policy, @now) }
+  if next_restore(@mesh, @policy, @now) is some(at) { return Step { action: :restore, at } }
+  Step { action: :withhold, at: try next_withhold(@mesh, @policy, @now) }
 }
 
 // Takes every step that's due, and lists them.
@@ -74,6 +75,23 @@ test "a withheld link is lent back while its detour is down" {
   expect village.settle() == "withhold a"
   village.report("b", :down)
   expect village.settle() == "restore a"
+  village.report("b", :up)
+  expect village.settle() == "withhold a"
+}
+
+test "a withheld link is lent back from the moment that its detour goes silent" {
+  var village = Village(ring_with_spur, 5m)
+  village.flap("a")
+  expect village.settle() == "withhold a"
+  village.now = 1m
+  village.report("c", :up)
+  expect next_deadline(village.mesh, village.policy, 1m) == 5m
+
+  village.now = 5m - 1us
+  expect village.settle() == ""
+  village.now = 5m
+  expect village.settle() == "restore a"
+  expect next_deadline(village.mesh, village.policy, 5m) == 6m
   village.report("b", :up)
   expect village.settle() == "withhold a"
 }
@@ -150,6 +168,7 @@ type Weather = gust(Name) | report(Name, State) | calm(minutes: u8)
 test "in any weather, nobody is cut off and no link is held past the limit" (
   ends: [(u8, u8); 7],
   days: List<Weather>,
+  do_ups_expire: Bool,
 ) {
   var text = ""
   for at, (from, step) in ends {
@@ -157,7 +176,8 @@ test "in any weather, nobody is cut off and no link is held past the limit" (
     text.add("{Name.all[at].name} {from % place_count} {to % place_count}\n")
   }
 
-  var village = Village(text), changed_at = Map<Text, Uptime>()
+  var village = Village(text, if do_ups_expire { 20m } else { forever })
+  var changed_at = Map<Text, Uptime>()
   for weather in days {
     match weather {
       :gust(link) => village.flap(link.name)
@@ -168,7 +188,7 @@ test "in any weather, nobody is cut off and no link is held past the limit" (
     if weather is :gust(link) | :report(link, :down) { changed_at[link.name] = village.now }
     _ = village.settle()
 
-    working = village.mesh.filter(link => link.is_known_up())
+    working = village.mesh.filter(link => link.is_known_up(village.now))
     expect who_reaches_whom(working.filter(link => link.service is :in_use))
       == who_reaches_whom(working)
     for link in village.mesh {

@@ -22,7 +22,11 @@ test "a monitor's name follows the rules for a link's" {
   }
 }
 
-test "a status is one line, and reads back" (link: Text, use: status.Use, state: State?) {
+test "a status is one line, and reads back" (
+  link: Text,
+  use: status.Use,
+  state: status.Condition?,
+) {
   reply = Reply.status([status.Row { link, state, penalty: 5, use, returns: none }])
   (line, rest) = reply.line().cut('\n')
   expect Reply.parse(line) == reply and rest == ""

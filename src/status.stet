@@ -6,7 +6,6 @@ import ./detours { has_detour }
 import ./links { Link }
 import ./penalty { Policy, Uptime, is_plausible }
 import ./plan { is_owed_restore }
-import ./words { State }
 
 pub table Use     | label: Str {
   in_use          | "in use"
@@ -17,9 +16,12 @@ pub table Use     | label: Str {
   restore_failed  | "restore failed"
 }
 
+// A silent link has no down, and every up has expired.
+pub type Condition = up | down | silent
+
 pub data Row {
   link: Text,
-  state: State?,  // none until this run of the daemon has heard a report
+  state: Condition?,  // none until this run of the daemon has heard a report
   penalty: Int,
   use: Use,
   returns: Return?,
@@ -30,9 +32,16 @@ pub data Return { at: Moment, in_seconds: Int }
 
 pub Row is Json { writes_null = true }
 
+fn condition_of(link: Link, now: Uptime) -> Condition? {
+  if not link.is_heard { return none }
+  if link.words.has_down() { return :down }
+  if link.is_known_up(now) { :up } else { :silent }
+}
+
 fn use_of(mesh: [Link], at: Size, policy: Policy, now: Uptime) -> Use {
   match mesh[at].service {
-    :in_use if mesh[at].penalty.is_flapping(policy, now) and not has_detour(mesh, at) => :needed
+    :in_use if mesh[at].penalty.is_flapping(policy, now) and not has_detour(mesh, at, now) =>
+      :needed
     :in_use => :in_use
     :withheld => :withheld
     :withholding | :unsure => :changing
@@ -69,6 +78,20 @@ pub fn rows(mesh: [Link], policy: Policy, now: Uptime, date: Moment) -> List<Row
         == (mesh[at].service is :withheld | :withholding | :failed(:withhold, _))
   }
 
+  // A link's state is the first of these that fits.
+  claim every at, row in result {
+    said = mesh[at].words.all
+    if not mesh[at].is_heard {
+      row.state is none
+    } else if said.any(word => word.state is :down) {
+      row.state == :down
+    } else if said.any(word => now < word.expires_at) {
+      row.state == :up
+    } else {
+      row.state == :silent
+    }
+  }
+
   // From either of the times that a row gives, the planner owes its link a restore.
   claim every at, row in result {
     if row.returns is some(expected) and has_plausible_times(mesh[at], policy, now, date) {
@@ -92,7 +115,7 @@ pub fn rows(mesh: [Link], policy: Policy, now: Uptime, date: Moment) -> List<Row
     link = mesh[at]
     Row {
       link: link.name,
-      state: if link.is_heard { link.reported() } else { none },
+      state: condition_of(link, now),
       penalty: link.penalty.points(policy, now),
       use: use_of(mesh, at, policy, now),
       returns: expected_return(link, policy, now, date),

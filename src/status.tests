@@ -1,17 +1,19 @@
 import ./penalty { Penalty, usual_policy }
 import ./samples { told }
+import ./words { State }
 
 const date = Moment.from_seconds(1_800_000_000)
 
 fn flapping(name: Str, service: links.Service, state: State = :up) -> Link {
   penalty = Penalty { points_at_drop: 3000, was_flapping: true }
-  told(Link { name, from: 0, to: 1, penalty, service }, state)
+  told(Link { name, from: 0, to: 1, penalty, service }, state, 14m)
 }
 
 test "the table shows what has become of each link" {
   mesh = [
-    told(Link { name: "steady", from: 0, to: 1 }, :up),
-    Link { name: "silent", from: 0, to: 1, was_ever_heard: true },
+    told(Link { name: "steady", from: 0, to: 1 }, :up, 14m),
+    Link { name: "untold", from: 0, to: 1, was_ever_heard: true },
+    told(Link { name: "quiet", from: 0, to: 1 }, :up),
     flapping("gusty", :withheld),
     Link { ..flapping("spur", :in_use), to: 2 },
     flapping("slow", :unsure, :down),
@@ -22,7 +24,8 @@ test "the table shows what has become of each link" {
   expect as_table(rows(mesh, usual_policy, 15m - 500ms, date)) == """
     LINK    STATE    PENALTY  USE                   RETURNS
     steady  up             0  in use
-    silent  unknown        0  in use
+    untold  unknown        0  in use
+    quiet   silent         0  in use
     gusty   up          1501  withheld              2027-01-15T08:15:01Z (in 15m 01s)
     spur    up          1501  flapping, but needed
     slow    down        1501  changing

@@ -2,7 +2,7 @@
 // NOTES.md. It shares no code with the daemon.
 import tasks
 
-pub const serve_options = "--half-life 20s --max-hold 45s --timeout 2s"
+pub const serve_options = "--half-life 20s --max-hold 45s --timeout 2s --stale-after 24h"
 const half_life = 20s
 const max_hold = 45s
 const timeout = 2s

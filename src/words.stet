@@ -1,4 +1,5 @@
 // Each monitor's last word on one link.
+import ./penalty { Uptime }
 
 pub type State = up | down
 
@@ -12,11 +13,26 @@ pub type Monitors = List<Monitor>
     every j in 0..i { it[i] != it[j] }
   }
 
-pub data Word { monitor: Monitor, state: State }
+pub data Word {
+  monitor: Monitor,
+  state: State,
+  expires_at: Uptime = forever,  // only an up expires
+}
 
-pub type Words { pub readonly all: List<Word> = [] }  // in the order that they were said
+pub fn Word.has_expired(self, now: Uptime) -> Bool { @state is :up and now >= @expires_at }
+
+pub type Words {
+  pub readonly all: List<Word> = [],         // in the order that they were said
+  pub readonly up_until: Uptime = -forever,  // the planner asks this too often to work it out
+}
   claim @all.all_distinct(word => word.monitor)
   claim @all.size <= max_monitors
+
+  // The link is up just while no monitor has it down, and some monitor's up hasn't expired.
+  claim every time: Uptime {
+    (time < @up_until)
+      == (@all.all(word => word.state is :up) and @all.any(word => time < word.expires_at))
+  }
 
 pub fn Words.new() -> Words { Words {} }
 
@@ -41,6 +57,8 @@ pub fn Words.last_from(self, monitor: Monitor) -> Word? {
 
 pub fn Words.has_down(self) -> Bool { @all.any(word => word.state is :down) }
 
+fn last_expiry(ups: [Word]) -> Uptime { ups.max_by(up => up.expires_at)?.expires_at else -forever }
+
 // Keeps the word in place of the same monitor's last one, or if there's no room, of the oldest up.
 // Returns false if there's no such up.
 pub fn Words.put(edit self, word: Word) -> Bool {
@@ -64,5 +82,6 @@ pub fn Words.put(edit self, word: Word) -> Bool {
   }
 
   @all.push(word)
+  @up_until = if @all.any(kept => kept.state is :down) { -forever } else { last_expiry(@all) }
   true
 }
