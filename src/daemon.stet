@@ -4,6 +4,7 @@ import tasks
 import unix { SignalKind }
 import ./callers { Batch, Callers }
 import ./clocks
+import ./detours { cuts_nobody_off, has_detour }
 import ./hook { Hook, Job, Outcome }
 import ./layout
 import ./links { Hearing, Link, Service, retry_delay }
@@ -187,12 +188,17 @@ fn Daemon.start_next_step(edit self, now: Uptime) {
   claim @gave_way_at == old @gave_way_at or @gave_way_at == now
   claim if plan.next_withhold called or Daemon.start_abandoned called { @gave_way_at == now }
 
-  // It asks the planner when that's due, and only a failed save keeps it from starting a withhold.
+  // It asks the planner when that's due, and only a failed save or a way round that has gone
+  // silent meanwhile keeps it from starting a withhold.
   claim if not (old @hook).is_busy() and now >= old @plan_at {
     Hook.start called or plan.next_withhold called
   }
 
-  claim after plan.next_withhold returned some(_) { Hook.start called or Store.save failed _ }
+  claim after plan.next_withhold returned some(at) {
+    Hook.start called
+      or Store.save failed _
+      or (last clocks.uptime returned later and not cuts_nobody_off(old @mesh, at, later))
+  }
 
   // It's a planned command, on the planned link, or the restore of one that has left the layout.
   claim before Hook.start(_, job) {
@@ -234,8 +240,9 @@ fn Daemon.start_withhold(edit self, at: Size) -> Bool {
   @plan_at = at_once
   previous = replace(edit @mesh[at].service, :withholding)
 
-  // The next run has to know what to restore if this one is killed.
-  if not @save() {
+  // The next run has to know what to restore if this one is killed. Planning and saving take time,
+  // in which the way round may have gone silent.
+  if not @save() or not has_detour(@mesh, at, clocks.uptime()) {
     @mesh[at].service = previous
     return false
   }

@@ -1007,6 +1007,21 @@ test "a repeated down writes nothing, unless it's the link's first report in the
   })
 }
 
+test "no withhold starts on a report that has expired while the daemon was saving" {
+  with_village(() => {
+    _ = start_on_the_farm("--stale-after 3s")
+    flap("a", 4)
+    set_disk_fault(:slow(each(100ms, 200ms, 300ms, 400ms, 500ms, 700ms, 1s)))
+    expired_at = Clock.now() + 3s + 100ms
+    _ = start_command("report --socket calm.sock b up")
+    wait(expired_at - Clock.now())
+    in_time = Exec.calls.count(call => call.has("withhold"))
+    wait(1m)
+    expect commands() == if in_time == 0 { "" } else { "withhold a, restore a" }
+    expect row("a").use is :needed
+  })
+}
+
 type Ending = stop | crash | power_cut | crash_and_lost_state
 
 type Weather =
