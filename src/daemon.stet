@@ -50,6 +50,8 @@ type Daemon {
   save_at: Uptime = at_once,  // nor a save before this
   is_saving_broken: Bool = false,
   gave_way_at: Uptime = 0s,  // when a command other than a restore in the layout last had a chance
+  silence_logged_to: Uptime = 0s,  // the log names each link that had gone silent by then
+  silence_at: Uptime = forever,  // and no other goes silent before this
 }
   claim every at, link in @mesh { @positions.get(link.name) == at }
   claim every name, at in @positions { at < @mesh.size and @mesh[at].name == name }
@@ -127,15 +129,22 @@ fn Daemon.run_round(edit self, edit monitors: Callers, signals: SignalQueue) -> 
   claim after Daemon.wait_for_news returned _ { Hook.outcome called }
   claim after Hook.outcome returned some(outcome) { Daemon.end_step(_, outcome) called }
   claim after Callers.next returned some(batch) { Daemon.take_reports(_, batch) called }
+  claim before Daemon.take_reports(_, _, time) {
+    last clocks.uptime returned latest and latest == time
+  }
+
   claim last Callers.next returned none
 
+  @log_silence(clocks.uptime())
   @start_next_step(clocks.uptime())
   @save_if_due()
 
   signal = @wait_for_news(edit monitors, signals, clocks.uptime())
   if @hook.outcome() is some(outcome) { @end_step(outcome, clocks.uptime()) }
   while monitors.next() is some(batch) {
-    refused = @take_reports(batch)
+    now = clocks.uptime()
+    @log_silence(now)  // A report may be about to end one.
+    refused = @take_reports(batch, now)
     @save_if_due()
     monitors.answer(batch, at => @reply_to(batch.requests[at], refused.has(at)))
   }
@@ -156,7 +165,8 @@ fn Daemon.wait_for_news(
     }
   }
 
-  wake_at = if @hook.is_busy() { @save_at } else { min(@plan_at, @save_at) }
+  chore_at = min(@save_at, @silence_at)
+  wake_at = if @hook.is_busy() { chore_at } else { min(@plan_at, chore_at) }
   patience = (wake_at - now).clamp(0s, longest_wait)
   (_, signal) = tasks.cancel_when_with(
     edit @hook,
@@ -293,6 +303,21 @@ fn Daemon.finish_step(edit self) {
   if @hook.finish() is some(outcome) { @end_step(outcome, clocks.uptime()) }
 }
 
+fn Daemon.log_silence(edit self, now: Uptime) {
+  if now < @silence_at { return }
+
+  @silence_at = forever
+  for link in @mesh {
+    if link.is_known_up(now) {
+      @silence_at = min(@silence_at, link.words.up_until)
+    } else if link.is_known_up(@silence_logged_to) {
+      Log.line("{link.name}: silent")
+    }
+  }
+
+  @silence_logged_to = now
+}
+
 fn Daemon.save_if_due(edit self) {
   if clocks.uptime() >= @save_at { _ = @save() }
 }
@@ -344,29 +369,31 @@ fn Daemon.restore_all(edit self) {
 }
 
 // Returns the positions of the requests that a link had no room for.
-fn Daemon.take_reports(edit self, batch: Batch) -> Set<Size> {
+fn Daemon.take_reports(edit self, batch: Batch, now: Uptime) -> Set<Size> {
   // Every report goes to the link that it names, and no other link is touched.
   claim every request in batch.requests {
     if request is :report(monitor, name, state) and (old @positions).get(name) is some(at) {
-      Daemon.hear(_, at, monitor, state) called
+      Daemon.hear(_, at, monitor, state, now) called
     }
   }
 
-  claim before Daemon.hear(daemon, at, monitor, state) {
-    at < daemon.mesh.size and batch.requests.has(:report(monitor, daemon.mesh[at].name, state))
+  claim before Daemon.hear(daemon, at, monitor, state, time) {
+    time == now
+      and at < daemon.mesh.size
+      and batch.requests.has(:report(monitor, daemon.mesh[at].name, state))
   }
 
   var refused = Set<Size>()
   for number, request in batch.requests {
     :report(monitor, name, state) = request else continue
     at = @positions.get(name) else continue
-    if @hear(at, monitor, state) is :refused { refused.add(number) }
+    if @hear(at, monitor, state, now) is :refused { refused.add(number) }
   }
 
   refused
 }
 
-fn Daemon.hear(edit self, at: Size, monitor: Monitor, state: State) -> Hearing {
+fn Daemon.hear(edit self, at: Size, monitor: Monitor, state: State, now: Uptime) -> Hearing {
   // The link hears the report once, and any news is planned on and saved.
   claim Link.hear.calls.size == 1
   claim before Link.hear(link, sender, heard, policy, time) {
@@ -374,15 +401,13 @@ fn Daemon.hear(edit self, at: Size, monitor: Monitor, state: State) -> Hearing {
       and sender == monitor
       and heard == state
       and policy == old @policy
-      and last clocks.uptime returned now
-      and now == time
+      and time == now
   }
 
   claim every Link.hear(link) returned _ { @mesh == (old @mesh).with_item_at(at, link) }
   claim last Link.hear returned hearing and hearing == result
   claim if result is :news { @plan_at == at_once and @save_at == at_once }
 
-  now = clocks.uptime()
   edit link = @mesh[at]
   hearing = link.hear(monitor, state, @policy, now)
   if hearing is not :news { return hearing }
@@ -393,7 +418,7 @@ fn Daemon.hear(edit self, at: Size, monitor: Monitor, state: State) -> Hearing {
     none => Log.line("{link.name}: {state.name}, penalty {points}")
   }
 
-  (@plan_at, @save_at) = (at_once, at_once)
+  (@plan_at, @save_at, @silence_at) = (at_once, at_once, at_once)
   :news
 }
 

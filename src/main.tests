@@ -1022,6 +1022,24 @@ test "no withhold starts on a report that has expired while the daemon was savin
   })
 }
 
+test "the log names a link each time that it goes silent, even while a command is running" {
+  with_village(() => {
+    process = start_on_the_farm("--stale-after 3s --timeout 1h")
+    Exec.register("route", Script { steps: [:sleep(each(0s, 1h))] }, ["withhold"])
+    withhold_a()
+    report("a", :down)
+    for count in 1..=2 {
+      wait(2s)
+      expect process.stderr().count("silent") == count - 1
+      wait(1500ms)
+      expect process.stderr().count(`"b": silent`) == count
+      wait(2m)
+      expect process.stderr().count("silent") == count
+      report("b", :up)
+    }
+  })
+}
+
 type Ending = stop | crash | power_cut | crash_and_lost_state
 
 type Weather =
