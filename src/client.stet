@@ -1,12 +1,12 @@
 // The commands that talk to a running daemon.
 import error
+import json { Json }
 import net
 import streams { LineReader }
 import system
 import tasks
 import ./layout
 import ./protocol { Reply, bad_monitor_message }
-import ./status
 import ./words { Monitor, State }
 
 const patience = 30s
@@ -37,7 +37,7 @@ pub fn report(socket: Path, monitor: Monitor, link: Str, state: State) {
   if ask(socket, "{sender}{link} {state.name}") is not :done { fail nonsense() }
 }
 
-pub fn fetch_status(socket: Path) -> List<status.Row> {
-  :status(rows) = ask(socket, "status") else fail nonsense()
-  rows
+pub fn fetch<Row: Json + Owned>(socket: Path, request: Str) -> List<Row> {
+  :listing(rows) = ask(socket, request) else fail nonsense()
+  json.try_decode<List<Row>>(rows) else fail nonsense()
 }

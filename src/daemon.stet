@@ -8,6 +8,7 @@ import ./detours { cuts_nobody_off, has_detour }
 import ./hook { Hook, Job, Outcome }
 import ./layout
 import ./links { Hearing, Link, Service, retry_delay }
+import ./monitors
 import ./penalty { Policy, Uptime }
 import ./plan { is_any_restore_owed, is_owed_restore }
 import ./protocol { Reply, Request, bad_monitor_message }
@@ -81,8 +82,8 @@ pub fn run(entries: [layout.Entry], options: Options, take command: Hook, signal
 
   command.check_program()
   var daemon = Daemon(entries, options, command)
-  monitors = Callers.listen(options.socket)
-  daemon.serve(monitors, signals)
+  clients = Callers.listen(options.socket)
+  daemon.serve(clients, signals)
   daemon.restore_all()
 }
 
@@ -112,13 +113,13 @@ fn Daemon.new(entries: [layout.Entry], options: Options, take command: Hook) -> 
   }
 }
 
-fn Daemon.serve(edit self, take monitors: Callers, signals: SignalQueue) {
+fn Daemon.serve(edit self, take clients: Callers, signals: SignalQueue) {
   Log.line("watching {@mesh.size} links")
-  while @run_round(edit monitors, signals) is none {}
+  while @run_round(edit clients, signals) is none {}
 }
 
 // Does what's due, waits, and takes in what has happened. Returns any signal that arrived.
-fn Daemon.run_round(edit self, edit monitors: Callers, signals: SignalQueue) -> SignalKind? {
+fn Daemon.run_round(edit self, edit clients: Callers, signals: SignalQueue) -> SignalKind? {
   // It plans before it waits, and it overlooks no command's outcome and no caller's reports.
   claim before Daemon.wait_for_news { Daemon.start_next_step returned _ }
   claim before Daemon.start_next_step(_, time) { last clocks.uptime returned now and now == time }
@@ -139,14 +140,14 @@ fn Daemon.run_round(edit self, edit monitors: Callers, signals: SignalQueue) -> 
   @start_next_step(clocks.uptime())
   @save_if_due()
 
-  signal = @wait_for_news(edit monitors, signals, clocks.uptime())
+  signal = @wait_for_news(edit clients, signals, clocks.uptime())
   if @hook.outcome() is some(outcome) { @end_step(outcome, clocks.uptime()) }
-  while monitors.next() is some(batch) {
+  while clients.next() is some(batch) {
     now = clocks.uptime()
     @log_silence(now)  // A report may be about to end one.
     refused = @take_reports(batch, now)
     @save_if_due()
-    monitors.answer(batch, at => @reply_to(batch.requests[at], refused.has(at)))
+    clients.answer(batch, at => @reply_to(batch.requests[at], refused.has(at)))
   }
 
   signal
@@ -154,7 +155,7 @@ fn Daemon.run_round(edit self, edit monitors: Callers, signals: SignalQueue) -> 
 
 fn Daemon.wait_for_news(
   edit self,
-  edit monitors: Callers,
+  edit clients: Callers,
   signals: SignalQueue,
   now: Uptime,
 ) -> SignalKind? {
@@ -170,7 +171,7 @@ fn Daemon.wait_for_news(
   patience = (wake_at - now).clamp(0s, longest_wait)
   (_, signal) = tasks.cancel_when_with(
     edit @hook,
-    () => tasks.race(() => monitors.wait(), () => signals.next(patience)),
+    () => tasks.race(() => clients.wait(), () => signals.next(patience)),
     (edit command) => command.wait(),
   )
 
@@ -428,8 +429,9 @@ fn Daemon.reply_to(self, request: Request, is_refused: Bool) -> Reply {
     :report(_, _, _) if is_refused => :error("eight other monitors have this link down")
     :report(_, _, _) if @is_saving_broken => :error("the report was taken, but couldn't be saved")
     :report(_, _, _) => :done
-    :status => :status(status.rows(@mesh, @policy, clocks.uptime(), Clock.now()))
+    :status => Reply.of_rows(status.rows(@mesh, @policy, clocks.uptime(), Clock.now()))
+    :monitors => Reply.of_rows(monitors.rows(@mesh, clocks.uptime()))
     :bad_monitor => :error(bad_monitor_message)
-    :malformed => :error("expected [from MONITOR] LINK up, [from MONITOR] LINK down or status")
+    :malformed => :error("expected [from MONITOR] LINK up or down, status or monitors")
   }
 }

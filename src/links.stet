@@ -96,7 +96,7 @@ pub fn Link.hear(
     and earlier.state == state
     and now < earlier.expires_at <= expires_at
   is_drop = state is :down and @reported() == :up
-  if not @words.put(Word { monitor, state, expires_at }) { return :refused }
+  if not @words.put(Word { monitor, state, said_at: now, expires_at }) { return :refused }
 
   if is_drop { @penalty = @penalty.after_drop(policy, now) }
   @was_ever_heard = true

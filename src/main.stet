@@ -1,4 +1,4 @@
-// calm serve | report | status
+// calm serve | report | status | monitors
 //
 // Reads the command line, and starts the daemon or talks to it.
 import cli
@@ -13,6 +13,7 @@ import ./daemon { UncleanStop }
 import ./detours { cuts_nobody_off }
 import ./hook { Hook }
 import ./layout
+import ./monitors
 import ./penalty { Period, Policy, Threshold, usual_policy }
 import ./recorder
 import ./recovery
@@ -40,10 +41,11 @@ claim never uses Exec.spawn except [Hook.start]
 
 // Withholds flapping radio links from a mesh, unless that would cut somebody off.
 type Calm =
-  | serve(Serve)    // run the daemon
-  | report(Report)  // tell the daemon that a link is up or down
-  | status(Status)  // list the links, and when each withheld one should return
-  | record          // used by `serve`, to take a command's output
+  | serve(Serve)       // run the daemon
+  | report(Report)     // tell the daemon that a link is up or down
+  | status(Listing)    // list the links, and when each withheld one should return
+  | monitors(Listing)  // list each monitor's last word on each link
+  | record             // used by `serve`, to take a command's output
 
 data Serve {
   socket: cli.File,                                   // the Unix socket to listen on
@@ -65,7 +67,7 @@ data Report {
   state: State,
 }
 
-data Status {
+data Listing {
   socket: cli.File,  // the daemon's socket
   json: Bool,        // print JSON, and not a table
 }
@@ -86,7 +88,7 @@ Report is cli.Cli {
   state as "STATE"
 }
 
-Status is cli.Cli { socket as "--socket PATH" }
+Listing is cli.Cli { socket as "--socket PATH" }
 
 // While this runs, log lines that aren't read in time are dropped. It needs a task of its own,
 // since a command that's started from a serving task loses its variables and can't use sudo.
@@ -147,9 +149,14 @@ fn serve(options: Serve) -> u8 {
   0
 }
 
-fn print_status(options: Status) {
-  rows = client.fetch_status(options.socket.path())
+fn print_status(options: Listing) {
+  rows = client.fetch<status.Row>(options.socket.path(), "status")
   io.write_stdout(if options.json { "{json.encode(rows)}\n" } else { status.as_table(rows) })
+}
+
+fn print_monitors(options: Listing) {
+  rows = client.fetch<monitors.Row>(options.socket.path(), "monitors")
+  io.write_stdout(if options.json { "{json.encode(rows)}\n" } else { monitors.as_table(rows) })
 }
 
 fn run(command: Calm) -> u8 {
@@ -158,6 +165,7 @@ fn run(command: Calm) -> u8 {
     :report(options) =>
       client.report(options.socket.path(), options.from, options.link, options.state)
     :status(options) => print_status(options)
+    :monitors(options) => print_monitors(options)
     :record => recorder.record()
   }
 

@@ -135,7 +135,7 @@ test "a drop that several monitors report at once counts once" {
 test "requests may be split or run together, and a bad one spoils no other" {
   with_village(() => {
     _ = start_daemon()
-    malformed = "error expected [from MONITOR] LINK up, [from MONITOR] LINK down or status\n"
+    malformed = "error expected [from MONITOR] LINK up or down, status or monitors\n"
     expect converse(["a u", "p\r\nwhat\n{"x".repeat(5000)}", "x\nz up\na down"])
       == "ok\n{malformed}{malformed}error the layout has no such link\nok\n"
     expect row("a").penalty == 1000
@@ -807,6 +807,12 @@ fn withhold_a() {
   Exec.calls = []
 }
 
+fn list_monitors(options: Str = "") -> Text {
+  run_command("monitors --socket calm.sock {options}").stdout
+}
+
+fn last_words() -> List<monitors.Row> { json.decode<List<monitors.Row>>(list_monitors("--json")) }
+
 // This allows for a few seconds of fading.
 fn has_about(link: Str, points: Int) -> Bool { points * 98 / 100 <= row(link).penalty <= points }
 
@@ -870,6 +876,7 @@ test "a report with a bad monitor or link is refused, and changes nothing" {
 
     expect run_command("report --socket calm.sock --from -x b down").exit_code == 2
     expect all_rows().all(found => found.state is none)
+    expect list_monitors() == "LINK  MONITOR  SAYS  AGE\n" and list_monitors("--json") == "[]\n"
   })
 }
 
@@ -892,11 +899,13 @@ test "a down stands across a restart, until its own monitor says up" {
     if each(true, false) { process.signal(:kill) } else { power_loss() }
     _ = start_daemon()
     expect row("b").state is none
+    listed = `[{"link":"b","monitor":"farm","state":"down","expired":false,"age_seconds":null}]`
+    expect list_monitors("--json") == "{listed}\n" and converse(["monitors\n"]) == "ok {listed}\n"
 
     report_from("hall", "b", :up)
     expect row("b").state == :down
     report_from("farm", "b", :down)
-    expect has_about("b", 1000)
+    expect has_about("b", 1000) and last_words()[0].age_seconds == 0
     report_from("farm", "b", :up)
     expect row("b").state == :up
   })
@@ -930,7 +939,13 @@ test "a down in an older saved state is the unnamed monitor's" {
     write_file("state/state.json", older_state)
     _ = start_daemon("--half-life 100000000h")  // The simulated date is far from the file's.
     report_from("hall", "b", :up)
-    expect row("b").state == :down
+    expect row("b").state == :down and list_monitors() == """
+      LINK  MONITOR  SAYS  AGE
+      b     -        down  unknown
+      b     hall     up    0s
+
+      """
+
     report("b", :up)
     expect row("b").state == :up and has_about("b", 1000)
   })
@@ -1037,6 +1052,57 @@ test "the log names a link each time that it goes silent, even while a command i
       expect process.stderr().count("silent") == count
       report("b", :up)
     }
+  })
+}
+
+fn repeat_from_hall(seconds: Int) {
+  for _ in 0..seconds {
+    wait(1s)
+    report_from("hall", "b", :up)
+  }
+}
+
+test "the list of monitors shows the one that has gone quiet" {
+  with_village(() => {
+    _ = start_on_the_farm("--stale-after 3s")
+    for monitor in ["hall", "farm"] { report_from(monitor, "b", :up) }
+    repeat_from_hall(5)
+    expect row("b").state == :up and list_monitors() == """
+      LINK  MONITOR  SAYS         AGE
+      b     farm     up, expired  5s
+      b     hall     up           0s
+
+      """
+
+    report_from("farm", "b", :down)
+    repeat_from_hall(5)
+    expect row("b").state == :down and has_about("b", 1000)
+    expect list_monitors("--json").contains(`"monitor":"farm","state":"down","expired":false,`)
+  })
+}
+
+test "a ninth monitor displaces the oldest up, unless all eight say down" {
+  with_village(() => {
+    process = start_on_the_farm()
+    for number in [1, 2, 3, 4, 5, 6, 7, 8, 1, 9] { report_from("m{number}", "a", :up) }
+    kept = last_words().map(word => word.monitor else "-")
+    expect kept.join(" ") == "m1 m3 m4 m5 m6 m7 m8 m9"
+    for monitor in kept { report_from(monitor, "a", :down) }
+    expect has_about("a", 1000)
+
+    if each(false, true) {
+      process.signal(:kill)
+      _ = start_daemon()
+    }
+
+    earlier = (list_monitors(), row("a").state, read_file("state/state.json"))
+    for state in ["up", "down"] {
+      expect run_command("report --socket calm.sock --from m10 a {state}")
+        == CommandResult { exit_code: 1, stderr: "calm: {no_room}\n" }
+    }
+
+    expect (list_monitors(), row("a").state, read_file("state/state.json")) == earlier
+    report_from("m10", "b", :up)
   })
 }
 

@@ -1,7 +1,11 @@
-test "a request is a link and its state, or the word status" {
+import ./status
+
+test "a request is a link and its state, or the word status or monitors" {
   expect Request.parse(" hill-farm\tdown ") == :report(none, "hill-farm", :down)
   expect Request.parse("status up") == :report(none, "status", :up)
   expect Request.parse("status") == :status
+  expect Request.parse("monitors") == :monitors
+  expect Request.parse("monitors up") == :report(none, "monitors", :up)
   expect Request.parse(each("", "a", "a sideways", "a up now")) == :malformed
   expect Request.parse([0xff, ' ', 'u', 'p']) == :malformed
 }
@@ -27,7 +31,9 @@ test "a status is one line, and reads back" (
   use: status.Use,
   state: status.Condition?,
 ) {
-  reply = Reply.status([status.Row { link, state, penalty: 5, use, returns: none }])
-  (line, rest) = reply.line().cut('\n')
-  expect Reply.parse(line) == reply and rest == ""
+  rows: List<status.Row> = [status.Row { link, state, penalty: 5, use, returns: none }]
+  (line, rest) = Reply.of_rows(rows).line().cut('\n')
+  expect Reply.parse(line) is some(:listing(text))
+    and json.try_decode<List<status.Row>>(text) == rows
+  expect rest == ""
 }

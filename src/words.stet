@@ -16,6 +16,7 @@ pub type Monitors = List<Monitor>
 pub data Word {
   monitor: Monitor,
   state: State,
+  said_at: Uptime? = none,       // none if it was in an earlier run
   expires_at: Uptime = forever,  // only an up expires
 }
 
