@@ -9,7 +9,7 @@ import server/scenarios {
 }
 import ./clocks { Stamp }
 import ./saved
-import ./village { Model, Name, Temper, Village, Wiring, route, saving_time, serve_options }
+import ./village { Model, Name, Reporter, Temper, Village, Wiring, route, saving_time }
 import ./protocol
 
 with scenarios
@@ -1111,8 +1111,8 @@ type Ending = stop | crash | power_cut | crash_and_lost_state
 type Weather =
   | gust(Name)
   | storm
-  | report(Name, State)
-  | roll_call  // every monitor repeats itself
+  | report(Name, Reporter, State)
+  | roll_call  // every down is repeated, and so is the unnamed monitor's up
   | calm(seconds: u8)
   | temper(Name, Temper)
   | restart(Ending, seconds_away: u8, listed_first: Name)
@@ -1126,15 +1126,28 @@ fn watch() {
   Village.check_not_idle(time)
 }
 
-fn tell(link: Name, is_up: Bool) {
-  Village.note_report(link, is_up, Clock.now())
-  report(link.name, if is_up { :up } else { :down })
+fn tell(link: Name, reporter: Reporter, is_up: Bool) {
+  Village.note_report(link, reporter, is_up, Clock.now())
+  state: State = if is_up { :up } else { :down }
+  if reporter is :unnamed {
+    report(link.name, state)
+  } else {
+    report_from(reporter.name, link.name, state)
+  }
+
   Village.note_answer()
   watch()
 }
 
 fn gust(link: Name) {
-  for is_up in [true, false, true, false, true, false, true] { tell(link, is_up) }
+  for is_up in [true, false, true, false, true, false, true] { tell(link, :unnamed, is_up) }
+}
+
+fn call_roll(link: Name) {
+  for reporter in Reporter.all {
+    is_down = Village.has_down(link, reporter)
+    if is_down or reporter is :unnamed { tell(link, reporter, not is_down) }
+  }
 }
 
 fn end_run(process: HostProcess, ending: Ending) {
@@ -1162,8 +1175,8 @@ fn endure(edit process: HostProcess, weather: Weather) {
   match weather {
     :gust(link) => gust(link)
     :storm => for link in Name.all { gust(link) }
-    :report(link, state) => tell(link, state is :up)
-    :roll_call => for link in Name.all { tell(link, Village.is_up(link)) }
+    :report(link, reporter, state) => tell(link, reporter, state is :up)
+    :roll_call => for link in Name.all { call_roll(link) }
     :calm(seconds) => for _ in 0..seconds {
       wait(1s)
       watch()
@@ -1173,14 +1186,16 @@ fn endure(edit process: HostProcess, weather: Weather) {
       end_run(process, ending)
       wait(Duration.from_seconds(seconds_away))
       write_file("layout", Village.layout(listed_first))
-      process = start_daemon(serve_options)
+      process = start_daemon(Village.serve_options())
       watch()
     }
   }
 
+  asked_at = Clock.now()
   for found in all_rows() {
     link = Name.from_name(found.link) else panic("the layout has no such link")
-    Village.check_status(link, found.penalty, found.returns?.at, Clock.now())
+    Village.check_state(link, found.state?.name else "unknown", Clock.now())
+    Village.check_status(link, found.penalty, found.returns?.at, asked_at, Clock.now())
   }
 }
 
@@ -1191,7 +1206,7 @@ fn live_through(season: [Weather]) {
   scenarios.run(main, autostart: false, files: files, other_programs: run_program, () => {
     write_file("layout", Village.layout(:a))
     write_file("state/state.json", blank_state())
-    var process = start_daemon(serve_options)
+    var process = start_daemon(Village.serve_options())
     endure(edit process, :roll_call)
     for weather in season { endure(edit process, weather) }
 
@@ -1210,12 +1225,20 @@ test "the daemon keeps the rules in any weather, whatever its commands do" (
   live_through(season)
 }
 
+test "the daemon keeps the rules in any weather, while reports expire" (
+  wirings: [Wiring; 6],
+  season: Season,
+) with Village = Model(wirings, 15s) {
+  set_time_limit(120s)
+  live_through(season)
+}
+
 // It takes four of the model's hanging restores to leave no gap, and that's seldom drawn.
 test "the daemon keeps the rules when retries have to give way"
     with Village = Model([Wiring { from: 0, step: 0, temper: :quick }; 6]) {
   var season = List<Weather>()
   for link in Name.all[..4] { season.extend([:gust(link), :temper(link, :hanging)]) }
-  season.extend([:calm(50), :gust(:e), :calm(10), :report(:f, :down), :calm(10)])
+  season.extend([:calm(50), :gust(:e), :calm(10), :report(:f, :unnamed, :down), :calm(10)])
   live_through(season)
 }
 

@@ -2,7 +2,6 @@
 // NOTES.md. It shares no code with the daemon.
 import tasks
 
-pub const serve_options = "--half-life 20s --max-hold 45s --timeout 2s --stale-after 24h"
 const half_life = 20s
 const max_hold = 45s
 const timeout = 2s
@@ -13,6 +12,8 @@ const place_count = 4
 pub const saving_time = 20ms
 
 pub type Name = a | b | c | d | e | f
+
+pub type Reporter = unnamed | hall | farm
 
 // How the operator's command behaves for a link.
 pub table Temper | takes: Duration | is_done: Bool {
@@ -26,15 +27,28 @@ data Radio {
   from: Int,
   to: Int,
   temper: Temper,
-  is_up: Bool = true,
-  is_heard: Bool = false,  // by this run of the daemon
+  down_by: Set<Reporter> = Set(),
+  expires_at: Moment? = none,  // of the latest up that this run of the daemon has heard
+  was_ever_heard: Bool = false,
+  is_heard: Bool = false,  // by this run
   drops: List<Moment> = [],
-  is_held: Bool = false,         // from when a withhold starts until a restore succeeds
-  is_withholding: Bool = false,  // from when a withhold starts until a restore does, or a stop
+  is_held: Bool = false,              // from when a withhold starts until a restore succeeds
+  withholding_since: Moment? = none,  // from when a withhold starts until a restore does, or a stop
   restore_failed_at: Moment = Moment.epoch(),
   promised_at: Moment? = none,    // the return time that a status has given since its last drop
   passed_by: List<Name>? = none,  // whose restores have started while its own was due
   may_give_way: Bool = false,     // its restore has failed, and no withhold has passed the retry
+}
+
+// The daemon may have been saving when a report came, so callers allow `saving_time` either way.
+fn Radio.is_up(self, now: Moment) -> Bool {
+  @down_by.is_empty() and @expires_at is some(expiry) and now < expiry
+}
+
+fn Radio.state(self, now: Moment) -> Str {
+  if not @is_heard { return "unknown" }
+  if not @down_by.is_empty() { return "down" }
+  if @is_up(now) { "up" } else { "silent" }
 }
 
 fn Radio.points(self, now: Moment) -> F64 {
@@ -78,11 +92,11 @@ fn Radio.check_passed_by(edit self, link: Name, is_restore: Bool) {
   }
 }
 
-fn has_way_round(radios: [Radio], link: Name) -> Bool {
+fn has_way_round(radios: [Radio], link: Name, now: Moment) -> Bool {
   var reached = Set.of([radios[Int(link)].from])
   for _ in 0..place_count {
     for at, radio in radios {
-      is_usable = at != Int(link) and radio.is_up and radio.is_heard and not radio.is_held
+      is_usable = at != Int(link) and radio.is_up(now) and not radio.is_held
       if is_usable and (reached.has(radio.from) or reached.has(radio.to)) {
         reached.extend([radio.from, radio.to])
       }
@@ -96,23 +110,27 @@ fn is_restore_due(radios: [Radio], link: Name, now: Moment) -> Bool {
   radio = radios[Int(link)]
   radio.is_held
     and now >= radio.restore_failed_at + retry_delay
-    and (radio.is_surely_steady(now) or not has_way_round(radios, link))
+    and (radio.is_surely_steady(now) or not has_way_round(radios, link, now - saving_time))
 }
 
 fn is_withhold_due(radios: [Radio], link: Name, now: Moment) -> Bool {
   radio = radios[Int(link)]
-  not radio.is_held and radio.is_surely_flapping(now) and has_way_round(radios, link)
+  not radio.is_held
+    and radio.is_surely_flapping(now)
+    and has_way_round(radios, link, now + saving_time)
 }
 
 pub type Model {
   radios: List<Radio>,
+  stale_after: Duration,
   busy_until: Moment = Moment.epoch(),
   unanswered_drop: Name? = none,  // the daemon may not have read this one yet
 }
 
 pub shared port Village = Model {
+  serve_options,
   layout,
-  is_up,
+  has_down,
   is_any_held,
   set_temper,
   note_report,
@@ -120,6 +138,7 @@ pub shared port Village = Model {
   note_stop,
   note_kill,
   note_lost_state,
+  check_state,
   check_status,
   check_not_idle,
   start_command,
@@ -129,14 +148,18 @@ pub shared port Village = Model {
 // Each link joins the place `from` to another, which `step` chooses.
 pub data Wiring { from: u8, step: u8, temper: Temper }
 
-pub fn Model.new(wirings: [Wiring; 6]) -> Model {
+pub fn Model.new(wirings: [Wiring; 6], stale_after: Duration = 24h) -> Model {
   radios = wirings.map(wiring => Radio {
     from: wiring.from % place_count,
     to: (Int(wiring.from) + 1 + wiring.step % (place_count - 1)) % place_count,
     temper: wiring.temper,
   })
 
-  Model { radios }
+  Model { radios, stale_after }
+}
+
+pub fn Model.serve_options(self) -> Text {
+  "--half-life {half_life} --max-hold {max_hold} --timeout {timeout} --stale-after {@stale_after}"
 }
 
 // The layout's file, which lists `first` first.
@@ -147,22 +170,32 @@ pub fn Model.layout(self, first: Name) -> Text {
     .join("")
 }
 
-pub fn Model.is_up(self, link: Name) -> Bool { @radios[Int(link)].is_up }
+pub fn Model.has_down(self, link: Name, reporter: Reporter) -> Bool {
+  @radios[Int(link)].down_by.has(reporter)
+}
+
 pub fn Model.is_any_held(self) -> Bool { @radios.any(radio => radio.is_held) }
 
 pub fn Model.set_temper(edit self, link: Name, temper: Temper) {
   @radios[Int(link)].temper = temper
 }
 
-pub fn Model.note_report(edit self, link: Name, is_up: Bool, now: Moment) {
+pub fn Model.note_report(edit self, link: Name, reporter: Reporter, is_up: Bool, now: Moment) {
   edit radio = @radios[Int(link)]
-  if radio.is_up and not is_up {
+  if not is_up and radio.down_by.is_empty() and radio.was_ever_heard {
     radio.drops.push(now)
     radio.promised_at = none
     if radio.is_heard { @unanswered_drop = link }
   }
 
-  radio.is_up = is_up
+  if is_up {
+    _ = radio.down_by.swap_remove(reporter)
+    radio.expires_at = now + @stale_after
+  } else {
+    radio.down_by.add(reporter)
+  }
+
+  radio.was_ever_heard = true
   radio.is_heard = true
 }
 
@@ -171,7 +204,8 @@ pub fn Model.note_answer(edit self) { @unanswered_drop = none }
 pub fn Model.note_stop(edit self) {
   for edit radio in @radios {
     radio.is_heard = false
-    radio.is_withholding = false
+    radio.expires_at = none
+    radio.withholding_since = none
     radio.passed_by = none
     radio.may_give_way = false
   }
@@ -183,20 +217,28 @@ pub fn Model.note_kill(edit self, now: Moment) { @busy_until = now }
 // Any link may be withheld for all that the daemon knows, and its next report can't be a drop.
 pub fn Model.note_lost_state(edit self) {
   for edit radio in @radios {
-    radio = Radio {
-      from: radio.from,
-      to: radio.to,
-      temper: radio.temper,
-      is_up: false,
-      is_held: true,
-    }
+    radio = Radio { from: radio.from, to: radio.to, temper: radio.temper, is_held: true }
   }
 }
 
-pub fn Model.check_status(edit self, link: Name, penalty: Int, returns: Moment?, now: Moment) {
+pub fn Model.check_state(self, link: Name, state: Str, now: Moment) {
+  radio = @radios[Int(link)]
+  expect state == radio.state(now) or state == radio.state(now - saving_time)
+}
+
+pub fn Model.check_status(
+  edit self,
+  link: Name,
+  penalty: Int,
+  returns: Moment?,
+  asked_at: Moment,
+  now: Moment,
+) {
   edit radio = @radios[Int(link)]
   expect (F64(penalty) - radio.points(now)).abs() <= radio.margin()
-  if radio.is_withholding { expect returns is not none }
+
+  // A withhold may start while the answer is on its way.
+  if radio.withholding_since is some(since) and since <= asked_at { expect returns is not none }
   radio.promised_at = radio.promised_at else returns
 }
 
@@ -215,8 +257,8 @@ fn Model.start_command(edit self, link: Name, is_restore: Bool, now: Moment) -> 
   expect now >= @busy_until
   if not is_restore {
     var known = copy @radios
-    if @unanswered_drop is some(dropped) { known[Int(dropped)].is_up = true }
-    expect has_way_round(known, link)
+    if @unanswered_drop is some(dropped) { known[Int(dropped)].down_by = Set() }
+    expect has_way_round(known, link, now - saving_time)
     expect not @radios[Int(link)].is_surely_steady(now - saving_time)
   }
 
@@ -228,7 +270,7 @@ fn Model.start_command(edit self, link: Name, is_restore: Bool, now: Moment) -> 
   edit radio = @radios[Int(link)]
   @busy_until = now + min(radio.temper.takes, timeout)
   radio.may_give_way = is_restore and not radio.temper.is_done
-  radio.is_withholding = not is_restore
+  radio.withholding_since = if is_restore { none } else { radio.withholding_since else now }
   if not is_restore { radio.is_held = true }
   if is_restore and not radio.temper.is_done { radio.restore_failed_at = @busy_until }
   radio.temper
