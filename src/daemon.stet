@@ -309,9 +309,10 @@ fn Daemon.log_silence(edit self, now: Uptime) {
 
   @silence_at = forever
   for link in @mesh {
-    if link.is_known_up(now) {
-      @silence_at = min(@silence_at, link.words.up_until)
-    } else if link.is_known_up(@silence_logged_to) {
+    end = link.words.up_until else continue
+    if now < end {
+      @silence_at = min(@silence_at, end)
+    } else if @silence_logged_to < end {
       Log.line("{link.name}: silent")
     }
   }

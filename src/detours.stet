@@ -16,7 +16,8 @@ pub spec fn has_way_out(places: List<Place>, mesh: [Link], without: Int, now: Up
     at != without
       and leads_out(mesh[at], places)
       and mesh[at].is_heard
-      and now < mesh[at].words.up_until
+      and mesh[at].words.up_until is some(end)
+      and now < end
       and mesh[at].service is :in_use
   }
 }

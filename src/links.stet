@@ -88,7 +88,11 @@ pub fn Link.hear(
   }
 
   // A repeat can only keep the link up for longer.
-  claim if result is :repeat { old @is_heard and @words.up_until >= old @words.up_until }
+  claim if result is :repeat {
+    old @is_heard and every time: Uptime {
+      if (old @words).is_up(time) { @words.is_up(time) }
+    }
+  }
 
   expires_at = if state is :up { now + policy.stale_after } else { forever }
   is_repeat = @is_heard
@@ -109,7 +113,7 @@ pub fn Link.reported(self) -> State? {
   if @words.has_down() { :down } else if @was_ever_heard { :up } else { none }
 }
 
-pub fn Link.is_known_up(self, now: Uptime) -> Bool { @is_heard and now < @words.up_until }
+pub fn Link.is_known_up(self, now: Uptime) -> Bool { @is_heard and @words.is_up(now) }
 
 // Whether households can rely on this link now.
 pub fn Link.is_carrying(self, now: Uptime) -> Bool { @is_known_up(now) and @service is :in_use }

@@ -168,7 +168,7 @@ pub fn next_deadline(mesh: [Link], policy: Policy, now: Uptime) -> Uptime {
   }
 
   claim every link in mesh {
-    if link.is_known_up(now) { result <= link.words.up_until }
+    if link.words.up_until is some(end) and now < end { result <= end }
   }
 
   claim if not is_any_restore_owed(mesh, policy, now) {
@@ -187,7 +187,7 @@ pub fn next_deadline(mesh: [Link], policy: Policy, now: Uptime) -> Uptime {
       deadline = min(deadline, retry_at)
     }
 
-    if link.is_known_up(now) { deadline = min(deadline, link.words.up_until) }
+    if link.words.up_until is some(end) and now < end { deadline = min(deadline, end) }
   }
 
   deadline

@@ -23,15 +23,15 @@ pub data Word {
 pub fn Word.has_expired(self, now: Uptime) -> Bool { @state is :up and now >= @expires_at }
 
 pub type Words {
-  pub readonly all: List<Word> = [],         // in the order that they were said
-  pub readonly up_until: Uptime = -forever,  // the planner asks this too often to work it out
+  pub readonly all: List<Word> = [],      // in the order that they were said
+  pub readonly up_until: Uptime? = none,  // the planner asks this too often to work it out
 }
   claim @all.all_distinct(word => word.monitor)
   claim @all.size <= max_monitors
 
   // The link is up just while no monitor has it down, and some monitor's up hasn't expired.
   claim every time: Uptime {
-    (time < @up_until)
+    (@up_until is some(end) and time < end)
       == (@all.all(word => word.state is :up) and @all.any(word => time < word.expires_at))
   }
 
@@ -58,7 +58,7 @@ pub fn Words.last_from(self, monitor: Monitor) -> Word? {
 
 pub fn Words.has_down(self) -> Bool { @all.any(word => word.state is :down) }
 
-fn last_expiry(ups: [Word]) -> Uptime { ups.max_by(up => up.expires_at)?.expires_at else -forever }
+pub fn Words.is_up(self, now: Uptime) -> Bool { @up_until is some(end) and now < end }
 
 // Keeps the word in place of the same monitor's last one, or if there's no room, of the oldest up.
 // Returns false if there's no such up.
@@ -83,6 +83,11 @@ pub fn Words.put(edit self, word: Word) -> Bool {
   }
 
   @all.push(word)
-  @up_until = if @all.any(kept => kept.state is :down) { -forever } else { last_expiry(@all) }
+  @up_until = if @all.any(kept => kept.state is :down) {
+    none
+  } else {
+    @all.max_by(up => up.expires_at)?.expires_at
+  }
+
   true
 }
