@@ -57,25 +57,36 @@ pub fn Link.hear(
   policy: Policy,
   now: Uptime,
 ) -> Hearing {
+  spec before = (old @words).all
+
+  // Only eight other monitors' downs can keep a report out, and then nothing changes.
+  claim (result is :refused)
+    == (before.size == 8 and before.all(word => word.monitor != monitor and word.state is :down))
+
   claim if result is :refused {
     self == old self
   } else {
-    @words.all.any(
-      word => word.monitor == monitor
+    self
+      == Link { ..old self, words: @words, was_ever_heard: true, is_heard: true, penalty: @penalty }
+  }
+
+  // The report becomes its monitor's last word, and an up lasts for just the policy's time.
+  claim if result is not :refused {
+    any word in @words.all {
+      word.monitor == monitor
         and word.state == state
         and (state is :down or word.expires_at == now + policy.stale_after)
-    )
-      and self == Link {
-        ..old self,
-        words: @words,
-        was_ever_heard: true,
-        is_heard: true,
-        penalty: @penalty,
-      }
+    }
+  }
+
+  // It renews no other monitor's up, and ends no other's down.
+  claim every word in @words.all { word.monitor == monitor or before.has(word) }
+  claim every word in before {
+    if word.state is :down and word.monitor != monitor { @words.all.has(word) }
   }
 
   // A drop adds a penalty, and no other report does.
-  claim if state == :down and old @was_ever_heard and not (old @words).has_down() {
+  claim if state == :down and old @was_ever_heard and before.all(word => word.state is :up) {
     @penalty.dropped_at == now
       and @penalty.points_at_drop == (old @penalty).points(policy, now) + points_per_drop
   } else {
@@ -83,11 +94,16 @@ pub fn Link.hear(
   }
 
   // A monitor that repeats itself costs the link nothing, whatever the others have said.
-  claim if (old @words).all.any(word => word.monitor == monitor and word.state == state) {
+  claim if before.any(word => word.monitor == monitor and word.state == state) {
     @penalty == old @penalty
   }
 
-  // A repeat can only keep the link up for longer.
+  // A repeat says what its monitor last said, so it neither begins nor ends a down.
+  claim if result is :repeat {
+    before.any(word => word.monitor == monitor and word.state == state)
+  }
+
+  // It can only keep the link up for longer.
   claim if result is :repeat {
     old @is_heard and every time: Uptime {
       if (old @words).is_up(time) { @words.is_up(time) }
