@@ -79,5 +79,5 @@ None.
   A stop then restores links as usual, but takes up to 20 s more to exit.
 - If `calm record` can't be started, the command still runs, and all its output is lost.
 - The daemon serves 512 connections at once. One more displaces the caller that has sent nothing for
-  longest. It also closes one that's idle for ten minutes, or that leaves its replies unread. A status
-  may reflect reports sent just after it on the same connection.
+  longest. It also closes one that's idle for ten minutes, or that leaves its replies unread. A status,
+  or a list of monitors, may reflect reports sent just after it on the same connection.

@@ -55,6 +55,7 @@ is the farm's only one. The ridge came back because the daemon was stopped.
 | `--withhold-at` | 2500 | The penalty at which a link counts as flapping. |
 | `--restore-at` | 750 | The penalty at which it counts as steady again. |
 | `--max-hold` | 1h | It also counts as steady this long after its last drop, whatever its penalty. |
+| `--stale-after` | 5m | How long a monitor's up lasts, unless it's repeated. |
 | `--timeout` | 10s | How long your command may take. |
 
 **Your command** (`--run PROGRAM`) is run as `PROGRAM withhold LINK` or `PROGRAM restore LINK`. It
@@ -78,20 +79,50 @@ has ended `--max-hold` + (N + 1) × (`--timeout` + 1 s) after its last drop, plu
 daemon spends planning, saving and logging. If it fails, its retry may wait for two commands more,
 so that restores which keep failing can't stop every withhold.
 
-**Your monitors** run `calm report` at each change, and again every minute or so. The repeats matter,
-since after a restart no link is relied on as a way round until it's reported up.
+**Your monitors** run `calm report --from MONITOR LINK up`, or `down`, at each change, and again every
+minute or so. Give each its own name, which follows the rules for a link's. Reports with no `--from`
+all come from one unnamed monitor. The daemon keeps each monitor's last word, for up to eight monitors
+on a link. An up expires, and doesn't outlast a restart. A down stands until the same monitor says up.
+Only an up link is a way round.
 
-**The socket** can be used directly, by anyone who may write to it. The daemon's umask sets its mode.
-Send the line `LINK up`, `LINK down` or `status`, and read a line back: `ok`, `error MESSAGE`, or for
-`status`, `ok` and the JSON that `calm status --json` prints. If 512 connections are open, a new
-one displaces the one that has been idle longest.
+| A link's state | The first of these that fits |
+|-|-|
+| `unknown` (null in JSON) | Nobody has reported it in this run. |
+| `down` | Some monitor's last word is down. |
+| `up` | Some monitor's up hasn't expired. |
+| `silent` | Every up has expired. This adds no penalty, and the log names the link. |
+
+**Choose `--stale-after`** to be a few times the gap between your slowest monitor's repeats, so that
+one or two can go missing: 5m suits a repeat each minute. If it's too short, working links go silent
+between repeats, and the flapping links that they stand in for are restored and withheld again. If
+it's too long, a household waits that long for a restore when a mast dies along with its monitor.
+
+**`calm monitors --socket PATH`** shows which monitor needs a visit, and takes `--json` too. AGE is
+the time since the word was last said, which is unknown for an earlier run's down until it's repeated.
+
+```text
+LINK   MONITOR  SAYS         AGE
+ridge  -        down         unknown
+ridge  hill     up           42s
+ridge  mill     up, expired  913s
+```
+
+**A retired monitor's down** keeps its link down for good. Clear it by reporting up in its name, as in
+`calm report --socket calm.sock --from mill ridge up`. Leave out `--from` for the unnamed monitor,
+which is listed as `-`. It owns any down from before your monitors had names.
+
+**The socket** can be used directly, by anyone who may write to it, under any monitor's name. The
+daemon's umask sets its mode. Send the line `LINK up`, `LINK down`, either of those after
+`from MONITOR`, `status` or `monitors`, and read a line back: `ok`, `error MESSAGE`, or for the last
+two, `ok` and the JSON that `--json` prints. If 512 connections are open, a new one displaces the one
+that has been idle longest.
 
 **SIGTERM, SIGINT or SIGHUP** restores every link and stops the daemon. Restart it to change the
 layout. Have it restarted after a crash, since links stay withheld until then, and keep `--state` on
 a disk that outlasts a reboot. Exit codes are 1 for a failure and 2 for a wrong command line.
 
 **A start with no saved state** restores every link in the layout, since a first start can't be told
-from one whose state.json was lost. Any penalties are lost then.
+from one whose state.json was lost. Any penalties and downs are lost then.
 
 **A start that fails** gives its error, tries once to restore each link that the saved state says may
 be withheld, and exits with 1. It keeps every penalty, and the next start tries those restores again.
@@ -102,33 +133,40 @@ It runs no command if another daemon is using the state, or if there's no readab
 The numbers are those of the rules in NOTES.md.
 
 ### Proved, for every layout
-- **Nobody is cut off (1).** The daemon only starts a withhold if the link is flapping, and other
-  links join its ends that are reported up in this run and in use. From then until a restore exits
-  with 0, the link doesn't count as in use. The planner only rests with a flapping link in use if it
-  has no way round.
-- **A restore starts when it's due (1, 3).** It's due once a link that may be withheld has no way
-  round, is steady, or last dropped `--max-hold` ago, unless its restore has just failed. If no
-  command is running, the daemon never asks to sleep past that time, and its next round starts a
-  restore of a link in the layout, even if the disk has failed. Only a retry may give way first, and
-  only to one command.
+- **Nobody is cut off (1, 11).** The daemon only starts a withhold if the link is flapping, and other
+  links join its ends that are in use and up: no monitor has them down, and each has an up from this
+  run that hadn't expired at the daemon's last look at the clock. From then until a restore exits with
+  0, the link doesn't count as in use. The planner only rests with a flapping link in use if it has no
+  way round.
+- **A restore starts when it's due (1, 3, 11).** It's due once a link that may be withheld has no way
+  round, even by an expiry alone, or is steady, or last dropped `--max-hold` ago, unless its restore
+  has just failed. If no command is running, the daemon never asks to sleep past that time, and its
+  next round starts a restore of a link in the layout, even if the disk has failed. Only a retry may
+  give way first, and only to one command.
+- **Each monitor's last word is kept.** A report becomes its monitor's last word, and an up lasts for
+  just `--stale-after`. It renews no other monitor's up, and ends no other's down. A link keeps eight
+  monitors at most. It only refuses a report if eight others have it down, and then it's unchanged.
 - **The daemon follows its planner.** Each report that's news, and each command's end, makes a new
   plan due. It only starts a planned job, or the restore of a link that has left the layout. The
   outcome is recorded for that job's link alone.
 - **The wait is limited (7).** While a link's restore is due, each planned restore is that one, or
   leaves one link fewer that can go ahead of it, even if it fails.
-- **Only a drop costs anything (2).** Going from up to down adds one drop's points to a link's
-  penalty, and no other report changes it.
+- **Only a drop costs anything (2).** A down for a link that no monitor had down adds one drop's
+  points, unless it's the link's first report ever. No other report changes the penalty, so one that
+  repeats its monitor's last word never does.
 - **The thresholds.** A drop only makes a steady link flap if its penalty reaches `--withhold-at`.
   One that reaches it, or that finds the link flapping, leaves it flapping until the time worked out
   for fading to `--restore-at`, or for `--max-hold` if that's less.
-- **The status (6).** Each link that's withheld, or whose withhold is running or has failed, has a
-  return time, from which its restore is due unless it drops again. That's rounded up by less than a
-  second. A link whose restore is running or has failed may be withheld too, and has no time. Nor has
-  one that an earlier run left, until this run's first command for it.
-- **A restart keeps each saved penalty (4).** The file that's written reads back as the same snapshot,
-  unless it has impossible numbers. Each link that's still in the layout gets its own penalty back,
-  older by the time away. Within one boot, that time is exact. Across a reboot it's the change in the
-  date, or the time since the boot if that's more, so a wrong date can forgive a penalty.
+- **The status (6).** Each link's state is the first that fits in the table above. Each link that's
+  withheld, or whose withhold is running or has failed, has a return time, from which its restore is
+  due unless it drops again. That's rounded up by less than a second. A link whose restore is running
+  or has failed may be withheld too, and has no time. Nor has one that an earlier run left, until this
+  run's first command for it.
+- **A restart keeps each saved penalty and down (2, 4).** The file that's written reads back as the
+  same snapshot, unless it has impossible numbers or names. Each link that's still in the layout gets
+  back its own downs, no up, and its own penalty, older by the time away. Within one boot, that time
+  is exact. Across a reboot it's the change in the date, or the time since the boot if that's more, so
+  a wrong date can forgive a penalty.
 - **No withheld link is forgotten (5).** A withhold only starts once a save that marks the link as
   perhaps withheld has succeeded. A run that reads a snapshot knows of every link that's marked in
   it, even one that has left the layout. A missing or damaged file marks every link in the layout. A
@@ -146,27 +184,33 @@ crash or hang.
   command ends, and a command to be stopped at `--timeout`.
 - That your command gets its job's action and link as arguments, that an exit is matched to the job
   that was started, and that a command dies with the daemon.
-- That each change is saved before a report is answered `ok`, that a fading penalty is saved every
-  five minutes, and that a save outlasts a power cut.
+- That each down, and the up that ends it, is saved before it's answered `ok`, that a fading penalty
+  is saved every five minutes, and that a save outlasts a power cut.
 - That failing restores give way (8), and that a link which has left the layout gets its restore.
 - That a failed start finds the saved snapshot, holds the lock to its end, and tries each restore just
   once. That a `--run` which can't be run is refused.
+- That a ninth monitor displaces the oldest up, that a refused report is answered with an error, and
+  that a down in an older saved state is the unnamed monitor's.
+- That a mere repeat writes nothing, that the log names a silent link, and what `calm monitors` lists.
 - That a new caller displaces the one that has been idle longest.
 - Reading the options, the layout, the clocks and the socket's lines.
 - That a log which nobody reads doesn't hold up the daemon, that printing harms no command or
   service, and that a failing command's last words are logged.
 - That the status which is printed comes from the daemon's current state.
 
-The whole daemon is run through drawn weather on drawn layouts of six links, with slow, failing and
-hanging commands, stops, kills, power cuts and lost state. A separate model (src/village.tests) judges
-it. Other simulated runs cover a full disk, a changed date or layout, failed starts, and monitors that
-report at once. The scripts in test/ run the real program. A real reboot hasn't been tried.
+The whole daemon is run through drawn weather on drawn layouts of six links, with three monitors,
+expiring reports, slow, failing and hanging commands, stops, kills, power cuts and lost state. A
+separate model (src/village.tests) judges it. Other simulated runs cover a full or slow disk, a
+changed date or layout, failed starts, and monitors that report at once. The scripts in test/ run the
+real program. A real reboot hasn't been tried.
 
 ### Checked as it runs
 Each start of a command checks that no other is still being watched, and panics if one is.
 
 ### Not covered
 The daemon only knows what it's told, so a household can be cut off from when its way round drops
-until that's reported and the restore has run. A disk that hangs holds up the daemon, and a command
-that even SIGKILL can't end takes 10 s more to give up on. A reboot trusts the date, so if the last
-save had one that was far too early, and the next start has the right one, penalties are forgiven.
+until that's reported, or its last up expires, and the restore has run. After the machine is
+suspended, an expiry may be noticed up to a minute late. A disk that hangs holds up the daemon, and a
+command that even SIGKILL can't end takes 10 s more to give up on. A reboot trusts the date, so if the
+last save had one that was far too early, and the next start has the right one, penalties are
+forgiven.
