@@ -1,7 +1,13 @@
 # Notes
 
 ## Open questions
-None.
+- Should `--min-hold` outrank `--max-hold`? Its ticket says that a link stays out for "at least that
+  long", but doesn't name rules 1, 3 or 11. So they win: the wait ends early if the link loses its way
+  round, or `--max-hold` after its last drop. A link that's withheld just before that limit is still
+  only out for a moment.
+- May RETURNS be corrected without `--min-hold` too? If an overdue link drops without flapping while
+  its restore waits for another command, RETURNS gives a later time, though the restore is still due.
+  That's left, since the ticket says that everything is as before without the option.
 
 ## Rules that must always hold
 1. Nobody is cut off by a withheld link. A link is only withheld while working links that are in use
@@ -27,10 +33,18 @@ None.
 10. A start that fails never withholds a link, forgives a penalty or disturbs a running daemon.
 11. No link is withheld, or left withheld, on the strength of an expired report, or of a link that any
     monitor has down.
+12. `--min-hold` never changes a penalty, and never starts a withhold of a link that isn't flapping.
 
 ## Other rules
 - `--max-hold` and RETURNS give the time when a restore falls due, and rule 7 limits the wait after
   that.
+- `--min-hold` counts from when the withhold's command starts, which is after its save. Any restore
+  ends the count, even one that fails, and the next withhold starts a new one.
+- `--min-hold` may be longer than `--max-hold`. A drop during the wait puts off the limit of rule 3,
+  even if it doesn't make the link flap.
+- A link whose withhold has failed doesn't wait out `--min-hold`. Its RETURNS allows for the wait as
+  long as a retry could start before it's steady, since that retry may work (rule 6).
+- A link that's waiting out `--min-hold` isn't brought back so that a flapping one can be withheld.
 - A withhold may go ahead of a restore's retry, one for each round of retries (rule 8).
 - A stopping daemon restores every link, and keeps the penalties.
 - Ups don't outlast a restart, and only an up link is a way round, so a restart restores each withheld
