@@ -259,6 +259,7 @@ fn Daemon.start_withhold(edit self, at: Size) -> Bool {
   }
 
   @hook.start(Job { action: :withhold, link: @mesh[at].name })
+  if previous is not :failed(:withhold, _) { @mesh[at].withheld_at = clocks.uptime() }
   true
 }
 

@@ -40,6 +40,7 @@ pub data Link {
   is_heard: Bool = false,  // whether it has been reported since the daemon started
   penalty: Penalty = Penalty {},
   service: Service = :in_use,
+  withheld_at: Uptime = 0s,  // when its latest withhold started, not counting retries
 }
 
 pub fn Link.of(entry: layout.Entry) -> Link {
@@ -130,6 +131,13 @@ pub fn Link.reported(self) -> State? {
 }
 
 pub fn Link.is_known_up(self, now: Uptime) -> Bool { @is_heard and @words.is_up(now) }
+
+// When `--min-hold` lets the link back if its latest withhold works, or none without that option.
+// `--max-hold` comes first, so that a steady link is still back within a fixed limit.
+pub fn Link.min_hold_end(self, policy: Policy) -> Uptime? {
+  min_hold = try policy.min_hold
+  min(@withheld_at + min_hold, @penalty.dropped_at + policy.max_hold)
+}
 
 // Whether households can rely on this link now.
 pub fn Link.is_carrying(self, now: Uptime) -> Bool { @is_known_up(now) and @service is :in_use }

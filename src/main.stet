@@ -57,6 +57,7 @@ data Serve {
   withhold_at: Threshold = usual_policy.withhold_at,  // withhold at this penalty; a drop adds 1000
   restore_at: Threshold = usual_policy.restore_at,    // restore once it has faded to this
   max_hold: Period = usual_policy.max_hold,           // or this long after the last drop
+  min_hold: Period?,                                  // how long a withhold lasts, even if steady
   stale_after: Period = usual_policy.stale_after,     // how long a report of up lasts
 } where restore_at < withhold_at, "--restore-at has to be below --withhold-at"
 
@@ -112,6 +113,7 @@ fn run_daemon(options: Serve) {
     withhold_at: options.withhold_at,
     restore_at: options.restore_at,
     max_hold: options.max_hold,
+    min_hold: options.min_hold,
     stale_after: options.stale_after,
   }
 

@@ -1106,6 +1106,212 @@ test "a ninth monitor displaces the oldest up, unless all eight say down" {
   })
 }
 
+const eight_second_hold = "--half-life 2s --min-hold 8s"
+const twelve_second_hold = "--half-life 4s --min-hold 12s"
+
+// A daemon on the farm, whose times count from when link a first flapped.
+data Trial { process: HostProcess, began: MonotonicTime }
+
+fn drop_a(times: Int) {
+  expect converse(["a down\na up\n".repeat(times)]) == "ok\n".repeat(2 * times)
+}
+
+fn Trial.new(options: Str, is_b_up: Bool = true) -> Trial {
+  sim.set_max_delay(0ms)  // Only commands and saves take time.
+  process = start_on_the_farm(options)
+  report("a", :up)
+  if is_b_up { report("b", :up) }
+  began = Clock.monotonic()
+  drop_a(3)
+  Trial { process, began }
+}
+
+fn Trial.wait_until(self, time: Duration) { wait(@began + time - Clock.monotonic()) }
+
+// Checks that this is the next command, and that it runs within a fifth of a second of the time.
+fn Trial.expect_command(self, command: Str, time: Duration) {
+  if Clock.monotonic() < @began + time - 300ms {
+    @wait_until(time - 300ms)
+    expect commands() == ""
+    @wait_until(time + 100ms)
+  }
+
+  expect commands() == command and Clock.monotonic() <= @began + time + 200ms
+  Exec.calls = []
+}
+
+test "a steady link waits out the minimum after each new withhold, whatever the date says" {
+  with_village(() => {
+    trial = Trial(eight_second_hold)
+    trial.expect_command("withhold a", 0s)
+    move_clock(each(0h, -24h, 24h))
+    trial.wait_until(6s)
+    expect row("a").use is :withheld and (row("a").penalty - 375).abs() <= 5
+    trial.expect_command("restore a", 8s)
+    expect row("a").use is :in_use and row("a").returns is none
+
+    trial.wait_until(10s)
+    drop_a(3)
+    trial.expect_command("withhold a", 10s)
+    trial.expect_command("restore a", 18s)
+  })
+}
+
+test "a link that's still flapping after the minimum stays out until it's steady" {
+  with_village(() => {
+    trial = Trial("--half-life 2s {each("--min-hold 2s", "")}")
+    trial.expect_command("withhold a", 0s)
+    trial.expect_command("restore a", 4s)
+  })
+}
+
+test "the minimum counts from the withhold, but ends at the limit after the last drop" {
+  with_village(() => {
+    (options, back_at) = each(
+      ("--min-hold 8s", 11s),
+      ("", 4s),
+      ("--min-hold 8s --max-hold 9s", 9s),
+      ("--min-hold 8s --max-hold 5s", 5s),
+    )
+    trial = Trial("--half-life 2s {options}", is_b_up: false)
+    expect row("a").use is :needed
+    trial.wait_until(3s)
+    report("b", :up)
+    trial.expect_command("withhold a", 3s)
+    trial.expect_command("restore a", back_at)
+  })
+}
+
+test "drops during the wait only make it longer if the link flaps again" {
+  with_village(() => {
+    (drops, back_at) = each((1, 8s), (2, 8s), (3, 10340ms))
+    trial = Trial(eight_second_hold)
+    trial.expect_command("withhold a", 0s)
+    trial.wait_until(6s)
+    drop_a(drops)
+    expect has_about("a", 375 + 1000 * drops)
+    trial.expect_command("restore a", back_at)
+  })
+}
+
+test "a drop during the wait puts off the limit" {
+  with_village(() => {
+    trial = Trial("{eight_second_hold} --max-hold 6s")
+    trial.expect_command("withhold a", 0s)
+    trial.wait_until(5s)
+    drop_a(1)
+    trial.expect_command("restore a", 8s)
+  })
+}
+
+test "a withhold's retry doesn't start the count again" {
+  with_village(() => {
+    Exec.register_once("route", Script { code: 1 }, ["withhold"])
+    trial = Trial(twelve_second_hold)
+    trial.expect_command("withhold a", 0s)
+    trial.expect_command("withhold a", 5s)
+    trial.expect_command("restore a", 12s)
+  })
+}
+
+test "a link whose withholds all fail is restored as soon as it's steady" {
+  with_village(() => {
+    Exec.register("route", Script { code: 1 }, ["withhold"])
+    trial = Trial(twelve_second_hold)
+    trial.expect_command("withhold a", 0s)
+    trial.expect_command("withhold a", 5s)
+    trial.expect_command("restore a", 8s)
+    wait(1m)
+    expect commands() == ""
+  })
+}
+
+test "a link that turns steady during its withhold only waits if that works" {
+  with_village(() => {
+    (code, back_at) = each((0, 8s), (1, 6s))
+    Exec.register("route", Script { steps: [:sleep(6s)], code }, ["withhold"])
+    trial = Trial(eight_second_hold)
+    trial.expect_command("withhold a", 0s)
+    expect row("a").use is :changing
+    trial.expect_command("restore a", back_at)
+  })
+}
+
+test "a withhold that couldn't be saved doesn't start the count" {
+  with_village(() => {
+    trial = Trial(twelve_second_hold, is_b_up: false)
+    set_disk_fault(:full)
+    expect run_command("report --socket calm.sock b up").exit_code == 1
+    trial.wait_until(1s)
+    set_disk_fault(:ok)
+    trial.expect_command("withhold a", 5s)
+    trial.expect_command("restore a", 17s)
+  })
+}
+
+test "the wait ends as soon as the way round goes down or silent" {
+  with_village(() => {
+    is_silent = each(false, true)
+    trial = Trial("{eight_second_hold} --stale-after {if is_silent { 5s } else { 5m }}")
+    trial.expect_command("withhold a", 0s)
+    if not is_silent {
+      trial.wait_until(5s)
+      report("b", :down)
+    }
+
+    trial.expect_command("restore a", 5s)
+
+    // It's steady by now, so it isn't withheld for the rest of the time.
+    report("b", :up)
+    wait(1m)
+    expect commands() == ""
+  })
+}
+
+test "a link that was lent back starts a new count, even if its restore failed" {
+  with_village(() => {
+    trial = Trial(eight_second_hold)
+    trial.expect_command("withhold a", 0s)
+    Exec.register_once("route", Script { code: each(0, 1) }, ["restore"])
+    trial.wait_until(1s)
+    report("b", :down)
+    trial.expect_command("restore a", 1s)
+    trial.wait_until(2s)
+    report("b", :up)
+    trial.expect_command("withhold a", 2s)
+    trial.expect_command("restore a", 10s)
+  })
+}
+
+test "the wait doesn't hold up a stop, or outlast a restart" {
+  with_village(() => {
+    trial = Trial(eight_second_hold)
+    trial.expect_command("withhold a", 0s)
+    trial.wait_until(1s)
+    is_killed = each(false, true)
+    trial.process.signal(if is_killed { :kill } else { :term })
+    if not is_killed {
+      trial.expect_command("restore a", 1s)
+      expect trial.process.exit_code() == 0
+    }
+
+    trial.wait_until(5s)
+    _ = start_daemon(eight_second_hold)
+    for link in ["a", "b"] { report(link, :up) }
+    expect row("a").use is :in_use
+    wait(1m)
+    expect commands() == if is_killed { "restore a" } else { "" }
+  })
+}
+
+test "--min-hold is in the help, and has to be a period" {
+  with_village(() => {
+    expect run_command("serve --help").stdout.contains("--min-hold TIME")
+    result = run_command("{serve_command} --min-hold {each("0s", "soon")}")
+    expect result.exit_code == 2 and result.stderr.lines()[0].contains("--min-hold")
+  })
+}
+
 type Ending = stop | crash | power_cut | crash_and_lost_state
 
 type Weather =

@@ -18,6 +18,7 @@ pub data Policy {
   withhold_at: Threshold,
   restore_at: Threshold,
   max_hold: Period,
+  min_hold: Period? = none,
   stale_after: Period,
 }
 

@@ -4,14 +4,23 @@ import ./detours { cuts_nobody_off, has_detour }
 import ./links { Action, Link, Service, retry_delay }
 import ./penalty { Policy, Uptime }
 
-// A link that may be withheld is owed a restore if that cuts somebody off, or it's steady, or it's
-// past the limit. Only one whose restore has just failed is left to wait.
+// Whether the link's withhold hasn't failed, and started less than `--min-hold` ago.
+spec fn is_within_min_hold(link: Link, policy: Policy, now: Uptime) -> Bool {
+  link.service is :withheld | :withholding
+    and policy.min_hold is some(min_hold)
+    and now < link.withheld_at + min_hold
+}
+
+// A link that may be withheld is owed a restore if that cuts somebody off, or it's steady and has
+// been out for long enough, or it's past the limit. Only one whose restore has just failed is left
+// to wait.
 pub spec fn is_owed_restore(mesh: [Link], at: Int, policy: Policy, now: Uptime) -> Bool {
   0 <= at < mesh.size
     and mesh[at].service is not :in_use
     and not (mesh[at].service is :failed(:restore, retry_at) and now < retry_at)
     and (not cuts_nobody_off(mesh, at, now)
-      or not mesh[at].penalty.is_flapping(policy, now)
+      or not (mesh[at].penalty.is_flapping(policy, now)
+        or is_within_min_hold(mesh[at], policy, now))
       or now >= mesh[at].penalty.dropped_at + policy.max_hold)
 }
 
@@ -30,12 +39,26 @@ fn should_be_withheld(mesh: [Link], at: Size, policy: Policy, now: Uptime) -> Bo
   mesh[at].penalty.is_flapping(policy, now) and has_detour(mesh, at, now)
 }
 
+// When the link will have waited out `--min-hold`, or none if it isn't waiting.
+fn held_until(link: Link, policy: Policy, now: Uptime) -> Uptime? {
+  end = try link.min_hold_end(policy)
+  if link.service is :withheld | :withholding and now < end { end } else { none }
+}
+
+fn should_stay_out(mesh: [Link], at: Size, policy: Policy, now: Uptime) -> Bool {
+  require at < mesh.size
+
+  link = mesh[at]
+  (link.penalty.is_flapping(policy, now) or held_until(link, policy, now) is not none)
+    and has_detour(mesh, at, now)
+}
+
 // The positions of the links that need this command now.
 fn due(mesh: [Link], action: Action, policy: Policy, now: Uptime) -> List<Size> {
   List<Size>.filled_by(mesh.size, at => at).filter(at => {
     is_needed = match action {
       :withhold => mesh[at].service is not :withheld and should_be_withheld(mesh, at, policy, now)
-      :restore => mesh[at].service is not :in_use and not should_be_withheld(mesh, at, policy, now)
+      :restore => mesh[at].service is not :in_use and not should_stay_out(mesh, at, policy, now)
     }
 
     is_needed and not is_waiting_to_retry(mesh[at], action, now)
@@ -67,7 +90,7 @@ pub fn next_restore(mesh: [Link], policy: Policy, now: Uptime) -> Size? {
       link.service is :in_use
         or (link.service is :failed(:restore, retry_at) and now < retry_at)
         or (cuts_nobody_off(mesh, at, now)
-          and now < link.penalty.steady_at(policy)
+          and (now < link.penalty.steady_at(policy) or is_within_min_hold(link, policy, now))
           and now < link.penalty.dropped_at + policy.max_hold)
     }
   }
@@ -183,6 +206,7 @@ pub fn next_deadline(mesh: [Link], policy: Policy, now: Uptime) -> Uptime {
       deadline = min(deadline, link.penalty.steady_at(policy))
     }
 
+    if held_until(link, policy, now) is some(end) { deadline = min(deadline, end) }
     if link.service is :failed(_, retry_at) and now < retry_at {
       deadline = min(deadline, retry_at)
     }
