@@ -1140,12 +1140,24 @@ fn Trial.expect_command(self, command: Str, time: Duration) {
   Exec.calls = []
 }
 
+// Checks that both forms of a's RETURNS give this time, to within a second.
+fn Trial.expect_returns(self, time: Duration) {
+  expected = row("a").returns else panic("a has no return time")
+  left = @began + time - Clock.monotonic()
+  for given in [expected.at - Clock.now(), 1s * expected.in_seconds] {
+    expect left - saving_time <= given <= left + 1s + saving_time
+  }
+}
+
 test "a steady link waits out the minimum after each new withhold, whatever the date says" {
   with_village(() => {
     trial = Trial(eight_second_hold)
     trial.expect_command("withhold a", 0s)
+    trial.expect_returns(8s)
+    expect run_command("status --socket calm.sock").stdout.contains("(in 0m 08s)")
     move_clock(each(0h, -24h, 24h))
     trial.wait_until(6s)
+    trial.expect_returns(8s)
     expect row("a").use is :withheld and (row("a").penalty - 375).abs() <= 5
     trial.expect_command("restore a", 8s)
     expect row("a").use is :in_use and row("a").returns is none
@@ -1161,6 +1173,7 @@ test "a link that's still flapping after the minimum stays out until it's steady
   with_village(() => {
     trial = Trial("--half-life 2s {each("--min-hold 2s", "")}")
     trial.expect_command("withhold a", 0s)
+    trial.expect_returns(4s)
     trial.expect_command("restore a", 4s)
   })
 }
@@ -1178,6 +1191,7 @@ test "the minimum counts from the withhold, but ends at the limit after the last
     trial.wait_until(3s)
     report("b", :up)
     trial.expect_command("withhold a", 3s)
+    trial.expect_returns(back_at)
     trial.expect_command("restore a", back_at)
   })
 }
@@ -1190,6 +1204,7 @@ test "drops during the wait only make it longer if the link flaps again" {
     trial.wait_until(6s)
     drop_a(drops)
     expect has_about("a", 375 + 1000 * drops)
+    trial.expect_returns(back_at)
     trial.expect_command("restore a", back_at)
   })
 }
@@ -1198,8 +1213,10 @@ test "a drop during the wait puts off the limit" {
   with_village(() => {
     trial = Trial("{eight_second_hold} --max-hold 6s")
     trial.expect_command("withhold a", 0s)
+    trial.expect_returns(6s)
     trial.wait_until(5s)
     drop_a(1)
+    trial.expect_returns(8s)
     trial.expect_command("restore a", 8s)
   })
 }
@@ -1209,7 +1226,10 @@ test "a withhold's retry doesn't start the count again" {
     Exec.register_once("route", Script { code: 1 }, ["withhold"])
     trial = Trial(twelve_second_hold)
     trial.expect_command("withhold a", 0s)
+    expect row("a").use is :withhold_failed
+    trial.expect_returns(12s)
     trial.expect_command("withhold a", 5s)
+    trial.expect_returns(12s)
     trial.expect_command("restore a", 12s)
   })
 }
@@ -1220,6 +1240,7 @@ test "a link whose withholds all fail is restored as soon as it's steady" {
     trial = Trial(twelve_second_hold)
     trial.expect_command("withhold a", 0s)
     trial.expect_command("withhold a", 5s)
+    trial.expect_returns(8s)  // The next retry would come too late.
     trial.expect_command("restore a", 8s)
     wait(1m)
     expect commands() == ""
@@ -1233,6 +1254,7 @@ test "a link that turns steady during its withhold only waits if that works" {
     trial = Trial(eight_second_hold)
     trial.expect_command("withhold a", 0s)
     expect row("a").use is :changing
+    trial.expect_returns(8s)
     trial.expect_command("restore a", back_at)
   })
 }

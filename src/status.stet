@@ -50,13 +50,29 @@ fn use_of(mesh: [Link], at: Size, policy: Policy, now: Uptime) -> Use {
   }
 }
 
+// When a withheld link's restore falls due, if it doesn't drop again.
+fn restore_due_at(link: Link, policy: Policy, now: Uptime) -> Uptime {
+  steady_at = link.penalty.steady_at(policy)
+  hold_end = link.min_hold_end(policy) else return steady_at
+
+  // A drop during the wait moves `steady_at`, even if it doesn't make the link flap.
+  flaps_until = if link.penalty.is_flapping(policy, now) { steady_at } else { now }
+
+  // A withhold that has failed may yet work, unless the link is steady before it can be retried.
+  if link.service is :failed(:withhold, retry_at) and flaps_until <= max(now, retry_at) {
+    return flaps_until
+  }
+
+  max(flaps_until, hold_end)
+}
+
 // Times are rounded up, so that a link is never promised too early.
 fn expected_return(link: Link, policy: Policy, now: Uptime, date: Moment) -> Return? {
   // A withhold may have taken effect even if it hasn't ended, or has failed.
   if link.service is not :withheld | :withholding | :failed(:withhold, _) { return none }
 
   // A link can be overdue while another's command is running.
-  left = max(link.penalty.steady_at(policy) - now, 0s)
+  left = max(restore_due_at(link, policy, now) - now, 0s)
   exact = date + left
   Return {
     // The last Moment of all can't be rounded up.
@@ -67,6 +83,7 @@ fn expected_return(link: Link, policy: Policy, now: Uptime, date: Moment) -> Ret
 
 spec fn has_plausible_times(link: Link, policy: Policy, now: Uptime, date: Moment) -> Bool {
   is_plausible(link.penalty.steady_at(policy))
+    and is_plausible(link.min_hold_end(policy) else now)
     and is_plausible(now)
     and is_plausible(date - Moment.epoch())
 }
@@ -106,7 +123,9 @@ pub fn rows(mesh: [Link], policy: Policy, now: Uptime, date: Moment) -> List<Row
   // Neither is as much as a second later than it has to be.
   claim every at, row in result {
     if row.returns is some(expected) and has_plausible_times(mesh[at], policy, now, date) {
-      left = max(mesh[at].penalty.steady_at(policy) - now, 0s)
+      link = mesh[at]
+      hold_end = link.min_hold_end(policy) else now
+      left = max(max(link.penalty.steady_at(policy), hold_end) - now, 0s)
       expected.at - date < left + 1s and 1s * expected.in_seconds < left + 1s
     }
   }

@@ -46,3 +46,18 @@ test "a hold that outlasts the calendar doesn't crash the daemon" {
   expect as_table(rows([flapping("a", :withheld)], policy, 0s, date))
     .contains("(in 12000000000m 00s)")
 }
+
+test "a minimum that outlasts the calendar still ends at the limit" {
+  (max_hold, minutes) = each((1h, 60), (1h * 200_000_000, 12_000_000_000))
+  policy = Policy { ..usual_policy, max_hold, min_hold: 1h * 200_000_000 }
+  link = Link { ..flapping("a", :withheld), withheld_at: 1s }
+  expect as_table(rows([link], policy, 1m, date)).contains("(in {minutes - 1}m 00s)")
+}
+
+test "a failed withhold only allows for the minimum while it may be retried" {
+  (retry_at, now, due_at) =
+    each((30m - 1us, 29m, 40m), (30m, 29m, 30m), (29m, 29m, 40m), (29m, 30m, 30m))
+  policy = Policy { ..usual_policy, min_hold: 40m }
+  expect rows([flapping("a", :failed(:withhold, retry_at))], policy, now, date)[0].returns?.at
+    == date + (due_at - now)
+}
