@@ -1461,6 +1461,37 @@ test "the daemon keeps the rules in any weather, while reports expire" (
   live_through(season)
 }
 
+// Three drops flap for 40 s in the model, and its limit is 45 s.
+table Minimum    | time: Duration {
+  short          | 20s
+  near_the_limit | 43s
+  past_the_limit | 100s
+}
+
+test "the daemon keeps the rules in any weather, with a minimum hold" (
+  wirings: [Wiring; 6],
+  season: Season,
+  minimum: Minimum,
+  do_ups_expire: Bool,
+) with Village = Model(wirings, if do_ups_expire { 42s } else { 24h }, minimum.time) {
+  set_time_limit(120s)
+  live_through(season)
+}
+
+// Drawn weather seldom does anything in the few seconds that a steady link waits.
+test "the daemon keeps the rules whatever happens while links wait out the minimum" (
+  first: Weather,
+  second: Weather,
+) with Village = Model([Wiring { from: 0, step: 0, temper: :quick }; 6], min_hold: 70s) {
+  set_time_limit(120s)
+  var season: List<Weather> = Name.all[..5].map(link => :gust(link))
+  season.push(:calm(42))
+
+  // One more drop puts off the limit, and doesn't make a link flap.
+  for link in Name.all[..3] { season.push(:report(link, :hall, :down)) }
+  live_through(season + [first, :calm(5), second, :calm(5), :report(:f, :hall, :down)])
+}
+
 // It takes four of the model's hanging restores to leave no gap, and that's seldom drawn.
 test "the daemon keeps the rules when retries have to give way"
     with Village = Model([Wiring { from: 0, step: 0, temper: :quick }; 6]) {

@@ -32,8 +32,10 @@ data Radio {
   was_ever_heard: Bool = false,
   is_heard: Bool = false,  // by this run
   drops: List<Moment> = [],
-  is_held: Bool = false,              // from when a withhold starts until a restore succeeds
-  withholding_since: Moment? = none,  // from when a withhold starts until a restore does, or a stop
+  is_held: Bool = false,               // from when a withhold starts until a restore succeeds
+  withholding_since: Moment? = none,   // from a withhold's start until a restore's, or a stop
+  is_withhold_sound: Bool = false,     // whether its latest try works
+  needed_at: Moment = Moment.epoch(),  // when a report last found it with no way round
   restore_failed_at: Moment = Moment.epoch(),
   promised_at: Moment? = none,    // the return time that a status has given since its last drop
   passed_by: List<Name>? = none,  // whose restores have started while its own was due
@@ -66,9 +68,18 @@ fn Radio.margin(self) -> F64 { F64(@drops.size + 1) }
 
 fn Radio.is_surely_steady(self, now: Moment) -> Bool {
   dropped_at = @drops.last() else return true
-  now >= dropped_at + max_hold
-    or @points(now) < 750.0 - @margin()
-    or (@promised_at is some(promised) and now >= promised)
+  now >= dropped_at + max_hold or @points(now) < 750.0 - @margin() or @is_promised_by(now)
+}
+
+fn Radio.is_promised_by(self, now: Moment) -> Bool {
+  @promised_at is some(promised) and now >= promised
+}
+
+fn Radio.is_waiting_out(self, min_hold: Duration, now: Moment) -> Bool {
+  @is_withhold_sound
+    and @withholding_since is some(since)
+    and now < since + min_hold
+    and @drops.any(drop => now < drop + max_hold)
 }
 
 fn Radio.is_surely_flapping(self, now: Moment) -> Bool {
@@ -106,11 +117,13 @@ fn has_way_round(radios: [Radio], link: Name, now: Moment) -> Bool {
   reached.has(radios[Int(link)].to)
 }
 
-fn is_restore_due(radios: [Radio], link: Name, now: Moment) -> Bool {
+fn is_restore_due(radios: [Radio], link: Name, min_hold: Duration, now: Moment) -> Bool {
   radio = radios[Int(link)]
+  is_time_up = radio.is_promised_by(now)
+    or (radio.is_surely_steady(now) and not radio.is_waiting_out(min_hold, now))
   radio.is_held
     and now >= radio.restore_failed_at + retry_delay
-    and (radio.is_surely_steady(now) or not has_way_round(radios, link, now - saving_time))
+    and (is_time_up or not has_way_round(radios, link, now - saving_time))
 }
 
 fn is_withhold_due(radios: [Radio], link: Name, now: Moment) -> Bool {
@@ -123,6 +136,7 @@ fn is_withhold_due(radios: [Radio], link: Name, now: Moment) -> Bool {
 pub type Model {
   radios: List<Radio>,
   stale_after: Duration,
+  min_hold: Duration,  // 0s if the daemon isn't given one
   busy_until: Moment = Moment.epoch(),
   unanswered_drop: Name? = none,  // the daemon may not have read this one yet
 }
@@ -148,18 +162,23 @@ pub shared port Village = Model {
 // Each link joins the place `from` to another, which `step` chooses.
 pub data Wiring { from: u8, step: u8, temper: Temper }
 
-pub fn Model.new(wirings: [Wiring; 6], stale_after: Duration = 24h) -> Model {
+pub fn Model.new(
+  wirings: [Wiring; 6],
+  stale_after: Duration = 24h,
+  min_hold: Duration = 0s,
+) -> Model {
   radios = wirings.map(wiring => Radio {
     from: wiring.from % place_count,
     to: (Int(wiring.from) + 1 + wiring.step % (place_count - 1)) % place_count,
     temper: wiring.temper,
   })
 
-  Model { radios, stale_after }
+  Model { radios, stale_after, min_hold }
 }
 
 pub fn Model.serve_options(self) -> Text {
   "--half-life {half_life} --max-hold {max_hold} --timeout {timeout} --stale-after {@stale_after}"
+    + if @min_hold > 0s { " --min-hold {@min_hold}" } else { "" }
 }
 
 // The layout's file, which lists `first` first.
@@ -181,6 +200,11 @@ pub fn Model.set_temper(edit self, link: Name, temper: Temper) {
 }
 
 pub fn Model.note_report(edit self, link: Name, reporter: Reporter, is_up: Bool, now: Moment) {
+  // The daemon may start a restore before it has read this.
+  for other in Name.all {
+    if not has_way_round(@radios, other, now + saving_time) { @radios[Int(other)].needed_at = now }
+  }
+
   edit radio = @radios[Int(link)]
   if not is_up and radio.down_by.is_empty() and radio.was_ever_heard {
     radio.drops.push(now)
@@ -206,6 +230,7 @@ pub fn Model.note_stop(edit self) {
     radio.is_heard = false
     radio.expires_at = none
     radio.withholding_since = none
+    if @min_hold > 0s { radio.promised_at = none }
     radio.passed_by = none
     radio.may_give_way = false
   }
@@ -245,7 +270,7 @@ pub fn Model.check_status(
 // Checks that the daemon wasn't idle at `time`, a moment ago, with a command due.
 pub fn Model.check_not_idle(edit self, time: Moment) {
   for link in Name.all {
-    is_owed = is_restore_due(@radios, link, time)
+    is_owed = is_restore_due(@radios, link, @min_hold, time)
     if is_owed or is_withhold_due(@radios, link, time) { expect @busy_until >= time }
 
     edit radio = @radios[Int(link)]
@@ -260,10 +285,17 @@ fn Model.start_command(edit self, link: Name, is_restore: Bool, now: Moment) -> 
     if @unanswered_drop is some(dropped) { known[Int(dropped)].down_by = Set() }
     expect has_way_round(known, link, now - saving_time)
     expect not @radios[Int(link)].is_surely_steady(now - saving_time)
+  } else if @radios[Int(link)].is_waiting_out(@min_hold, now) and @unanswered_drop != link {
+    // It only comes back early if somebody needs it.
+    expect not has_way_round(@radios, link, now)
+      or now <= @radios[Int(link)].needed_at + saving_time
   }
 
   for waiting in Name.all {
-    if not is_restore_due(@radios, waiting, now) { @radios[Int(waiting)].passed_by = none }
+    if not is_restore_due(@radios, waiting, @min_hold, now) {
+      @radios[Int(waiting)].passed_by = none
+    }
+
     @radios[Int(waiting)].check_passed_by(link, is_restore)
   }
 
@@ -271,6 +303,10 @@ fn Model.start_command(edit self, link: Name, is_restore: Bool, now: Moment) -> 
   @busy_until = now + min(radio.temper.takes, timeout)
   radio.may_give_way = is_restore and not radio.temper.is_done
   radio.withholding_since = if is_restore { none } else { radio.withholding_since else now }
+  radio.is_withhold_sound = not is_restore and radio.temper.is_done
+
+  // A promise is kept once its restore starts, and a new withhold may have a new wait.
+  if is_restore and @min_hold > 0s { radio.promised_at = none }
   if not is_restore { radio.is_held = true }
   if is_restore and not radio.temper.is_done { radio.restore_failed_at = @busy_until }
   radio.temper
