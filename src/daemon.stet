@@ -248,6 +248,19 @@ fn Daemon.start_restore(edit self, at: Size) {
 
 // Returns whether it started.
 fn Daemon.start_withhold(edit self, at: Size) -> Bool {
+  // `--min-hold` counts from when the command has started, unless it's a retry.
+  claim after Hook.start returned _ {
+    (old @mesh).get(at)?.service is some(:failed(:withhold, _)) or clocks.uptime called
+  }
+
+  claim @mesh.size == (old @mesh).size and every other, link in old @mesh {
+    if result and other == at and link.service is not :failed(:withhold, _) {
+      last clocks.uptime returned now and @mesh[other].withheld_at == now
+    } else {
+      @mesh[other].withheld_at == link.withheld_at
+    }
+  }
+
   @plan_at = at_once
   previous = replace(edit @mesh[at].service, :withholding)
 

@@ -102,3 +102,11 @@ pub fn Penalty.after_drop(self, policy: Policy, now: Uptime) -> Penalty {
     was_flapping: points >= policy.withhold_at or @is_flapping(policy, now),
   }
 }
+
+pub proof fn min_hold_changes_no_penalty(penalty: Penalty, policy: Policy, now: Uptime) {
+  spec without = Policy { ..policy, min_hold: none }
+
+  claim penalty.points(policy, now) == penalty.points(without, now)
+  claim penalty.is_flapping(policy, now) == penalty.is_flapping(without, now)
+  claim penalty.after_drop(policy, now) == penalty.after_drop(without, now)
+}

@@ -109,6 +109,11 @@ pub fn next_restore(mesh: [Link], policy: Policy, now: Uptime) -> Size? {
       and not (mesh[best].penalty.is_flapping(policy, now) and cuts_nobody_off(mesh, best, now))
   }
 
+  // So is one that's within `--min-hold`, until it's past the limit.
+  claim if result is some(best) and is_within_min_hold(mesh[best], policy, now) {
+    not cuts_nobody_off(mesh, best, now) or now >= mesh[best].penalty.dropped_at + policy.max_hold
+  }
+
   // Links that reconnect somebody go first. Of those, the best may make the rest needless.
   due(mesh, :restore, policy, now).min_by(at => {
     link = mesh[at]
@@ -184,6 +189,10 @@ pub proof fn each_restore_shortens_the_line(
 pub fn next_deadline(mesh: [Link], policy: Policy, now: Uptime) -> Uptime {
   claim every link in mesh {
     if link.penalty.is_flapping(policy, now) { result <= link.penalty.steady_at(policy) }
+  }
+
+  claim every link in mesh {
+    if held_until(link, policy, now) is some(end) { result <= end }
   }
 
   claim every link in mesh {

@@ -81,9 +81,16 @@ fn expected_return(link: Link, policy: Policy, now: Uptime, date: Moment) -> Ret
   }
 }
 
+spec fn latest_return(link: Link, policy: Policy) -> Uptime {
+  steady_at = link.penalty.steady_at(policy)
+  min_hold = policy.min_hold else return steady_at
+  waits_until = min(link.withheld_at + min_hold, link.penalty.dropped_at + policy.max_hold)
+  if link.penalty.was_flapping { max(steady_at, waits_until) } else { waits_until }
+}
+
 spec fn has_plausible_times(link: Link, policy: Policy, now: Uptime, date: Moment) -> Bool {
   is_plausible(link.penalty.steady_at(policy))
-    and is_plausible(link.min_hold_end(policy) else now)
+    and is_plausible(latest_return(link, policy))
     and is_plausible(now)
     and is_plausible(date - Moment.epoch())
 }
@@ -120,12 +127,27 @@ pub fn rows(mesh: [Link], policy: Policy, now: Uptime, date: Moment) -> List<Row
     }
   }
 
-  // Neither is as much as a second later than it has to be.
+  // A retry of its withhold can't put that off, if it starts in time and works.
+  claim every at, row in result {
+    link = mesh[at]
+    if row.returns is some(expected)
+        and has_plausible_times(link, policy, now, date)
+        and link.service is :failed(:withhold, retry_at)
+        and link.penalty.is_flapping(policy, max(now, retry_at)) {
+      due_at = now + min(expected.at - date, 1s * expected.in_seconds)
+      is_owed_restore(
+        mesh.with_item_at(at, Link { ..link, service: :withheld }),
+        at,
+        policy,
+        due_at,
+      )
+    }
+  }
+
+  // Neither time is as much as a second later than it has to be if the withhold works.
   claim every at, row in result {
     if row.returns is some(expected) and has_plausible_times(mesh[at], policy, now, date) {
-      link = mesh[at]
-      hold_end = link.min_hold_end(policy) else now
-      left = max(max(link.penalty.steady_at(policy), hold_end) - now, 0s)
+      left = max(latest_return(mesh[at], policy) - now, 0s)
       expected.at - date < left + 1s and 1s * expected.in_seconds < left + 1s
     }
   }
