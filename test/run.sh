@@ -103,3 +103,15 @@ start --max-hold 3s
 report_all_up
 flap c
 expect_commands 'withhold c,restore c'
+kill $daemon
+wait $daemon
+
+# A link that's steady after 4 s stays out for the minimum, and then needs no report either.
+rm state/state.json
+start --half-life 2s --min-hold 8s --withhold-at 1500
+expect_commands 'restore a,restore b,restore c,restore spur'
+report_all_up
+began=$(date +%s)
+flap a
+expect_commands 'withhold a,restore a'
+[ $(($(date +%s) - began)) -ge 8 ]
