@@ -55,6 +55,7 @@ is the farm's only one. The ridge came back because the daemon was stopped.
 | `--withhold-at` | 2500 | The penalty at which a link counts as flapping. |
 | `--restore-at` | 750 | The penalty at which it counts as steady again. |
 | `--max-hold` | 1h | It also counts as steady this long after its last drop, whatever its penalty. |
+| `--min-hold` | none | How long a withheld link stays out, even if it turns steady. See below for the exceptions. |
 | `--stale-after` | 5m | How long a monitor's up lasts, unless it's repeated. |
 | `--timeout` | 10s | How long your command may take. |
 
@@ -71,13 +72,25 @@ the command never notices. A service that it leaves running may go on printing, 
 daemon has gone, but its words are dropped. Its `calm record` lasts as long as it does, and shows in
 `ps` as `/proc/self/exe record`. Don't kill that, or the service loses its reader.
 
-**A link's restore falls due** when it's steady, which is the time under RETURNS, or sooner if it
-loses its way round. Commands run one at a time, so it may then wait for the one that's running, and
-for one restore of each other link that's out of use. If ten fall due together and each takes 1 s,
-the last is back 10 s after its RETURNS. At worst, with N links out of use, a steady link's restore
-has ended `--max-hold` + (N + 1) × (`--timeout` + 1 s) after its last drop, plus the time that the
-daemon spends planning, saving and logging. If it fails, its retry may wait for two commands more,
-so that restores which keep failing can't stop every withhold.
+**A link's restore falls due** when it's steady and has waited out any `--min-hold`, which is the time
+under RETURNS, or sooner if it loses its way round. Commands run one at a time, so it may then wait
+for the one that's running, and for one restore of each other link that's out of use. If ten fall due
+together and each takes 1 s, the last is back 10 s after its RETURNS. At worst, with N links out of
+use, a steady link's restore has ended `--max-hold` + (N + 1) × (`--timeout` + 1 s) after its last
+drop, plus the time that the daemon spends planning, saving and logging. If it fails, its retry may
+wait for two commands more, so that restores which keep failing can't stop every withhold.
+
+**`--min-hold`** counts from when a link's withhold command starts. A retry or a further drop doesn't
+start the count again, but a new withhold after a restore does. The link shows as `withheld` while it
+waits, and RETURNS allows for the wait. It comes back sooner if:
+- it loses its way round,
+- `--max-hold` has passed since its last drop,
+- it's steady and its withhold has failed, or
+- the daemon stops or restarts.
+
+**Choose `--min-hold`** to be the shortest calm that's worth two upsets: several times as long as your
+routers take to settle, such as 5m if they take half a minute. If it's too long, steady links sit idle,
+and can't stand in for others that begin to flap. Keep it well below `--max-hold`, which cuts it short.
 
 **Your monitors** run `calm report --from MONITOR LINK up`, or `down`, at each change, and again every
 minute or so. Give each its own name, which follows the rules for a link's. Reports with no `--from`
@@ -139,10 +152,14 @@ The numbers are those of the rules in NOTES.md.
   0, the link doesn't count as in use. The planner only rests with a flapping link in use if it has no
   way round.
 - **A restore starts when it's due (1, 3, 11).** It's due once a link that may be withheld has no way
-  round, even by an expiry alone, or is steady, or last dropped `--max-hold` ago, unless its restore
-  has just failed. If no command is running, the daemon never asks to sleep past that time, and its
-  next round starts a restore of a link in the layout, even if the disk has failed. Only a retry may
-  give way first, and only to one command.
+  round, even by an expiry alone, or is steady and isn't waiting out `--min-hold`, or last dropped
+  `--max-hold` ago, unless its restore has just failed. If no command is running, the daemon never
+  asks to sleep past that time, and its next round starts a restore of a link in the layout, even if
+  the disk has failed. Only a retry may give way first, and only to one command.
+- **The minimum hold (12).** A withhold's start sets the count going, unless it's a retry, and no report
+  or command's end changes it. Until `--min-hold` has passed, the planner only restores the link if it
+  has no way round, its withhold has failed, or it last dropped `--max-hold` ago. The option has no
+  effect on a penalty, or on whether a link is flapping.
 - **Each monitor's last word is kept.** A report becomes its monitor's last word, and an up lasts for
   just `--stale-after`. It renews no other monitor's up, and ends no other's down. A link keeps eight
   monitors at most. It only refuses a report if eight others have it down, and then it's unchanged.
@@ -159,9 +176,10 @@ The numbers are those of the rules in NOTES.md.
   for fading to `--restore-at`, or for `--max-hold` if that's less.
 - **The status (6).** Each link's state is the first that fits in the table above. Each link that's
   withheld, or whose withhold is running or has failed, has a return time, from which its restore is
-  due unless it drops again. That's rounded up by less than a second. A link whose restore is running
-  or has failed may be withheld too, and has no time. Nor has one that an earlier run left, until this
-  run's first command for it.
+  due unless it drops again, even if a retry of the withhold works. That's less than a second after
+  its penalty has faded or `--max-hold` has passed, and any `--min-hold` is over, or after now if it's
+  overdue. A link whose restore is running or has failed may be withheld too, and has no time. Nor has
+  one that an earlier run left, until this run's first command for it.
 - **A restart keeps each saved penalty and down (2, 4).** The file that's written reads back as the
   same snapshot, unless it has impossible numbers or names. Each link that's still in the layout gets
   back its own downs, no up, and its own penalty, older by the time away. Within one boot, that time
@@ -180,6 +198,8 @@ crash or hang.
 
 ### Only tested
 - The arithmetic of fading, and that the time worked out for it really reaches `--restore-at`.
+- That RETURNS leaves out `--min-hold` once a failed withhold can't be retried in time, and that the
+  count doesn't outlast a restart.
 - Rule 7's limit in seconds. That needs a wait to end on time, or as soon as a report comes or a
   command ends, and a command to be stopped at `--timeout`.
 - That your command gets its job's action and link as arguments, that an exit is matched to the job
@@ -199,10 +219,10 @@ crash or hang.
 - That the status which is printed comes from the daemon's current state.
 
 The whole daemon is run through drawn weather on drawn layouts of six links, with three monitors,
-expiring reports, slow, failing and hanging commands, stops, kills, power cuts and lost state. A
-separate model (src/village.tests) judges it. Other simulated runs cover a full or slow disk, a
-changed date or layout, failed starts, and monitors that report at once. The scripts in test/ run the
-real program. A real reboot hasn't been tried.
+expiring reports, minimum holds, slow, failing and hanging commands, stops, kills, power cuts and lost
+state. A separate model (src/village.tests) judges it. Other simulated runs cover a full or slow disk,
+a changed date or layout, failed starts, and monitors that report at once. The scripts in test/ run
+the real program. A real reboot hasn't been tried.
 
 ### Checked as it runs
 Each start of a command checks that no other is still being watched, and panics if one is.
