@@ -57,7 +57,7 @@ data Serve {
   withhold_at: Threshold = usual_policy.withhold_at,  // withhold at this penalty; a drop adds 1000
   restore_at: Threshold = usual_policy.restore_at,    // restore once it has faded to this
   max_hold: Period = usual_policy.max_hold,           // or this long after the last drop
-  min_hold: Period?,                                  // how long a withhold lasts, even if steady
+  min_hold: Period?,                                  // keep a withheld link out at least this long
   stale_after: Period = usual_policy.stale_after,     // how long a report of up lasts
 } where restore_at < withhold_at, "--restore-at has to be below --withhold-at"
 
