@@ -176,10 +176,10 @@ The numbers are those of the rules in NOTES.md.
   for fading to `--restore-at`, or for `--max-hold` if that's less.
 - **The status (6).** Each link's state is the first that fits in the table above. Each link that's
   withheld, or whose withhold is running or has failed, has a return time, from which its restore is
-  due unless it drops again, even if a retry of the withhold works. That's less than a second after
-  its penalty has faded or `--max-hold` has passed, and any `--min-hold` is over, or after now if it's
-  overdue. A link whose restore is running or has failed may be withheld too, and has no time. Nor has
-  one that an earlier run left, until this run's first command for it.
+  due unless it drops again, even if a retry of the withhold works. That allows for no more than its
+  fading and any `--min-hold`, within `--max-hold`, and is rounded up by less than a second. A link
+  whose restore is running or has failed may be withheld too, and has no time. Nor has one that an
+  earlier run left, until this run's first command for it.
 - **A restart keeps each saved penalty and down (2, 4).** The file that's written reads back as the
   same snapshot, unless it has impossible numbers or names. Each link that's still in the layout gets
   back its own downs, no up, and its own penalty, older by the time away. Within one boot, that time
