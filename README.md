@@ -145,59 +145,65 @@ It runs no command if another daemon is using the state, or if there's no readab
 
 The numbers are those of the rules in NOTES.md.
 
+A link has a *way round* if other links join its two ends, and each of them is in use and up. Here up
+means that no monitor has it down, and that an up from this run hadn't expired at the daemon's last
+look at the clock.
+
 ### Proved, for every layout
-- **Nobody is cut off (1, 11).** The daemon only starts a withhold if the link is flapping, and other
-  links join its ends that are in use and up: no monitor has them down, and each has an up from this
-  run that hadn't expired at the daemon's last look at the clock. From then until a restore exits with
-  0, the link doesn't count as in use. The planner only rests with a flapping link in use if it has no
-  way round.
-- **A restore starts when it's due (1, 3, 11).** It's due once a link that may be withheld has no way
-  round, even by an expiry alone, or is steady and isn't waiting out `--min-hold`, or last dropped
-  `--max-hold` ago, unless its restore has just failed. If no command is running, the daemon never
-  asks to sleep past that time, and its next round starts a restore of a link in the layout, even if
-  the disk has failed. Only a retry may give way first, and only to one command.
-- **The minimum hold (12).** A withhold's start sets the count going, unless it's a retry, and no report
-  or command's end changes it. Until `--min-hold` has passed, the planner only restores the link if it
-  has no way round, its withhold has failed, or it last dropped `--max-hold` ago. The option has no
-  effect on a penalty, or on whether a link is flapping.
-- **Each monitor's last word is kept.** A report becomes its monitor's last word, and an up lasts for
-  just `--stale-after`. It renews no other monitor's up, and ends no other's down. A link keeps eight
-  monitors at most. It only refuses a report if eight others have it down, and then it's unchanged.
-- **The daemon follows its planner.** Each report that's news, and each command's end, makes a new
-  plan due. It only starts a planned job, or the restore of a link that has left the layout. The
-  outcome is recorded for that job's link alone.
-- **The wait is limited (7).** While a link's restore is due, each planned restore is that one, or
-  leaves one link fewer that can go ahead of it, even if it fails.
+- **Nobody is cut off (1, 11).** A withhold only starts if the link has a way round, and was flapping
+  when the daemon chose it. The link then doesn't count as in use until a restore exits with 0.
+- **A restore falls due (1, 3, 11)** once a link that may be withheld has no way round, or is steady
+  and isn't waiting out `--min-hold`, or last dropped `--max-hold` ago. One that has failed waits 5 s.
+- **A restore starts when it's due.** If no command is running, the daemon never asks to sleep past
+  that time, and it then starts a restore, even if the disk has failed. Only a retry may let one other
+  command go first.
+- **Restores take turns (7).** Each restore that goes ahead of a link's own leaves one fewer that can,
+  even if it fails.
+- **A flapping link that has a way round isn't restored** until the daemon stops.
+- **A command's outcome is recorded for its own link alone.**
+- **No flapping link is overlooked.** When the daemon looks for a link to withhold, it only finds none
+  if no flapping link that's in use has a way round.
+- **The minimum hold (12).** The count begins when a withhold starts, and no retry or report moves it.
+  Until `--min-hold` has passed, the link is only restored if it has no way round, its withhold has
+  failed, it last dropped `--max-hold` ago, or the daemon stops or restarts. The option has no effect
+  on a penalty, or on whether a link is flapping.
+- **A report becomes its monitor's last word.** An up lasts for just `--stale-after`. A report renews
+  no other monitor's up, and ends no other's down. A link keeps eight monitors at most, so a ninth
+  displaces an up. It's only refused if all eight say down, and then the link is unchanged.
 - **Only a drop costs anything (2).** A down for a link that no monitor had down adds one drop's
   points, unless it's the link's first report ever. No other report changes the penalty, so one that
   repeats its monitor's last word never does.
 - **The thresholds.** A drop only makes a steady link flap if its penalty reaches `--withhold-at`.
   One that reaches it, or that finds the link flapping, leaves it flapping until the time worked out
   for fading to `--restore-at`, or for `--max-hold` if that's less.
-- **The status (6).** Each link's state is the first that fits in the table above. Each link that's
-  withheld, or whose withhold is running or has failed, has a return time, from which its restore is
-  due unless it drops again, even if a retry of the withhold works. That allows for no more than its
-  fading and any `--min-hold`, within `--max-hold`, and is rounded up by less than a second. A link
-  whose restore is running or has failed may be withheld too, and has no time. Nor has one that an
-  earlier run left, until this run's first command for it.
-- **A restart keeps each saved penalty and down (2, 4).** The file that's written reads back as the
-  same snapshot, unless it has impossible numbers or names. Each link that's still in the layout gets
-  back its own downs, no up, and its own penalty, older by the time away. Within one boot, that time
-  is exact. Across a reboot it's the change in the date, or the time since the boot if that's more, so
-  a wrong date can forgive a penalty.
-- **No withheld link is forgotten (5).** A withhold only starts once a save that marks the link as
-  perhaps withheld has succeeded. A run that reads a snapshot knows of every link that's marked in
-  it, even one that has left the layout. A missing or damaged file marks every link in the layout. A
-  stop only succeeds if all of those are in use.
-- **A failed start restores links, and does no harm (5, 10).** It withholds nothing, saves no penalty
-  and exits with 1. It tries for the state's lock, and then for a snapshot. If it gets both, it starts
-  a restore of each link that's marked there, and otherwise it starts no command.
+- **STATE and RETURNS (6).** STATE is the first that fits in the table above. A link has a RETURNS just
+  while this run has it withheld, or its withhold is running or has failed. Its restore is due by
+  then, unless it drops again. RETURNS allows for no more than its fading and any `--min-hold`, within
+  `--max-hold`, and is rounded up by less than a second.
+- **A restart keeps each saved penalty and down (2, 4).** What's saved reads back the same, unless it
+  has impossible numbers or names. Each link that's still in the layout gets back its downs, no up, and
+  its penalty as of its last drop, older by the time away. Within one boot, that time is exact. Across
+  a reboot it's the change in the date, or the time since the boot if that's more.
+- **The next run knows what may be withheld (5).** A withhold only starts once the saved state marks
+  its link. A run that reads that state knows of every marked link, even one that has left the layout.
+  One that finds it missing or damaged marks every link in the layout.
+- **A stop only succeeds if every link in the layout is in use (5).** One that has left the layout may
+  still be withheld.
+- **A failed start only restores (5, part of 10).** It withholds nothing, saves no penalty and exits
+  with 1. If it can lock its `--state` folder and read the saved state, it starts a restore of each
+  marked link, and otherwise it starts no command. This doesn't cover a wrong command line, which
+  exits with 2 and restores nothing.
 
 The proofs that add times together are for times within 1,000 years. None says that the daemon can't
 crash or hang.
 
 ### Only tested
-- The arithmetic of fading, and that the time worked out for it really reaches `--restore-at`.
+- That a drop adds 1000, the arithmetic of fading, and that the time worked out for it really reaches
+  `--restore-at`.
+- That reports which are sent together are each taken once, and in order.
+- The status's PENALTY and USE.
+- That a state.json which is cut short or garbled counts as damaged.
+- That a withhold which failed, or couldn't be saved, is tried again.
 - That RETURNS leaves out `--min-hold` once a failed withhold can't be retried in time, and that the
   count doesn't outlast a restart.
 - Rule 7's limit in seconds. That needs a wait to end on time, or as soon as a report comes or a
@@ -234,3 +240,8 @@ suspended, an expiry may be noticed up to a minute late. A disk that hangs holds
 command that even SIGKILL can't end takes 10 s more to give up on. A reboot trusts the date, so if the
 last save had one that was far too early, and the next start has the right one, penalties are
 forgiven.
+
+A restart with a new `--half-life` applies it from each link's last drop, so a penalty that had faded
+can come back. Only the lock on the `--state` folder keeps a failed start from disturbing a running
+daemon (10). If that folder has been copied or replaced, a failed start restores links that the
+running daemon goes on showing as withheld (bug 1 in REVIEWS.md).
