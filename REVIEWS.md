@@ -74,3 +74,81 @@ Links are out for the wrong time:
   155 s for 5,100. With 1,024 links withheld, a report was answered in 40 ms.
 
 Not tried: a real reboot or suspend, a disk that's full or hangs, and a command that SIGKILL can't end.
+
+## 2027-01-08, again, at b546298
+
+Two more bugs, from looking where the review above didn't. Both need an unusual setting. All that
+follows was seen in the built program, with the same layout and "withhold a" as above. The code hasn't
+changed, so bugs 1 and 2 stand, and weren't tried again.
+
+### Bugs, worst first
+
+**3. A withhold can outlive a kill, and leave its link withheld and forgotten.**
+- Input: the command is a shell script that calls a helper, which takes 2 s to withhold and no time to
+  restore. Withhold a. While that's running, kill the program by its file, as in
+  `kill -9 $(pidof /path/to/calm)`, which lists three processes. Start the daemon again at once, and
+  3 s later report a up and b down.
+- Right: a ends up restored. README.md says that a command dies with the daemon, and no link is left
+  withheld and forgotten (rule 5), or cuts anybody off (rule 1).
+- Seen, four times in four: the new daemon runs `restore a`, and then the old withhold takes effect.
+  With b down the farm is cut off, while the status calls a "flapping, but needed". A stop exits with
+  0, and neither that nor the next start restores a.
+- It also happens with no restart, if only the process that `ps` shows as `stet-exec` gets SIGKILL,
+  and b is then reported down. README.md warns against killing `calm record`, but doesn't name this
+  one. SIGKILL to the daemon alone, which is all that `pidof calm` lists, is safe, and so is SIGTERM to
+  all three.
+
+**4. A slow terminal holds up restores, and makes a clean stop exit with 101.**
+- Input: standard output is a terminal that's read at 960 bytes a second, like a serial console at
+  9600 baud, and the log is a file. Eleven links join hall and farm, and ten are withheld. Each restore
+  prints 3.5 KB (`seq 1 900`) and succeeds. Send SIGTERM.
+- Right: the ten are restored at once, and the daemon exits with 0, as it does in 0.06 s if its output
+  is a file. Printing never makes a command wait, whatever has become of the daemon's output (rule 9).
+  README.md says that words which can't be written are just lost, and has no exit code 101.
+- Seen: the restores take 10 s. All succeed, but it exits with 101. Once the terminal's buffer is
+  full, each command waits 2 s after the one before, so a first start with 20 links took 32 s.
+- A terminal that isn't read at all costs one wait of 2 s. Even if it's then read again, and output is
+  flowing, the stop says "The program couldn't write its standard output." and exits with 101.
+
+### For the owner to decide
+
+A household can be left cut off:
+- **By a slow disk in a storm.** With 25 ms added to each sync, 200 connected monitors each reported a
+  link down. A `b down` sent 5 ms after the first of them was answered, and a restored, 11 s later, and
+  not in the usual 0.03 s. With 50 ms added, 118 of 400 `calm report`s at once failed after 30 s.
+  Rule 7 allows any time for saving.
+- **By a state.json that's wrong but well formed.** After a kill with a withheld, a copy from before
+  the withhold was put back. No restore ran, and a was "in use", even with b down. One flipped bit
+  that turns the name `a` into `c` also leaves a unrestored, and isn't reported as damage.
+- **By a stop with restores that hang.** a's restore waited 20 s behind those of two links that were
+  down, and `calm report` of b down was refused meanwhile.
+- **By SIGQUIT or SIGUSR1,** which end the daemon and restore nothing.
+
+Other surprises:
+- **A new `--max-hold` is applied to the past,** as `--half-life` is. With 1s, a had been restored.
+  After a restart with 1h, it was withheld for 30 minutes with no new drop.
+- **A state folder that's removed isn't made again** while the daemon runs. From the next save on,
+  reports get an error, and no link is withheld.
+- **SIGHUP doesn't stop a daemon that was started with it ignored,** as by `nohup`.
+
+### What else was tried, and was right
+- A disk whose syncs fail as full, and then work again: reports got errors, a was restored, and it
+  was only withheld again once a save had worked.
+- 400 quick restarts among running commands, 320 of them by SIGKILL to the daemon. Each start worked,
+  and no link was found left withheld.
+- 1,500 callers that had each sent a report to a paused daemon, the order of such queued reports, and
+  `--timeout` under a flood.
+- Either output or both as a hung-up or Ctrl-S terminal, an unread or closed socket, or /dev/full, and
+  each as a file at its size limit.
+- One bit flipped in each of a state.json's 380 bytes, of which only the one above left a unrestored.
+  Huge numbers in it, and the years 1 and 9999.
+- 1,100 commands that each leave a service, under a limit of 1,024 open files. What a command inherits.
+  A start with SIGCHLD ignored, signals blocked, or no variables.
+- Periods up to 18,000 years, extreme thresholds, odd paths, names such as `help`, `@x` and `up`, and
+  request lines of up to 300 KB.
+- Eleven minutes on a real clock: the save at five minutes, a restore at `--max-hold 7m`, and the
+  closing of an idle caller at ten.
+- 1,000 links that are all flapping but needed, with a connection for each report: 7 ms a report.
+
+Not tried: a real reboot or suspend, a command under `sudo`, and one that SIGKILL can't end. The slow
+and full disks were made with `strace`, and the terminals were pseudo-terminals.
