@@ -72,10 +72,14 @@ def report(*reports):
     assert ask(*reports) == ["ok"] * len(reports)
 
 
+def rows():
+    return json.loads(ask("status")[0].removeprefix("ok "))
+
+
 def uses():
     """What the status says of each link, or None if there's no daemon yet."""
     with contextlib.suppress(FileNotFoundError, ConnectionRefusedError):
-        return [row["use"] for row in json.loads(ask("status")[0].removeprefix("ok "))]
+        return [row["use"] for row in rows()]
 
 
 @contextlib.contextmanager

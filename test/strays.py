@@ -1,0 +1,91 @@
+#!/usr/bin/env python3
+# A withhold whose helper outlives a kill doesn't leave its link withheld.
+import contextlib
+import os
+import signal
+import sys
+import time
+
+sys.dont_write_bytecode = True
+from farm import *
+
+helper = """#!/bin/sh
+if [ "$1" = withhold ]; then : > begun; sleep 2; fi
+echo "$1 $2" >> done
+"""
+
+
+def daemon_on_the_farm():
+    return started("--timeout", "3s", stderr=subprocess.DEVNULL)
+
+
+def processes():
+    """The names of this farm's processes that run the program's file, by their ids."""
+    names = {}
+    for pid in filter(str.isdigit, os.listdir("/proc")):
+        with contextlib.suppress(OSError):
+            if os.path.samefile(f"/proc/{pid}/exe", program) and os.path.samefile(f"/proc/{pid}/cwd", "."):
+                names[int(pid)] = read(f"/proc/{pid}/cmdline").split("\0")[0]
+    return names
+
+
+@contextlib.contextmanager
+def withholding_a():
+    new_farm()
+    write("helper", helper, 0o755)
+    write_route('./helper "$1" "$2"')
+    with daemon_on_the_farm():
+        wait_until(lambda: uses() == ["in_use", "in_use"])
+        write("done", "")
+        report("a up", "b up", *["a down", "a up"] * 3)
+        wait_until(lambda: os.path.exists("begun"))
+        time.sleep(0.5)
+        yield
+
+
+def kill_everything():
+    doomed = processes()
+    assert len(doomed) == 3
+
+    # None of them may see another die first.
+    for kind in [signal.SIGSTOP, signal.SIGKILL]:
+        for pid in doomed:
+            with contextlib.suppress(ProcessLookupError):
+                os.kill(pid, kind)
+
+
+def is_withhold_undone():
+    done = read("done").splitlines()
+    return "withhold a" in done and done[-1] == "restore a"
+
+
+with withholding_a():
+    kill_everything()
+with daemon_on_the_farm():
+    time.sleep(3)
+    report("a up", "b down")
+    wait_until(lambda: is_withhold_undone() and uses() == ["needed", "in_use"], 6.5)
+    assert 2950 < rows()[0]["penalty"] < 3000
+
+# A stop sees to it too, and so does a start that fails, since there may never be another.
+with withholding_a():
+    kill_everything()
+with daemon_on_the_farm() as daemon:
+    wait_until(uses)
+    daemon.terminate()
+    assert daemon.wait(10) == 0 and is_withhold_undone()
+with daemon_on_the_farm():
+    wait_until(lambda: uses() == ["needed", "in_use"])
+    assert is_withhold_undone()
+
+with withholding_a():
+    kill_everything()
+write("layout", "c hall\n")
+with daemon_on_the_farm() as daemon:
+    assert daemon.wait(10) == 1 and is_withhold_undone()
+
+with withholding_a():
+    [tracker] = [pid for pid, name in processes().items() if name == "stet-exec"]
+    os.kill(tracker, signal.SIGKILL)
+    report("b down")
+    wait_until(lambda: is_withhold_undone() and uses() == ["needed", "in_use"], 9.5)
