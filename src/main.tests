@@ -4,10 +4,11 @@ import net
 import sim
 import tasks
 import server/scenarios {
-  CommandResult, HostProcess, main_host, move_clock, power_loss, read_file, remove_file,
-  run_command, set_disk_fault, start_command, wait, write_file,
+  CommandResult, HostProcess, main_host, move_clock, power_loss, process_with_pid, read_file,
+  remove_file, run_command, set_disk_fault, start_command, wait, write_file,
 }
 import ./clocks { Stamp }
+import ./router { Router, Routes, route_by_helper }
 import ./saved
 import ./village { Model, Name, Reporter, Temper, Village, Wiring, route, saving_time }
 import ./protocol
@@ -1332,6 +1333,86 @@ test "--min-hold is in the help, and has to be a period" {
     result = run_command("{serve_command} --min-hold {each("0s", "soon")}")
     expect result.exit_code == 2 and result.stderr.lines()[0].contains("--min-hold")
   })
+}
+
+type Tenths = Int where 0 <= it <= 35
+type Side = a | b
+
+// How the daemon is started again.
+table Comeback | links: Str      | timeout: Duration {
+  as_before    | two_to_the_farm | 3s
+  less_patient | two_to_the_farm | 1s
+  without_a    | "b hall farm"   | 3s
+  failing      | "c hall"        | 3s
+}
+
+type Mishap = flap(Side) | pause(Tenths) | kill_command | restart(is_killed: Bool, Comeback)
+
+type Mishaps = List<Mishap> where it.size <= 6
+
+fn run_helper(name: Str) -> u8 {
+  if name == "route" { route_by_helper() } else { main() }
+}
+
+fn come_back(comeback: Comeback) -> HostProcess {
+  write_file("layout", comeback.links)
+  Router.set_withhold_time(comeback.timeout - 10ms)
+  process = start_command("{serve_command} --timeout {comeback.timeout} --max-hold 20s")
+  wait(200ms)
+  process
+}
+
+fn suffer(edit process: HostProcess, mishap: Mishap) {
+  match mishap {
+    // A daemon that isn't there, or lacks the link, refuses these.
+    :flap(side) => {
+      for link in Side.all { _ = run_command("report --socket calm.sock {link.name} up") }
+      for state in ["down", "up", "down", "up", "down", "up"] {
+        _ = run_command("report --socket calm.sock {side.name} {state}")
+      }
+    }
+    :pause(tenths) => wait(100ms * tenths)
+    :kill_command => if Router.last_command() is some(pid) { process_with_pid(pid).signal(:kill) }
+    :restart(is_killed, comeback) => {
+      process.signal(if is_killed { :kill } else { :term })
+      expect process.wait_for_exit(1m) is not none
+      process = come_back(comeback)
+    }
+  }
+}
+
+// The mishaps begin while a is being withheld.
+fn expect_no_harm_from(mishaps: [Mishap], is_disk_slow: Bool, is_stopped: Bool) {
+  sim.set_max_delay(0ms)  // A withhold only has 10 ms to spare.
+  files: [(Str, [u8])] = [(boot_id_file, "1")]
+  scenarios.run(main, autostart: false, files: files, other_programs: run_helper, () => {
+    write_file("state/state.json", blank_state())
+    var process = come_back(:as_before)
+    if is_disk_slow { set_disk_fault(:slow(50ms)) }
+    suffer(edit process, :flap(:a))
+    wait(500ms)
+    expect Router.is_any_withheld()
+
+    for mishap in mishaps { suffer(edit process, mishap) }
+    if is_stopped { process.signal(:term) }
+    wait(1m)
+    expect not Router.is_any_withheld()
+  })
+}
+
+test "whatever is killed, no link is left withheld and the farm is never cut off" (
+  mishaps: Mishaps,
+  is_disk_slow: Bool,
+  is_stopped: Bool,
+) with Router = Routes() {
+  expect_no_harm_from(mishaps, is_disk_slow, is_stopped)
+}
+
+// Drawn mishaps seldom come this close together.
+test "a stray withhold does no harm, whatever comes just after the kill" with Router = Routes() {
+  kill: Mishap = if each(true, false) { :kill_command } else { :restart(true, each(Comeback.all)) }
+  next = each(Mishap.flap(:a), :flap(:b), :restart(true, :as_before), :restart(false, :as_before))
+  expect_no_harm_from([kill, next], is_disk_slow: false, is_stopped: each(false, true))
 }
 
 type Ending = stop | crash | power_cut | crash_and_lost_state
