@@ -98,7 +98,8 @@ fn Daemon.new(entries: [layout.Entry], options: Options, take command: Hook) -> 
   }
 
   folder = Store.open(options.folder)
-  Loaded { mesh, abandoned } = folder.load(entries)
+  Loaded { mesh, abandoned, strays } = folder.load(entries)
+  command.expect_strays(strays)
   var positions = Map<Text, Size>()
   for at, link in mesh { positions[link.name] = at }
   untried = abandoned.reversed()
@@ -230,13 +231,14 @@ fn Daemon.start_next_step(edit self, now: Uptime) {
   }
 
   @gave_way_at = now
-  if @start_abandoned() { return }
+  if @start_abandoned(now) { return }
 
   withhold = plan.next_withhold(@mesh, @policy, now)
   if withhold is some(at) and @start_withhold(at) { return }
   if restore is some(at) { return @start_restore(at) }
 
-  deadline = plan.next_deadline(@mesh, @policy, now)
+  var deadline = plan.next_deadline(@mesh, @policy, now)
+  for link in @untried { deadline = min(deadline, @ready_at(link)) }
   @plan_at = if withhold is none { deadline } else { min(now + retry_delay, deadline) }
 }
 
@@ -276,16 +278,22 @@ fn Daemon.start_withhold(edit self, at: Size) -> Bool {
   true
 }
 
-// Starts to restore a link that has left the layout, or returns false if all have been tried. Each
-// gets one try in each run, since its radio may be gone for good.
-fn Daemon.start_abandoned(edit self) -> Bool {
-  link = @untried.pop() else return false
+// A link that has left the layout gets one try in each run, since its radio may be gone for good.
+// So that has to come after any stray withhold.
+fn Daemon.ready_at(self, abandoned: Str) -> Uptime { @hook.strays.end(abandoned) else at_once }
+
+// Starts to restore a link that has left the layout, or returns false if none is ready for its try.
+fn Daemon.start_abandoned(edit self, now: Uptime) -> Bool {
+  at = @untried.find_last_where(name => @ready_at(name) <= now) else return false
+  link = @untried.remove(at)
   @hook.start(Job { action: :restore, link })
   true
 }
 
 fn Daemon.end_step(edit self, outcome: Outcome, now: Uptime) {
-  proved require if outcome.is_done and outcome.job.action is :restore {
+  proved require if outcome.is_done
+      and outcome.job.action is :restore
+      and outcome.stray_end is none {
     not @hook.held.has(outcome.job.link)
   }
 
@@ -293,21 +301,25 @@ fn Daemon.end_step(edit self, outcome: Outcome, now: Uptime) {
   claim @mesh.size == (old @mesh).size and every at, link in old @mesh {
     @mesh[at]
       == if link.name == outcome.job.link {
-        Link { ..link, service: Service.after(outcome.job.action, outcome.is_done, now) }
+        Link {
+          ..link,
+          service: Service.after(outcome.job.action, outcome.is_done, outcome.stray_end, now),
+        }
       } else {
         link
       }
   }
 
   claim every name in old @abandoned {
-    @abandoned.has(name) == not (outcome.is_done and name == outcome.job.link)
+    @abandoned.has(name)
+      == not (outcome.is_done and outcome.stray_end is none and name == outcome.job.link)
   }
 
   claim @plan_at == at_once and @save_at == at_once
 
   if @positions.get(outcome.job.link) is some(at) {
-    @mesh[at].service = Service.after(outcome.job.action, outcome.is_done, now)
-  } else if outcome.is_done {
+    @mesh[at].service = Service.after(outcome.job.action, outcome.is_done, outcome.stray_end, now)
+  } else if outcome.is_done and outcome.stray_end is none {
     @abandoned.retain(name => name != outcome.job.link)
   }
 
@@ -340,11 +352,18 @@ fn Daemon.save_if_due(edit self) {
 
 // Returns whether it worked. A bad disk mustn't stop the daemon, which has links to restore.
 fn Daemon.save(edit self) -> Bool {
-  claim result == (Store.save(_, old @mesh, old @abandoned) returned _)
+  claim result == (Store.save(_, old @mesh, old @abandoned, _) returned _)
   claim @is_saving_broken == not result
 
   now = clocks.uptime()
-  @store.save(@mesh, @abandoned) catch e {
+
+  // A withhold becomes a stray if we're killed before it ends.
+  var strays = copy @hook.strays
+  for link in @mesh {
+    if link.service is :withholding { strays.add(link.name, @hook.timeout, now) }
+  }
+
+  @store.save(@mesh, @abandoned, strays.limits()) catch e {
     if not @is_saving_broken {
       Log.line("can't save, so no more links will be withheld: {e}")
     }
@@ -369,19 +388,26 @@ fn Daemon.restore_all(edit self) {
   }
 
   @finish_step()
-  for at in 0..@mesh.size {
-    if @mesh[at].service is :in_use { continue }
-
-    @start_restore(at)
-    @finish_step()
-  }
-
-  while @start_abandoned() { @finish_step() }
+  @restore_each(service => service is not :in_use | :doubted(_))
+  @hook.outwait_strays()
+  @restore_each(service => service is :doubted(_))
 
   is_saved = @save()
   count = @mesh.count(link => link.service is not :in_use)
   if count > 0 { fail UncleanStop.withheld(count) }
   if not is_saved { fail UncleanStop.unsaved }
+}
+
+// Restores these links in the layout, and then those that have left it and are ready.
+fn Daemon.restore_each(edit self, is_chosen: fn(Service) -> Bool) {
+  for at in 0..@mesh.size {
+    if not is_chosen(@mesh[at].service) { continue }
+
+    @start_restore(at)
+    @finish_step()
+  }
+
+  while @start_abandoned(clocks.uptime()) { @finish_step() }
 }
 
 // Returns the positions of the requests that a link had no room for.

@@ -7,21 +7,31 @@ import exec { any_argument }
 import io
 import system
 import tasks
+import ./clocks
 import ./links { Action }
+import ./penalty { Uptime }
 import ./recorder { Recorder }
+import ./strays { Limits, Strays }
 
 pub type Hook {
   program: cli.Setting,
-  timeout: Duration,
+  pub readonly timeout: Duration,
   running: Children<Job>,
+  started_at: Uptime = 0s,  // just before the latest command
   recorder: Recorder,
+  pub readonly strays: Strays = Strays(),
 
-  // The links for which a withhold has started, and no restore has succeeded since.
+  // The links for which a withhold has started, and no restore has succeeded since it had to end.
   pub readonly held: ProofOnly<SpecSet<Text>> = proof_only(SpecSet<Text>()),
 }
 
 pub data Job { action: Action, link: Text }
-pub data Outcome { job: Job, is_done: Bool }
+
+pub data Outcome {
+  job: Job,
+  is_done: Bool,
+  stray_end: Uptime?,  // if the link has a stray that's yet to be undone
+}
 
 pub fn Hook.new(program: cli.Setting, timeout: Duration) -> Hook {
   Hook { program, timeout, running: Children<Job>.new(max_queued_bytes: 0), recorder: Recorder() }
@@ -38,6 +48,22 @@ pub fn Hook.check_program(self) {
     }
 
     fail error.other("can't run {@program.text()}: {problem}{hint}")
+  }
+}
+
+// Takes over the strays that the last run may have left.
+pub fn Hook.expect_strays(edit self, limits: Limits) {
+  now = clocks.uptime()
+  for link, limit in limits { @strays.add(link, limit, now) }
+}
+
+// Waits until every stray must have ended.
+pub fn Hook.outwait_strays(self) {
+  for link, stray in @strays.by_link {
+    if clocks.uptime() < stray.ends_at { Log.line("{link}: waiting for a stray withhold to end") }
+    while clocks.uptime() < stray.ends_at {
+      if tasks.sleep(stray.ends_at - clocks.uptime()) is not :woke { return }
+    }
   }
 }
 
@@ -65,6 +91,7 @@ pub fn Hook.start(edit self, job: Job) {
   }
 
   program = @program.setting()
+  @started_at = clocks.uptime()
   started =
     exec.start("{program} {any_argument(job.action.name)} {any_argument(job.link)}", options)
   _ = @running.add(job, started, @timeout, exec.StopOptions { grace: 1s })
@@ -79,11 +106,12 @@ pub fn Hook.outcome(edit self) -> Outcome? {
   // A command has only succeeded if it exited with 0.
   claim if result is some(ended) {
     last Children<Job>.next returned some(:exited(key, run))
-      and ended == Outcome { job: key, is_done: run.status is :exited(0) }
+      and ended
+        == Outcome { job: key, is_done: run.status is :exited(0), stray_end: @strays.end(key.link) }
   }
 
   claim every link: Text {
-    restored = Outcome { job: Job { action: :restore, link }, is_done: true }
+    restored = Outcome { job: Job { action: :restore, link }, is_done: true, stray_end: none }
     @held.has(link) == ((old @held).has(link) and result != restored)
   }
 
@@ -91,8 +119,22 @@ pub fn Hook.outcome(edit self) -> Outcome? {
   Log.line("{job.link}: {job.action.name} {describe(result.status)}")
   is_done = result.status is :exited(0)
   pass_on(@recorder.end(), job, is_done)
-  if is_done and job.action is :restore { @held = proof_only(@held.without(job.link)) }
-  Outcome { job, is_done }
+
+  // The process that tracks a command may be the one that was killed, or that failed as it started.
+  if job.action is :withhold and result.status is :killed(_) | :failed(_) {
+    @strays.add(job.link, @timeout, clocks.uptime())
+  }
+
+  if is_done and job.action is :restore {
+    @strays.undo(job.link, @started_at)
+    if @strays.end(job.link) is none {
+      @held = proof_only(@held.without(job.link))
+    } else {
+      Log.line("{job.link}: a stray withhold may undo that, so it needs another restore")
+    }
+  }
+
+  Outcome { job, is_done, stray_end: @strays.end(job.link) }
 }
 
 // Waits for the command, if one is running, and returns how it ended.

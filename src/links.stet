@@ -5,7 +5,7 @@ import ./words { Monitor, State, Word, Words }
 
 pub type Action = withhold | restore
 
-// What the operator's command has done to a link. In the last three cases, it may or may not be
+// What the operator's command has done to a link. In the last four cases, it may or may not be
 // withheld.
 pub type Service =
   | in_use
@@ -13,13 +13,14 @@ pub type Service =
   | withholding  // its withhold is running
   | unsure       // its restore is running, or an earlier run may have left it withheld
   | failed(Action, retry_at: Uptime)
+  | doubted(retry_at: Uptime)  // it was restored, but a stray withhold may undo that until then
 
 pub const retry_delay = 5s
 
 // What has become of a link whose command has just ended.
-pub fn Service.after(action: Action, is_done: Bool, now: Uptime) -> Service {
-  // A command is only believed if it succeeded.
-  claim (result is :in_use) == (is_done and action is :restore)
+pub fn Service.after(action: Action, is_done: Bool, stray_end: Uptime?, now: Uptime) -> Service {
+  // A command is only believed if it succeeded, and no stray can undo it.
+  claim (result is :in_use) == (is_done and action is :restore and stray_end is none)
   claim (result is :withheld) == (is_done and action is :withhold)
   claim if not is_done { result == :failed(action, now + 5s) }
 
@@ -27,7 +28,16 @@ pub fn Service.after(action: Action, is_done: Bool, now: Uptime) -> Service {
 
   match action {
     :withhold => :withheld
-    :restore => :in_use
+    :restore => if stray_end is some(end) { :doubted(end) } else { :in_use }
+  }
+}
+
+// When this command is due again, if it was the link's latest and has to be repeated.
+pub fn Service.retry_at(self, action: Action) -> Uptime? {
+  match self {
+    :failed(failed, retry_at) if failed == action => retry_at
+    :doubted(retry_at) if action is :restore => retry_at
+    else => none
   }
 }
 

@@ -24,14 +24,14 @@ import ./words { State }
 // A link is never withheld until the disk says that it may be, and the status knows of it.
 claim before Hook.start(_, job) {
   job.action is :restore
-    or (last Store.save(_, mesh, _) returned _
+    or (last Store.save(_, mesh, _, _) returned _
       and mesh.any(link => link.name == job.link and link.service is :withholding))
 }
 
 // A withhold only starts if other links, which are still up and in use, join the link's ends.
 claim before Hook.start(_, job) {
   job.action is :restore
-    or (last Store.save(_, mesh, _) returned _
+    or (last Store.save(_, mesh, _, _) returned _
       and last clocks.uptime returned now
       and any at in 0..mesh.size { mesh[at].name == job.link and cuts_nobody_off(mesh, at, now) })
 }

@@ -25,7 +25,11 @@ fn run_program(name: Str) -> u8 {
 
 // What a daemon leaves if nothing has happened. Without it, a start restores every link.
 fn blank_state() -> Text {
-  json.encode(saved.Snapshot.of([], [], Stamp { boot_id: "1", uptime: 0s, date: Moment.epoch() }))
+  json.encode(saved.Snapshot.of([], [], Map(), Stamp {
+    boot_id: "1",
+    uptime: 0s,
+    date: Moment.epoch(),
+  }))
 }
 
 fn with_village(scene: fn()) {
@@ -383,6 +387,25 @@ test "a penalty keeps fading while the daemon is away" {
     report("a", :down)
     report_all_up()
     expect row("a").penalty == 2000 and commands() == "withhold a, restore a, withhold a"
+  })
+}
+
+test "a kill during a withhold gets one restore at once, and one after the old timeout" {
+  with_village(() => {
+    Exec.register("route", Script { steps: [:sleep(1h)] }, ["withhold"])
+    start_with_a_withheld("--timeout 5s").signal(:kill)
+    process = start_daemon("--timeout 1s")
+    wait(3500ms)
+    expect commands() == "withhold a, restore a"
+    expect row("a").use is :changing and row("a").returns is none
+    wait(500ms)
+    expect commands() == "withhold a, restore a, restore a" and row("a").use is :needed
+
+    // That's the end of it.
+    process.signal(:kill)
+    _ = start_daemon()
+    wait(1m)
+    expect commands() == "withhold a, restore a, restore a"
   })
 }
 
@@ -1495,6 +1518,7 @@ fn endure(edit process: HostProcess, weather: Weather) {
       end_run(process, ending)
       wait(Duration.from_seconds(seconds_away))
       write_file("layout", Village.layout(listed_first))
+      Village.note_start(Clock.now())
       process = start_daemon(Village.serve_options())
       watch()
     }
@@ -1579,6 +1603,16 @@ test "the daemon keeps the rules when retries have to give way"
   var season = List<Weather>()
   for link in Name.all[..4] { season.extend([:gust(link), :temper(link, :hanging)]) }
   season.extend([:calm(50), :gust(:e), :calm(10), :report(:f, :unnamed, :down), :calm(10)])
+  live_through(season)
+}
+
+// A kill is seldom drawn during a withhold.
+test "the daemon keeps the rules after a kill during a withhold" (afterward: [Weather; 3])
+    with Village = Model([Wiring { from: 0, step: 0, temper: :quick }; 6]) {
+  set_time_limit(120s)
+  var season: List<Weather> = [:temper(:a, :slow), :gust(:a), :temper(:a, :quick)]
+  season.push(:restart(:crash, 0, :a))
+  season.extend(afterward)
   live_through(season)
 }
 

@@ -12,12 +12,13 @@ spec fn is_within_min_hold(link: Link, policy: Policy, now: Uptime) -> Bool {
 }
 
 // A link that may be withheld is owed a restore if that cuts somebody off, or it's steady and has
-// been out for long enough, or it's past the limit. Only one whose restore has just failed is left
-// to wait.
+// been out for long enough, or it's past the limit. Only one whose restore has just failed, or came
+// before a stray's end, is left to wait.
 pub spec fn is_owed_restore(mesh: [Link], at: Int, policy: Policy, now: Uptime) -> Bool {
   0 <= at < mesh.size
     and mesh[at].service is not :in_use
-    and not (mesh[at].service is :failed(:restore, retry_at) and now < retry_at)
+    and not (mesh[at].service is :failed(:restore, retry_at) | :doubted(retry_at)
+      and now < retry_at)
     and (not cuts_nobody_off(mesh, at, now)
       or not (mesh[at].penalty.is_flapping(policy, now)
         or is_within_min_hold(mesh[at], policy, now))
@@ -28,9 +29,9 @@ pub spec fn is_any_restore_owed(mesh: [Link], policy: Policy, now: Uptime) -> Bo
   any at in 0..mesh.size { is_owed_restore(mesh, at, policy, now) }
 }
 
-// Whether this command failed for the link, and it's too soon to try it again.
+// Whether this command has to be repeated for the link, and it's too soon for that.
 fn is_waiting_to_retry(link: Link, action: Action, now: Uptime) -> Bool {
-  link.service is :failed(failed, retry_at) and failed == action and now < retry_at
+  link.service.retry_at(action) is some(retry_at) and now < retry_at
 }
 
 fn should_be_withheld(mesh: [Link], at: Size, policy: Policy, now: Uptime) -> Bool {
@@ -67,16 +68,14 @@ fn due(mesh: [Link], action: Action, policy: Policy, now: Uptime) -> List<Size> 
 
 // A first try goes before any retry, and retries take turns, so that a link whose command always
 // hangs can't keep the others waiting for good.
-fn turn(link: Link, action: Action) -> Uptime {
-  if link.service is :failed(failed, retry_at) and failed == action { retry_at } else { -forever }
-}
+fn turn(link: Link, action: Action) -> Uptime { link.service.retry_at(action) else -forever }
 
 // Whether this link's restore has failed since restores last gave way to another command. If so,
 // they have to give way again before it's retried, or two that hang would shut out all other work.
 pub fn must_give_way(link: Link, gave_way_at: Uptime) -> Bool {
   // A first try never does, and nor does a retry that was already due when they last gave way.
   claim if result and gave_way_at >= 0s {
-    link.service is :failed(:restore, retry_at) and retry_at > gave_way_at
+    link.service is :failed(:restore, retry_at) | :doubted(retry_at) and retry_at > gave_way_at
   }
 
   turn(link, :restore) > gave_way_at + retry_delay
@@ -84,11 +83,11 @@ pub fn must_give_way(link: Link, gave_way_at: Uptime) -> Bool {
 
 pub fn next_restore(mesh: [Link], policy: Policy, now: Uptime) -> Size? {
   // There's a restore for as long as any link that may be withheld cuts somebody off, or is past
-  // its time or the limit. Only a link whose restore has just failed is left to wait.
+  // its time or the limit. Only a link whose restore has to be repeated later is left to wait.
   claim if result is none {
     every at, link in mesh {
       link.service is :in_use
-        or (link.service is :failed(:restore, retry_at) and now < retry_at)
+        or (link.service is :failed(:restore, retry_at) | :doubted(retry_at) and now < retry_at)
         or (cuts_nobody_off(mesh, at, now)
           and (now < link.penalty.steady_at(policy) or is_within_min_hold(link, policy, now))
           and now < link.penalty.dropped_at + policy.max_hold)
@@ -164,13 +163,15 @@ pub proof fn each_restore_shortens_the_line(
   policy: Policy,
   now: Uptime,
   is_done: Bool,
+  stray_end: Uptime?,
   ended_at: Uptime,
 ) {
   require is_owed_restore(mesh, at, policy, now), 0s <= now <= ended_at < forever
+  require if stray_end is some(end) { now < end }  // Otherwise the restore has undone it.
 
   claim 1 <= place_in_line(mesh[at], mesh) <= mesh.count(link => link.service is not :in_use)
   claim if next_restore(mesh, policy, now) returns some(best) {
-    tried = Link { ..mesh[best], service: Service.after(:restore, is_done, ended_at) }
+    tried = Link { ..mesh[best], service: Service.after(:restore, is_done, stray_end, ended_at) }
     best == at
       or place_in_line(mesh[at], mesh.with_item_at(best, tried))
         == place_in_line(mesh[at], mesh) - 1
@@ -179,7 +180,7 @@ pub proof fn each_restore_shortens_the_line(
   // The link that's tried was ahead. Afterward it's in use, or its retry is at the back of the
   // line.
   if next_restore(mesh, policy, now) is some(best) {
-    tried = Link { ..mesh[best], service: Service.after(:restore, is_done, ended_at) }
+    tried = Link { ..mesh[best], service: Service.after(:restore, is_done, stray_end, ended_at) }
     prove may_go_before(mesh[best], mesh[at])
     prove not may_go_before(tried, mesh[at])
   }
@@ -196,7 +197,9 @@ pub fn next_deadline(mesh: [Link], policy: Policy, now: Uptime) -> Uptime {
   }
 
   claim every link in mesh {
-    if link.service is :failed(_, retry_at) and now < retry_at { result <= retry_at }
+    if link.service is :failed(_, retry_at) | :doubted(retry_at) and now < retry_at {
+      result <= retry_at
+    }
   }
 
   claim every link in mesh {
@@ -216,7 +219,7 @@ pub fn next_deadline(mesh: [Link], policy: Policy, now: Uptime) -> Uptime {
     }
 
     if held_until(link, policy, now) is some(end) { deadline = min(deadline, end) }
-    if link.service is :failed(_, retry_at) and now < retry_at {
+    if link.service is :failed(_, retry_at) | :doubted(retry_at) and now < retry_at {
       deadline = min(deadline, retry_at)
     }
 

@@ -2,8 +2,8 @@
 import ./hook { Hook, Job }
 import ./store
 
-// Tries once to restore each of them. It saves nothing, so the next start finds every penalty as it
-// was, and restores the same links again.
+// Tries once to restore each of them, and once more after any stray withhold. It saves nothing, so
+// the next start finds every penalty as it was, and restores the same links again.
 pub fn restore_withheld(folder: Path, take command: Hook) {
   // It only restores, and only while no daemon can be using the folder.
   claim before Hook.start(_, job) { job.action is :restore and store.lock(folder) returned _ }
@@ -29,10 +29,14 @@ pub fn restore_withheld(folder: Path, take command: Hook) {
 
   _lock = store.lock(folder) catch _ { return }
   snapshot = store.read_snapshot(folder) else return
-  restore_each(snapshot.abandoned([]), command)
+  marked = snapshot.abandoned([])
+  command.expect_strays(snapshot.strays)
+  restore_each(marked, edit command)
+  command.outwait_strays()
+  restore_each(marked.filter(link => command.strays.end(link) is not none), edit command)
 }
 
-fn restore_each(links: [Text], take command: Hook) {
+fn restore_each(links: [Text], edit command: Hook) {
   claim every name in links {
     any Hook.start(_, job) returned _ { job.link == name }
   }

@@ -5,9 +5,10 @@ import ./clocks { Stamp }
 import ./layout
 import ./links { Link }
 import ./penalty { Penalty, Points, Uptime, is_plausible }
+import ./strays { Limits }
 import ./words { Monitors, State, Words }
 
-pub data Snapshot { at: Stamp, links: Map<Text, SavedLink> }
+pub data Snapshot { at: Stamp, links: Map<Text, SavedLink>, strays: Limits = Map() }
 
 pub Snapshot is Json { is_saved = true }
 
@@ -77,8 +78,8 @@ pub spec fn may_be_withheld(name: Text, mesh: [Link], abandoned: [Text]) -> Bool
   abandoned.has(name) or any link in mesh { link.name == name and link.service is not :in_use }
 }
 
-pub fn Snapshot.of(mesh: [Link], abandoned: [Text], now: Stamp) -> Snapshot {
-  claim result.at == now
+pub fn Snapshot.of(mesh: [Link], abandoned: [Text], strays: Limits, now: Stamp) -> Snapshot {
+  claim result.at == now and result.strays == strays
   claim if are_named_once(mesh, abandoned) {
     every link in mesh {
       result.links.get(link.name) == SavedLink.of(link, now.uptime)
@@ -98,7 +99,7 @@ pub fn Snapshot.of(mesh: [Link], abandoned: [Text], now: Stamp) -> Snapshot {
     }
   }
 
-  Snapshot { at: now, links: by_name }
+  Snapshot { at: now, links: by_name, strays }
 }
 
 // No link drops a trillion times, and a number near Int's limit would overflow at the next drop.
@@ -167,6 +168,7 @@ pub fn Snapshot.abandoned(self, entries: [layout.Entry]) -> List<Text> {
 pub proof fn snapshot_keeps_every_penalty(
   mesh: [Link],
   abandoned: [Text],
+  strays: Limits,
   stopped: Stamp,
   entries: [layout.Entry],
   started: Stamp,
@@ -176,7 +178,7 @@ pub proof fn snapshot_keeps_every_penalty(
     is_plausible(time)
   }
 
-  claim if Snapshot.of(mesh, abandoned, stopped).resume(entries, started) returns resumed {
+  claim if Snapshot.of(mesh, abandoned, strays, stopped).resume(entries, started) returns resumed {
     every link in mesh {
       every back in resumed {
         if back.name == link.name and is_plausible(link.penalty.dropped_at) {
@@ -196,6 +198,7 @@ pub proof fn snapshot_keeps_every_penalty(
 pub proof fn snapshot_forgets_no_withheld_link(
   mesh: [Link],
   abandoned: [Text],
+  strays: Limits,
   stopped: Stamp,
   entries: [layout.Entry],
   started: Stamp,
@@ -203,7 +206,7 @@ pub proof fn snapshot_forgets_no_withheld_link(
 ) {
   require are_named_once(mesh, abandoned), may_be_withheld(name, mesh, abandoned)
 
-  claim if Snapshot.of(mesh, abandoned, stopped) returns snapshot {
+  claim if Snapshot.of(mesh, abandoned, strays, stopped) returns snapshot {
     may_be_withheld(name, snapshot.resume(entries, started), snapshot.abandoned(entries))
   }
 }

@@ -10,7 +10,7 @@ fn saved_file() -> Text {
     told(Link { name: "a", from: 0, to: 1, penalty, service: :withheld }, :down),
     Link { name: "b", from: 0, to: 1 },
   ]
-  json.encode(Snapshot.of(mesh, [], stopped))
+  json.encode(Snapshot.of(mesh, [], Map(), stopped))
 }
 
 fn read_back() -> Snapshot {
@@ -43,7 +43,8 @@ test "each monitor's down outlasts a restart, and no up does" {
     _ = link.hear(monitor, state, usual_policy, 0s)
   }
 
-  snapshot = Snapshot.decode(json.encode(Snapshot.of([link], [], stopped))) else panic("it's sound")
+  snapshot =
+    Snapshot.decode(json.encode(Snapshot.of([link], [], Map(), stopped))) else panic("it's sound")
   expect snapshot.resume(layout.parse("a hall farm"), started)[0].words
     == Words.of_downs([none, "farm"])
 }

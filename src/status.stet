@@ -44,7 +44,7 @@ fn use_of(mesh: [Link], at: Size, policy: Policy, now: Uptime) -> Use {
       :needed
     :in_use => :in_use
     :withheld => :withheld
-    :withholding | :unsure => :changing
+    :withholding | :unsure | :doubted(_) => :changing
     :failed(:withhold, _) => :withhold_failed
     :failed(:restore, _) => :restore_failed
   }

@@ -6,12 +6,14 @@ import ./clocks { Stamp }
 import ./layout
 import ./links { Link }
 import ./saved { Snapshot, are_named_once }
+import ./strays { Limits }
 
 pub type Store { folder: Path, boot_id: Text, _lock: io.Lock }
 
 pub data Loaded {
   mesh: List<Link>,
   abandoned: List<Text> = [],  // links that may be withheld, and are no longer in the layout
+  strays: Limits = Map(),
 }
 
 // With no snapshot to go by, any link may be withheld.
@@ -58,7 +60,8 @@ pub fn Store.load(self, entries: [layout.Entry]) -> Loaded {
       or (last Snapshot.decode returned some(snapshot)
         and last Stamp.now returned now
         and result.mesh == snapshot.resume(entries, now)
-        and result.abandoned == snapshot.abandoned(entries))
+        and result.abandoned == snapshot.abandoned(entries)
+        and result.strays == snapshot.strays)
   }
 
   claim if succeeds and Snapshot.decode never returned some(_) {
@@ -77,7 +80,7 @@ pub fn Store.load(self, entries: [layout.Entry]) -> Loaded {
 
   if Snapshot.decode(file) is some(snapshot) {
     mesh = snapshot.resume(entries, Stamp.now(@boot_id))
-    return Loaded { mesh, abandoned: snapshot.abandoned(entries) }
+    return Loaded { mesh, abandoned: snapshot.abandoned(entries), strays: snapshot.strays }
   }
 
   // Refusing to start would leave links withheld until somebody came to mend the file.
@@ -86,16 +89,17 @@ pub fn Store.load(self, entries: [layout.Entry]) -> Loaded {
   Loaded.unknown(entries)
 }
 
-pub fn Store.save(self, mesh: [Link], abandoned: [Text]) {
+pub fn Store.save(self, mesh: [Link], abandoned: [Text], strays: Limits) {
   proved require are_named_once(mesh, abandoned)
 
   // The file holds the snapshot of just these links.
   claim if succeeds { io.save returned _ }
   claim before io.save(_, file, is_durable) {
     is_durable
-      and last Snapshot.of(mesh, abandoned, _) returned snapshot
+      and last Snapshot.of(mesh, abandoned, strays, _) returned snapshot
       and json.spells(file, snapshot)
   }
 
-  io.save("{@folder}/state.json", json.encode(Snapshot.of(mesh, abandoned, Stamp.now(@boot_id))))
+  snapshot = Snapshot.of(mesh, abandoned, strays, Stamp.now(@boot_id))
+  io.save("{@folder}/state.json", json.encode(snapshot))
 }

@@ -32,14 +32,15 @@ data Radio {
   was_ever_heard: Bool = false,
   is_heard: Bool = false,  // by this run
   drops: List<Moment> = [],
-  is_held: Bool = false,               // from when a withhold starts until a restore succeeds
-  withholding_since: Moment? = none,   // from a withhold's start until a restore's, or a stop
-  is_withhold_sound: Bool = false,     // whether its latest try works
+  is_held: Bool = false,  // from when a withhold starts until a restore succeeds
+  withholding_since: Moment? = none,  // from a withhold's start until a restore's, or a stop
+  is_withhold_sound: Bool = false,  // whether its latest try works
   needed_at: Moment = Moment.epoch(),  // when a report last found it with no way round
-  restore_failed_at: Moment = Moment.epoch(),
-  promised_at: Moment? = none,    // the return time that a status has given since its last drop
+  retry_at: Moment = Moment.epoch(),  // no restore is due before this
+  stray_end: Moment? = none,  // a kill cut its withhold short, so only a restore after this counts
+  promised_at: Moment? = none,  // the return time that a status has given since its last drop
   passed_by: List<Name>? = none,  // whose restores have started while its own was due
-  may_give_way: Bool = false,     // its restore has failed, and no withhold has passed the retry
+  may_give_way: Bool = false,  // its restore has failed, and no withhold has passed the retry
 }
 
 // The daemon may have been saving when a report came, so callers allow `saving_time` either way.
@@ -122,7 +123,7 @@ fn is_restore_due(radios: [Radio], link: Name, min_hold: Duration, now: Moment) 
   is_time_up = radio.is_promised_by(now)
     or (radio.is_surely_steady(now) and not radio.is_waiting_out(min_hold, now))
   radio.is_held
-    and now >= radio.restore_failed_at + retry_delay
+    and now >= radio.retry_at
     and (is_time_up or not has_way_round(radios, link, now - saving_time))
 }
 
@@ -138,6 +139,7 @@ pub type Model {
   stale_after: Duration,
   min_hold: Duration,  // 0s if the daemon isn't given one
   busy_until: Moment = Moment.epoch(),
+  withholding: Name? = none,      // if the latest command was a withhold
   unanswered_drop: Name? = none,  // the daemon may not have read this one yet
 }
 
@@ -151,6 +153,7 @@ pub shared port Village = Model {
   note_answer,
   note_stop,
   note_kill,
+  note_start,
   note_lost_state,
   check_state,
   check_status,
@@ -236,8 +239,17 @@ pub fn Model.note_stop(edit self) {
   }
 }
 
-// A command dies with the daemon.
-pub fn Model.note_kill(edit self, now: Moment) { @busy_until = now }
+// A command dies with the daemon, but a withhold may leave a stray.
+pub fn Model.note_kill(edit self, now: Moment) {
+  if now < @busy_until and @withholding is some(link) { @radios[Int(link)].stray_end = now }
+  @busy_until = now
+}
+
+pub fn Model.note_start(edit self, now: Moment) {
+  for edit radio in @radios {
+    if radio.stray_end is not none { radio.stray_end = now + timeout }
+  }
+}
 
 // Any link may be withheld for all that the daemon knows, and its next report can't be a drop.
 pub fn Model.note_lost_state(edit self) {
@@ -301,18 +313,31 @@ fn Model.start_command(edit self, link: Name, is_restore: Bool, now: Moment) -> 
 
   edit radio = @radios[Int(link)]
   @busy_until = now + min(radio.temper.takes, timeout)
-  radio.may_give_way = is_restore and not radio.temper.is_done
+  @withholding = if is_restore { none } else { link }
+  if is_restore and radio.temper.is_done and radio.stray_end is some(end) and end <= now {
+    radio.stray_end = none
+  }
+
+  radio.may_give_way = is_restore and not (radio.temper.is_done and radio.stray_end is none)
   radio.withholding_since = if is_restore { none } else { radio.withholding_since else now }
   radio.is_withhold_sound = not is_restore and radio.temper.is_done
 
   // A promise is kept once its restore starts, and a new withhold may have a new wait.
   if is_restore and @min_hold > 0s { radio.promised_at = none }
   if not is_restore { radio.is_held = true }
-  if is_restore and not radio.temper.is_done { radio.restore_failed_at = @busy_until }
+  if is_restore and not radio.temper.is_done {
+    radio.retry_at = @busy_until + retry_delay
+  } else if is_restore and radio.stray_end is some(end) {
+    radio.retry_at = max(radio.retry_at, end + saving_time)
+  }
+
   radio.temper
 }
 
-fn Model.put_back(edit self, link: Name) { @radios[Int(link)].is_held = false }
+fn Model.put_back(edit self, link: Name) {
+  edit radio = @radios[Int(link)]
+  radio.is_held = radio.stray_end is not none
+}
 
 // The `main` of the operator's command.
 pub fn route() -> u8 {

@@ -83,7 +83,7 @@ kill $daemon
 wait $daemon
 expect_commands 'restore a'
 
-# A withhold dies with the daemon, or it could take effect after the next run's restore.
+# A withhold dies with the daemon. The next run can't know that, so it restores the link twice.
 start
 touch hang
 rm sleeper
@@ -97,6 +97,7 @@ start
 expect_commands 'restore a'
 kill $daemon
 wait $daemon
+expect_commands 'restore a'
 
 # The limit brings a link back, with no report to prompt it.
 start --max-hold 3s

@@ -1,0 +1,38 @@
+// A stray is a withhold that may still be running, though whatever would have stopped it has been
+// killed. It could take effect after its link's restore, so a restore only counts if it starts once
+// the stray has had all its time.
+import time
+import ./penalty { Uptime }
+
+// How long each link's stray may take. The next run counts that from its own start, since it can't
+// know how long after the save the withhold began.
+pub type Limits = Map<Text, time.Milliseconds>
+
+pub data Stray { limit: Duration, ends_at: Uptime }
+
+pub type Strays { pub readonly by_link: Map<Text, Stray> }
+
+pub fn Strays.new() -> Strays { Strays { by_link: Map() } }
+
+// Notes a stray that started no later than `now`.
+pub fn Strays.add(edit self, link: Str, limit: Duration, now: Uptime) {
+  earlier = @by_link.get(link) else Stray { limit, ends_at: now }
+  @by_link[link] = Stray {
+    limit: max(earlier.limit, limit),
+    ends_at: max(earlier.ends_at, now + limit),
+  }
+}
+
+// Notes a restore that has succeeded.
+pub fn Strays.undo(edit self, link: Str, started_at: Uptime) {
+  if @end(link) is some(end) and end <= started_at { _ = @by_link.swap_remove(link) }
+}
+
+// When the link's stray must have ended, or none if it has none left to undo.
+pub fn Strays.end(self, link: Str) -> Uptime? { @by_link.get(link)?.ends_at }
+
+pub fn Strays.limits(self) -> Limits {
+  var limits = Limits()
+  for link, stray in @by_link { limits[link] = stray.limit }
+  limits
+}
