@@ -95,6 +95,7 @@ fn Daemon.new(entries: [layout.Entry], options: Options, take command: Hook) -> 
     last Store.load(_, entries) returned loaded
       and result.mesh == loaded.mesh
       and result.abandoned == loaded.abandoned
+      and Hook.expect_strays(_, loaded.strays) called
   }
 
   folder = Store.open(options.folder)
@@ -355,15 +356,15 @@ fn Daemon.save(edit self) -> Bool {
   claim result == (Store.save(_, old @mesh, old @abandoned, _) returned _)
   claim @is_saving_broken == not result
 
-  now = clocks.uptime()
-
-  // A withhold becomes a stray if we're killed before it ends.
-  var strays = copy @hook.strays
-  for link in @mesh {
-    if link.service is :withholding { strays.add(link.name, @hook.timeout, now) }
+  // The next run learns of every stray that this one has yet to undo.
+  claim before Store.save(_, _, _, limits) {
+    every link, stray in (old @hook).strays.by_link {
+      limits.get(link) is some(limit) and limit >= stray.limit
+    }
   }
 
-  @store.save(@mesh, @abandoned, strays.limits()) catch e {
+  now = clocks.uptime()
+  @store.save(@mesh, @abandoned, @hook.strays.limits(@mesh, @hook.timeout)) catch e {
     if not @is_saving_broken {
       Log.line("can't save, so no more links will be withheld: {e}")
     }

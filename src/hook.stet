@@ -53,6 +53,10 @@ pub fn Hook.check_program(self) {
 
 // Takes over the strays that the last run may have left.
 pub fn Hook.expect_strays(edit self, limits: Limits) {
+  claim every link, limit in limits {
+    last clocks.uptime returned now and @strays.end(link) is some(end) and end >= now + limit
+  }
+
   now = clocks.uptime()
   for link, limit in limits { @strays.add(link, limit, now) }
 }
@@ -74,6 +78,10 @@ pub fn Hook.start(edit self, job: Job) {
   claim every link: Text {
     @held.has(link) == ((old @held).has(link) or job == Job { action: :withhold, link })
   }
+
+  // A restore never seems to have started later than it did.
+  claim last clocks.uptime returned now and @started_at == now
+  claim before clocks.uptime { exec.start.calls.size == exec.start_detached.calls.size }
 
   // The program is started once, and watched as this job, with the time limit. Its arguments are
   // only tested. The only other start is its recorder's, which is detached.
@@ -108,6 +116,22 @@ pub fn Hook.outcome(edit self) -> Outcome? {
     last Children<Job>.next returned some(:exited(key, run))
       and ended
         == Outcome { job: key, is_done: run.status is :exited(0), stray_end: @strays.end(key.link) }
+  }
+
+  // A withhold that's killed gets all of the timeout to end in.
+  claim after Children<Job>.next returned some(:exited(key, run)) {
+    if key.action is :withhold and run.status is :killed(_) {
+      last clocks.uptime returned now
+        and @strays.end(key.link) is some(end)
+        and end >= now + @timeout
+    }
+  }
+
+  // A stray is only forgotten for a restore of its link that started after its end, and succeeded.
+  claim every link, stray in (old @strays).by_link {
+    (@strays.end(link) is some(end) and end >= stray.ends_at)
+      or (result == Outcome { job: Job { action: :restore, link }, is_done: true, stray_end: none }
+        and stray.ends_at <= @started_at)
   }
 
   claim every link: Text {

@@ -28,6 +28,14 @@ claim before Hook.start(_, job) {
       and mesh.any(link => link.name == job.link and link.service is :withholding))
 }
 
+// Nor until the disk says how long it may take, in case it outlives a kill.
+claim before Hook.start(command, job) {
+  job.action is :restore
+    or (last Store.save(_, _, _, strays) returned _
+      and strays.get(job.link) is some(limit)
+      and limit >= command.timeout)
+}
+
 // A withhold only starts if other links, which are still up and in use, join the link's ends.
 claim before Hook.start(_, job) {
   job.action is :restore
@@ -36,7 +44,7 @@ claim before Hook.start(_, job) {
       and any at in 0..mesh.size { mesh[at].name == job.link and cuts_nobody_off(mesh, at, now) })
 }
 
-// No command can get round those two rules.
+// No command can get round those rules.
 claim never uses Exec.spawn except [Hook.start]
 
 // Withholds flapping radio links from a mesh, unless that would cut somebody off.
