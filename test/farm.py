@@ -83,10 +83,10 @@ def uses():
 
 
 @contextlib.contextmanager
-def started(*options, run="./route", **streams):
+def started(*options, run="./route", under=(), **streams):
     """Starts the daemon, and kills it afterward."""
     usual = "serve --socket calm.sock --layout layout --state state --run".split()
-    daemon = subprocess.Popen([program, *usual, run, *options], **streams)
+    daemon = subprocess.Popen([*under, program, *usual, run, *options], **streams)
     try:
         yield daemon
     finally:
