@@ -138,6 +138,9 @@ fn Daemon.run_round(edit self, edit clients: Callers, signals: SignalQueue) -> S
 
   claim last Callers.next returned none
 
+  // However many callers it hears, it only saves for a withhold, for chores and for their reports.
+  claim Store.save.calls.size <= 3
+
   @log_silence(clocks.uptime())
   @start_next_step(clocks.uptime())
   @save_if_due()

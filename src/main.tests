@@ -90,6 +90,12 @@ fn start_with_a_withheld(options: Str = "") -> HostProcess {
   process
 }
 
+fn replies_to(connection: net.Conn) -> Text {
+  var replies = List<u8>()
+  while connection.next() is some(bytes) { replies.extend(bytes) }
+  replies.utf8_lossy()
+}
+
 // Sends each piece straight to the socket, and returns all that comes back.
 fn converse(pieces: [Text]) -> Text {
   main_host().run_function(() => {
@@ -101,9 +107,7 @@ fn converse(pieces: [Text]) -> Text {
       }
 
       _ = Net.shutdown(connection)
-      var replies = List<u8>()
-      while connection.next() is some(bytes) { replies.extend(bytes) }
-      replies.utf8_lossy()
+      replies_to(connection)
     } catch e {
       panic("the conversation broke off: {e}")
     }
@@ -506,6 +510,55 @@ test "with a full disk, links are restored but not withheld" {
     wait(5s)
     expect commands() == "withhold a, restore a, withhold a"
     report("b", :up)
+  })
+}
+
+type Crowd = Int where 0 <= it <= 40
+
+// Has each link's own monitor report it down, all at once. The first few are already connected.
+// Returns how long they waited.
+fn report_downs_together(links: [Text], connected_count: Size) -> Duration {
+  var monitors = List<net.Conn>()
+  for _ in 0..connected_count { monitors.push(net.connect_at("calm.sock")) }
+  _ = tasks.sleep(1s)
+
+  began = Clock.monotonic()
+  for at, link in links {
+    if at >= connected_count { monitors.push(net.connect_at("calm.sock")) }
+    monitors[at].add("{link} down\nnowhere down\n")
+    monitors[at].add("{link} down")
+    _ = Net.shutdown(monitors[at])
+  }
+
+  for monitor in monitors {
+    expect replies_to(monitor) == "ok\nerror the layout has no such link\nok\n"
+  }
+
+  Clock.monotonic() - began
+}
+
+test "however many monitors report together, they only wait for a few saves" (
+  connected: Crowd,
+  arriving: Crowd,
+) {
+  sim.set_max_delay(0ms)  // Only saves take time.
+  with_village(() => {
+    links = List.filled_by(connected + arriving, number => "link{number}")
+    write_file("layout", links.map(link => "{link} hall farm\n").join(""))
+    _ = start_daemon()
+    sync_time = 100ms
+    set_disk_fault(:slow(sync_time), optional: true)
+    waited = main_host().run_function(() => {
+      report_downs_together(links, connected) catch e { panic("a call broke off: {e}") }
+    })
+
+    expect waited < sync_time * 2 * 4  // A save has two syncs.
+
+    // Each was saved before it was answered.
+    power_loss()
+    set_disk_fault(:ok)
+    _ = start_daemon()
+    expect last_words().map(word => word.link) == links
   })
 }
 
