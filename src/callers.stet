@@ -2,6 +2,7 @@
 import conns { Conns }
 import net
 import streams { LineReader }
+import tasks
 import ./protocol { Reply, Request }
 
 type Caller { reader: LineReader, heard_at: MonotonicTime }
@@ -12,6 +13,8 @@ pub type Callers {
   connections: Conns<Int>,
   callers: Map<Int, Caller> = Map(),
   accepted_count: Int = 0,
+  arrival_count: Int = 0,  // since the latest wait
+  read_count: Int = 0,     // likewise
 }
 
 // The requests that came from one caller in one read.
@@ -29,11 +32,14 @@ pub fn Callers.listen(socket: Path, place_count: Size = 512) -> Callers {
   Callers { listener: net.listen_at(socket), place_count, connections: Conns<Int>.new(limits) }
 }
 
-pub fn Callers.wait(edit self) { @connections.wait_and_accept([@listener.id()]) }
+pub fn Callers.wait(edit self) {
+  (@arrival_count, @read_count) = (0, 0)
+  @connections.wait_and_accept([@listener.id()])
+}
 
 // Returns the next batch that `wait` has found, which has to be passed to `answer`.
 pub fn Callers.next(edit self) -> Batch? {
-  while @connections.next() is some(event) {
+  while (@connections.next() else @next_arrival()) is some(event) {
     match take event {
       :accepted(connection, _) => @admit(connection)
       :data(caller, bytes) => return @read(caller, bytes, is_last: false)
@@ -46,7 +52,20 @@ pub fn Callers.next(edit self) -> Batch? {
   none
 }
 
+// A wait only lets in one caller. Those behind it come in too, so that the next wait reads them all
+// and they share a save. They take at most half of the places whose callers aren't owed a reply, so
+// that nobody is displaced between being let in and being answered.
+fn Callers.next_arrival(self) -> conns.Event<Int>? {
+  if not (0 < @arrival_count < (@place_count - @read_count) / 2) { return none }
+
+  // This only takes one that's already there.
+  accepted = tasks.cancel_when(() => Net.accept(@listener), () => { _ = tasks.sleep(0s) })
+  :ok(connection) = take accepted else return none
+  :accepted(connection, @listener.id())
+}
+
 fn Callers.admit(edit self, take connection: net.Conn) {
+  @arrival_count += 1
   @accepted_count += 1
   if not @connections.add(@accepted_count, connection) { return }
 
@@ -60,6 +79,7 @@ fn Callers.admit(edit self, take connection: net.Conn) {
 }
 
 fn Callers.read(edit self, caller: Int, take bytes: List<u8>, is_last: Bool) -> Batch {
+  @read_count += 1
   edit known = @callers.get(caller) else panic("a caller is known until it's closed")
   known.heard_at = Clock.monotonic()
   edit reader = known.reader

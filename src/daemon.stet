@@ -141,17 +141,30 @@ fn Daemon.run_round(edit self, edit clients: Callers, signals: SignalQueue) -> S
   // However many callers it hears, it only saves for a withhold, for chores and for their reports.
   claim Store.save.calls.size <= 3
 
+  // No reply is given between taking a report and the save that's due for it.
+  claim before Daemon.reply_to(daemon, _, _) {
+    last Daemon.save_if_due(saved) returned _ and saved.mesh == daemon.mesh
+  }
+
   @log_silence(clocks.uptime())
   @start_next_step(clocks.uptime())
   @save_if_due()
 
   signal = @wait_for_news(edit clients, signals, clocks.uptime())
   if @hook.outcome() is some(outcome) { @end_step(outcome, clocks.uptime()) }
+
+  // All the reports that have come share one save, however many callers sent them.
+  var unanswered = List<(Batch, Set<Size>)>()
   while clients.next() is some(batch) {
     now = clocks.uptime()
     @log_silence(now)  // A report may be about to end one.
     refused = @take_reports(batch, now)
-    @save_if_due()
+    unanswered.push((batch, refused))
+  }
+
+  // A command's end is saved in the next round, once the next command has started.
+  if not unanswered.is_empty() { @save_if_due() }
+  for (batch, refused) in unanswered {
     clients.answer(batch, at => @reply_to(batch.requests[at], refused.has(at)))
   }
 

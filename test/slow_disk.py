@@ -55,3 +55,15 @@ with started(stderr=subprocess.DEVNULL):
 with large_farm(400, 50) as links:
     reports = [subprocess.Popen([program, "report", "--socket", "calm.sock", link, "down"]) for link in links]
     assert [each.wait(60) for each in reports] == [0] * len(links)
+
+# The wait is no longer if idle callers hold every place.
+with large_farm(400, 50) as links:
+    idle = [connect() for _ in range(512)]
+    uses()
+    began = time.monotonic()
+    monitors = []
+    for link in links:
+        monitors.append(connect())
+        monitors[-1].sendall(f"{link} down\n".encode())
+    assert all(monitor.recv(3) == b"ok\n" for monitor in monitors)
+    assert time.monotonic() - began < 2
