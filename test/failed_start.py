@@ -1,6 +1,7 @@
 #!/usr/bin/env python3
 # A start that fails restores the withheld link, whatever has become of its output.
 import os
+import shutil
 import sys
 
 sys.dont_write_bytecode = True
@@ -40,6 +41,21 @@ with started(stderr=subprocess.DEVNULL):
     with started(stderr=subprocess.DEVNULL) as second:
         assert second.wait(30) == 1
     assert commands() == [] and uses() == ["withheld", "in_use"]
+
+# So does one on a copy of the state, but a socket that a dead daemon has left doesn't count.
+new_farm()
+with started(stderr=subprocess.DEVNULL):
+    withhold_a()
+    shutil.copytree("state", "new")
+    for _ in range(2):
+        with started(state="new", stderr=subprocess.DEVNULL) as second:
+            assert second.wait(30) == 1
+        assert commands() == [] and uses() == ["withheld", "in_use"]
+        spoil_layout()
+
+assert os.path.exists("calm.sock")
+with started(state="new", stderr=subprocess.DEVNULL) as third:
+    assert third.wait(30) == 1 and commands() == ["restore a"]
 
 # A command that could never be run is refused at once, by name.
 for run in ["./nothing", "nothing", "./plain", "./folder", "state/route", "./shortcut"]:
