@@ -851,6 +851,36 @@ test "whatever stops a start, it tries each withheld link once and changes nothi
   })
 }
 
+const serve_on_copy = "serve --socket calm.sock --layout layout --state new --run route"
+
+test "whatever stops a start, it runs no command while anything listens on its socket" {
+  with_village(() => {
+    _ = start_with_a_withheld()
+    write_file("new/state.json", read_file("state/state.json") else "")
+    if each(true, false) { put_in_the_way(each(:bad_layout, :no_layout, :no_boot_id)) }
+    expect run_command(serve_on_copy).exit_code == 1
+    expect commands() == "withhold a" and row("a").use is :withheld
+  })
+}
+
+test "a start that has failed runs no more commands once a daemon takes its socket" (
+  start_after: Tenths,
+) {
+  with_village(() => {
+    abandon_two_links()
+    write_file("new/state.json", read_file("state/state.json") else "")
+    remove_file("layout")
+    failing = start_command("{serve_on_copy} --timeout 2s")
+    wait(10ms + 100ms * start_after)
+
+    write_file("layout", ring_with_spur)
+    write_file("state/state.json", blank_state())
+    _ = start_command(serve_command)
+    earlier = commands()
+    expect failing.wait_for_exit(1m) == 1 and commands() == earlier
+  })
+}
+
 test "a start that fails runs no command without a sound command line and saved state" {
   with_village(() => {
     start_with_a_withheld().signal(:kill)
