@@ -26,6 +26,13 @@ fn ask(socket: Path, request: Str) -> Reply {
 
 fn nonsense() -> error.Error { error.other("the daemon's reply makes no sense") }
 
+// Only a refusal shows that nothing is. A daemon may be too busy to answer, or be another user's.
+pub fn may_be_listening(socket: Path) -> Bool {
+  // Check warns of the limits here, since it can't see that this is `--socket`, which they allow.
+  _connection = net.connect_at(socket) catch e { return e.cause is not :down }
+  true
+}
+
 pub fn report(socket: Path, monitor: Monitor, link: Str, state: State) {
   // A line break would smuggle in a second report.
   if link.bytes.any(byte => byte.is_space()) { fail error.other("a link's name is one word") }

@@ -139,7 +139,11 @@ fn run_daemon(options: Serve) {
 fn give_up(options: Serve, problem: LogLine) {
   undisturbed(_ => {
     Log.line("calm: {problem}")
-    recovery.restore_withheld(options.state.path(), Hook(options.run, options.timeout))
+    recovery.restore_withheld(
+      options.state.path(),
+      options.socket.path(),
+      Hook(options.run, options.timeout),
+    )
   })
 }
 

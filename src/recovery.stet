@@ -1,12 +1,14 @@
 // After a start has failed, nothing will watch the links that the last run left withheld.
+import ./client
 import ./hook { Hook, Job }
 import ./store
 
 // Tries once to restore each of them, and once more after any stray withhold. It saves nothing, so
 // the next start finds every penalty as it was, and restores the same links again.
-pub fn restore_withheld(folder: Path, take command: Hook) {
-  // It only restores, and only while no daemon can be using the folder.
+pub fn restore_withheld(folder: Path, socket: Path, take command: Hook) {
+  // It only restores, and only while no daemon can be using the folder or the socket.
   claim before Hook.start(_, job) { job.action is :restore and store.lock(folder) returned _ }
+  claim before Hook.start { last client.may_be_listening(socket) returned false }
   claim never uses files except [files.read, store.lock, Hook.start]
 
   // Only the lock can keep it from looking.
@@ -20,7 +22,7 @@ pub fn restore_withheld(folder: Path, take command: Hook) {
   }
 
   claim after store.read_snapshot returned some(snapshot) {
-    every name, link in snapshot.links {
+    client.may_be_listening returned true or every name, link in snapshot.links {
       if link.may_be_withheld {
         any Hook.start(_, job) returned _ { job.link == name }
       }
@@ -31,18 +33,32 @@ pub fn restore_withheld(folder: Path, take command: Hook) {
   snapshot = store.read_snapshot(folder) else return
   marked = snapshot.abandoned([])
   command.expect_strays(snapshot.strays)
-  restore_each(marked, edit command)
+  if not restore_each(marked, socket, edit command) { return }
+
   command.outwait_strays()
-  restore_each(marked.filter(link => command.strays.end(link) is not none), edit command)
+  doubted = marked.filter(link => command.strays.end(link) is not none)
+  _ = restore_each(doubted, socket, edit command)
 }
 
-fn restore_each(links: [Text], edit command: Hook) {
-  claim every name in links {
-    any Hook.start(_, job) returned _ { job.link == name }
+// Returns false if it has left them to a daemon on the socket, which may come at any time.
+fn restore_each(links: [Text], socket: Path, edit command: Hook) -> Bool {
+  claim if result {
+    every name in links {
+      any Hook.start(_, job) returned _ { job.link == name }
+    }
   }
 
   for link in links {
+    if client.may_be_listening(socket) {
+      Log.line(
+        "a daemon may be listening on {socket.display()}, so this start runs no more commands"
+      )
+      return false
+    }
+
     command.start(Job { action: :restore, link })
     _ = command.finish()
   }
+
+  true
 }
