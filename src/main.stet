@@ -153,6 +153,9 @@ fn serve(options: Serve) -> u8 {
     or daemon.run failed UncleanStop
     or (recovery.restore_withheld called and result == 1)
 
+  // A write there could keep it waiting, or be cut short and change its exit code.
+  claim never uses Stdout
+
   run_daemon(options) catch e {
     if e is UncleanStop(problem) { return io.report(1, "calm: {problem}") }
 

@@ -1,6 +1,7 @@
 #!/usr/bin/env python3
-# What restores print to a slow terminal neither holds them up nor spoils a clean stop.
+# What restores print neither holds them up nor spoils a clean stop, however slow the output is.
 import os
+import socket
 import sys
 import threading
 import time
@@ -34,11 +35,29 @@ def stop_with_ten_withheld(output):
         assert daemon.wait(4) == 0
 
 
-for is_read in [True, False]:
-    reader, output = os.openpty()
-    if is_read:
-        threading.Thread(target=read_slowly, args=[reader], daemon=True).start()
-    stop_with_ten_withheld(output)
+def narrow_connection():
+    with socket.create_server(("127.0.0.1", 0)) as listener:
+        listener.setsockopt(socket.SOL_SOCKET, socket.SO_RCVBUF, 1)
+        output = socket.create_connection(listener.getsockname())
+        output.setsockopt(socket.SOL_SOCKET, socket.SO_SNDBUF, 1)
+        return listener.accept()[0].detach(), output.detach()
+
+
+def full_pipe():
+    reader, output = os.pipe()
+    fill(output)
+    return reader, output
+
+
+for make in [os.openpty, narrow_connection, full_pipe]:
+    for pace in ["slow", "unread", "closed"]:
+        print(make.__name__, pace, flush=True)
+        reader, output = make()
+        if pace == "slow":
+            threading.Thread(target=read_slowly, args=[reader], daemon=True).start()
+        elif pace == "closed":
+            os.close(reader)
+        stop_with_ten_withheld(output)
 
 with open(f"{top}/printed", "w") as output:
     stop_with_ten_withheld(output)
