@@ -4,7 +4,6 @@ import children { Children }
 import cli
 import error
 import exec { any_argument }
-import io
 import system
 import tasks
 import ./clocks
@@ -142,7 +141,7 @@ pub fn Hook.outcome(edit self) -> Outcome? {
   :exited(job, result) = try @running.next() else panic("the command has no pipes")
   Log.line("{job.link}: {job.action.name} {describe(result.status)}")
   is_done = result.status is :exited(0)
-  pass_on(@recorder.end(), job, is_done)
+  log_last_words(job, @recorder.end(if is_done { :print } else { :send_back }))
 
   // The process that tracks a command may be the one that was killed, or that failed as it started.
   if job.action is :withhold and result.status is :killed(_) | :failed(_) {
@@ -167,17 +166,9 @@ pub fn Hook.finish(edit self) -> Outcome? {
   @outcome()
 }
 
-// Neither the log nor standard output may hold up the next command, so what they can't take is
-// lost.
-fn pass_on(last_words: [u8], job: Job, is_done: Bool) {
-  if last_words.is_empty() { return }
-
-  if is_done {
-    tasks.limit_waits(10ms, () => io.write_stdout(last_words)) catch _ {}
-  } else {
-    for line in last_words.utf8_lossy().lines() {
-      Log.line("{job.link}: {job.action.name} printed: {system.unquoted_line(line)}")
-    }
+fn log_last_words(job: Job, last_words: [u8]) {
+  for line in last_words.utf8_lossy().lines() {
+    Log.line("{job.link}: {job.action.name} printed: {system.unquoted_line(line)}")
   }
 }
 

@@ -337,6 +337,7 @@ test "a restore that fails, hangs or can't start is tried again" {
 }
 
 test "the end of a command's output is logged if it fails, and otherwise printed" {
+  sim.set_max_delay(0ms)  // Output that has to wait is lost.
   with_village(() => {
     process = start_with_a_withheld()
     filler = "x".repeat(each(0, 4090, 200_000))

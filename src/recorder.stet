@@ -1,15 +1,22 @@
 // Takes all that a command prints, and keeps the end of it. Each command gets a process of its own
 // for that, which is always ready to read, and lasts as long as any service that the command leaves
-// running. The daemon can promise neither, and a file would need room on the disk.
+// running. The daemon can promise neither, and a file would need room on the disk. The process also
+// does the writing to standard output, since a write that's cut short changes its writer's exit
+// code.
 import exec { ChildId }
 import io
 import net
 import tasks
+import unix { Stderr }
 
 const kept_bytes = 4096
 
-// Says that the command has ended. The end of the pipe can't, since a service may hold that open.
-const end_mark = "\0calm: the command has ended\0"
+// What to do with a command's last words. The mark also says that it has ended, which the end of
+// the pipe can't, since a service may hold that open.
+pub table Order | mark: Str {
+  print         | "\0calm: print that\0"
+  send_back     | "\0calm: send that back\0"
+}
 
 // The process answers at once, unless somebody has paused it.
 const patience = 1s
@@ -29,8 +36,9 @@ pub fn Recorder.begin(edit self) -> exec.Stdio {
   :discard
 }
 
-// Returns the end of what the command printed. Anything that's printed later is dropped.
-pub fn Recorder.end(edit self) -> List<u8> {
+// Has the end of what the command printed written out, or returns it. Anything that's printed later
+// is dropped.
+pub fn Recorder.end(edit self, order: Order) -> List<u8> {
   for process in @unreaped {
     if Exec.has_ended(process) { _ = exec.wait_for_end(process) }
   }
@@ -38,7 +46,7 @@ pub fn Recorder.end(edit self) -> List<u8> {
   @unreaped.retain(process => Exec.pid(process) != 0)
   recording = @current.take() else return []
   @unreaped.push(recording.process)
-  recording.last_words()
+  recording.last_words(order)
 }
 
 fn Recording.start() -> Recording? {
@@ -46,7 +54,8 @@ fn Recording.start() -> Recording? {
   options = exec.Start {
     input: :conn(read_end.id()),
     input_permit: exec.any_input(),
-    output: :pipe,
+    output: :inherit,
+    error: :pipe,         // for its answer
     group: :new_session,  // A service outlasts the daemon's Ctrl-C, so its reader has to.
   }
 
@@ -54,18 +63,18 @@ fn Recording.start() -> Recording? {
   Recording { process, pipe }
 }
 
-fn Recording.last_words(self) -> List<u8> {
-  answer = Exec.stream(@process, :output) else panic("its output is a pipe")
+fn Recording.last_words(self, order: Order) -> List<u8> {
+  answer = Exec.stream(@process, :error) else panic("its answer comes by a pipe")
   var words = List<u8>()
   tasks.limit_waits(patience, () => {
-    @pipe.add(end_mark)
-    while not words.ends_with(end_mark) and answer.next() is some(bytes) { words.extend(bytes) }
+    @pipe.add(order.mark)
+    while not words.ends_with(order.mark) and answer.next() is some(bytes) { words.extend(bytes) }
   }) catch e {
     Log.line("the command's output was lost: {e}")
   }
 
   Net.close(answer)
-  copy words.cut_bytes(end_mark).0
+  copy words.cut_bytes(order.mark).0
 }
 
 // The work of the process, which ends when nobody is left to print to it.
@@ -73,13 +82,29 @@ pub fn record() {
   var printed = List<u8>()
   while io.read_stdin_chunk() is some(chunk) {
     printed.extend(chunk)
-    if printed.find_bytes(end_mark) is some(at) {
-      // A service still needs its reader if the daemon has gone.
-      io.write_stdout(concat([printed[..at].last_items(kept_bytes), end_mark])) catch _ {}
+    for order in Order.all {
+      at = printed.find_bytes(order.mark) else continue
+      pass_on(printed[..at].last_items(kept_bytes), order)
       while io.read_stdin_chunk() is not none {}
       return
     }
 
-    printed = copy printed.last_items(kept_bytes + end_mark.size)
+    printed = copy printed.last_items(kept_bytes + Order.all.sum(order => order.mark.size))
   }
+}
+
+// It ignores failures, since a service still needs its reader if the daemon or its output has gone.
+fn pass_on(last_words: [u8], order: Order) {
+  // What can't be written at once is lost.
+  if order is :print and not last_words.is_empty() {
+    _ = tasks.cancel_when(
+      () => Stdout.write_unbuffered(last_words, 0),
+      () => { _ = tasks.sleep(0s) },
+    )
+  }
+
+  // Whatever reads the daemon's output mustn't have to wait for a service to end.
+  if Exec.standard_stream(:output) is :ok(output) { Net.close(output) }
+
+  _ = Stderr.write(concat([if order is :print { [] } else { last_words }, order.mark]))
 }

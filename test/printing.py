@@ -110,6 +110,16 @@ for ending in [signal.SIGTERM, signal.SIGKILL]:
         with started(stdout=output, stderr=output):
             wait_until(uses)
 
+# A service doesn't keep the daemon's output open.
+new_farm()
+write("beats", "")
+with services_allowed(), started(stdout=subprocess.PIPE, stderr=subprocess.DEVNULL) as daemon:
+    withhold_a()
+    write_route(service)
+    daemon.terminate()
+    daemon.communicate(timeout=10)
+    expect_beats()
+
 # A failing command's last words reach the log, from either output, however it ends.
 quiet_service = "(while [ -e alive ]; do sleep 0.1; done) &"
 for ending in ["exit 1", "sleep 60", "kill -9 $$", f"{quiet_service} exit 1"]:
