@@ -1434,6 +1434,36 @@ test "the wait doesn't hold up a stop, or outlast a restart" {
   })
 }
 
+test "a restore that's waiting for another command stays due, unless its link flaps again" {
+  sim.set_max_delay(0ms)  // Only commands and saves take time.
+  with_village(() => {
+    write_file("layout", "{two_to_the_farm}c hall farm")
+    Exec.register("route", Script { steps: [:sleep(3s)] }, ["withhold", "c"])
+    process = start_daemon("--half-life 2s {each("", "--min-hold 2s")}")
+    for link in ["a", "b", "c"] { report(link, :up) }
+    trial = Trial { process, began: Clock.monotonic() }
+    drop_a(3)
+    trial.expect_command("withhold a", 0s)
+    trial.wait_until(3s)
+    _ = converse(["c down\nc up\n".repeat(3)])
+    trial.expect_command("withhold c", 3s)
+    trial.wait_until(4500ms)
+    expect row("a").returns?.in_seconds == 0
+
+    if each(true, false) {
+      drop_a(1)
+      expect has_about("a", 1630) and row("a").returns?.in_seconds == 0
+      trial.expect_command("restore a", 6s)
+    } else {
+      drop_a(3)
+      expect has_about("a", 3630)
+      trial.expect_returns(9050ms)
+      trial.expect_command("restore c", 7s)
+      trial.expect_command("restore a", 9050ms)
+    }
+  })
+}
+
 test "--min-hold is in the help, and has to be a period" {
   with_village(() => {
     expect run_command("serve --help").stdout.contains("--min-hold TIME")
