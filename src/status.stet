@@ -2,7 +2,7 @@
 import json { Json }
 import time
 import unicode
-import ./detours { has_detour }
+import ./detours { cuts_nobody_off, has_detour }
 import ./links { Link }
 import ./penalty { Policy, Uptime, is_plausible }
 import ./plan { is_owed_restore }
@@ -141,6 +141,21 @@ pub fn rows(mesh: [Link], policy: Policy, now: Uptime, date: Moment) -> List<Row
         policy,
         due_at,
       )
+    }
+  }
+
+  // Unless it has lost its way round, the planner owes it none as much as a second sooner. The
+  // retry of a withhold that has failed may yet put off one that isn't owed now.
+  claim every at, row in result {
+    if row.returns is some(expected) and has_plausible_times(mesh[at], policy, now, date) {
+      every owed_at: Uptime {
+        if (owed_at == now or (owed_at > now and mesh[at].service is not :failed(_, _)))
+            and is_owed_restore(mesh, at, policy, owed_at)
+            and cuts_nobody_off(mesh, at, owed_at) {
+          left = owed_at - now
+          expected.at - date < left + 1s and 1s * expected.in_seconds < left + 1s
+        }
+      }
     }
   }
 
