@@ -52,11 +52,14 @@ fn use_of(mesh: [Link], at: Size, policy: Policy, now: Uptime) -> Use {
 
 // When a withheld link's restore falls due, if it doesn't drop again.
 fn restore_due_at(link: Link, policy: Policy, now: Uptime) -> Uptime {
-  steady_at = link.penalty.steady_at(policy)
-  hold_end = link.min_hold_end(policy) else return steady_at
+  // Any drop moves `steady_at`, even if it doesn't make the link flap.
+  flaps_until = if link.penalty.is_flapping(policy, now) {
+    link.penalty.steady_at(policy)
+  } else {
+    now
+  }
 
-  // A drop during the wait moves `steady_at`, even if it doesn't make the link flap.
-  flaps_until = if link.penalty.is_flapping(policy, now) { steady_at } else { now }
+  hold_end = link.min_hold_end(policy) else return flaps_until
 
   // A withhold that has failed may yet work, unless the link is steady before it can be retried.
   if link.service is :failed(:withhold, retry_at) and flaps_until <= max(now, retry_at) {
