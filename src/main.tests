@@ -1730,6 +1730,18 @@ test "the daemon keeps the rules after a kill during a withhold" (afterward: [We
   live_through(season)
 }
 
+test "the daemon keeps the rules when a stray's time ends during its link's restore"
+    with Village = Model([Wiring { from: 0, step: 0, temper: :quick }; 6]) {
+  live_through([
+    :temper(:a, :slow),
+    :temper(:c, :slow),
+    :storm,
+    :storm,
+    :restart(:crash, 0, :f),
+    :calm(1),
+  ])
+}
+
 test "the daemon keeps the rules when its state is lost" (tempers: [Temper; 6])
     with Village = Model([Wiring { from: 0, step: 0, temper: :quick }; 6]) {
   set_time_limit(120s)

@@ -329,6 +329,7 @@ fn Model.start_command(edit self, link: Name, is_restore: Bool, now: Moment) -> 
     radio.retry_at = @busy_until + retry_delay
   } else if is_restore and radio.stray_end is some(end) {
     radio.retry_at = max(radio.retry_at, end + saving_time)
+    radio.passed_by = none  // The next is a new wait, even if it's due before this one has ended.
   }
 
   radio.temper
