@@ -364,6 +364,8 @@ fn Daemon.log_silence(edit self, now: Uptime) {
 }
 
 fn Daemon.save_if_due(edit self) {
+  claim Daemon.save called or (last clocks.uptime returned now and now < old @save_at)
+
   if clocks.uptime() >= @save_at { _ = @save() }
 }
 
