@@ -1,13 +1,9 @@
 # Notes
 
 ## Open questions
-- Should `--min-hold` outrank `--max-hold`? Its ticket says that a link stays out for "at least that
-  long", but doesn't name rules 1, 3 or 11. So they win: the wait ends early if the link loses its way
-  round, or `--max-hold` after its last drop. A link that's withheld just before that limit is still
-  only out for a moment.
-- May RETURNS be corrected without `--min-hold` too? If an overdue link drops without flapping while
-  its restore waits for another command, RETURNS gives a later time, though the restore is still due.
-  That's left, since the ticket says that everything is as before without the option.
+- Should a drop be able to begin `--min-hold`'s wait again? If only `--max-hold` has ended that wait,
+  and the link drops while its restore waits for another command, the limit is put off and the restore
+  is no longer due. RETURNS then moves later, as the restore does. That's left as it was built.
 
 ## Rules that must always hold
 1. Nobody is cut off by a withheld link. A link is only withheld while working links that are in use
@@ -18,9 +14,11 @@
    at most `--max-hold` after its last drop, and then rule 7 applies.
 4. A restart neither forgives a penalty nor stops it from fading.
 5. No link is left withheld and forgotten, whether the command fails, the disk fills or the power
-   goes, and whatever becomes of the log, the saved state or a start.
+   goes, whichever of the program's processes are killed, and whatever becomes of the log, the saved
+   state or a start. README.md gives the limits for a stray withhold.
 6. If a withheld link stays steady, its restore falls due by the time that the status gave. That
-   includes a link whose withhold is still running or has failed.
+   includes a link whose withhold is still running or has failed. While the restore is due and the link
+   has a way round, the status gives no later time than now.
 7. A restore that's due only waits for the command that's running, and for at most one restore of each
    other link that's out of use. So if N links are out of use, itself included, it has ended within
    (N + 1) × (`--timeout` + 1 s), plus the time that the daemon spends planning, saving and logging.
@@ -29,15 +27,20 @@
 8. Restores that keep failing don't shut out other work. After a restore fails, and before it's
    retried, one withhold gets a turn, or one restore of a link that has left the layout.
 9. Printing never makes a command fail or wait, and never kills a service that it leaves running,
-   whatever has become of the daemon's output.
-10. A start that fails never withholds a link, forgives a penalty or disturbs a running daemon.
+   whatever has become of the daemon's output. What a command prints never delays another command or
+   changes the exit code. (The log has a limit of its own, below.)
+10. A start that fails never withholds a link, forgives a penalty, or disturbs the daemon on its socket
+    or its folder.
 11. No link is withheld, or left withheld, on the strength of an expired report, or of a link that any
     monitor has down.
 12. `--min-hold` never changes a penalty, and never starts a withhold of a link that isn't flapping.
+13. The wait for the disk doesn't grow with the number of monitors that report together, up to the
+    number that the daemon lets in at once. Each caller's replies keep their order.
 
 ## Other rules
 - `--max-hold` and RETURNS give the time when a restore falls due, and rule 7 limits the wait after
   that.
+- `--max-hold` and a lost way round outrank `--min-hold`.
 - `--min-hold` counts from when the withhold's command starts, which is after its save. Any restore
   ends the count, even one that fails, and the next withhold starts a new one.
 - `--min-hold` may be longer than `--max-hold`. A drop during the wait puts off the limit of rule 3,
@@ -46,6 +49,11 @@
   long as a retry could start before it's steady, since that retry may work (rule 6).
 - A link that's waiting out `--min-hold` isn't brought back so that a flapping one can be withheld.
 - A withhold may go ahead of a restore's retry, one for each round of retries (rule 8).
+- A withhold may have left a stray if it was killed by a signal, if the system failed to start it, or
+  if the daemon died before saving its end. The stray gets that withhold's `--timeout`, from when the
+  daemon sees the kill or from each later start, until a restore after that has worked.
+- The restore that follows a stray counts as a retry under rules 7 and 8. Until it has worked, the link
+  is no way round, but may be withheld again.
 - A stopping daemon restores every link, and keeps the penalties.
 - Ups don't outlast a restart, and only an up link is a way round, so a restart restores each withheld
   link for a short while.
@@ -84,14 +92,21 @@
   restored.
 - A link that leaves the layout loses its penalty and its downs.
 - A link that leaves the layout while it may be withheld gets one restore in each run, until one
-  succeeds. That waits until no link in the layout is due one, or for a turn under rule 8, and goes
-  before any withhold. Its failure doesn't change the exit code.
-- A stopping daemon tries each restore once. If one fails it exits with 1, and the next run retries.
+  succeeds. That waits for any stray of its own, and until no link in the layout is due one, or for a
+  turn under rule 8, and goes before any withhold. Its failure doesn't change the exit code.
+- A stopping daemon tries each restore once, and again if a stray may have undone it. If one fails it
+  exits with 1, and the next run retries.
 - A start that fails doesn't change state.json, so the next start restores the same links again, even
   those whose restores worked. A signal doesn't cut its restores short.
+- A start that fails tries its socket before each restore, and runs no more unless the connection is
+  refused. So a socket that it may not connect to, or that doesn't answer in 10 s, counts as in use.
 - If nobody reads the log, the daemon keeps 1 MB of lines and drops the rest, and later says how many.
-  A stop then restores links as usual, but takes up to 20 s more to exit.
+  A stop then restores links as usual, but takes up to 20 s more to exit, or longer if the log is being
+  read slowly. If the log is a terminal, the daemon waits up to 250 ms for it each time that it fills.
+- If standard output is a file that takes over 1 s to write, the daemon goes on, and those words may
+  come late.
 - If `calm record` can't be started, the command still runs, and all its output is lost.
 - The daemon serves 512 connections at once. One more displaces the caller that has sent nothing for
-  longest. It also closes one that's idle for ten minutes, or that leaves its replies unread. A status,
-  or a list of monitors, may reflect reports sent just after it on the same connection.
+  longest. It also closes one that's idle for ten minutes, or that leaves its replies unread. It lets
+  in up to 256 new callers at a time, whose reports share a save. A status, or a list of monitors, may
+  reflect reports sent just after it.

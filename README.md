@@ -67,10 +67,16 @@ it's missing, isn't executable or lies in the `--state` folder. A script's `#!` 
 
 **What your command prints,** on either of its outputs, goes to a `calm record` process that keeps
 the last 4,096 bytes. When the command ends, those go to the log (standard error) if it failed, and
-to the daemon's standard output if it succeeded. They're lost if the daemon can't write them, which
-the command never notices. A service that it leaves running may go on printing, even after the
+to the daemon's standard output if it succeeded. What that can't take at once is lost, which no command
+notices, and nor does the exit code. A service that it leaves running may go on printing, even after the
 daemon has gone, but its words are dropped. Its `calm record` lasts as long as it does, and shows in
 `ps` as `/proc/self/exe record`. Don't kill that, or the service loses its reader.
+
+**A kill during a withhold** may leave a *stray*: a part of your command that runs on, and takes effect
+after the link's restore. So the daemon restores the link as usual, and again once the withhold's
+`--timeout` has passed since the kill or the restart. In between, the link shows as `changing` and is
+no way round. A stop or a failed start waits for that second restore. This only covers a stray that ends
+within `--timeout` of its start, and after a restart, only if state.json has been kept.
 
 **A link's restore falls due** when it's steady and has waited out any `--min-hold`, which is the time
 under RETURNS, or sooner if it loses its way round. Commands run one at a time, so it may then wait
@@ -128,18 +134,27 @@ which is listed as `-`. It owns any down from before your monitors had names.
 daemon's umask sets its mode. Send the line `LINK up`, `LINK down`, either of those after
 `from MONITOR`, `status` or `monitors`, and read a line back: `ok`, `error MESSAGE`, or for the last
 two, `ok` and the JSON that `--json` prints. If 512 connections are open, a new one displaces the one
-that has been idle longest.
+that has been idle longest. Reports that come together share a save, and each is answered after it.
 
 **SIGTERM, SIGINT or SIGHUP** restores every link and stops the daemon. Restart it to change the
 layout. Have it restarted after a crash, since links stay withheld until then, and keep `--state` on
-a disk that outlasts a reboot. Exit codes are 1 for a failure and 2 for a wrong command line.
+a disk that outlasts a reboot. Any other fatal signal is a crash, and under `nohup`, SIGHUP is ignored.
+Exit codes are 1 for a failure and 2 for a wrong command line.
 
 **A start with no saved state** restores every link in the layout, since a first start can't be told
 from one whose state.json was lost. Any penalties and downs are lost then.
 
 **A start that fails** gives its error, tries once to restore each link that the saved state says may
 be withheld, and exits with 1. It keeps every penalty, and the next start tries those restores again.
-It runs no command if another daemon is using the state, or if there's no readable saved state.
+It runs no command if another daemon is using the state, if anything is listening on its `--socket`, or
+if there's no readable saved state. It can't know of a daemon with another socket and another folder.
+
+**Other limits:**
+- The hard limit on open files should be at least 1,024.
+- A caller is cut off if the replies to what it sends at once exceed 1 MB.
+- A saved state that's well formed is trusted, even an older copy.
+- The `--state` folder mustn't be removed while the daemon runs.
+- A new `--max-hold` or `--half-life` applies to past drops, so a penalty that had faded can come back.
 
 ## How sure it is
 
@@ -153,7 +168,8 @@ look at the clock.
 - **Nobody is cut off (1, 11).** A withhold only starts if the link has a way round, and was flapping
   when the daemon chose it. The link then doesn't count as in use until a restore exits with 0.
 - **A restore falls due (1, 3, 11)** once a link that may be withheld has no way round, or is steady
-  and isn't waiting out `--min-hold`, or last dropped `--max-hold` ago. One that has failed waits 5 s.
+  and isn't waiting out `--min-hold`, or last dropped `--max-hold` ago. One that has failed waits 5 s,
+  and one that a stray may undo waits for the stray's time.
 - **A restore starts when it's due.** If no command is running, the daemon never asks to sleep past
   that time, and it then starts a restore, even if the disk has failed. Only a retry may let one other
   command go first.
@@ -179,7 +195,8 @@ look at the clock.
 - **STATE and RETURNS (6).** STATE is the first that fits in the table above. A link has a RETURNS just
   while this run has it withheld, or its withhold is running or has failed. Its restore is due by
   then, unless it drops again. RETURNS allows for no more than its fading and any `--min-hold`, within
-  `--max-hold`, and is rounded up by less than a second.
+  `--max-hold`, and is rounded up by less than a second. If the restore is already due and the link has
+  a way round, RETURNS is now.
 - **A restart keeps each saved penalty and down (2, 4).** What's saved reads back the same, unless it
   has impossible numbers or names. Each link that's still in the layout gets back its downs, no up, and
   its penalty as of its last drop, older by the time away. Within one boot, that time is exact. Across
@@ -187,11 +204,20 @@ look at the clock.
 - **The next run knows what may be withheld (5).** A withhold only starts once the saved state marks
   its link. A run that reads that state knows of every marked link, even one that has left the layout.
   One that finds it missing or damaged marks every link in the layout.
+- **A stray is allowed for (5).** A withhold only starts once the saved state has its `--timeout`, and
+  the next daemon counts that from its own start. A withhold that's seen to be killed gets as long. Only
+  a restore that starts after that time, and succeeds, puts the link back in use or drops the stray.
+- **Reports share a save (13).** A round of the daemon saves at most three times, however many callers
+  it hears, and makes any save that's due before it answers them. That callers who come together are
+  heard in the same round is only tested.
+- **The daemon never writes to standard output itself (9).** That its `calm record` does so without
+  waiting is only tested.
 - **A stop only succeeds if every link in the layout is in use (5).** One that has left the layout may
   still be withheld.
 - **A failed start only restores (5, part of 10).** It withholds nothing, saves no penalty and exits
   with 1. If it can lock its `--state` folder and read the saved state, it starts a restore of each
-  marked link, and otherwise it starts no command. This doesn't cover a wrong command line, which
+  marked link, unless it finds a listener on its socket. Otherwise it starts no command, and it only
+  ever starts one if its latest look found no listener. This doesn't cover a wrong command line, which
   exits with 2 and restores nothing.
 
 The proofs that add times together are for times within 1,000 years. None says that the daemon can't
@@ -209,26 +235,29 @@ crash or hang.
 - Rule 7's limit in seconds. That needs a wait to end on time, or as soon as a report comes or a
   command ends, and a command to be stopped at `--timeout`.
 - That your command gets its job's action and link as arguments, that an exit is matched to the job
-  that was started, and that a command dies with the daemon.
+  that was started, and that a command dies if the daemon alone is killed.
+- That a stop, a failed start and the restore of a link that has left the layout all wait for a stray.
 - That each down, and the up that ends it, is saved before it's answered `ok`, that a fading penalty
   is saved every five minutes, and that a save outlasts a power cut.
 - That failing restores give way (8), and that a link which has left the layout gets its restore.
 - That a failed start finds the saved snapshot, holds the lock to its end, and tries each restore just
-  once. That a `--run` which can't be run is refused.
+  once if there's no stray. That it looks at the socket before each, and can tell a listener from a dead
+  daemon's socket. That a `--run` which can't be run is refused.
 - That a ninth monitor displaces the oldest up, that a refused report is answered with an error, and
   that a down in an older saved state is the unnamed monitor's.
 - That a mere repeat writes nothing, that the log names a silent link, and what `calm monitors` lists.
 - That a new caller displaces the one that has been idle longest.
 - Reading the options, the layout, the clocks and the socket's lines.
 - That a log which nobody reads doesn't hold up the daemon, that printing harms no command or
-  service, and that a failing command's last words are logged.
+  service, that a slow output neither delays a restore nor spoils a stop, and that a failing command's
+  last words are logged.
 - That the status which is printed comes from the daemon's current state.
 
 The whole daemon is run through drawn weather on drawn layouts of six links, with three monitors,
 expiring reports, minimum holds, slow, failing and hanging commands, stops, kills, power cuts and lost
 state. A separate model (src/village.tests) judges it. Other simulated runs cover a full or slow disk,
-a changed date or layout, failed starts, and monitors that report at once. The scripts in test/ run
-the real program. A real reboot hasn't been tried.
+a changed date or layout, failed starts, strays, and monitors that report at once. The scripts in test/
+run the real program. A real reboot hasn't been tried.
 
 ### Checked as it runs
 Each start of a command checks that no other is still being watched, and panics if one is.
@@ -241,7 +270,6 @@ command that even SIGKILL can't end takes 10 s more to give up on. A reboot trus
 last save had one that was far too early, and the next start has the right one, penalties are
 forgiven.
 
-A restart with a new `--half-life` applies it from each link's last drop, so a penalty that had faded
-can come back. Only the lock on the `--state` folder keeps a failed start from disturbing a running
-daemon (10). If that folder has been copied or replaced, a failed start restores links that the
-running daemon goes on showing as withheld (bug 1 in REVIEWS.md).
+A stray that does take effect can cut a household off until the second restore. A restore that outlives
+a kill isn't allowed for, and could put a link back in the routing while it shows as withheld. If the
+log is a slow terminal, the daemon waits up to 250 ms each time that it fills.

@@ -1,5 +1,8 @@
 # Reviews
 
+These describe the program as it was. Bugs 1, 3 and 4 have since been mended, and so have the slow disk
+in a storm and the RETURNS that moved. The owner has chosen to leave the rest, including bug 2.
+
 ## 2027-01-08, at 5c2ed9c
 
 Two bugs, neither in `--min-hold`. All that follows was seen in the built program. Unless it says
