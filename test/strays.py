@@ -47,9 +47,9 @@ def kill_everything():
     doomed = processes()
     assert len(doomed) == 3
 
-    # None of them may see another die first.
+    # None of them may see another die. The tracker goes first, since the daemon's death would wake it.
     for kind in [signal.SIGSTOP, signal.SIGKILL]:
-        for pid in doomed:
+        for pid in sorted(doomed, key=lambda pid: doomed[pid] != "stet-exec"):
             with contextlib.suppress(ProcessLookupError):
                 os.kill(pid, kind)
 
