@@ -1,10 +1,5 @@
 # Notes
 
-## Open questions
-- Should a drop be able to begin `--min-hold`'s wait again? If only `--max-hold` has ended that wait,
-  and the link drops while its restore waits for another command, the limit is put off and the restore
-  is no longer due. RETURNS then moves later, as the restore does. That's left as it was built.
-
 ## Rules that must always hold
 1. Nobody is cut off by a withheld link. A link is only withheld while working links that are in use
    join its two ends, and its restore falls due as soon as they no longer do.
@@ -43,8 +38,8 @@
 - `--max-hold` and a lost way round outrank `--min-hold`.
 - `--min-hold` counts from when the withhold's command starts, which is after its save. Any restore
   ends the count, even one that fails, and the next withhold starts a new one.
-- `--min-hold` may be longer than `--max-hold`. A drop during the wait puts off the limit of rule 3,
-  even if it doesn't make the link flap.
+- `--min-hold` may be longer than `--max-hold`. That always counts from the last drop, even one that
+  doesn't make the link flap, and even if it puts off a restore that was due.
 - A link whose withhold has failed doesn't wait out `--min-hold`. Its RETURNS allows for the wait as
   long as a retry could start before it's steady, since that retry may work (rule 6).
 - A link that's waiting out `--min-hold` isn't brought back so that a flapping one can be withheld.
