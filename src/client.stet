@@ -28,7 +28,6 @@ fn nonsense() -> error.Error { error.other("the daemon's reply makes no sense") 
 
 // Only a refusal shows that nothing is. A daemon may be too busy to answer, or be another user's.
 pub fn may_be_listening(socket: Path) -> Bool {
-  // Check warns of the limits here, since it can't see that this is `--socket`, which they allow.
   _connection = net.connect_at(socket) catch e { return e.cause is not :down }
   true
 }

@@ -67,7 +67,7 @@ data Serve {
   max_hold: Period = usual_policy.max_hold,           // or this long after the last drop
   min_hold: Period?,                                  // keep a withheld link out at least this long
   stale_after: Period = usual_policy.stale_after,     // how long a report of up lasts
-} where restore_at < withhold_at, "--restore-at has to be below --withhold-at"
+}
 
 data Report {
   socket: cli.File,  // the daemon's socket
@@ -137,13 +137,12 @@ fn run_daemon(options: Serve) {
 }
 
 fn give_up(options: Serve, problem: LogLine) {
+  // The limits can't tell which option a path is from if a closure looks it up.
+  folder = options.state.path()
+  socket = options.socket.path()
   undisturbed(_ => {
     Log.line("calm: {problem}")
-    recovery.restore_withheld(
-      options.state.path(),
-      options.socket.path(),
-      Hook(options.run, options.timeout),
-    )
+    recovery.restore_withheld(folder, socket, Hook(options.run, options.timeout))
   })
 }
 
@@ -191,5 +190,12 @@ fn run(command: Calm) -> u8 {
 
 fn main() -> u8 {
   command = cli.read<Calm>("calm") catch e { return cli.report(e) }
+
+  // This isn't a `where` on Serve, since the limits can't follow the paths in a record that has
+  // one.
+  if command is :serve(options) and options.restore_at >= options.withhold_at {
+    return cli.report(cli.invalid("calm", "--restore-at has to be below --withhold-at"))
+  }
+
   run(command) catch e { io.report(1, "calm: {e}") }
 }

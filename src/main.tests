@@ -158,10 +158,15 @@ test "mistakes are explained" {
       stderr: "calm: can't reach the daemon: \"./calm.sock\": refused\n",
     }
 
-    for option in [
-      "--restore-at 2500", "--restore-at 0", "--half-life 0s", "--max-hold 0s", "--stale-after 0s",
-    ] {
+    for option in ["--restore-at 0", "--half-life 0s", "--max-hold 0s", "--stale-after 0s"] {
       expect run_command("{serve_command} {option}").exit_code == 2
+    }
+
+    for option in ["--restore-at 2500", "--withhold-at 749"] {
+      expect run_command("{serve_command} {option}") == CommandResult {
+        exit_code: 2,
+        stderr: "calm: --restore-at has to be below --withhold-at (see --help)\n",
+      }
     }
 
     process = start_daemon()
