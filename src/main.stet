@@ -191,8 +191,7 @@ fn run(command: Calm) -> u8 {
 fn main() -> u8 {
   command = cli.read<Calm>("calm") catch e { return cli.report(e) }
 
-  // This isn't a `where` on Serve, since the limits can't follow the paths in a record that has
-  // one.
+  // As a `where` on Serve, this would hide from the limits which option each path is from.
   if command is :serve(options) and options.restore_at >= options.withhold_at {
     return cli.report(cli.invalid("calm", "--restore-at has to be below --withhold-at"))
   }

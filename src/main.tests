@@ -2,85 +2,22 @@
 import exec { Script }
 import net
 import sim
-import tasks
 import server/scenarios {
   CommandResult, HostProcess, main_host, move_clock, power_loss, process_with_pid, read_file,
   remove_file, run_command, set_disk_fault, start_command, wait, write_file,
 }
 import ./clocks { Stamp }
+import ./protocol
 import ./router { Router, Routes, route_by_helper }
 import ./saved
 import ./village { Model, Name, Reporter, Temper, Village, Wiring, route, saving_time }
-import ./protocol
+import ./scenes/machine {
+  Tenths, all_rows, blank_state, boot_id_file, commands, converse, flap, has_about, last_words,
+  list_monitors, replies_to, report, report_all_up, report_from, ring_with_spur, row, serve_command,
+  start_daemon, two_to_the_farm, with_machine, with_ring,
+}
 
 with scenarios
-
-const ring_with_spur = "a hall hill\nb hill mill\nc mill hall\nspur mill farm\n"
-const serve_command = "serve --socket calm.sock --layout layout --state state --run route"
-const boot_id_file = "/proc/sys/kernel/random/boot_id"
-
-fn run_program(name: Str) -> u8 {
-  if name == "route" { route() } else { main() }
-}
-
-// What a daemon leaves if nothing has happened. Without it, a start restores every link.
-fn blank_state() -> Text {
-  json.encode(saved.Snapshot.of([], [], Map(), Stamp {
-    boot_id: "1",
-    uptime: 0s,
-    date: Moment.epoch(),
-  }))
-}
-
-fn with_village(scene: fn()) {
-  files: [(Str, [u8])] = [("layout", ring_with_spur), (boot_id_file, "1")]
-  scenarios.run(main, autostart: false, files: files, other_programs: run_program, () => {
-    write_file("state/state.json", blank_state())
-    Exec.register("route", Script {})
-    scene()
-  })
-}
-
-fn start_daemon(options: Str = "") -> HostProcess {
-  process = start_command("{serve_command} {options}")
-  wait(1s)
-  expect process.exit_code() is none
-  process
-}
-
-fn report(link: Str, state: State) {
-  expect run_command("report --socket calm.sock {link} {state.name}") == CommandResult {}
-}
-
-fn report_from(monitor: Str, link: Str, state: State) {
-  expect run_command("report --socket calm.sock --from {monitor} {link} {state.name}")
-    == CommandResult {}
-}
-
-fn report_all_up() {
-  for link in ["a", "b", "c", "spur"] { report(link, :up) }
-}
-
-fn flap(link: Str, times: Int = 3) {
-  for _ in 0..times {
-    report(link, :down)
-    report(link, :up)
-  }
-}
-
-fn all_rows() -> List<status.Row> {
-  json.decode<List<status.Row>>(run_command("status --socket calm.sock --json").stdout)
-}
-
-fn row(link: Str) -> status.Row {
-  all_rows().first_where(found => found.link == link) else panic("the status lacks a link")
-}
-
-// The commands that the daemon has run, once it has had a moment to act.
-fn commands() -> Text {
-  wait(100ms)
-  Exec.calls.filter(call => call[0] == "route").map(call => call[1..].join(" ")).join(", ")
-}
 
 fn start_with_a_withheld(options: Str = "") -> HostProcess {
   process = start_daemon(options)
@@ -90,32 +27,8 @@ fn start_with_a_withheld(options: Str = "") -> HostProcess {
   process
 }
 
-fn replies_to(connection: net.Conn) -> Text {
-  var replies = List<u8>()
-  while connection.next() is some(bytes) { replies.extend(bytes) }
-  replies.utf8_lossy()
-}
-
-// Sends each piece straight to the socket, and returns all that comes back.
-fn converse(pieces: [Text]) -> Text {
-  main_host().run_function(() => {
-    {
-      connection = net.connect_at("calm.sock")
-      for piece in pieces {
-        connection.add(piece)
-        _ = tasks.sleep(10ms)
-      }
-
-      _ = Net.shutdown(connection)
-      replies_to(connection)
-    } catch e {
-      panic("the conversation broke off: {e}")
-    }
-  })
-}
-
 test "each drop adds a penalty, which fades" {
-  with_village(() => {
+  with_ring(() => {
     _ = start_daemon("--half-life 2h --stale-after 3h")
     report_all_up()
     flap("a", 2)
@@ -133,7 +46,7 @@ test "each drop adds a penalty, which fades" {
 }
 
 test "a drop that several monitors report at once counts once" {
-  with_village(() => {
+  with_ring(() => {
     _ = start_daemon("--half-life 1000h")
     report("a", :up)
     _ = simulate(only: [], () => tasks.map_index(3, _ => report("a", :down)))
@@ -142,7 +55,7 @@ test "a drop that several monitors report at once counts once" {
 }
 
 test "requests may be split or run together, and a bad one spoils no other" {
-  with_village(() => {
+  with_ring(() => {
     _ = start_daemon()
     malformed = "error expected [from MONITOR] LINK up or down, status or monitors\n"
     expect converse(["a u", "p\r\nwhat\n{"x".repeat(5000)}", "x\nz up\na down"])
@@ -152,7 +65,7 @@ test "requests may be split or run together, and a bad one spoils no other" {
 }
 
 test "mistakes are explained" {
-  with_village(() => {
+  with_ring(() => {
     expect run_command("status --socket calm.sock") == CommandResult {
       exit_code: 1,
       stderr: "calm: can't reach the daemon: \"./calm.sock\": refused\n",
@@ -187,7 +100,7 @@ test "mistakes are explained" {
 }
 
 test "a flapping link is withheld, and returns when the status said" {
-  with_village(() => {
+  with_ring(() => {
     _ = start_with_a_withheld("--half-life 1m")
     flap("spur")
     expect row("a").use is :withheld and row("spur").use is :needed
@@ -200,7 +113,7 @@ test "a flapping link is withheld, and returns when the status said" {
 }
 
 test "a link whose withhold is running or has failed shows when it returns" {
-  with_village(() => {
+  with_ring(() => {
     Exec.register("route", Script { steps: [:sleep(24h)] }, ["withhold"])
     _ = start_daemon("--timeout 1s")
     report_all_up()
@@ -222,7 +135,7 @@ test "a link whose withhold is running or has failed shows when it returns" {
 }
 
 test "the operator's own thresholds are the ones that count" {
-  with_village(() => {
+  with_ring(() => {
     _ = start_daemon("--withhold-at 1000 --restore-at 125 --half-life 1m")
     report_all_up()
     flap("a", 1)
@@ -234,7 +147,7 @@ test "the operator's own thresholds are the ones that count" {
 }
 
 test "the worst link is back at the limit, even if the date is changed" {
-  with_village(() => {
+  with_ring(() => {
     _ = start_with_a_withheld("--max-hold 2m")
     flap("a", 10)
     move_clock(each(-24h, 24h))
@@ -257,7 +170,7 @@ fn start_with_ten_withheld(options: Str) {
 
 test "links that fall due together take turns from the time that the status gave" {
   sim.set_max_delay(0ms)  // Only commands and saves take time.
-  with_village(() => {
+  with_ring(() => {
     Exec.register("route", Script { steps: [:sleep(1s)] }, ["restore"])
     start_with_ten_withheld("--max-hold 3s")
     expect row("link9").returns?.in_seconds == 3
@@ -273,7 +186,7 @@ test "links that fall due together take turns from the time that the status gave
 
 test "restores that always hang each delay another link's just once" {
   sim.set_max_delay(0ms)  // Only commands and saves take time.
-  with_village(() => {
+  with_ring(() => {
     stuck = Script { steps: [:sleep(24h)], ignores_signals: true }
     for number in 0..9 { Exec.register("route", stuck, ["restore", "link{number}"]) }
     start_with_ten_withheld("--max-hold 3s --timeout 2s")
@@ -283,7 +196,7 @@ test "restores that always hang each delay another link's just once" {
 }
 
 test "a link that somebody needs goes before those whose time is up" {
-  with_village(() => {
+  with_ring(() => {
     write_file("layout", "x hall hill\ny hall hill\nspare mill farm\n{ring_with_spur}")
     Exec.register("route", Script { steps: [:sleep(1s)] }, ["restore"])
     _ = start_with_a_withheld("--max-hold 3s")
@@ -297,7 +210,7 @@ test "a link that somebody needs goes before those whose time is up" {
 }
 
 test "a withheld link is lent back while its detour is down" {
-  with_village(() => {
+  with_ring(() => {
     _ = start_with_a_withheld()
     report("b", :down)
     expect commands() == "withhold a, restore a"
@@ -307,7 +220,7 @@ test "a withheld link is lent back while its detour is down" {
 }
 
 test "a detour that drops during a slow withhold is heard, and undoes it" {
-  with_village(() => {
+  with_ring(() => {
     Exec.register("route", Script { steps: [:sleep(3s)] }, ["withhold"])
     _ = start_with_a_withheld()
     report("b", :down)
@@ -318,7 +231,7 @@ test "a detour that drops during a slow withhold is heard, and undoes it" {
 }
 
 test "when a whole ring flaps at once, just one link ends up withheld" {
-  with_village(() => {
+  with_ring(() => {
     _ = start_daemon()
     report_all_up()
     ring: List<Text> = ["a", "b", "c"]
@@ -329,7 +242,7 @@ test "when a whole ring flaps at once, just one link ends up withheld" {
 }
 
 test "a restore that fails, hangs or can't start is tried again" {
-  with_village(() => {
+  with_ring(() => {
     _ = start_with_a_withheld("--timeout 1s")
     stuck = Script { steps: [:sleep(24h)], ignores_signals: true }
     Exec.register_once("route", each(Script { code: 1 }, stuck, Script { runnable: false }))
@@ -343,7 +256,7 @@ test "a restore that fails, hangs or can't start is tried again" {
 
 test "the end of a command's output is logged if it fails, and otherwise printed" {
   sim.set_max_delay(0ms)  // Output that has to wait is lost.
-  with_village(() => {
+  with_ring(() => {
     process = start_with_a_withheld()
     filler = "x".repeat(each(0, 4090, 200_000))
     code = each(0, 1)
@@ -363,7 +276,7 @@ test "the end of a command's output is logged if it fails, and otherwise printed
 }
 
 test "a command still runs if there's nothing to take its output" {
-  with_village(() => {
+  with_ring(() => {
     _ = start_with_a_withheld()
     Exec.register("/proc/self/exe", Script { runnable: false })
     Exec.register("route", Script { steps: [:stdout("x".repeat(200_000))] })
@@ -373,7 +286,7 @@ test "a command still runs if there's nothing to take its output" {
 }
 
 test "a daemon that's told to stop restores its links, or says that it couldn't" {
-  with_village(() => {
+  with_ring(() => {
     Exec.register("route", Script { steps: [:sleep(each(0s, 3s))] }, ["withhold"])
     code = each(0, 1)
     Exec.register("route", Script { code }, ["restore"])
@@ -385,7 +298,7 @@ test "a daemon that's told to stop restores its links, or says that it couldn't"
 }
 
 test "a penalty keeps fading while the daemon is away" {
-  with_village(() => {
+  with_ring(() => {
     process = start_with_a_withheld()
     report("a", :down)
     process.signal(each(:term, :kill))
@@ -401,7 +314,7 @@ test "a penalty keeps fading while the daemon is away" {
 }
 
 test "a kill during a withhold gets one restore at once, and one after the old timeout" {
-  with_village(() => {
+  with_ring(() => {
     Exec.register("route", Script { steps: [:sleep(1h)] }, ["withhold"])
     start_with_a_withheld("--timeout 5s").signal(:kill)
     process = start_daemon("--timeout 1s")
@@ -420,7 +333,7 @@ test "a kill during a withhold gets one restore at once, and one after the old t
 }
 
 test "the date only counts as time away across a reboot" {
-  with_village(() => {
+  with_ring(() => {
     _ = start_with_a_withheld("--half-life 1000h")
     power_loss()
     has_rebooted = each(false, true)
@@ -432,7 +345,7 @@ test "the date only counts as time away across a reboot" {
 }
 
 test "the time that a link has served is saved as it passes" {
-  with_village(() => {
+  with_ring(() => {
     _ = start_with_a_withheld("--stale-after 1h")
     wait(6m)
     power_loss()
@@ -452,7 +365,7 @@ fn penalty_after_power_cut() -> Int {
 }
 
 test "a power cut doesn't bring back the penalty of drops that never counted as flapping" {
-  with_village(() => {
+  with_ring(() => {
     _ = start_daemon()
     report_all_up()
     flap("a", 2)
@@ -469,7 +382,7 @@ test "whenever the power goes, a penalty loses at most five minutes of fading" (
   is_needed: Bool,
 ) {
   sim.set_max_delay(0ms)  // A checkpoint only has a second to spare.
-  with_village(() => {
+  with_ring(() => {
     _ = start_daemon()
     report_all_up()
     if is_needed { report("b", :down) }
@@ -482,7 +395,7 @@ test "whenever the power goes, a penalty loses at most five minutes of fading" (
 }
 
 test "whatever fails, no link is left withheld and no acknowledged drop is lost" {
-  with_village(() => {
+  with_ring(() => {
     _ = start_daemon("--half-life 10000h")
     report_all_up()
     flap("a", 2)
@@ -500,7 +413,7 @@ test "whatever fails, no link is left withheld and no acknowledged drop is lost"
 }
 
 test "with a full disk, links are restored but not withheld" {
-  with_village(() => {
+  with_ring(() => {
     _ = start_with_a_withheld()
     set_disk_fault(:full)
     for state in ["down", "up"] {
@@ -548,7 +461,7 @@ test "however many monitors report together, they only wait for a few saves" (
   arriving: Crowd,
 ) {
   sim.set_max_delay(0ms)  // Only saves take time.
-  with_village(() => {
+  with_ring(() => {
     links = List.filled_by(connected + arriving, number => "link{number}")
     write_file("layout", links.map(link => "{link} hall farm\n").join(""))
     _ = start_daemon()
@@ -569,7 +482,7 @@ test "however many monitors report together, they only wait for a few saves" (
 }
 
 test "a failed save is tried again without being prompted" {
-  with_village(() => {
+  with_ring(() => {
     _ = start_daemon("--half-life 10000h")
     report("a", :up)
     set_disk_fault(:full)
@@ -584,7 +497,7 @@ test "a failed save is tried again without being prompted" {
 }
 
 test "a damaged state file is set aside, and every link is restored" {
-  with_village(() => {
+  with_ring(() => {
     start_with_a_withheld().signal(:kill)
     write_file("state/state.json", "garbage")
     _ = start_daemon()
@@ -594,7 +507,7 @@ test "a damaged state file is set aside, and every link is restored" {
 }
 
 test "a start with no saved state restores every link once, and reports no damage" {
-  with_village(() => {
+  with_ring(() => {
     start_with_a_withheld().signal(:kill)
     remove_file("state/state.json")
     process = start_daemon()
@@ -611,7 +524,7 @@ test "a start with no saved state restores every link once, and reports no damag
 }
 
 test "a withheld link that leaves the layout is tried at each start until it's restored" {
-  with_village(() => {
+  with_ring(() => {
     start_with_a_withheld().signal(:kill)
     write_file("layout", "b hill mill")
     Exec.register_once("route", Script { code: 1 })
@@ -637,7 +550,7 @@ fn abandon_two_links() {
 }
 
 test "links that have left the layout hold up neither a needed restore nor the callers" {
-  with_village(() => {
+  with_ring(() => {
     abandon_two_links()
     _ = start_daemon("--timeout 2s")
     expect commands() == "restore a, restore x"
@@ -648,7 +561,7 @@ test "links that have left the layout hold up neither a needed restore nor the c
 }
 
 test "even a retry goes before a link that has left the layout" {
-  with_village(() => {
+  with_ring(() => {
     abandon_two_links()
     Exec.register_once("route", Script { code: 1 }, ["restore", "a"])
     _ = start_daemon()
@@ -658,7 +571,7 @@ test "even a retry goes before a link that has left the layout" {
 }
 
 test "links that have left the layout outlast a stop or a kill during their restores" {
-  with_village(() => {
+  with_ring(() => {
     abandon_two_links()
     process = start_daemon("--timeout 2s")
     is_killed = each(false, true)
@@ -694,7 +607,7 @@ fn restart_with_spares(restores: [Script]) {
 }
 
 test "two restores that always hang don't keep a flapping link in use" {
-  with_village(() => {
+  with_ring(() => {
     stuck = Script { steps: [:sleep(24h)] }
     restart_with_spares([stuck, stuck])
     flap("a")
@@ -704,7 +617,7 @@ test "two restores that always hang don't keep a flapping link in use" {
 }
 
 test "a withhold that always hangs only goes ahead of each retry once" {
-  with_village(() => {
+  with_ring(() => {
     stuck = Script { steps: [:sleep(24h)] }
     restart_with_spares([stuck, stuck])
     Exec.register("route", stuck, ["withhold"])
@@ -731,7 +644,7 @@ test "however restores fail, each only goes ahead of other work once" (
   failures: Failures,
   seconds_to_gust: u8,
 ) {
-  with_village(() => {
+  with_ring(() => {
     restart_with_spares(failures.map(seconds => Script { steps: [:sleep(1s * seconds)], code: 1 }))
     wait(2m + 1s * Int(seconds_to_gust))
     expect_turn_for("restore gone", 0)
@@ -744,7 +657,7 @@ test "however restores fail, each only goes ahead of other work once" (
 }
 
 test "a second daemon leaves the first alone" {
-  with_village(() => {
+  with_ring(() => {
     _ = start_with_a_withheld()
     expect run_command(serve_command)
       == CommandResult { exit_code: 1, stderr: "calm: another daemon is using state\n" }
@@ -753,7 +666,7 @@ test "a second daemon leaves the first alone" {
 }
 
 test "a second daemon with a bad layout leaves the first alone" {
-  with_village(() => {
+  with_ring(() => {
     _ = start_with_a_withheld()
     write_file("layout", "{ring_with_spur}d hall")
     expect run_command(serve_command).exit_code == 1
@@ -762,7 +675,7 @@ test "a second daemon with a bad layout leaves the first alone" {
 }
 
 test "a start with a bad layout restores the withheld link, and keeps its penalty" {
-  with_village(() => {
+  with_ring(() => {
     start_with_a_withheld().signal(:kill)
     write_file("layout", "{ring_with_spur}d hall")
     result = run_command(serve_command)
@@ -791,7 +704,7 @@ fn block_socket(is_blocked: Bool = true) {
 }
 
 test "a restore that fails in a failed start is tried again by the next" {
-  with_village(() => {
+  with_ring(() => {
     start_with_a_withheld().signal(:kill)
     block_socket()
     Exec.register_once("route", Script { code: 1 })
@@ -825,7 +738,7 @@ test "whatever stops a start, it tries each withheld link once and changes nothi
   is_disk_full: Bool,
   is_told_to_stop: Bool,
 ) {
-  with_village(() => {
+  with_ring(() => {
     lines = List.filled_by(spares.size, at => "spare{at} mill farm\n")
     write_file("layout", ring_with_spur + lines.join(""))
     first = start_daemon()
@@ -860,7 +773,7 @@ test "whatever stops a start, it tries each withheld link once and changes nothi
 const serve_on_copy = "serve --socket calm.sock --layout layout --state new --run route"
 
 test "whatever stops a start, it runs no command while anything listens on its socket" {
-  with_village(() => {
+  with_ring(() => {
     _ = start_with_a_withheld()
     write_file("new/state.json", read_file("state/state.json") else "")
     if each(true, false) { put_in_the_way(each(:bad_layout, :no_layout, :no_boot_id)) }
@@ -872,7 +785,7 @@ test "whatever stops a start, it runs no command while anything listens on its s
 test "a start that has failed runs no more commands once a daemon takes its socket" (
   start_after: Tenths,
 ) {
-  with_village(() => {
+  with_ring(() => {
     abandon_two_links()
     write_file("new/state.json", read_file("state/state.json") else "")
     remove_file("layout")
@@ -888,7 +801,7 @@ test "a start that has failed runs no more commands once a daemon takes its sock
 }
 
 test "a start that fails runs no command without a sound command line and saved state" {
-  with_village(() => {
+  with_ring(() => {
     start_with_a_withheld().signal(:kill)
     put_in_the_way(each(Obstacle.all))
     expect run_command("{serve_command} --timeout 0s").exit_code == 2
@@ -900,8 +813,6 @@ test "a start that fails runs no command without a sound command line and saved 
     expect commands() == "withhold a" and read_file("state/state.json") is none
   })
 }
-
-const two_to_the_farm = "a hall farm\nb hall farm\n"
 
 // Makes the daemon's first start, on a farm with two links, and waits out its restores.
 fn start_on_the_farm(options: Str = "") -> HostProcess {
@@ -920,17 +831,8 @@ fn withhold_a() {
   Exec.calls = []
 }
 
-fn list_monitors(options: Str = "") -> Text {
-  run_command("monitors --socket calm.sock {options}").stdout
-}
-
-fn last_words() -> List<monitors.Row> { json.decode<List<monitors.Row>>(list_monitors("--json")) }
-
-// This allows for a few seconds of fading.
-fn has_about(link: Str, points: Int) -> Bool { points * 98 / 100 <= row(link).penalty <= points }
-
 test "a link whose two ends disagree is down, and has dropped just once" {
-  with_village(() => {
+  with_ring(() => {
     process = start_on_the_farm()
     withhold_a()
     for monitor in ["hall", "farm"] { report_from(monitor, "b", :up) }
@@ -947,7 +849,7 @@ test "a link whose two ends disagree is down, and has dropped just once" {
 }
 
 test "an outage that both ends report is one drop, and lasts until both say up" {
-  with_village(() => {
+  with_ring(() => {
     _ = start_on_the_farm()
     for monitor in ["hall", "farm"] {
       for link in ["a", "b"] { report_from(monitor, link, :up) }
@@ -968,7 +870,7 @@ test "an outage that both ends report is one drop, and lasts until both say up" 
 }
 
 test "a drop that monitors with different names report at once counts once" {
-  with_village(() => {
+  with_ring(() => {
     _ = start_daemon("--half-life 1000h")
     report("a", :up)
     _ = simulate(only: [], () => tasks.map_index(3, number => report_from("m{number}", "a", :down)))
@@ -977,7 +879,7 @@ test "a drop that monitors with different names report at once counts once" {
 }
 
 test "a report with a bad monitor or link is refused, and changes nothing" {
-  with_village(() => {
+  with_ring(() => {
     _ = start_on_the_farm()
     message = protocol.bad_monitor_message
     expect converse(["from -x b down\nfrom hall c up\n"])
@@ -996,7 +898,7 @@ test "a report with a bad monitor or link is refused, and changes nothing" {
 const no_room = "eight other monitors have this link down"
 
 test "each report in a batch is refused or not as it finds the link" {
-  with_village(() => {
+  with_ring(() => {
     _ = start_on_the_farm()
     for number in 1..=8 { report_from("m{number}", "a", :down) }
     expect converse(["from m9 a up\nfrom m1 a up\nfrom m9 a up\nfrom m9 a down\nfrom m1 a up\n"])
@@ -1005,7 +907,7 @@ test "each report in a batch is refused or not as it finds the link" {
 }
 
 test "a down stands across a restart, until its own monitor says up" {
-  with_village(() => {
+  with_ring(() => {
     process = start_on_the_farm()
     report_from("hall", "b", :up)
     report_from("farm", "b", :down)
@@ -1025,7 +927,7 @@ test "a down stands across a restart, until its own monitor says up" {
 }
 
 test "a second monitor's down, and the up that ends it, are saved before they're answered" {
-  with_village(() => {
+  with_ring(() => {
     _ = start_on_the_farm()
     report_from("hall", "b", :down)
     state = each(State.all)
@@ -1047,7 +949,7 @@ const older_state = """
   """
 
 test "a down in an older saved state is the unnamed monitor's" {
-  with_village(() => {
+  with_ring(() => {
     write_file("layout", two_to_the_farm)
     write_file("state/state.json", older_state)
     _ = start_daemon("--half-life 100000000h")  // The simulated date is far from the file's.
@@ -1066,7 +968,7 @@ test "a down in an older saved state is the unnamed monitor's" {
 
 test "a link that goes silent is no way round, whatever the date says" {
   sim.set_max_delay(0ms)  // Only commands and saves take time.
-  with_village(() => {
+  with_ring(() => {
     _ = start_on_the_farm("--stale-after 3s")
     withhold_a()
     move_clock(each(0h, -24h, 24h))
@@ -1085,7 +987,7 @@ test "a link that goes silent is no way round, whatever the date says" {
 }
 
 test "an up lasts for five minutes by default" {
-  with_village(() => {
+  with_ring(() => {
     _ = start_with_a_withheld()
     wait(5m - 2s)
     expect commands() == "withhold a"
@@ -1095,7 +997,7 @@ test "an up lasts for five minutes by default" {
 }
 
 test "repeats write nothing, and a withheld link's own silence changes nothing" {
-  with_village(() => {
+  with_ring(() => {
     process = start_on_the_farm("--stale-after 3s")
     withhold_a()
     returns_at = row("a").returns?.at else panic("a has no return time")
@@ -1121,7 +1023,7 @@ test "repeats write nothing, and a withheld link's own silence changes nothing" 
 }
 
 test "a repeated down writes nothing, unless it's the link's first report in the run" {
-  with_village(() => {
+  with_ring(() => {
     first = start_on_the_farm()
     for monitor in ["hall", "farm"] { report_from(monitor, "b", :down) }
     first.signal(:kill)
@@ -1136,7 +1038,7 @@ test "a repeated down writes nothing, unless it's the link's first report in the
 }
 
 test "no withhold starts on a report that has expired while the daemon was saving" {
-  with_village(() => {
+  with_ring(() => {
     _ = start_on_the_farm("--stale-after 3s")
     flap("a", 4)
     set_disk_fault(:slow(each(100ms, 200ms, 300ms, 400ms, 500ms, 700ms, 1s)))
@@ -1151,7 +1053,7 @@ test "no withhold starts on a report that has expired while the daemon was savin
 }
 
 test "the log names a link each time that it goes silent, even while a command is running" {
-  with_village(() => {
+  with_ring(() => {
     process = start_on_the_farm("--stale-after 3s --timeout 1h")
     Exec.register("route", Script { steps: [:sleep(each(0s, 1h))] }, ["withhold"])
     withhold_a()
@@ -1176,7 +1078,7 @@ fn repeat_from_hall(seconds: Int) {
 }
 
 test "the list of monitors shows the one that has gone quiet" {
-  with_village(() => {
+  with_ring(() => {
     _ = start_on_the_farm("--stale-after 3s")
     for monitor in ["hall", "farm"] { report_from(monitor, "b", :up) }
     repeat_from_hall(5)
@@ -1195,7 +1097,7 @@ test "the list of monitors shows the one that has gone quiet" {
 }
 
 test "a ninth monitor displaces the oldest up, unless all eight say down" {
-  with_village(() => {
+  with_ring(() => {
     process = start_on_the_farm()
     for number in [1, 2, 3, 4, 5, 6, 7, 8, 1, 9] { report_from("m{number}", "a", :up) }
     kept = last_words().map(word => word.monitor else "-")
@@ -1263,7 +1165,7 @@ fn Trial.expect_returns(self, time: Duration) {
 }
 
 test "a steady link waits out the minimum after each new withhold, whatever the date says" {
-  with_village(() => {
+  with_ring(() => {
     trial = Trial(eight_second_hold)
     trial.expect_command("withhold a", 0s)
     trial.expect_returns(8s)
@@ -1283,7 +1185,7 @@ test "a steady link waits out the minimum after each new withhold, whatever the 
 }
 
 test "a link that's still flapping after the minimum stays out until it's steady" {
-  with_village(() => {
+  with_ring(() => {
     trial = Trial("--half-life 2s {each("--min-hold 2s", "")}")
     trial.expect_command("withhold a", 0s)
     trial.expect_returns(4s)
@@ -1292,7 +1194,7 @@ test "a link that's still flapping after the minimum stays out until it's steady
 }
 
 test "the minimum counts from the withhold, but ends at the limit after the last drop" {
-  with_village(() => {
+  with_ring(() => {
     (options, back_at) = each(
       ("--min-hold 8s", 11s),
       ("", 4s),
@@ -1310,7 +1212,7 @@ test "the minimum counts from the withhold, but ends at the limit after the last
 }
 
 test "drops during the wait only make it longer if the link flaps again" {
-  with_village(() => {
+  with_ring(() => {
     (drops, back_at) = each((1, 8s), (2, 8s), (3, 10340ms))
     trial = Trial(eight_second_hold)
     trial.expect_command("withhold a", 0s)
@@ -1323,7 +1225,7 @@ test "drops during the wait only make it longer if the link flaps again" {
 }
 
 test "a drop during the wait puts off the limit" {
-  with_village(() => {
+  with_ring(() => {
     trial = Trial("{eight_second_hold} --max-hold 6s")
     trial.expect_command("withhold a", 0s)
     trial.expect_returns(6s)
@@ -1335,7 +1237,7 @@ test "a drop during the wait puts off the limit" {
 }
 
 test "a withhold's retry doesn't start the count again" {
-  with_village(() => {
+  with_ring(() => {
     Exec.register_once("route", Script { code: 1 }, ["withhold"])
     trial = Trial(twelve_second_hold)
     trial.expect_command("withhold a", 0s)
@@ -1348,7 +1250,7 @@ test "a withhold's retry doesn't start the count again" {
 }
 
 test "a link whose withholds all fail is restored as soon as it's steady" {
-  with_village(() => {
+  with_ring(() => {
     Exec.register("route", Script { code: 1 }, ["withhold"])
     trial = Trial(twelve_second_hold)
     trial.expect_command("withhold a", 0s)
@@ -1361,7 +1263,7 @@ test "a link whose withholds all fail is restored as soon as it's steady" {
 }
 
 test "a link that turns steady during its withhold only waits if that works" {
-  with_village(() => {
+  with_ring(() => {
     (code, back_at) = each((0, 8s), (1, 6s))
     Exec.register("route", Script { steps: [:sleep(6s)], code }, ["withhold"])
     trial = Trial(eight_second_hold)
@@ -1373,7 +1275,7 @@ test "a link that turns steady during its withhold only waits if that works" {
 }
 
 test "a withhold that couldn't be saved doesn't start the count" {
-  with_village(() => {
+  with_ring(() => {
     trial = Trial(twelve_second_hold, is_b_up: false)
     set_disk_fault(:full)
     expect run_command("report --socket calm.sock b up").exit_code == 1
@@ -1385,7 +1287,7 @@ test "a withhold that couldn't be saved doesn't start the count" {
 }
 
 test "the wait ends as soon as the way round goes down or silent" {
-  with_village(() => {
+  with_ring(() => {
     is_silent = each(false, true)
     trial = Trial("{eight_second_hold} --stale-after {if is_silent { 5s } else { 5m }}")
     trial.expect_command("withhold a", 0s)
@@ -1404,7 +1306,7 @@ test "the wait ends as soon as the way round goes down or silent" {
 }
 
 test "a link that was lent back starts a new count, even if its restore failed" {
-  with_village(() => {
+  with_ring(() => {
     trial = Trial(eight_second_hold)
     trial.expect_command("withhold a", 0s)
     Exec.register_once("route", Script { code: each(0, 1) }, ["restore"])
@@ -1419,7 +1321,7 @@ test "a link that was lent back starts a new count, even if its restore failed" 
 }
 
 test "the wait doesn't hold up a stop, or outlast a restart" {
-  with_village(() => {
+  with_ring(() => {
     trial = Trial(eight_second_hold)
     trial.expect_command("withhold a", 0s)
     trial.wait_until(1s)
@@ -1441,7 +1343,7 @@ test "the wait doesn't hold up a stop, or outlast a restart" {
 
 test "a restore that's waiting for another command stays due, unless its link flaps again" {
   sim.set_max_delay(0ms)  // Only commands and saves take time.
-  with_village(() => {
+  with_ring(() => {
     write_file("layout", "{two_to_the_farm}c hall farm")
     Exec.register("route", Script { steps: [:sleep(3s)] }, ["withhold", "c"])
     process = start_daemon("--half-life 2s {each("", "--min-hold 2s")}")
@@ -1470,14 +1372,13 @@ test "a restore that's waiting for another command stays due, unless its link fl
 }
 
 test "--min-hold is in the help, and has to be a period" {
-  with_village(() => {
+  with_ring(() => {
     expect run_command("serve --help").stdout.contains("--min-hold TIME")
     result = run_command("{serve_command} --min-hold {each("0s", "soon")}")
     expect result.exit_code == 2 and result.stderr.lines()[0].contains("--min-hold")
   })
 }
 
-type Tenths = Int where 0 <= it <= 35
 type Side = a | b
 
 // How the daemon is started again.
@@ -1491,10 +1392,6 @@ table Comeback | links: Str      | timeout: Duration {
 type Mishap = flap(Side) | pause(Tenths) | kill_command | restart(is_killed: Bool, Comeback)
 
 type Mishaps = List<Mishap> where it.size <= 6
-
-fn run_helper(name: Str) -> u8 {
-  if name == "route" { route_by_helper() } else { main() }
-}
 
 fn come_back(comeback: Comeback) -> HostProcess {
   write_file("layout", comeback.links)
@@ -1526,9 +1423,7 @@ fn suffer(edit process: HostProcess, mishap: Mishap) {
 // The mishaps begin while a is being withheld.
 fn expect_no_harm_from(mishaps: [Mishap], is_disk_slow: Bool, is_stopped: Bool) {
   sim.set_max_delay(0ms)  // A withhold only has 10 ms to spare.
-  files: [(Str, [u8])] = [(boot_id_file, "1")]
-  scenarios.run(main, autostart: false, files: files, other_programs: run_helper, () => {
-    write_file("state/state.json", blank_state())
+  with_machine(two_to_the_farm, route_by_helper, () => {
     var process = come_back(:as_before)
     if is_disk_slow { set_disk_fault(:slow(50ms)) }
     suffer(edit process, :flap(:a))
@@ -1654,10 +1549,7 @@ fn endure(edit process: HostProcess, weather: Weather) {
 fn live_through(season: [Weather]) {
   // Only commands and saves take time, so the daemon has no other excuse for being late.
   sim.set_max_delay(0ms)
-  files: [(Str, [u8])] = [(boot_id_file, "1")]
-  scenarios.run(main, autostart: false, files: files, other_programs: run_program, () => {
-    write_file("layout", Village.layout(:a))
-    write_file("state/state.json", blank_state())
+  with_machine(Village.layout(:a), route, () => {
     var process = start_daemon(Village.serve_options())
     endure(edit process, :roll_call)
     for weather in season { endure(edit process, weather) }
