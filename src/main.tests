@@ -12,20 +12,14 @@ import ./router { Router, Routes, route_by_helper }
 import ./saved
 import ./village { Model, Name, Reporter, Temper, Village, Wiring, route, saving_time }
 import ./scenes/machine {
-  Tenths, all_rows, blank_state, boot_id_file, commands, converse, flap, has_about, last_words,
-  list_monitors, replies_to, report, report_all_up, report_from, ring_with_spur, row, serve_command,
-  start_daemon, two_to_the_farm, with_machine, with_ring,
+  Tenths, all_rows, blank_state, boot_id_file, commands, converse, flap, flap_at_once, flap_lines,
+  forget_commands, has_about, last_words, list_monitors, replies_to, report, report_all_up,
+  report_from, ring_with_spur, row, serve_command, start_daemon, two_to_the_farm, with_farm,
+  with_layout, with_machine, with_ring,
 }
+import ./scenes/trial { Trial, start_with_a_withheld }
 
 with scenarios
-
-fn start_with_a_withheld(options: Str = "") -> HostProcess {
-  process = start_daemon(options)
-  report_all_up()
-  flap("a")
-  expect commands() == "withhold a"
-  process
-}
 
 test "each drop adds a penalty, which fades" {
   with_ring(() => {
@@ -106,9 +100,9 @@ test "a flapping link is withheld, and returns when the status said" {
     expect row("a").use is :withheld and row("spur").use is :needed
     expect row("a").returns?.in_seconds == 120
     wait(119s)
-    expect commands() == "withhold a"
+    expect commands() == ""
     wait(900ms)
-    expect commands() == "withhold a, restore a"
+    expect commands() == "restore a"
   })
 }
 
@@ -117,7 +111,7 @@ test "a link whose withhold is running or has failed shows when it returns" {
     Exec.register("route", Script { steps: [:sleep(24h)] }, ["withhold"])
     _ = start_daemon("--timeout 1s")
     report_all_up()
-    _ = converse(["a down\na up\n".repeat(3)])
+    flap_at_once("a")
     returns_at = row("a").returns?.at else panic("a has no return time")
     expect (returns_at - Clock.now() - 30m).abs() <= 1s
 
@@ -152,9 +146,9 @@ test "the worst link is back at the limit, even if the date is changed" {
     flap("a", 10)
     move_clock(each(-24h, 24h))
     wait(119s)
-    expect commands() == "withhold a"
+    expect commands() == ""
     wait(1s)
-    expect commands() == "withhold a, restore a"
+    expect commands() == "restore a"
   })
 }
 
@@ -163,7 +157,7 @@ fn start_with_ten_withheld(options: Str) {
   names = List.filled_by(11, number => "link{number}")
   write_file("layout", names.map(name => "{name} hall farm\n").join(""))
   _ = start_daemon(options)
-  gusts = names[..10].map(name => "{name} down\n{name} up\n".repeat(3))
+  gusts = names[..10].map(name => flap_lines(name))
   _ = converse([names.map(name => "{name} up\n").join(""), gusts.join("")])
   expect commands().count("withhold") == 10
 }
@@ -196,12 +190,11 @@ test "restores that always hang each delay another link's just once" {
 }
 
 test "a link that somebody needs goes before those whose time is up" {
-  with_ring(() => {
-    write_file("layout", "x hall hill\ny hall hill\nspare mill farm\n{ring_with_spur}")
+  with_layout("x hall hill\ny hall hill\nspare mill farm\n{ring_with_spur}", () => {
     Exec.register("route", Script { steps: [:sleep(1s)] }, ["restore"])
     _ = start_with_a_withheld("--max-hold 3s")
-    for link in ["x", "y"] { flap(link, 4) }
-    flap("spare", 5)
+    for link in ["x", "y"] { flap(link) }
+    flap("spare", 4)
     wait(3s)
     report("spur", :down)
     wait(4s)
@@ -213,9 +206,9 @@ test "a withheld link is lent back while its detour is down" {
   with_ring(() => {
     _ = start_with_a_withheld()
     report("b", :down)
-    expect commands() == "withhold a, restore a"
+    expect commands() == "restore a"
     report("b", :up)
-    expect commands() == "withhold a, restore a, withhold a"
+    expect commands() == "restore a, withhold a"
   })
 }
 
@@ -224,9 +217,9 @@ test "a detour that drops during a slow withhold is heard, and undoes it" {
     Exec.register("route", Script { steps: [:sleep(3s)] }, ["withhold"])
     _ = start_with_a_withheld()
     report("b", :down)
-    expect row("a").use is :changing and commands() == "withhold a"
+    expect row("a").use is :changing and commands() == ""
     wait(3s)
-    expect commands() == "withhold a, restore a"
+    expect commands() == "restore a"
   })
 }
 
@@ -250,14 +243,14 @@ test "a restore that fails, hangs or can't start is tried again" {
     wait(3s)
     expect row("a").use is :restore_failed
     wait(5s)
-    expect commands() == "withhold a, restore a, restore a" and row("a").use is :needed
+    expect commands() == "restore a, restore a" and row("a").use is :needed
   })
 }
 
 test "the end of a command's output is logged if it fails, and otherwise printed" {
   sim.set_max_delay(0ms)  // Output that has to wait is lost.
   with_ring(() => {
-    process = start_with_a_withheld()
+    process = start_with_a_withheld().process
     filler = "x".repeat(each(0, 4090, 200_000))
     code = each(0, 1)
     Exec.register("route", Script { steps: [:stdout("{filler}one\n"), :stderr("two\n")], code })
@@ -281,7 +274,7 @@ test "a command still runs if there's nothing to take its output" {
     Exec.register("/proc/self/exe", Script { runnable: false })
     Exec.register("route", Script { steps: [:stdout("x".repeat(200_000))] })
     report("b", :down)
-    expect commands() == "withhold a, restore a" and row("a").use is :needed
+    expect commands() == "restore a" and row("a").use is :needed
   })
 }
 
@@ -290,45 +283,45 @@ test "a daemon that's told to stop restores its links, or says that it couldn't"
     Exec.register("route", Script { steps: [:sleep(each(0s, 3s))] }, ["withhold"])
     code = each(0, 1)
     Exec.register("route", Script { code }, ["restore"])
-    process = start_with_a_withheld()
+    process = start_with_a_withheld().process
     process.signal(each(:term, :int, :hup))
     expect process.wait_for_exit(5s) == code
-    expect commands() == "withhold a, restore a"
+    expect commands() == "restore a"
   })
 }
 
 test "a penalty keeps fading while the daemon is away" {
   with_ring(() => {
-    process = start_with_a_withheld()
+    process = start_with_a_withheld().process
     report("a", :down)
     process.signal(each(:term, :kill))
     wait(15m - 1s)
     _ = start_daemon()
 
     // The detour may have dropped meanwhile, so it isn't relied on until it's heard from.
-    expect row("a").penalty == 2000 and commands() == "withhold a, restore a"
+    expect row("a").penalty == 2000 and commands() == "restore a"
     report("a", :down)
     report_all_up()
-    expect row("a").penalty == 2000 and commands() == "withhold a, restore a, withhold a"
+    expect row("a").penalty == 2000 and commands() == "restore a, withhold a"
   })
 }
 
 test "a kill during a withhold gets one restore at once, and one after the old timeout" {
   with_ring(() => {
     Exec.register("route", Script { steps: [:sleep(1h)] }, ["withhold"])
-    start_with_a_withheld("--timeout 5s").signal(:kill)
+    start_with_a_withheld("--timeout 5s").process.signal(:kill)
     process = start_daemon("--timeout 1s")
     wait(3500ms)
-    expect commands() == "withhold a, restore a"
+    expect commands() == "restore a"
     expect row("a").use is :changing and row("a").returns is none
     wait(500ms)
-    expect commands() == "withhold a, restore a, restore a" and row("a").use is :needed
+    expect commands() == "restore a, restore a" and row("a").use is :needed
 
     // That's the end of it.
     process.signal(:kill)
     _ = start_daemon()
     wait(1m)
-    expect commands() == "withhold a, restore a, restore a"
+    expect commands() == "restore a, restore a"
   })
 }
 
@@ -386,7 +379,7 @@ test "whenever the power goes, a penalty loses at most five minutes of fading" (
     _ = start_daemon()
     report_all_up()
     if is_needed { report("b", :down) }
-    _ = converse(["a down\na up\n".repeat(drops)])
+    flap_at_once("a", drops)
     wait(1m * Int(quiet_minutes))
     earlier = row("a").penalty
     wait(5m + 1s)
@@ -422,12 +415,12 @@ test "with a full disk, links are restored but not withheld" {
         stderr: "calm: the report was taken, but couldn't be saved\n",
       }
 
-      expect commands() == "withhold a, restore a"
+      expect commands() == "restore a"
     }
 
     set_disk_fault(:ok)
     wait(5s)
-    expect commands() == "withhold a, restore a, withhold a"
+    expect commands() == "restore a, withhold a"
     report("b", :up)
   })
 }
@@ -498,20 +491,20 @@ test "a failed save is tried again without being prompted" {
 
 test "a damaged state file is set aside, and every link is restored" {
   with_ring(() => {
-    start_with_a_withheld().signal(:kill)
+    start_with_a_withheld().process.signal(:kill)
     write_file("state/state.json", "garbage")
     _ = start_daemon()
-    expect commands() == "withhold a, restore a, restore b, restore c, restore spur"
+    expect commands() == "restore a, restore b, restore c, restore spur"
     expect read_file("state/damaged.json") == "garbage"
   })
 }
 
 test "a start with no saved state restores every link once, and reports no damage" {
   with_ring(() => {
-    start_with_a_withheld().signal(:kill)
+    start_with_a_withheld().process.signal(:kill)
     remove_file("state/state.json")
     process = start_daemon()
-    restored = "withhold a, restore a, restore b, restore c, restore spur"
+    restored = "restore a, restore b, restore c, restore spur"
     expect commands() == restored
     expect all_rows().all(found => found.use is :in_use and found.penalty == 0)
     expect read_file("state/damaged.json") is none and not process.stderr().contains("damaged")
@@ -525,11 +518,11 @@ test "a start with no saved state restores every link once, and reports no damag
 
 test "a withheld link that leaves the layout is tried at each start until it's restored" {
   with_ring(() => {
-    start_with_a_withheld().signal(:kill)
+    start_with_a_withheld().process.signal(:kill)
     write_file("layout", "b hill mill")
     Exec.register_once("route", Script { code: 1 })
     for _ in 0..3 { start_daemon().signal(:kill) }
-    expect commands() == "withhold a, restore a, restore a"
+    expect commands() == "restore a, restore a"
   })
 }
 
@@ -537,16 +530,16 @@ test "a withheld link that leaves the layout is tried at each start until it's r
 // restores hang.
 fn abandon_two_links() {
   write_file("layout", "x hall mill\ny hall mill\n{ring_with_spur}")
-  process = start_with_a_withheld()
+  process = start_with_a_withheld().process
   for link in ["x", "y"] {
-    flap(link, 4)
+    flap(link)
     Exec.register("route", Script { steps: [:sleep(24h)] }, ["restore", link])
   }
 
-  expect commands() == "withhold a, withhold x, withhold y"
+  expect commands() == "withhold x, withhold y"
   process.signal(:kill)
   write_file("layout", ring_with_spur)
-  Exec.calls = []
+  forget_commands()
 }
 
 test "links that have left the layout hold up neither a needed restore nor the callers" {
@@ -580,7 +573,7 @@ test "links that have left the layout outlast a stop or a kill during their rest
     expect commands() == "restore a, restore x{if is_killed { "" } else { ", restore y" }}"
     expect is_killed or process.exit_code() == 0
 
-    Exec.calls = []
+    forget_commands()
     _ = start_daemon("--timeout 2s")
     wait(5s)
     expect commands() == "restore x, restore y"
@@ -595,13 +588,13 @@ fn restart_with_spares(restores: [Script]) {
   write_file("layout", "{kept}gone mill farm")
   process = start_daemon()
   report_all_up()
-  for link in spares + ["gone"] { flap(link, 4) }
+  for link in spares + ["gone"] { flap(link) }
   expect commands().count("withhold") == spares.size + 1
   process.signal(:kill)
 
   write_file("layout", kept)
   for at, script in restores { Exec.register("route", script, ["restore", spares[at]]) }
-  Exec.calls = []
+  forget_commands()
   _ = start_daemon("--stale-after 1h")
   for link in ["a", "b", "c"] { report(link, :up) }
 }
@@ -661,7 +654,7 @@ test "a second daemon leaves the first alone" {
     _ = start_with_a_withheld()
     expect run_command(serve_command)
       == CommandResult { exit_code: 1, stderr: "calm: another daemon is using state\n" }
-    expect commands() == "withhold a" and row("a").use is :withheld
+    expect commands() == "" and row("a").use is :withheld
   })
 }
 
@@ -670,17 +663,17 @@ test "a second daemon with a bad layout leaves the first alone" {
     _ = start_with_a_withheld()
     write_file("layout", "{ring_with_spur}d hall")
     expect run_command(serve_command).exit_code == 1
-    expect commands() == "withhold a" and row("a").use is :withheld
+    expect commands() == "" and row("a").use is :withheld
   })
 }
 
 test "a start with a bad layout restores the withheld link, and keeps its penalty" {
   with_ring(() => {
-    start_with_a_withheld().signal(:kill)
+    start_with_a_withheld().process.signal(:kill)
     write_file("layout", "{ring_with_spur}d hall")
     result = run_command(serve_command)
     expect result.exit_code == 1 and result.stderr.starts_with("calm: line 5 of the layout")
-    expect commands() == "withhold a, restore a"
+    expect commands() == "restore a"
 
     write_file("layout", ring_with_spur)
     wait(50s)
@@ -705,15 +698,15 @@ fn block_socket(is_blocked: Bool = true) {
 
 test "a restore that fails in a failed start is tried again by the next" {
   with_ring(() => {
-    start_with_a_withheld().signal(:kill)
+    start_with_a_withheld().process.signal(:kill)
     block_socket()
     Exec.register_once("route", Script { code: 1 })
     expect run_command(serve_command).exit_code == 1
-    expect commands() == "withhold a, restore a"
+    expect commands() == "restore a"
 
     block_socket(false)
     _ = start_daemon()
-    expect commands() == "withhold a, restore a, restore a"
+    expect commands() == "restore a, restore a"
   })
 }
 
@@ -745,7 +738,7 @@ test "whatever stops a start, it tries each withheld link once and changes nothi
     report_all_up()
     var restores = List<Text>(), kept = copy ring_with_spur
     for at, spare in spares {
-      flap("spare{at}", if spare.is_withheld { 4 } else { 2 })
+      flap("spare{at}", if spare.is_withheld { 3 } else { 1 })
       if spare.is_withheld { restores.push("restore spare{at}") }
       if not spare.leaves_layout { kept.add(lines[at]) }
       code = if spare.restore.is_done { 0 } else { 1 }
@@ -757,7 +750,7 @@ test "whatever stops a start, it tries each withheld link once and changes nothi
     first.signal(:kill)
     saved_state = read_file("state/state.json")
 
-    Exec.calls = []
+    forget_commands()
     write_file("layout", kept)
     put_in_the_way(obstacle)
     if is_disk_full { set_disk_fault(:full, optional: true) }
@@ -778,7 +771,7 @@ test "whatever stops a start, it runs no command while anything listens on its s
     write_file("new/state.json", read_file("state/state.json") else "")
     if each(true, false) { put_in_the_way(each(:bad_layout, :no_layout, :no_boot_id)) }
     expect run_command(serve_on_copy).exit_code == 1
-    expect commands() == "withhold a" and row("a").use is :withheld
+    expect commands() == "" and row("a").use is :withheld
   })
 }
 
@@ -802,7 +795,7 @@ test "a start that has failed runs no more commands once a daemon takes its sock
 
 test "a start that fails runs no command without a sound command line and saved state" {
   with_ring(() => {
-    start_with_a_withheld().signal(:kill)
+    start_with_a_withheld().process.signal(:kill)
     put_in_the_way(each(Obstacle.all))
     expect run_command("{serve_command} --timeout 0s").exit_code == 2
 
@@ -810,31 +803,13 @@ test "a start that fails runs no command without a sound command line and saved 
     expect run_command(serve_command).exit_code == 1
     remove_file("state/state.json")
     expect run_command(serve_command).exit_code == 1
-    expect commands() == "withhold a" and read_file("state/state.json") is none
+    expect commands() == "" and read_file("state/state.json") is none
   })
 }
 
-// Makes the daemon's first start, on a farm with two links, and waits out its restores.
-fn start_on_the_farm(options: Str = "") -> HostProcess {
-  write_file("layout", two_to_the_farm)
-  remove_file("state/state.json")
-  process = start_daemon(options)
-  expect commands() == "restore a, restore b"
-  Exec.calls = []
-  process
-}
-
-fn withhold_a() {
-  for link in ["a", "b"] { report(link, :up) }
-  flap("a")
-  expect commands() == "withhold a"
-  Exec.calls = []
-}
-
 test "a link whose two ends disagree is down, and has dropped just once" {
-  with_ring(() => {
-    process = start_on_the_farm()
-    withhold_a()
+  with_farm(() => {
+    process = start_with_a_withheld().process
     for monitor in ["hall", "farm"] { report_from(monitor, "b", :up) }
     for _ in 0..10 {
       report_from("farm", "b", :down)
@@ -849,8 +824,8 @@ test "a link whose two ends disagree is down, and has dropped just once" {
 }
 
 test "an outage that both ends report is one drop, and lasts until both say up" {
-  with_ring(() => {
-    _ = start_on_the_farm()
+  with_farm(() => {
+    _ = start_daemon()
     for monitor in ["hall", "farm"] {
       for link in ["a", "b"] { report_from(monitor, link, :up) }
     }
@@ -879,8 +854,8 @@ test "a drop that monitors with different names report at once counts once" {
 }
 
 test "a report with a bad monitor or link is refused, and changes nothing" {
-  with_ring(() => {
-    _ = start_on_the_farm()
+  with_farm(() => {
+    _ = start_daemon()
     message = protocol.bad_monitor_message
     expect converse(["from -x b down\nfrom hall c up\n"])
       == "error {message}\nerror the layout has no such link\n"
@@ -898,8 +873,8 @@ test "a report with a bad monitor or link is refused, and changes nothing" {
 const no_room = "eight other monitors have this link down"
 
 test "each report in a batch is refused or not as it finds the link" {
-  with_ring(() => {
-    _ = start_on_the_farm()
+  with_farm(() => {
+    _ = start_daemon()
     for number in 1..=8 { report_from("m{number}", "a", :down) }
     expect converse(["from m9 a up\nfrom m1 a up\nfrom m9 a up\nfrom m9 a down\nfrom m1 a up\n"])
       == "error {no_room}\nok\nok\nok\nerror {no_room}\n"
@@ -907,8 +882,8 @@ test "each report in a batch is refused or not as it finds the link" {
 }
 
 test "a down stands across a restart, until its own monitor says up" {
-  with_ring(() => {
-    process = start_on_the_farm()
+  with_farm(() => {
+    process = start_daemon()
     report_from("hall", "b", :up)
     report_from("farm", "b", :down)
     if each(true, false) { process.signal(:kill) } else { power_loss() }
@@ -927,8 +902,8 @@ test "a down stands across a restart, until its own monitor says up" {
 }
 
 test "a second monitor's down, and the up that ends it, are saved before they're answered" {
-  with_ring(() => {
-    _ = start_on_the_farm()
+  with_farm(() => {
+    _ = start_daemon()
     report_from("hall", "b", :down)
     state = each(State.all)
     report_from("farm", "b", :down)
@@ -949,8 +924,7 @@ const older_state = """
   """
 
 test "a down in an older saved state is the unnamed monitor's" {
-  with_ring(() => {
-    write_file("layout", two_to_the_farm)
+  with_farm(() => {
     write_file("state/state.json", older_state)
     _ = start_daemon("--half-life 100000000h")  // The simulated date is far from the file's.
     report_from("hall", "b", :up)
@@ -968,9 +942,8 @@ test "a down in an older saved state is the unnamed monitor's" {
 
 test "a link that goes silent is no way round, whatever the date says" {
   sim.set_max_delay(0ms)  // Only commands and saves take time.
-  with_ring(() => {
-    _ = start_on_the_farm("--stale-after 3s")
-    withhold_a()
+  with_farm(() => {
+    _ = start_with_a_withheld("--stale-after 3s")
     move_clock(each(0h, -24h, 24h))
     wait(2650ms)
     expect commands() == ""
@@ -990,21 +963,20 @@ test "an up lasts for five minutes by default" {
   with_ring(() => {
     _ = start_with_a_withheld()
     wait(5m - 2s)
-    expect commands() == "withhold a"
+    expect commands() == ""
     wait(2s)
-    expect commands() == "withhold a, restore a"
+    expect commands() == "restore a"
   })
 }
 
 test "repeats write nothing, and a withheld link's own silence changes nothing" {
-  with_ring(() => {
-    process = start_on_the_farm("--stale-after 3s")
-    withhold_a()
+  with_farm(() => {
+    process = start_with_a_withheld("--stale-after 3s").process
     returns_at = row("a").returns?.at else panic("a has no return time")
     written = (read_file("state/state.json"), process.stderr())
     for _ in 0..6 {
       wait(1s)
-      for link in ["a", "b"] { report(link, :up) }
+      report_all_up()
     }
 
     expect commands() == "" and (read_file("state/state.json"), process.stderr()) == written
@@ -1023,8 +995,8 @@ test "repeats write nothing, and a withheld link's own silence changes nothing" 
 }
 
 test "a repeated down writes nothing, unless it's the link's first report in the run" {
-  with_ring(() => {
-    first = start_on_the_farm()
+  with_farm(() => {
+    first = start_daemon()
     for monitor in ["hall", "farm"] { report_from(monitor, "b", :down) }
     first.signal(:kill)
     process = start_daemon()
@@ -1038,8 +1010,8 @@ test "a repeated down writes nothing, unless it's the link's first report in the
 }
 
 test "no withhold starts on a report that has expired while the daemon was saving" {
-  with_ring(() => {
-    _ = start_on_the_farm("--stale-after 3s")
+  with_farm(() => {
+    _ = start_daemon("--stale-after 3s")
     flap("a", 4)
     set_disk_fault(:slow(each(100ms, 200ms, 300ms, 400ms, 500ms, 700ms, 1s)))
     expired_at = Clock.now() + 3s + 100ms
@@ -1053,10 +1025,9 @@ test "no withhold starts on a report that has expired while the daemon was savin
 }
 
 test "the log names a link each time that it goes silent, even while a command is running" {
-  with_ring(() => {
-    process = start_on_the_farm("--stale-after 3s --timeout 1h")
+  with_farm(() => {
     Exec.register("route", Script { steps: [:sleep(each(0s, 1h))] }, ["withhold"])
-    withhold_a()
+    process = start_with_a_withheld("--stale-after 3s --timeout 1h").process
     report("a", :down)
     for count in 1..=2 {
       wait(2s)
@@ -1078,8 +1049,8 @@ fn repeat_from_hall(seconds: Int) {
 }
 
 test "the list of monitors shows the one that has gone quiet" {
-  with_ring(() => {
-    _ = start_on_the_farm("--stale-after 3s")
+  with_farm(() => {
+    _ = start_daemon("--stale-after 3s")
     for monitor in ["hall", "farm"] { report_from(monitor, "b", :up) }
     repeat_from_hall(5)
     expect row("b").state == :up and list_monitors() == """
@@ -1097,8 +1068,8 @@ test "the list of monitors shows the one that has gone quiet" {
 }
 
 test "a ninth monitor displaces the oldest up, unless all eight say down" {
-  with_ring(() => {
-    process = start_on_the_farm()
+  with_farm(() => {
+    process = start_daemon()
     for number in [1, 2, 3, 4, 5, 6, 7, 8, 1, 9] { report_from("m{number}", "a", :up) }
     kept = last_words().map(word => word.monitor else "-")
     expect kept.join(" ") == "m1 m3 m4 m5 m6 m7 m8 m9"
@@ -1124,50 +1095,22 @@ test "a ninth monitor displaces the oldest up, unless all eight say down" {
 const eight_second_hold = "--half-life 2s --min-hold 8s"
 const twelve_second_hold = "--half-life 4s --min-hold 12s"
 
-// A daemon on the farm, whose times count from when link a first flapped.
-data Trial { process: HostProcess, began: MonotonicTime }
-
-fn drop_a(times: Int) {
-  expect converse(["a down\na up\n".repeat(times)]) == "ok\n".repeat(2 * times)
+// Only commands and saves take time here, so a test can say when each command starts.
+fn with_punctual_farm(scene: fn()) {
+  sim.set_max_delay(0ms)
+  with_farm(scene)
 }
 
-fn Trial.new(options: Str, is_b_up: Bool = true) -> Trial {
-  sim.set_max_delay(0ms)  // Only commands and saves take time.
-  process = start_on_the_farm(options)
+// Link b hasn't been reported, so a has no way round.
+fn start_with_a_needed(options: Str) -> Trial {
+  process = start_daemon(options)
   report("a", :up)
-  if is_b_up { report("b", :up) }
-  began = Clock.monotonic()
-  drop_a(3)
-  Trial { process, began }
-}
-
-fn Trial.wait_until(self, time: Duration) { wait(@began + time - Clock.monotonic()) }
-
-// Checks that this is the next command, and that it runs within a fifth of a second of the time.
-fn Trial.expect_command(self, command: Str, time: Duration) {
-  if Clock.monotonic() < @began + time - 300ms {
-    @wait_until(time - 300ms)
-    expect commands() == ""
-    @wait_until(time + 100ms)
-  }
-
-  expect commands() == command and Clock.monotonic() <= @began + time + 200ms
-  Exec.calls = []
-}
-
-// Checks that both forms of a's RETURNS give this time, to within a second.
-fn Trial.expect_returns(self, time: Duration) {
-  expected = row("a").returns else panic("a has no return time")
-  left = @began + time - Clock.monotonic()
-  for given in [expected.at - Clock.now(), 1s * expected.in_seconds] {
-    expect left - saving_time <= given <= left + 1s + saving_time
-  }
+  Trial.flap_a(process)
 }
 
 test "a steady link waits out the minimum after each new withhold, whatever the date says" {
-  with_ring(() => {
-    trial = Trial(eight_second_hold)
-    trial.expect_command("withhold a", 0s)
+  with_punctual_farm(() => {
+    trial = start_with_a_withheld(eight_second_hold)
     trial.expect_returns(8s)
     expect run_command("status --socket calm.sock").stdout.contains("(in 0m 08s)")
     move_clock(each(0h, -24h, 24h))
@@ -1178,30 +1121,29 @@ test "a steady link waits out the minimum after each new withhold, whatever the 
     expect row("a").use is :in_use and row("a").returns is none
 
     trial.wait_until(10s)
-    drop_a(3)
+    flap_at_once("a")
     trial.expect_command("withhold a", 10s)
     trial.expect_command("restore a", 18s)
   })
 }
 
 test "a link that's still flapping after the minimum stays out until it's steady" {
-  with_ring(() => {
-    trial = Trial("--half-life 2s {each("--min-hold 2s", "")}")
-    trial.expect_command("withhold a", 0s)
+  with_punctual_farm(() => {
+    trial = start_with_a_withheld("--half-life 2s {each("--min-hold 2s", "")}")
     trial.expect_returns(4s)
     trial.expect_command("restore a", 4s)
   })
 }
 
 test "the minimum counts from the withhold, but ends at the limit after the last drop" {
-  with_ring(() => {
+  with_punctual_farm(() => {
     (options, back_at) = each(
       ("--min-hold 8s", 11s),
       ("", 4s),
       ("--min-hold 8s --max-hold 9s", 9s),
       ("--min-hold 8s --max-hold 5s", 5s),
     )
-    trial = Trial("--half-life 2s {options}", is_b_up: false)
+    trial = start_with_a_needed("--half-life 2s {options}")
     expect row("a").use is :needed
     trial.wait_until(3s)
     report("b", :up)
@@ -1212,12 +1154,11 @@ test "the minimum counts from the withhold, but ends at the limit after the last
 }
 
 test "drops during the wait only make it longer if the link flaps again" {
-  with_ring(() => {
+  with_punctual_farm(() => {
     (drops, back_at) = each((1, 8s), (2, 8s), (3, 10340ms))
-    trial = Trial(eight_second_hold)
-    trial.expect_command("withhold a", 0s)
+    trial = start_with_a_withheld(eight_second_hold)
     trial.wait_until(6s)
-    drop_a(drops)
+    flap_at_once("a", drops)
     expect has_about("a", 375 + 1000 * drops)
     trial.expect_returns(back_at)
     trial.expect_command("restore a", back_at)
@@ -1225,22 +1166,20 @@ test "drops during the wait only make it longer if the link flaps again" {
 }
 
 test "a drop during the wait puts off the limit" {
-  with_ring(() => {
-    trial = Trial("{eight_second_hold} --max-hold 6s")
-    trial.expect_command("withhold a", 0s)
+  with_punctual_farm(() => {
+    trial = start_with_a_withheld("{eight_second_hold} --max-hold 6s")
     trial.expect_returns(6s)
     trial.wait_until(5s)
-    drop_a(1)
+    flap_at_once("a", 1)
     trial.expect_returns(8s)
     trial.expect_command("restore a", 8s)
   })
 }
 
 test "a withhold's retry doesn't start the count again" {
-  with_ring(() => {
+  with_punctual_farm(() => {
     Exec.register_once("route", Script { code: 1 }, ["withhold"])
-    trial = Trial(twelve_second_hold)
-    trial.expect_command("withhold a", 0s)
+    trial = start_with_a_withheld(twelve_second_hold)
     expect row("a").use is :withhold_failed
     trial.expect_returns(12s)
     trial.expect_command("withhold a", 5s)
@@ -1250,10 +1189,9 @@ test "a withhold's retry doesn't start the count again" {
 }
 
 test "a link whose withholds all fail is restored as soon as it's steady" {
-  with_ring(() => {
+  with_punctual_farm(() => {
     Exec.register("route", Script { code: 1 }, ["withhold"])
-    trial = Trial(twelve_second_hold)
-    trial.expect_command("withhold a", 0s)
+    trial = start_with_a_withheld(twelve_second_hold)
     trial.expect_command("withhold a", 5s)
     trial.expect_returns(8s)  // The next retry would come too late.
     trial.expect_command("restore a", 8s)
@@ -1263,11 +1201,10 @@ test "a link whose withholds all fail is restored as soon as it's steady" {
 }
 
 test "a link that turns steady during its withhold only waits if that works" {
-  with_ring(() => {
+  with_punctual_farm(() => {
     (code, back_at) = each((0, 8s), (1, 6s))
     Exec.register("route", Script { steps: [:sleep(6s)], code }, ["withhold"])
-    trial = Trial(eight_second_hold)
-    trial.expect_command("withhold a", 0s)
+    trial = start_with_a_withheld(eight_second_hold)
     expect row("a").use is :changing
     trial.expect_returns(8s)
     trial.expect_command("restore a", back_at)
@@ -1275,8 +1212,8 @@ test "a link that turns steady during its withhold only waits if that works" {
 }
 
 test "a withhold that couldn't be saved doesn't start the count" {
-  with_ring(() => {
-    trial = Trial(twelve_second_hold, is_b_up: false)
+  with_punctual_farm(() => {
+    trial = start_with_a_needed(twelve_second_hold)
     set_disk_fault(:full)
     expect run_command("report --socket calm.sock b up").exit_code == 1
     trial.wait_until(1s)
@@ -1287,10 +1224,10 @@ test "a withhold that couldn't be saved doesn't start the count" {
 }
 
 test "the wait ends as soon as the way round goes down or silent" {
-  with_ring(() => {
+  with_punctual_farm(() => {
     is_silent = each(false, true)
-    trial = Trial("{eight_second_hold} --stale-after {if is_silent { 5s } else { 5m }}")
-    trial.expect_command("withhold a", 0s)
+    trial =
+      start_with_a_withheld("{eight_second_hold} --stale-after {if is_silent { 5s } else { 5m }}")
     if not is_silent {
       trial.wait_until(5s)
       report("b", :down)
@@ -1306,9 +1243,8 @@ test "the wait ends as soon as the way round goes down or silent" {
 }
 
 test "a link that was lent back starts a new count, even if its restore failed" {
-  with_ring(() => {
-    trial = Trial(eight_second_hold)
-    trial.expect_command("withhold a", 0s)
+  with_punctual_farm(() => {
+    trial = start_with_a_withheld(eight_second_hold)
     Exec.register_once("route", Script { code: each(0, 1) }, ["restore"])
     trial.wait_until(1s)
     report("b", :down)
@@ -1321,9 +1257,8 @@ test "a link that was lent back starts a new count, even if its restore failed" 
 }
 
 test "the wait doesn't hold up a stop, or outlast a restart" {
-  with_ring(() => {
-    trial = Trial(eight_second_hold)
-    trial.expect_command("withhold a", 0s)
+  with_punctual_farm(() => {
+    trial = start_with_a_withheld(eight_second_hold)
     trial.wait_until(1s)
     is_killed = each(false, true)
     trial.process.signal(if is_killed { :kill } else { :term })
@@ -1334,7 +1269,7 @@ test "the wait doesn't hold up a stop, or outlast a restart" {
 
     trial.wait_until(5s)
     _ = start_daemon(eight_second_hold)
-    for link in ["a", "b"] { report(link, :up) }
+    report_all_up()
     expect row("a").use is :in_use
     wait(1m)
     expect commands() == if is_killed { "restore a" } else { "" }
@@ -1343,26 +1278,21 @@ test "the wait doesn't hold up a stop, or outlast a restart" {
 
 test "a restore that's waiting for another command stays due, unless its link flaps again" {
   sim.set_max_delay(0ms)  // Only commands and saves take time.
-  with_ring(() => {
-    write_file("layout", "{two_to_the_farm}c hall farm")
+  with_layout("{two_to_the_farm}c hall farm", () => {
     Exec.register("route", Script { steps: [:sleep(3s)] }, ["withhold", "c"])
-    process = start_daemon("--half-life 2s {each("", "--min-hold 2s")}")
-    for link in ["a", "b", "c"] { report(link, :up) }
-    trial = Trial { process, began: Clock.monotonic() }
-    drop_a(3)
-    trial.expect_command("withhold a", 0s)
+    trial = start_with_a_withheld("--half-life 2s {each("", "--min-hold 2s")}")
     trial.wait_until(3s)
-    _ = converse(["c down\nc up\n".repeat(3)])
+    flap_at_once("c")
     trial.expect_command("withhold c", 3s)
     trial.wait_until(4500ms)
     expect row("a").returns?.in_seconds == 0
 
     if each(true, false) {
-      drop_a(1)
+      flap_at_once("a", 1)
       expect has_about("a", 1630) and row("a").returns?.in_seconds == 0
       trial.expect_command("restore a", 6s)
     } else {
-      drop_a(3)
+      flap_at_once("a")
       expect has_about("a", 3630)
       trial.expect_returns(9050ms)
       trial.expect_command("restore c", 7s)

@@ -5,7 +5,7 @@ import json
 import net
 import tasks
 import server/scenarios {
-  CommandResult, HostProcess, main_host, run_command, start_command, wait, write_file,
+  CommandResult, HostProcess, main_host, read_file, run_command, start_command, wait, write_file,
 }
 import ../clocks { Stamp }
 import ../main
@@ -61,6 +61,8 @@ pub fn with_layout(links: Str, scene: fn()) {
 
 pub fn with_ring(scene: fn()) { with_layout(ring_with_spur, scene) }
 
+pub fn with_farm(scene: fn()) { with_layout(two_to_the_farm, scene) }
+
 pub fn start_daemon(options: Str = "") -> HostProcess {
   process = start_command("{serve_command} {options}")
   wait(1s)
@@ -102,14 +104,22 @@ pub fn report_from(monitor: Str, link: Str, state: State) {
 }
 
 pub fn report_all_up() {
-  for link in ["a", "b", "c", "spur"] { report(link, :up) }
+  links = read_file("layout") else panic("there's no layout")
+  for line in links.lines() { report(line.cut(' ').0, :up) }
 }
 
+// Each report is a `calm report` of its own, so the daemon can act between them.
 pub fn flap(link: Str, times: Int = 3) {
   for _ in 0..times {
     report(link, :down)
     report(link, :up)
   }
+}
+
+pub fn flap_lines(link: Str, times: Int = 3) -> Text { "{link} down\n{link} up\n".repeat(times) }
+
+pub fn flap_at_once(link: Str, times: Int = 3) {
+  expect converse([flap_lines(link, times)]) == "ok\n".repeat(2 * times)
 }
 
 pub fn all_rows() -> List<status.Row> {
@@ -138,3 +148,5 @@ pub fn commands() -> Text {
   wait(100ms)
   Exec.calls.filter(call => call[0] == "route").map(call => call[1..].join(" ")).join(", ")
 }
+
+pub fn forget_commands() { Exec.calls = [] }
