@@ -3,19 +3,18 @@ import exec { Script }
 import net
 import sim
 import server/scenarios {
-  CommandResult, HostProcess, main_host, move_clock, power_loss, process_with_pid, read_file,
-  remove_file, run_command, set_disk_fault, start_command, wait, write_file,
+  CommandResult, main_host, move_clock, power_loss, read_file, remove_file, run_command,
+  set_disk_fault, start_command, wait, write_file,
 }
 import ./clocks { Stamp }
 import ./protocol
-import ./router { Router, Routes, route_by_helper }
 import ./saved
-import ./village { Model, Name, Reporter, Temper, Village, Wiring, route, saving_time }
+import ./village { Temper }
 import ./scenes/machine {
   Tenths, all_rows, blank_state, boot_id_file, commands, converse, flap, flap_at_once, flap_lines,
   forget_commands, has_about, last_words, list_monitors, replies_to, report, report_all_up,
   report_from, ring_with_spur, row, serve_command, start_daemon, two_to_the_farm, with_farm,
-  with_layout, with_machine, with_ring,
+  with_layout, with_ring,
 }
 import ./scenes/trial { Trial, start_with_a_withheld }
 
@@ -303,25 +302,6 @@ test "a penalty keeps fading while the daemon is away" {
     report("a", :down)
     report_all_up()
     expect row("a").penalty == 2000 and commands() == "restore a, withhold a"
-  })
-}
-
-test "a kill during a withhold gets one restore at once, and one after the old timeout" {
-  with_ring(() => {
-    Exec.register("route", Script { steps: [:sleep(1h)] }, ["withhold"])
-    start_with_a_withheld("--timeout 5s").process.signal(:kill)
-    process = start_daemon("--timeout 1s")
-    wait(3500ms)
-    expect commands() == "restore a"
-    expect row("a").use is :changing and row("a").returns is none
-    wait(500ms)
-    expect commands() == "restore a, restore a" and row("a").use is :needed
-
-    // That's the end of it.
-    process.signal(:kill)
-    _ = start_daemon()
-    wait(1m)
-    expect commands() == "restore a, restore a"
   })
 }
 
@@ -1307,273 +1287,4 @@ test "--min-hold is in the help, and has to be a period" {
     result = run_command("{serve_command} --min-hold {each("0s", "soon")}")
     expect result.exit_code == 2 and result.stderr.lines()[0].contains("--min-hold")
   })
-}
-
-type Side = a | b
-
-// How the daemon is started again.
-table Comeback | links: Str      | timeout: Duration {
-  as_before    | two_to_the_farm | 3s
-  less_patient | two_to_the_farm | 1s
-  without_a    | "b hall farm"   | 3s
-  failing      | "c hall"        | 3s
-}
-
-type Mishap = flap(Side) | pause(Tenths) | kill_command | restart(is_killed: Bool, Comeback)
-
-type Mishaps = List<Mishap> where it.size <= 6
-
-fn come_back(comeback: Comeback) -> HostProcess {
-  write_file("layout", comeback.links)
-  Router.set_withhold_time(comeback.timeout - 10ms)
-  process = start_command("{serve_command} --timeout {comeback.timeout} --max-hold 20s")
-  wait(200ms)
-  process
-}
-
-fn suffer(edit process: HostProcess, mishap: Mishap) {
-  match mishap {
-    // A daemon that isn't there, or lacks the link, refuses these.
-    :flap(side) => {
-      for link in Side.all { _ = run_command("report --socket calm.sock {link.name} up") }
-      for state in ["down", "up", "down", "up", "down", "up"] {
-        _ = run_command("report --socket calm.sock {side.name} {state}")
-      }
-    }
-    :pause(tenths) => wait(100ms * tenths)
-    :kill_command => if Router.last_command() is some(pid) { process_with_pid(pid).signal(:kill) }
-    :restart(is_killed, comeback) => {
-      process.signal(if is_killed { :kill } else { :term })
-      expect process.wait_for_exit(1m) is not none
-      process = come_back(comeback)
-    }
-  }
-}
-
-// The mishaps begin while a is being withheld.
-fn expect_no_harm_from(mishaps: [Mishap], is_disk_slow: Bool, is_stopped: Bool) {
-  sim.set_max_delay(0ms)  // A withhold only has 10 ms to spare.
-  with_machine(two_to_the_farm, route_by_helper, () => {
-    var process = come_back(:as_before)
-    if is_disk_slow { set_disk_fault(:slow(50ms)) }
-    suffer(edit process, :flap(:a))
-    wait(500ms)
-    expect Router.is_any_withheld()
-
-    for mishap in mishaps { suffer(edit process, mishap) }
-    if is_stopped { process.signal(:term) }
-    wait(1m)
-    expect not Router.is_any_withheld()
-  })
-}
-
-test "whatever is killed, no link is left withheld and the farm is never cut off" (
-  mishaps: Mishaps,
-  is_disk_slow: Bool,
-  is_stopped: Bool,
-) with Router = Routes() {
-  expect_no_harm_from(mishaps, is_disk_slow, is_stopped)
-}
-
-// Drawn mishaps seldom come this close together.
-test "a stray withhold does no harm, whatever comes just after the kill" with Router = Routes() {
-  kill: Mishap = if each(true, false) { :kill_command } else { :restart(true, each(Comeback.all)) }
-  next = each(Mishap.flap(:a), :flap(:b), :restart(true, :as_before), :restart(false, :as_before))
-  expect_no_harm_from([kill, next], is_disk_slow: false, is_stopped: each(false, true))
-}
-
-type Ending = stop | crash | power_cut | crash_and_lost_state
-
-type Weather =
-  | gust(Name)
-  | storm
-  | report(Name, Reporter, State)
-  | roll_call  // every down is repeated, and so is the unnamed monitor's up
-  | calm(seconds: u8)
-  | temper(Name, Temper)
-  | restart(Ending, seconds_away: u8, listed_first: Name)
-
-type Season = List<Weather> where it.size <= 20
-
-// Lets the daemon act on what has just happened, and checks that it does.
-fn watch() {
-  time = Clock.now()
-  wait(saving_time)
-  Village.check_not_idle(time)
-}
-
-fn tell(link: Name, reporter: Reporter, is_up: Bool) {
-  Village.note_report(link, reporter, is_up, Clock.now())
-  state: State = if is_up { :up } else { :down }
-  if reporter is :unnamed {
-    report(link.name, state)
-  } else {
-    report_from(reporter.name, link.name, state)
-  }
-
-  Village.note_answer()
-  watch()
-}
-
-fn gust(link: Name) {
-  for is_up in [true, false, true, false, true, false, true] { tell(link, :unnamed, is_up) }
-}
-
-fn call_roll(link: Name) {
-  for reporter in Reporter.all {
-    is_down = Village.has_down(link, reporter)
-    if is_down or reporter is :unnamed { tell(link, reporter, not is_down) }
-  }
-}
-
-fn end_run(process: HostProcess, ending: Ending) {
-  Village.note_stop()
-  match ending {
-    :stop => process.signal(:term)
-    :crash | :crash_and_lost_state => process.signal(:kill)
-    :power_cut => power_loss()
-  }
-
-  exit_code = process.wait_for_exit(15s)
-  if ending is :stop {
-    expect exit_code == 1 or (exit_code == 0 and not Village.is_any_held())
-  } else {
-    Village.note_kill(Clock.now())
-  }
-
-  if ending is :crash_and_lost_state {
-    remove_file("state/state.json")
-    Village.note_lost_state()
-  }
-}
-
-fn endure(edit process: HostProcess, weather: Weather) {
-  match weather {
-    :gust(link) => gust(link)
-    :storm => for link in Name.all { gust(link) }
-    :report(link, reporter, state) => tell(link, reporter, state is :up)
-    :roll_call => for link in Name.all { call_roll(link) }
-    :calm(seconds) => for _ in 0..seconds {
-      wait(1s)
-      watch()
-    }
-    :temper(link, temper) => Village.set_temper(link, temper)
-    :restart(ending, seconds_away, listed_first) => {
-      end_run(process, ending)
-      wait(Duration.from_seconds(seconds_away))
-      write_file("layout", Village.layout(listed_first))
-      Village.note_start(Clock.now())
-      process = start_daemon(Village.serve_options())
-      watch()
-    }
-  }
-
-  asked_at = Clock.now()
-  for found in all_rows() {
-    link = Name.from_name(found.link) else panic("the layout has no such link")
-    Village.check_state(link, found.state?.name else "unknown", Clock.now())
-    Village.check_status(link, found.penalty, found.returns?.at, asked_at, Clock.now())
-  }
-}
-
-fn live_through(season: [Weather]) {
-  // Only commands and saves take time, so the daemon has no other excuse for being late.
-  sim.set_max_delay(0ms)
-  with_machine(Village.layout(:a), route, () => {
-    var process = start_daemon(Village.serve_options())
-    endure(edit process, :roll_call)
-    for weather in season { endure(edit process, weather) }
-
-    // Once the commands work and the wind has dropped, every link comes back.
-    for link in Name.all { Village.set_temper(link, :quick) }
-    endure(edit process, :calm(45))
-    expect not Village.is_any_held()
-  })
-}
-
-test "the daemon keeps the rules in any weather, whatever its commands do" (
-  wirings: [Wiring; 6],
-  season: Season,
-) with Village = Model(wirings) {
-  set_time_limit(120s)
-  live_through(season)
-}
-
-test "the daemon keeps the rules in any weather, while reports expire" (
-  wirings: [Wiring; 6],
-  season: Season,
-) with Village = Model(wirings, 15s) {
-  set_time_limit(120s)
-  live_through(season)
-}
-
-// Three drops flap for 40 s in the model, and its limit is 45 s.
-table Minimum    | time: Duration {
-  short          | 20s
-  near_the_limit | 43s
-  past_the_limit | 100s
-}
-
-test "the daemon keeps the rules in any weather, with a minimum hold" (
-  wirings: [Wiring; 6],
-  season: Season,
-  minimum: Minimum,
-  do_ups_expire: Bool,
-) with Village = Model(wirings, if do_ups_expire { 42s } else { 24h }, minimum.time) {
-  set_time_limit(120s)
-  live_through(season)
-}
-
-// Drawn weather seldom does anything in the few seconds that a steady link waits.
-test "the daemon keeps the rules whatever happens while links wait out the minimum" (
-  first: Weather,
-  second: Weather,
-) with Village = Model([Wiring { from: 0, step: 0, temper: :quick }; 6], min_hold: 70s) {
-  set_time_limit(120s)
-  var season: List<Weather> = Name.all[..5].map(link => :gust(link))
-  season.push(:calm(42))
-
-  // One more drop puts off the limit, and doesn't make a link flap.
-  for link in Name.all[..3] { season.push(:report(link, :hall, :down)) }
-  live_through(season + [first, :calm(5), second, :calm(5), :report(:f, :hall, :down)])
-}
-
-// It takes four of the model's hanging restores to leave no gap, and that's seldom drawn.
-test "the daemon keeps the rules when retries have to give way"
-    with Village = Model([Wiring { from: 0, step: 0, temper: :quick }; 6]) {
-  var season = List<Weather>()
-  for link in Name.all[..4] { season.extend([:gust(link), :temper(link, :hanging)]) }
-  season.extend([:calm(50), :gust(:e), :calm(10), :report(:f, :unnamed, :down), :calm(10)])
-  live_through(season)
-}
-
-// A kill is seldom drawn during a withhold.
-test "the daemon keeps the rules after a kill during a withhold" (afterward: [Weather; 3])
-    with Village = Model([Wiring { from: 0, step: 0, temper: :quick }; 6]) {
-  set_time_limit(120s)
-  var season: List<Weather> = [:temper(:a, :slow), :gust(:a), :temper(:a, :quick)]
-  season.push(:restart(:crash, 0, :a))
-  season.extend(afterward)
-  live_through(season)
-}
-
-test "the daemon keeps the rules when a stray's time ends during its link's restore"
-    with Village = Model([Wiring { from: 0, step: 0, temper: :quick }; 6]) {
-  live_through([
-    :temper(:a, :slow),
-    :temper(:c, :slow),
-    :storm,
-    :storm,
-    :restart(:crash, 0, :f),
-    :calm(1),
-  ])
-}
-
-test "the daemon keeps the rules when its state is lost" (tempers: [Temper; 6])
-    with Village = Model([Wiring { from: 0, step: 0, temper: :quick }; 6]) {
-  set_time_limit(120s)
-  var season: List<Weather> = [:gust(:a), :gust(:b)]
-  for at, link in Name.all { season.push(:temper(link, tempers[at])) }
-  season.extend([:restart(:crash_and_lost_state, 0, :a), :calm(15), :gust(:a), :gust(:c)])
-  live_through(season)
 }

@@ -3,22 +3,22 @@ import ./penalty { Period, usual_policy }
 import ./words { State }
 
 // A mesh whose commands take no time, and fail for the links in `broken`.
-type Village { mesh: List<Link>, policy: Policy, now: Uptime = 0s, broken: Set<Text> = Set() }
+type Network { mesh: List<Link>, policy: Policy, now: Uptime = 0s, broken: Set<Text> = Set() }
 
-fn Village.new(text: Str, stale_after: Period = forever) -> Village {
+fn Network.new(text: Str, stale_after: Period = forever) -> Network {
   policy = Policy { ..usual_policy, stale_after }
-  var village = Village { mesh: layout.parse(text).map(entry => Link.of(entry)), policy }
-  for edit link in village.mesh { _ = link.hear(none, :up, policy, 0s) }
-  village
+  var network = Network { mesh: layout.parse(text).map(entry => Link.of(entry)), policy }
+  for edit link in network.mesh { _ = link.hear(none, :up, policy, 0s) }
+  network
 }
 
-fn Village.report(edit self, name: Str, state: State) {
+fn Network.report(edit self, name: Str, state: State) {
   for edit link in @mesh {
     if link.name == name { _ = link.hear(none, state, @policy, @now) }
   }
 }
 
-fn Village.flap(edit self, name: Str, times: Int = 3) {
+fn Network.flap(edit self, name: Str, times: Int = 3) {
   for _ in 0..times {
     @report(name, :down)
     @report(name, :up)
@@ -27,13 +27,13 @@ fn Village.flap(edit self, name: Str, times: Int = 3) {
 
 data Step { action: Action, at: Size }
 
-fn Village.next_step(self) -> Step? {
+fn Network.next_step(self) -> Step? {
   if next_restore(@mesh, @policy, @now) is some(at) { return Step { action: :restore, at } }
   Step { action: :withhold, at: try next_withhold(@mesh, @policy, @now) }
 }
 
 // Takes every step that's due, and lists them.
-fn Village.settle(edit self) -> Text {
+fn Network.settle(edit self) -> Text {
   var steps = List<Text>()
   while @next_step() is some(step) {
     edit link = @mesh[step.at]
@@ -56,89 +56,89 @@ const ring_with_spur = "a hall hill\nb hill mill\nc mill hall\nspur mill farm"
 const three_to_the_farm = "a hall farm\nb hall farm\nc hall farm"
 
 test "a flapping link is withheld until its deadline, unless it's the only way" {
-  var village = Village(ring_with_spur)
-  village.flap("a")
-  village.flap("spur")
-  expect village.settle() == "withhold a"
-  expect next_deadline(village.mesh, usual_policy, 0s) == 30m
+  var network = Network(ring_with_spur)
+  network.flap("a")
+  network.flap("spur")
+  expect network.settle() == "withhold a"
+  expect next_deadline(network.mesh, usual_policy, 0s) == 30m
 
-  village.now = 30m - 1ms
-  expect village.settle() == ""
-  village.now = 30m
-  expect village.settle() == "restore a"
-  expect next_deadline(village.mesh, usual_policy, 30m) == forever
+  network.now = 30m - 1ms
+  expect network.settle() == ""
+  network.now = 30m
+  expect network.settle() == "restore a"
+  expect next_deadline(network.mesh, usual_policy, 30m) == forever
 }
 
 test "a withheld link is lent back while its detour is down" {
-  var village = Village(ring_with_spur)
-  village.flap("a")
-  expect village.settle() == "withhold a"
-  village.report("b", :down)
-  expect village.settle() == "restore a"
-  village.report("b", :up)
-  expect village.settle() == "withhold a"
+  var network = Network(ring_with_spur)
+  network.flap("a")
+  expect network.settle() == "withhold a"
+  network.report("b", :down)
+  expect network.settle() == "restore a"
+  network.report("b", :up)
+  expect network.settle() == "withhold a"
 }
 
 test "a withheld link is lent back from the moment that its detour goes silent" {
-  var village = Village(ring_with_spur, 5m)
-  village.flap("a")
-  expect village.settle() == "withhold a"
-  village.now = 1m
-  village.report("c", :up)
-  expect next_deadline(village.mesh, village.policy, 1m) == 5m
+  var network = Network(ring_with_spur, 5m)
+  network.flap("a")
+  expect network.settle() == "withhold a"
+  network.now = 1m
+  network.report("c", :up)
+  expect next_deadline(network.mesh, network.policy, 1m) == 5m
 
-  village.now = 5m - 1us
-  expect village.settle() == ""
-  village.now = 5m
-  expect village.settle() == "restore a"
-  expect next_deadline(village.mesh, village.policy, 5m) == 6m
-  village.report("b", :up)
-  expect village.settle() == "withhold a"
+  network.now = 5m - 1us
+  expect network.settle() == ""
+  network.now = 5m
+  expect network.settle() == "restore a"
+  expect next_deadline(network.mesh, network.policy, 5m) == 6m
+  network.report("b", :up)
+  expect network.settle() == "withhold a"
 }
 
 test "when every way is flapping, the calmest stays, and isn't swapped while it's up" {
-  var village = Village(three_to_the_farm)
-  for (name, times) in [("a", 5), ("b", 3), ("c", 4)] { village.flap(name, times) }
-  expect village.settle() == "withhold a, withhold c"
-  village.flap("b", 10)
-  expect village.settle() == ""
-  village.report("b", :down)
-  expect village.settle() == "restore c, withhold b"
+  var network = Network(three_to_the_farm)
+  for (name, times) in [("a", 5), ("b", 3), ("c", 4)] { network.flap(name, times) }
+  expect network.settle() == "withhold a, withhold c"
+  network.flap("b", 10)
+  expect network.settle() == ""
+  network.report("b", :down)
+  expect network.settle() == "restore c, withhold b"
 }
 
 test "one link stays when the penalties are tied" {
-  var village = Village(three_to_the_farm)
-  for name in ["a", "b", "c"] { village.flap(name) }
-  expect village.settle() == "withhold a, withhold b"
+  var network = Network(three_to_the_farm)
+  for name in ["a", "b", "c"] { network.flap(name) }
+  expect network.settle() == "withhold a, withhold b"
 }
 
 test "if every way is down, all are left ready for the first that comes up" {
-  var village = Village(three_to_the_farm)
-  for name in ["a", "b"] { village.flap(name) }
-  _ = village.settle()
-  for name in ["a", "b", "c"] { village.report(name, :down) }
-  expect village.settle() == "restore a, restore b"
+  var network = Network(three_to_the_farm)
+  for name in ["a", "b"] { network.flap(name) }
+  _ = network.settle()
+  for name in ["a", "b", "c"] { network.report(name, :down) }
+  expect network.settle() == "restore a, restore b"
 }
 
 test "if one link can't be restored, another takes its place" {
-  var village = Village(three_to_the_farm)
-  for name in ["a", "b"] { village.flap(name) }
-  _ = village.settle()
-  village.broken.add("a")
-  village.report("c", :down)
-  expect village.settle() == "restore a, restore b, withhold a"
+  var network = Network(three_to_the_farm)
+  for name in ["a", "b"] { network.flap(name) }
+  _ = network.settle()
+  network.broken.add("a")
+  network.report("c", :down)
+  expect network.settle() == "restore a, restore b, withhold a"
 }
 
 test "a failed withhold waits to be tried again, but not to be undone" {
-  var village = Village(ring_with_spur)
-  village.broken.add("a")
-  village.flap("a")
-  expect village.settle() == "withhold a"
-  expect next_deadline(village.mesh, usual_policy, 0s) == 5s
-  village.now = 5s
-  expect village.settle() == "withhold a"
-  village.report("b", :down)
-  expect village.settle() == "restore a"
+  var network = Network(ring_with_spur)
+  network.broken.add("a")
+  network.flap("a")
+  expect network.settle() == "withhold a"
+  expect next_deadline(network.mesh, usual_policy, 0s) == 5s
+  network.now = 5s
+  expect network.settle() == "withhold a"
+  network.report("b", :down)
+  expect network.settle() == "restore a"
 }
 
 const place_count = 5
@@ -176,23 +176,23 @@ test "in any weather, nobody is cut off and no link is held past the limit" (
     text.add("{Name.all[at].name} {from % place_count} {to % place_count}\n")
   }
 
-  var village = Village(text, if do_ups_expire { 20m } else { forever })
+  var network = Network(text, if do_ups_expire { 20m } else { forever })
   var changed_at = Map<Text, Uptime>()
   for weather in days {
     match weather {
-      :gust(link) => village.flap(link.name)
-      :report(link, state) => village.report(link.name, state)
-      :calm(minutes) => village.now += 1m * Int(minutes)
+      :gust(link) => network.flap(link.name)
+      :report(link, state) => network.report(link.name, state)
+      :calm(minutes) => network.now += 1m * Int(minutes)
     }
 
-    if weather is :gust(link) | :report(link, :down) { changed_at[link.name] = village.now }
-    _ = village.settle()
+    if weather is :gust(link) | :report(link, :down) { changed_at[link.name] = network.now }
+    _ = network.settle()
 
-    working = village.mesh.filter(link => link.is_known_up(village.now))
+    working = network.mesh.filter(link => link.is_known_up(network.now))
     expect who_reaches_whom(working.filter(link => link.service is :in_use))
       == who_reaches_whom(working)
-    for link in village.mesh {
-      if link.service is :withheld { expect village.now - changed_at[link.name] < 1h }
+    for link in network.mesh {
+      if link.service is :withheld { expect network.now - changed_at[link.name] < 1h }
     }
   }
 }
