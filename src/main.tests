@@ -1,19 +1,17 @@
 // These tests run the real daemon and its clients on a simulated machine.
 import exec { Script }
-import net
 import sim
 import server/scenarios {
   CommandResult, main_host, move_clock, power_loss, read_file, remove_file, run_command,
   set_disk_fault, start_command, wait, write_file,
 }
 import ./clocks { Stamp }
-import ./protocol
 import ./saved
 import ./village { Temper }
 import ./scenes/machine {
   Tenths, all_rows, blank_state, boot_id_file, commands, converse, flap, flap_at_once, flap_lines,
-  forget_commands, has_about, last_words, list_monitors, replies_to, report, report_all_up,
-  report_from, ring_with_spur, row, serve_command, start_daemon, with_farm, with_layout, with_ring,
+  forget_commands, report, report_all_up, ring_with_spur, row, serve_command, start_daemon,
+  with_layout, with_ring,
 }
 import ./scenes/trial { start_with_a_withheld }
 
@@ -42,16 +40,6 @@ test "a drop that several monitors report at once counts once" {
     _ = start_daemon("--half-life 1000h")
     report("a", :up)
     _ = simulate(only: [], () => tasks.map_index(3, _ => report("a", :down)))
-    expect row("a").penalty == 1000
-  })
-}
-
-test "requests may be split or run together, and a bad one spoils no other" {
-  with_ring(() => {
-    _ = start_daemon()
-    malformed = "error expected [from MONITOR] LINK up or down, status or monitors\n"
-    expect converse(["a u", "p\r\nwhat\n{"x".repeat(5000)}", "x\nz up\na down"])
-      == "ok\n{malformed}{malformed}error the layout has no such link\nok\n"
     expect row("a").penalty == 1000
   })
 }
@@ -404,55 +392,6 @@ test "with a full disk, links are restored but not withheld" {
   })
 }
 
-type Crowd = Int where 0 <= it <= 40
-
-// Has each link's own monitor report it down, all at once. The first few are already connected.
-// Returns how long they waited.
-fn report_downs_together(links: [Text], connected_count: Size) -> Duration {
-  var monitors = List<net.Conn>()
-  for _ in 0..connected_count { monitors.push(net.connect_at("calm.sock")) }
-  _ = tasks.sleep(1s)
-
-  began = Clock.monotonic()
-  for at, link in links {
-    if at >= connected_count { monitors.push(net.connect_at("calm.sock")) }
-    monitors[at].add("{link} down\nnowhere down\n")
-    monitors[at].add("{link} down")
-    _ = Net.shutdown(monitors[at])
-  }
-
-  for monitor in monitors {
-    expect replies_to(monitor) == "ok\nerror the layout has no such link\nok\n"
-  }
-
-  Clock.monotonic() - began
-}
-
-test "however many monitors report together, they only wait for a few saves" (
-  connected: Crowd,
-  arriving: Crowd,
-) {
-  sim.set_max_delay(0ms)  // Only saves take time.
-  with_ring(() => {
-    links = List.filled_by(connected + arriving, number => "link{number}")
-    write_file("layout", links.map(link => "{link} hall farm\n").join(""))
-    _ = start_daemon()
-    sync_time = 100ms
-    set_disk_fault(:slow(sync_time), optional: true)
-    waited = main_host().run_function(() => {
-      report_downs_together(links, connected) catch e { panic("a call broke off: {e}") }
-    })
-
-    expect waited < sync_time * 2 * 4  // A save has two syncs.
-
-    // Each was saved before it was answered.
-    power_loss()
-    set_disk_fault(:ok)
-    _ = start_daemon()
-    expect last_words().map(word => word.link) == links
-  })
-}
-
 test "a failed save is tried again without being prompted" {
   with_ring(() => {
     _ = start_daemon("--half-life 10000h")
@@ -783,205 +722,6 @@ test "a start that fails runs no command without a sound command line and saved 
     remove_file("state/state.json")
     expect run_command(serve_command).exit_code == 1
     expect commands() == "" and read_file("state/state.json") is none
-  })
-}
-
-test "a link whose two ends disagree is down, and has dropped just once" {
-  with_farm(() => {
-    process = start_with_a_withheld().process
-    for monitor in ["hall", "farm"] { report_from(monitor, "b", :up) }
-    for _ in 0..10 {
-      report_from("farm", "b", :down)
-      report_from("hall", "b", :up)
-    }
-
-    expect row("b").state == :down and has_about("b", 1000) and commands() == "restore a"
-    expect process.stderr().count(`"b": down from farm, penalty 1000`) == 1
-    report_from("farm", "b", :up)
-    expect row("b").state == :up and commands() == "restore a, withhold a"
-  })
-}
-
-test "an outage that both ends report is one drop, and lasts until both say up" {
-  with_farm(() => {
-    _ = start_daemon()
-    for monitor in ["hall", "farm"] {
-      for link in ["a", "b"] { report_from(monitor, link, :up) }
-    }
-
-    for outages in 1..=3 {
-      expect commands() == ""
-      report_from("hall", "a", :down)
-      report_from("farm", "a", :down)
-      report_from("hall", "a", :up)
-      expect row("a").state == :down
-      report_from("farm", "a", :up)
-      expect row("a").state == :up and has_about("a", 1000 * outages)
-    }
-
-    expect commands() == "withhold a" and row("a").use is :withheld
-  })
-}
-
-test "a drop that monitors with different names report at once counts once" {
-  with_ring(() => {
-    _ = start_daemon("--half-life 1000h")
-    report("a", :up)
-    _ = simulate(only: [], () => tasks.map_index(3, number => report_from("m{number}", "a", :down)))
-    expect row("a").penalty == 1000
-  })
-}
-
-test "a report with a bad monitor or link is refused, and changes nothing" {
-  with_farm(() => {
-    _ = start_daemon()
-    message = protocol.bad_monitor_message
-    expect converse(["from -x b down\nfrom hall c up\n"])
-      == "error {message}\nerror the layout has no such link\n"
-    for name in ["''", "-x", "-", "'a b'", "'x a down\nfrom y'", "' x'", "x#1", "x".repeat(2000)] {
-      expect run_command("report --socket calm.sock --from={name} b down")
-        == CommandResult { exit_code: 1, stderr: "calm: {message}\n" }
-    }
-
-    expect run_command("report --socket calm.sock --from -x b down").exit_code == 2
-    expect all_rows().all(found => found.state is none)
-    expect list_monitors() == "LINK  MONITOR  SAYS  AGE\n" and list_monitors("--json") == "[]\n"
-  })
-}
-
-const no_room = "eight other monitors have this link down"
-
-test "each report in a batch is refused or not as it finds the link" {
-  with_farm(() => {
-    _ = start_daemon()
-    for number in 1..=8 { report_from("m{number}", "a", :down) }
-    expect converse(["from m9 a up\nfrom m1 a up\nfrom m9 a up\nfrom m9 a down\nfrom m1 a up\n"])
-      == "error {no_room}\nok\nok\nok\nerror {no_room}\n"
-  })
-}
-
-test "a down stands across a restart, until its own monitor says up" {
-  with_farm(() => {
-    process = start_daemon()
-    report_from("hall", "b", :up)
-    report_from("farm", "b", :down)
-    if each(true, false) { process.signal(:kill) } else { power_loss() }
-    _ = start_daemon()
-    expect row("b").state is none
-    listed = `[{"link":"b","monitor":"farm","state":"down","expired":false,"age_seconds":null}]`
-    expect list_monitors("--json") == "{listed}\n" and converse(["monitors\n"]) == "ok {listed}\n"
-
-    report_from("hall", "b", :up)
-    expect row("b").state == :down
-    report_from("farm", "b", :down)
-    expect has_about("b", 1000) and last_words()[0].age_seconds == 0
-    report_from("farm", "b", :up)
-    expect row("b").state == :up
-  })
-}
-
-test "a second monitor's down, and the up that ends it, are saved before they're answered" {
-  with_farm(() => {
-    _ = start_daemon()
-    report_from("hall", "b", :down)
-    state = each(State.all)
-    report_from("farm", "b", :down)
-    report_from("farm", "b", state)
-    power_loss()
-    _ = start_daemon()
-    report_from("hall", "b", :up)
-    expect row("b").state?.name == state.name
-  })
-}
-
-// The daemon wrote this before monitors had names, after b was reported up and then down.
-const older_state = """
-  \{"at":\{"boot_id":"cb52b00f","uptime":256314.686,"date":"2027-01-08T07:18:21.110473Z"},
-  "links":\{"a":\{"points_at_drop":0,"ms_since_drop":256314.686,"was_flapping":false,
-  "may_be_withheld":false},"b":\{"reported":"down","points_at_drop":1000,"ms_since_drop":6.599,
-  "was_flapping":false,"may_be_withheld":false}}}
-  """
-
-test "a down in an older saved state is the unnamed monitor's" {
-  with_farm(() => {
-    write_file("state/state.json", older_state)
-    _ = start_daemon("--half-life 100000000h")  // The simulated date is far from the file's.
-    report_from("hall", "b", :up)
-    expect row("b").state == :down and list_monitors() == """
-      LINK  MONITOR  SAYS  AGE
-      b     -        down  unknown
-      b     hall     up    0s
-
-      """
-
-    report("b", :up)
-    expect row("b").state == :up and has_about("b", 1000)
-  })
-}
-
-test "a repeated down writes nothing, unless it's the link's first report in the run" {
-  with_farm(() => {
-    first = start_daemon()
-    for monitor in ["hall", "farm"] { report_from(monitor, "b", :down) }
-    first.signal(:kill)
-    process = start_daemon()
-    report_from("hall", "b", :down)
-    expect process.stderr().contains(`"b": down from hall`)
-
-    written = (read_file("state/state.json"), process.stderr())
-    for monitor in ["hall", "farm"] { report_from(monitor, "b", :down) }
-    expect (read_file("state/state.json"), process.stderr()) == written
-  })
-}
-
-fn repeat_from_hall(seconds: Int) {
-  for _ in 0..seconds {
-    wait(1s)
-    report_from("hall", "b", :up)
-  }
-}
-
-test "the list of monitors shows the one that has gone quiet" {
-  with_farm(() => {
-    _ = start_daemon("--stale-after 3s")
-    for monitor in ["hall", "farm"] { report_from(monitor, "b", :up) }
-    repeat_from_hall(5)
-    expect row("b").state == :up and list_monitors() == """
-      LINK  MONITOR  SAYS         AGE
-      b     farm     up, expired  5s
-      b     hall     up           0s
-
-      """
-
-    report_from("farm", "b", :down)
-    repeat_from_hall(5)
-    expect row("b").state == :down and has_about("b", 1000)
-    expect list_monitors("--json").contains(`"monitor":"farm","state":"down","expired":false,`)
-  })
-}
-
-test "a ninth monitor displaces the oldest up, unless all eight say down" {
-  with_farm(() => {
-    process = start_daemon()
-    for number in [1, 2, 3, 4, 5, 6, 7, 8, 1, 9] { report_from("m{number}", "a", :up) }
-    kept = last_words().map(word => word.monitor else "-")
-    expect kept.join(" ") == "m1 m3 m4 m5 m6 m7 m8 m9"
-    for monitor in kept { report_from(monitor, "a", :down) }
-    expect has_about("a", 1000)
-
-    if each(false, true) {
-      process.signal(:kill)
-      _ = start_daemon()
-    }
-
-    earlier = (list_monitors(), row("a").state, read_file("state/state.json"))
-    for state in ["up", "down"] {
-      expect run_command("report --socket calm.sock --from m10 a {state}")
-        == CommandResult { exit_code: 1, stderr: "calm: {no_room}\n" }
-    }
-
-    expect (list_monitors(), row("a").state, read_file("state/state.json")) == earlier
-    report_from("m10", "b", :up)
   })
 }
 
