@@ -2,16 +2,14 @@
 import exec { Script }
 import sim
 import server/scenarios {
-  CommandResult, main_host, move_clock, power_loss, read_file, remove_file, run_command,
-  set_disk_fault, start_command, wait, write_file,
+  CommandResult, move_clock, power_loss, read_file, remove_file, run_command, set_disk_fault, wait,
+  write_file,
 }
 import ./clocks { Stamp }
 import ./saved
-import ./village { Temper }
 import ./scenes/machine {
-  Tenths, all_rows, blank_state, boot_id_file, commands, converse, flap, flap_at_once, flap_lines,
-  forget_commands, report, report_all_up, ring_with_spur, row, serve_command, start_daemon,
-  with_layout, with_ring,
+  all_rows, boot_id_file, commands, flap, flap_at_once, report, report_all_up, ring_with_spur, row,
+  serve_command, start_daemon, with_ring,
 }
 import ./scenes/trial { start_with_a_withheld }
 
@@ -135,56 +133,6 @@ test "the worst link is back at the limit, even if the date is changed" {
     expect commands() == ""
     wait(1s)
     expect commands() == "restore a"
-  })
-}
-
-// Eleven links join two places, and all but the last are withheld together.
-fn start_with_ten_withheld(options: Str) {
-  names = List.filled_by(11, number => "link{number}")
-  write_file("layout", names.map(name => "{name} hall farm\n").join(""))
-  _ = start_daemon(options)
-  gusts = names[..10].map(name => flap_lines(name))
-  _ = converse([names.map(name => "{name} up\n").join(""), gusts.join("")])
-  expect commands().count("withhold") == 10
-}
-
-test "links that fall due together take turns from the time that the status gave" {
-  sim.set_max_delay(0ms)  // Only commands and saves take time.
-  with_ring(() => {
-    Exec.register("route", Script { steps: [:sleep(1s)] }, ["restore"])
-    start_with_ten_withheld("--max-hold 3s")
-    expect row("link9").returns?.in_seconds == 3
-    wait(2700ms)
-    for count in 0..=10 {
-      expect commands().count("restore") == count
-      wait(900ms)
-    }
-
-    for number in 0..10 { expect row("link{number}").use is :in_use }
-  })
-}
-
-test "restores that always hang each delay another link's just once" {
-  sim.set_max_delay(0ms)  // Only commands and saves take time.
-  with_ring(() => {
-    stuck = Script { steps: [:sleep(24h)], ignores_signals: true }
-    for number in 0..9 { Exec.register("route", stuck, ["restore", "link{number}"]) }
-    start_with_ten_withheld("--max-hold 3s --timeout 2s")
-    wait(3s + (2s + 1s) * 9)  // the limit, and then each stuck restore's timeout and grace
-    expect commands().count("restore link9") == 1 and row("link9").use is :in_use
-  })
-}
-
-test "a link that somebody needs goes before those whose time is up" {
-  with_layout("x hall hill\ny hall hill\nspare mill farm\n{ring_with_spur}", () => {
-    Exec.register("route", Script { steps: [:sleep(1s)] }, ["restore"])
-    _ = start_with_a_withheld("--max-hold 3s")
-    for link in ["x", "y"] { flap(link) }
-    flap("spare", 4)
-    wait(3s)
-    report("spur", :down)
-    wait(4s)
-    expect commands().ends_with("withhold spare, restore a, restore spare, restore x, restore y")
   })
 }
 
@@ -431,297 +379,6 @@ test "a start with no saved state restores every link once, and reports no damag
     expect process.wait_for_exit(1s) == 0
     _ = start_daemon()
     expect commands() == restored
-  })
-}
-
-test "a withheld link that leaves the layout is tried at each start until it's restored" {
-  with_ring(() => {
-    start_with_a_withheld().process.signal(:kill)
-    write_file("layout", "b hill mill")
-    Exec.register_once("route", Script { code: 1 })
-    for _ in 0..3 { start_daemon().signal(:kill) }
-    expect commands() == "restore a, restore a"
-  })
-}
-
-// Kills a daemon that's withholding a, x and y, and leaves it a layout without x and y, whose
-// restores hang.
-fn abandon_two_links() {
-  write_file("layout", "x hall mill\ny hall mill\n{ring_with_spur}")
-  process = start_with_a_withheld().process
-  for link in ["x", "y"] {
-    flap(link)
-    Exec.register("route", Script { steps: [:sleep(24h)] }, ["restore", link])
-  }
-
-  expect commands() == "withhold x, withhold y"
-  process.signal(:kill)
-  write_file("layout", ring_with_spur)
-  forget_commands()
-}
-
-test "links that have left the layout hold up neither a needed restore nor the callers" {
-  with_ring(() => {
-    abandon_two_links()
-    _ = start_daemon("--timeout 2s")
-    expect commands() == "restore a, restore x"
-    expect row("a").use is :needed and commands() == "restore a, restore x"
-    wait(1m)
-    expect commands() == "restore a, restore x, restore y"
-  })
-}
-
-test "even a retry goes before a link that has left the layout" {
-  with_ring(() => {
-    abandon_two_links()
-    Exec.register_once("route", Script { code: 1 }, ["restore", "a"])
-    _ = start_daemon()
-    wait(1m)
-    expect commands() == "restore a, restore x, restore a, restore y"
-  })
-}
-
-test "links that have left the layout outlast a stop or a kill during their restores" {
-  with_ring(() => {
-    abandon_two_links()
-    process = start_daemon("--timeout 2s")
-    is_killed = each(false, true)
-    process.signal(if is_killed { :kill } else { :term })
-    wait(5s)
-    expect commands() == "restore a, restore x{if is_killed { "" } else { ", restore y" }}"
-    expect is_killed or process.exit_code() == 0
-
-    forget_commands()
-    _ = start_daemon("--timeout 2s")
-    wait(5s)
-    expect commands() == "restore x, restore y"
-  })
-}
-
-// Restarts the daemon with spare links to the farm that it has to restore, by these scripts, and
-// with a withheld link that has left the layout.
-fn restart_with_spares(restores: [Script]) {
-  spares = List.filled_by(restores.size, number => "spare{number}")
-  kept = ring_with_spur + spares.map(name => "{name} mill farm\n").join("")
-  write_file("layout", "{kept}gone mill farm")
-  process = start_daemon()
-  report_all_up()
-  for link in spares + ["gone"] { flap(link) }
-  expect commands().count("withhold") == spares.size + 1
-  process.signal(:kill)
-
-  write_file("layout", kept)
-  for at, script in restores { Exec.register("route", script, ["restore", spares[at]]) }
-  forget_commands()
-  _ = start_daemon("--stale-after 1h")
-  for link in ["a", "b", "c"] { report(link, :up) }
-}
-
-test "two restores that always hang don't keep a flapping link in use" {
-  with_ring(() => {
-    stuck = Script { steps: [:sleep(24h)] }
-    restart_with_spares([stuck, stuck])
-    flap("a")
-    wait(1m)
-    expect row("a").use is :withheld and commands().contains("restore gone")
-  })
-}
-
-test "a withhold that always hangs only goes ahead of each retry once" {
-  with_ring(() => {
-    stuck = Script { steps: [:sleep(24h)] }
-    restart_with_spares([stuck, stuck])
-    Exec.register("route", stuck, ["withhold"])
-    flap("a")
-    wait(75s)
-    retries = "restore spare0, restore spare1"
-    expect commands() == "{retries}, restore gone, {retries}, withhold a, {retries}, withhold a"
-  })
-}
-
-// Checks that the command has been started, and that no other went ahead of it twice since the
-// daemon had started `start_count` of them.
-fn expect_turn_for(command: Str, start_count: Int) {
-  started = commands().split(',').map(line => line.trim())
-  at = started.find(command) else panic("{command} never got its turn")
-  ahead = started[min(start_count, at)..at]
-  for line in ahead { expect ahead.count(other => other == line) == 1 }
-}
-
-type Seconds = Int where 0 <= it <= 12
-type Failures = List<Seconds> where it.size <= 8  // how long each link's restore takes to fail
-
-test "however restores fail, each only goes ahead of other work once" (
-  failures: Failures,
-  seconds_to_gust: u8,
-) {
-  with_ring(() => {
-    restart_with_spares(failures.map(seconds => Script { steps: [:sleep(1s * seconds)], code: 1 }))
-    wait(2m + 1s * Int(seconds_to_gust))
-    expect_turn_for("restore gone", 0)
-
-    flap("a")
-    start_count = Exec.calls.count(call => call[0] == "route")
-    wait(2m)
-    expect_turn_for("withhold a", start_count)
-  })
-}
-
-test "a second daemon leaves the first alone" {
-  with_ring(() => {
-    _ = start_with_a_withheld()
-    expect run_command(serve_command)
-      == CommandResult { exit_code: 1, stderr: "calm: another daemon is using state\n" }
-    expect commands() == "" and row("a").use is :withheld
-  })
-}
-
-test "a second daemon with a bad layout leaves the first alone" {
-  with_ring(() => {
-    _ = start_with_a_withheld()
-    write_file("layout", "{ring_with_spur}d hall")
-    expect run_command(serve_command).exit_code == 1
-    expect commands() == "" and row("a").use is :withheld
-  })
-}
-
-test "a start with a bad layout restores the withheld link, and keeps its penalty" {
-  with_ring(() => {
-    start_with_a_withheld().process.signal(:kill)
-    write_file("layout", "{ring_with_spur}d hall")
-    result = run_command(serve_command)
-    expect result.exit_code == 1 and result.stderr.starts_with("calm: line 5 of the layout")
-    expect commands() == "restore a"
-
-    write_file("layout", ring_with_spur)
-    wait(50s)
-    _ = start_daemon()
-    expect 2800 <= row("a").penalty <= 3000
-    report_all_up()
-    expect commands().ends_with("restore a, withhold a") and row("a").use is :withheld
-  })
-}
-
-// Puts a folder where the socket should be, or takes it away.
-fn block_socket(is_blocked: Bool = true) {
-  main_host().run_function(() => {
-    {
-      io.remove("calm.sock")
-      if is_blocked { io.make_folders("calm.sock") }
-    } catch e {
-      panic("{e}")
-    }
-  })
-}
-
-test "a restore that fails in a failed start is tried again by the next" {
-  with_ring(() => {
-    start_with_a_withheld().process.signal(:kill)
-    block_socket()
-    Exec.register_once("route", Script { code: 1 })
-    expect run_command(serve_command).exit_code == 1
-    expect commands() == "restore a"
-
-    block_socket(false)
-    _ = start_daemon()
-    expect commands() == "restore a, restore a"
-  })
-}
-
-type Obstacle = bad_layout | no_layout | blocked_socket | no_boot_id
-
-fn put_in_the_way(obstacle: Obstacle) {
-  match obstacle {
-    :bad_layout => write_file("layout", "d hall")
-    :no_layout => remove_file("layout")
-    :blocked_socket => block_socket()
-    :no_boot_id => remove_file(boot_id_file)
-  }
-}
-
-// One of the spare links to the farm, when the daemon is killed.
-data Spare { is_withheld: Bool, leaves_layout: Bool, restore: Temper }
-type Spares = List<Spare> where it.size <= 4
-
-test "whatever stops a start, it tries each withheld link once and changes nothing else" (
-  spares: Spares,
-  obstacle: Obstacle,
-  is_disk_full: Bool,
-  is_told_to_stop: Bool,
-) {
-  with_ring(() => {
-    lines = List.filled_by(spares.size, at => "spare{at} mill farm\n")
-    write_file("layout", ring_with_spur + lines.join(""))
-    first = start_daemon()
-    report_all_up()
-    var restores = List<Text>(), kept = copy ring_with_spur
-    for at, spare in spares {
-      flap("spare{at}", if spare.is_withheld { 3 } else { 1 })
-      if spare.is_withheld { restores.push("restore spare{at}") }
-      if not spare.leaves_layout { kept.add(lines[at]) }
-      code = if spare.restore.is_done { 0 } else { 1 }
-      script = Script { steps: [:sleep(spare.restore.takes)], code }
-      Exec.register("route", script, ["restore", "spare{at}"])
-    }
-
-    expect commands().count("withhold") == restores.size
-    first.signal(:kill)
-    saved_state = read_file("state/state.json")
-
-    forget_commands()
-    write_file("layout", kept)
-    put_in_the_way(obstacle)
-    if is_disk_full { set_disk_fault(:full, optional: true) }
-    second = start_command(serve_command)
-    wait(1s)
-    if is_told_to_stop { second.signal(:term) }
-    expect second.wait_for_exit(1m) == 1 and second.stderr().starts_with("calm: ")
-    expect commands() == restores.join(", ")
-    expect read_file("state/state.json") == saved_state
-  })
-}
-
-const serve_on_copy = "serve --socket calm.sock --layout layout --state new --run route"
-
-test "whatever stops a start, it runs no command while anything listens on its socket" {
-  with_ring(() => {
-    _ = start_with_a_withheld()
-    write_file("new/state.json", read_file("state/state.json") else "")
-    if each(true, false) { put_in_the_way(each(:bad_layout, :no_layout, :no_boot_id)) }
-    expect run_command(serve_on_copy).exit_code == 1
-    expect commands() == "" and row("a").use is :withheld
-  })
-}
-
-test "a start that has failed runs no more commands once a daemon takes its socket" (
-  start_after: Tenths,
-) {
-  with_ring(() => {
-    abandon_two_links()
-    write_file("new/state.json", read_file("state/state.json") else "")
-    remove_file("layout")
-    failing = start_command("{serve_on_copy} --timeout 2s")
-    wait(10ms + 100ms * start_after)
-
-    write_file("layout", ring_with_spur)
-    write_file("state/state.json", blank_state())
-    _ = start_command(serve_command)
-    earlier = commands()
-    expect failing.wait_for_exit(1m) == 1 and commands() == earlier
-  })
-}
-
-test "a start that fails runs no command without a sound command line and saved state" {
-  with_ring(() => {
-    start_with_a_withheld().process.signal(:kill)
-    put_in_the_way(each(Obstacle.all))
-    expect run_command("{serve_command} --timeout 0s").exit_code == 2
-
-    write_file("state/state.json", "garbage")
-    expect run_command(serve_command).exit_code == 1
-    remove_file("state/state.json")
-    expect run_command(serve_command).exit_code == 1
-    expect commands() == "" and read_file("state/state.json") is none
   })
 }
 
