@@ -1,7 +1,10 @@
 // Tests of the command line. Those of the daemon at work are in scenes/, with a file for each
 // subject.
-import server/scenarios { CommandResult, run_command, write_file }
-import ./scenes/machine { serve_command, start_daemon, with_ring }
+import server/scenarios { CommandResult, remove_file, run_command, write_file }
+import ./scenes/machine {
+  commands, row, serve_command, start_daemon, with_farm, with_layout, with_ring,
+}
+import ./scenes/trial { start_with_a_withheld }
 
 with scenarios
 
@@ -45,5 +48,33 @@ test "--min-hold is in the help, and has to be a period" {
     expect run_command("serve --help").stdout.contains("--min-hold TIME")
     result = run_command("{serve_command} --min-hold {each("0s", "soon")}")
     expect result.exit_code == 2 and result.stderr.lines()[0].contains("--min-hold")
+  })
+}
+
+test "the status in JSON is one line, with its keys in order and its date in whole seconds" {
+  with_farm(() => {
+    _ = start_with_a_withheld()
+    at = row("a").returns?.at else panic("a has no return time")
+    expect at == Moment.from_seconds(at.seconds())
+    expect run_command("status --socket calm.sock --json").stdout
+      == `[{"link":"a","state":"up","penalty":3000,"use":"withheld",`
+        + `"returns":{"at":`
+        + "\"{at}\""
+        + `,"in_seconds":1800}},`
+        + `{"link":"b","state":"up","penalty":0,"use":"in_use","returns":null}]`
+        + "\n"
+  })
+}
+
+test "a layout may have no links" {
+  with_layout("# nothing yet\n", () => {
+    remove_file("state/state.json")
+    process = start_daemon()
+    expect run_command("status --socket calm.sock").stdout == "LINK  STATE  PENALTY  USE  RETURNS\n"
+    expect run_command("status --socket calm.sock --json").stdout == "[]\n"
+    expect run_command("report --socket calm.sock a up")
+      == CommandResult { exit_code: 1, stderr: "calm: the layout has no such link\n" }
+    process.signal(:term)
+    expect process.wait_for_exit(1s) == 0 and commands() == ""
   })
 }

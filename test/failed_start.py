@@ -57,6 +57,22 @@ assert os.path.exists("calm.sock")
 with started(state="new", stderr=subprocess.DEVNULL) as third:
     assert third.wait(30) == 1 and commands() == ["restore a"]
 
+# A start whose socket has no folder restores the link, but one that can't read state.json doesn't.
+new_farm()
+with started(stderr=subprocess.DEVNULL):
+    withhold_a()
+
+saved = read("state/state.json")
+with started(socket="gone/s", stderr=subprocess.DEVNULL) as daemon:
+    assert daemon.wait(30) == 1 and commands() == ["restore a"]
+    assert read("state/state.json") == saved
+
+os.remove("state/state.json")
+os.mkdir("state/state.json")
+with started(stderr=subprocess.PIPE, text=True) as daemon:
+    assert "state.json" in daemon.communicate(timeout=10)[1]
+    assert daemon.returncode == 1 and commands() == ["restore a"]
+
 # A command that could never be run is refused at once, by name.
 for run in ["./nothing", "nothing", "./plain", "./folder", "state/route", "./shortcut"]:
     new_farm()

@@ -83,9 +83,9 @@ def uses():
 
 
 @contextlib.contextmanager
-def started(*options, state="state", run="./route", under=(), **streams):
+def started(*options, socket="calm.sock", state="state", run="./route", under=(), **streams):
     """Starts the daemon, and kills it afterward."""
-    usual = f"serve --socket calm.sock --layout layout --state {state} --run".split()
+    usual = f"serve --socket {socket} --layout layout --state {state} --run".split()
     daemon = subprocess.Popen([*under, program, *usual, run, *options], **streams)
     try:
         yield daemon

@@ -218,3 +218,21 @@ test "a restore that's waiting for another command stays due, unless its link fl
     }
   })
 }
+
+test "a drop puts off a restore that only the limit had made due" {
+  sim.set_max_delay(0ms)  // Only commands and saves take time.
+  with_layout("{two_to_the_farm}c hall farm", () => {
+    Exec.register("route", Script { steps: [:sleep(3s)] }, ["withhold", "c"])
+    trial = start_with_a_withheld("--half-life 2s --min-hold 20s --max-hold 5s")
+    trial.wait_until(4s)
+    flap_at_once("c")
+    trial.expect_command("withhold c", 4s)
+    trial.wait_until(5500ms)
+    expect row("a").returns?.in_seconds == 0
+
+    flap_at_once("a", 1)
+    expect has_about("a", 1445) and row("a").returns?.in_seconds == 5
+    trial.expect_command("restore c", 9s)
+    trial.expect_command("restore a", 10500ms)
+  })
+}

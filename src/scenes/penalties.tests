@@ -8,7 +8,7 @@ import ../penalty { usual_policy }
 import ../saved
 import ./machine {
   boot_id_file, commands, flap, flap_at_once, report, report_all_up, ring_with_spur, row,
-  start_daemon, with_ring,
+  start_daemon, with_farm, with_ring,
 }
 import ./trial { start_with_a_withheld }
 
@@ -78,6 +78,21 @@ test "a penalty keeps fading while the daemon is away" {
     report("a", :down)
     report_all_up()
     expect row("a").penalty == 2000 and commands() == "restore a, withhold a"
+  })
+}
+
+test "a longer limit after a restart applies to past drops" {
+  sim.set_max_delay(0ms)  // Only commands and saves take time.
+  with_farm(() => {
+    trial = start_with_a_withheld("--max-hold 1s")
+    trial.expect_command("restore a", 1s)
+    trial.wait_until(3s)
+    trial.process.signal(:term)
+    expect trial.process.wait_for_exit(1s) == 0
+
+    _ = start_daemon()
+    report_all_up()
+    expect commands() == "withhold a" and (row("a").penalty - 2990).abs() <= 2
   })
 }
 

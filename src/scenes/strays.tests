@@ -3,14 +3,15 @@
 import exec { Script }
 import sim
 import server/scenarios {
-  HostProcess, process_with_pid, run_command, set_disk_fault, start_command, wait, write_file,
+  HostProcess, process_with_pid, read_file, run_command, set_disk_fault, start_command, wait,
+  write_file,
 }
 import ../router { Router, Routes, route_by_helper }
 import ./machine {
-  Tenths, commands, flap, row, serve_command, start_daemon, two_to_the_farm, with_machine,
-  with_ring,
+  Tenths, all_rows, commands, flap, report, row, serve_command, start_daemon, two_to_the_farm,
+  with_farm, with_machine, with_ring,
 }
-import ./trial { start_with_a_withheld }
+import ./trial { Trial, start_with_a_withheld }
 
 with scenarios
 
@@ -30,6 +31,50 @@ test "a kill during a withhold gets one restore at once, and one after the old t
     _ = start_daemon()
     wait(1m)
     expect commands() == "restore a, restore a"
+  })
+}
+
+// Kills the daemon half a second into a withhold of link a, and starts another with this layout.
+// The trial's times count from that start, and its commands take no time.
+fn restart_during_withhold(links: Str) -> Trial {
+  sim.set_max_delay(0ms)  // Only commands and saves take time.
+  Exec.register_once("route", Script { steps: [:sleep(2s)] }, ["withhold"])
+  first = start_with_a_withheld("--timeout 3s")
+  first.wait_until(500ms)
+  first.process.signal(:kill)
+  expect read_file("state/state.json")?.contains(`"strays":{"a":3000}`) == true
+
+  write_file("layout", links)
+  Trial { began: Clock.monotonic(), process: start_command("{serve_command} --timeout 3s") }
+}
+
+test "a link that has left the layout is restored just once, after its stray" {
+  with_farm(() => {
+    trial = restart_during_withhold("b hall farm")
+    trial.wait_until(1s)
+    expect all_rows().map(found => found.link) == ["b"]
+    trial.expect_command("restore a", 3s)
+    trial.wait_until(5s)
+    trial.process.signal(:term)
+    expect trial.process.wait_for_exit(1s) == 0
+
+    _ = start_daemon()
+    wait(1m)
+    expect commands() == ""
+  })
+}
+
+test "a link that's withheld again isn't restored when its stray's time ends" {
+  with_farm(() => {
+    trial = restart_during_withhold(two_to_the_farm)
+    trial.expect_command("restore a", 0s)
+    trial.wait_until(1s)
+    report("b", :up)
+    trial.expect_command("withhold a", 1s)
+    trial.wait_until(4900ms)
+    expect commands() == ""
+    trial.process.signal(:term)
+    expect trial.process.wait_for_exit(200ms) == 0 and commands() == "restore a"
   })
 }
 
