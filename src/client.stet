@@ -1,4 +1,4 @@
-// The commands that talk to a running daemon.
+// The subcommands that talk to a running daemon.
 import error
 import json { Json }
 import net

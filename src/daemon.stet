@@ -4,8 +4,8 @@ import tasks
 import unix { SignalKind }
 import ./callers { Batch, Callers }
 import ./clocks
-import ./detours { cuts_nobody_off, has_detour }
-import ./hook { Hook, Job, Outcome }
+import ./ways_round { cuts_nobody_off, has_way_round }
+import ./hook { Hook, Command, Outcome }
 import ./layout
 import ./links { Hearing, Link, Service, retry_delay }
 import ./monitors
@@ -47,7 +47,7 @@ type Daemon {
   untried: List<Text>,         // those of them that this run has yet to try, with the next one last
   hook: Hook,
   store: Store,
-  plan_at: Uptime = at_once,  // no step is due before this
+  plan_at: Uptime = at_once,  // no command is due before this
   save_at: Uptime = at_once,  // nor a save before this
   is_saving_broken: Bool = false,
   gave_way_at: Uptime = 0s,  // when a command other than a restore in the layout last had a chance
@@ -71,24 +71,24 @@ type Daemon {
   }
 
 // Runs until a signal arrives, and then restores every link.
-pub fn run(entries: [layout.Entry], options: Options, take command: Hook, signals: SignalQueue) {
-  proved require entries.all_distinct(entry => entry.name), command.held.is_empty()
-  claim never uses Hook.start except [Daemon.start_next_step, Daemon.restore_all]
+pub fn run(entries: [layout.Entry], options: Options, take hook: Hook, signals: SignalQueue) {
+  proved require entries.all_distinct(entry => entry.name), hook.held.is_empty()
+  claim never uses Hook.start except [Daemon.start_next_command, Daemon.restore_all]
   claim if succeeds { Daemon.restore_all returned _ }
   claim if fails UncleanStop { Daemon.restore_all called }
 
   // A start that fails has run no command, and saved no penalty.
   claim if fails and not fails UncleanStop { Hook.start never called and Store.save never called }
 
-  command.check_program()
-  var daemon = Daemon(entries, options, command)
+  hook.check_program()
+  var daemon = Daemon(entries, options, hook)
   clients = Callers.listen(options.socket)
   daemon.serve(clients, signals)
   daemon.restore_all()
 }
 
-fn Daemon.new(entries: [layout.Entry], options: Options, take command: Hook) -> Daemon {
-  proved require entries.all_distinct(entry => entry.name), command.held.is_empty()
+fn Daemon.new(entries: [layout.Entry], options: Options, take hook: Hook) -> Daemon {
+  proved require entries.all_distinct(entry => entry.name), hook.held.is_empty()
 
   // It starts from just what the last run left.
   claim if succeeds {
@@ -98,21 +98,13 @@ fn Daemon.new(entries: [layout.Entry], options: Options, take command: Hook) -> 
       and Hook.expect_strays(_, loaded.strays) called
   }
 
-  folder = Store.open(options.folder)
-  Loaded { mesh, abandoned, strays } = folder.load(entries)
-  command.expect_strays(strays)
+  store = Store.open(options.folder)
+  Loaded { mesh, abandoned, strays } = store.load(entries)
+  hook.expect_strays(strays)
   var positions = Map<Text, Size>()
   for at, link in mesh { positions[link.name] = at }
   untried = abandoned.reversed()
-  Daemon {
-    policy: options.policy,
-    mesh,
-    positions,
-    abandoned,
-    untried,
-    hook: command,
-    store: folder,
-  }
+  Daemon { policy: options.policy, mesh, positions, abandoned, untried, hook, store }
 }
 
 fn Daemon.serve(edit self, take clients: Callers, signals: SignalQueue) {
@@ -123,14 +115,17 @@ fn Daemon.serve(edit self, take clients: Callers, signals: SignalQueue) {
 // Does what's due, waits, and takes in what has happened. Returns any signal that arrived.
 fn Daemon.run_round(edit self, edit clients: Callers, signals: SignalQueue) -> SignalKind? {
   // It plans before it waits, and it overlooks no command's outcome and no caller's reports.
-  claim before Daemon.wait_for_news { Daemon.start_next_step returned _ }
-  claim before Daemon.start_next_step(_, time) { last clocks.uptime returned now and now == time }
+  claim before Daemon.wait_for_news { Daemon.start_next_command returned _ }
+  claim before Daemon.start_next_command(_, time) {
+    last clocks.uptime returned now and now == time
+  }
+
   claim before Daemon.wait_for_news(_, _, _, time) {
     last clocks.uptime returned now and now == time
   }
 
   claim after Daemon.wait_for_news returned _ { Hook.outcome called }
-  claim after Hook.outcome returned some(outcome) { Daemon.end_step(_, outcome) called }
+  claim after Hook.outcome returned some(outcome) { Daemon.end_command(_, outcome) called }
   claim after Callers.next returned some(batch) { Daemon.take_reports(_, batch) called }
   claim before Daemon.take_reports(_, _, time) {
     last clocks.uptime returned latest and latest == time
@@ -147,11 +142,11 @@ fn Daemon.run_round(edit self, edit clients: Callers, signals: SignalQueue) -> S
   }
 
   @log_silence(clocks.uptime())
-  @start_next_step(clocks.uptime())
+  @start_next_command(clocks.uptime())
   @save_if_due()
 
   signal = @wait_for_news(edit clients, signals, clocks.uptime())
-  if @hook.outcome() is some(outcome) { @end_step(outcome, clocks.uptime()) }
+  if @hook.outcome() is some(outcome) { @end_command(outcome, clocks.uptime()) }
 
   // All the reports that have come share one save, however many callers sent them.
   var unanswered = List<(Batch, Set<Size>)>()
@@ -190,13 +185,13 @@ fn Daemon.wait_for_news(
   (_, signal) = tasks.cancel_when_with(
     edit @hook,
     () => tasks.race(() => clients.wait(), () => signals.next(patience)),
-    (edit command) => command.wait(),
+    (edit hook) => hook.wait(),
   )
 
   signal
 }
 
-fn Daemon.start_next_step(edit self, now: Uptime) {
+fn Daemon.start_next_command(edit self, now: Uptime) {
   // If a restore is owed, some command starts unless one is running, even if the disk has failed.
   claim if not (old @hook).is_busy()
       and now >= 0s
@@ -210,7 +205,9 @@ fn Daemon.start_next_step(edit self, now: Uptime) {
         and now >= 0s
         and is_owed_restore(old @mesh, at, @policy, now)
         and not plan.must_give_way(link, old @gave_way_at) {
-      any Hook.start(_, job) returned _ { job.action is :restore and @positions.has(job.link) }
+      any Hook.start(_, command) returned _ {
+        command.action is :restore and @positions.has(command.link)
+      }
     }
   }
 
@@ -230,13 +227,13 @@ fn Daemon.start_next_step(edit self, now: Uptime) {
   }
 
   // It's a planned command, on the planned link, or the restore of one that has left the layout.
-  claim before Hook.start(_, job) {
-    match job.action {
+  claim before Hook.start(_, command) {
+    match command.action {
       :withhold => last plan.next_withhold(old @mesh, old @policy, now) returned some(at)
-        and job.link == (old @mesh).get(at)?.name
-      :restore => (old @untried).has(job.link)
+        and command.link == (old @mesh).get(at)?.name
+      :restore => (old @untried).has(command.link)
         or (last plan.next_restore(old @mesh, old @policy, now) returned some(at)
-          and job.link == (old @mesh).get(at)?.name)
+          and command.link == (old @mesh).get(at)?.name)
     }
   }
 
@@ -262,7 +259,7 @@ fn Daemon.start_next_step(edit self, now: Uptime) {
 fn Daemon.start_restore(edit self, at: Size) {
   @plan_at = at_once
   @mesh[at].service = :unsure
-  @hook.start(Job { action: :restore, link: @mesh[at].name })
+  @hook.start(Command { action: :restore, link: @mesh[at].name })
 }
 
 // Returns whether it started.
@@ -285,12 +282,12 @@ fn Daemon.start_withhold(edit self, at: Size) -> Bool {
 
   // The next run has to know what to restore if this one is killed. Planning and saving take time,
   // in which the way round may have gone silent.
-  if not @save() or not has_detour(@mesh, at, clocks.uptime()) {
+  if not @save() or not has_way_round(@mesh, at, clocks.uptime()) {
     @mesh[at].service = previous
     return false
   }
 
-  @hook.start(Job { action: :withhold, link: @mesh[at].name })
+  @hook.start(Command { action: :withhold, link: @mesh[at].name })
   if previous is not :failed(:withhold, _) { @mesh[at].withheld_at = clocks.uptime() }
   true
 }
@@ -303,24 +300,24 @@ fn Daemon.ready_at(self, abandoned: Str) -> Uptime { @hook.strays.end(abandoned)
 fn Daemon.start_abandoned(edit self, now: Uptime) -> Bool {
   at = @untried.find_last_where(name => @ready_at(name) <= now) else return false
   link = @untried.remove(at)
-  @hook.start(Job { action: :restore, link })
+  @hook.start(Command { action: :restore, link })
   true
 }
 
-fn Daemon.end_step(edit self, outcome: Outcome, now: Uptime) {
+fn Daemon.end_command(edit self, outcome: Outcome, now: Uptime) {
   proved require if outcome.is_done
-      and outcome.job.action is :restore
+      and outcome.command.action is :restore
       and outcome.stray_end is none {
-    not @hook.held.has(outcome.job.link)
+    not @hook.held.has(outcome.command.link)
   }
 
   // The outcome is recorded for the command's own link, and then planned on and saved.
   claim @mesh.size == (old @mesh).size and every at, link in old @mesh {
     @mesh[at]
-      == if link.name == outcome.job.link {
+      == if link.name == outcome.command.link {
         Link {
           ..link,
-          service: Service.after(outcome.job.action, outcome.is_done, outcome.stray_end, now),
+          service: Service.after(outcome.command.action, outcome.is_done, outcome.stray_end, now),
         }
       } else {
         link
@@ -329,22 +326,23 @@ fn Daemon.end_step(edit self, outcome: Outcome, now: Uptime) {
 
   claim every name in old @abandoned {
     @abandoned.has(name)
-      == not (outcome.is_done and outcome.stray_end is none and name == outcome.job.link)
+      == not (outcome.is_done and outcome.stray_end is none and name == outcome.command.link)
   }
 
   claim @plan_at == at_once and @save_at == at_once
 
-  if @positions.get(outcome.job.link) is some(at) {
-    @mesh[at].service = Service.after(outcome.job.action, outcome.is_done, outcome.stray_end, now)
+  if @positions.get(outcome.command.link) is some(at) {
+    @mesh[at].service =
+      Service.after(outcome.command.action, outcome.is_done, outcome.stray_end, now)
   } else if outcome.is_done and outcome.stray_end is none {
-    @abandoned.retain(name => name != outcome.job.link)
+    @abandoned.retain(name => name != outcome.command.link)
   }
 
   (@plan_at, @save_at) = (at_once, at_once)
 }
 
-fn Daemon.finish_step(edit self) {
-  if @hook.finish() is some(outcome) { @end_step(outcome, clocks.uptime()) }
+fn Daemon.finish_command(edit self) {
+  if @hook.finish() is some(outcome) { @end_command(outcome, clocks.uptime()) }
 }
 
 fn Daemon.log_silence(edit self, now: Uptime) {
@@ -401,12 +399,12 @@ fn Daemon.save(edit self) -> Bool {
 
 // Once we've stopped, nothing would bring a link back when it's needed or its time is up.
 fn Daemon.restore_all(edit self) {
-  claim before Hook.start(_, job) { job.action is :restore }
+  claim before Hook.start(_, command) { command.action is :restore }
   claim if succeeds {
     every link in @mesh { link.service is :in_use }
   }
 
-  @finish_step()
+  @finish_command()
   @restore_each(service => service is not :in_use | :doubted(_))
   @hook.outwait_strays()
   @restore_each(service => service is :doubted(_))
@@ -423,10 +421,10 @@ fn Daemon.restore_each(edit self, is_chosen: fn(Service) -> Bool) {
     if not is_chosen(@mesh[at].service) { continue }
 
     @start_restore(at)
-    @finish_step()
+    @finish_command()
   }
 
-  while @start_abandoned(clocks.uptime()) { @finish_step() }
+  while @start_abandoned(clocks.uptime()) { @finish_command() }
 }
 
 // Returns the positions of the requests that a link had no room for.

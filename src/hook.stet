@@ -15,7 +15,7 @@ import ./strays { Limits, Strays }
 pub type Hook {
   program: cli.Setting,
   pub readonly timeout: Duration,
-  running: Children<Job>,
+  running: Children<Command>,
   started_at: Uptime = 0s,  // just before the latest command
   recorder: Recorder,
   pub readonly strays: Strays = Strays(),
@@ -24,16 +24,22 @@ pub type Hook {
   pub readonly held: ProofOnly<SpecSet<Text>> = proof_only(SpecSet<Text>()),
 }
 
-pub data Job { action: Action, link: Text }
+// One run of the operator's program.
+pub data Command { action: Action, link: Text }
 
 pub data Outcome {
-  job: Job,
+  command: Command,
   is_done: Bool,
   stray_end: Uptime?,  // if the link has a stray that's yet to be undone
 }
 
 pub fn Hook.new(program: cli.Setting, timeout: Duration) -> Hook {
-  Hook { program, timeout, running: Children<Job>.new(max_queued_bytes: 0), recorder: Recorder() }
+  Hook {
+    program,
+    timeout,
+    running: Children<Command>.new(max_queued_bytes: 0),
+    recorder: Recorder(),
+  }
 }
 
 // Fails if the program could never be started. The limits deny one that the daemon could overwrite.
@@ -72,24 +78,27 @@ pub fn Hook.outwait_strays(self) {
 
 pub fn Hook.is_busy(self) -> Bool { not @running.is_empty() }
 
-pub fn Hook.start(edit self, job: Job) {
+pub fn Hook.start(edit self, command: Command) {
   require not @is_busy()
   claim every link: Text {
-    @held.has(link) == ((old @held).has(link) or job == Job { action: :withhold, link })
+    @held.has(link) == ((old @held).has(link) or command == Command { action: :withhold, link })
   }
 
   // A restore never seems to have started later than it did.
   claim last clocks.uptime returned now and @started_at == now
   claim before clocks.uptime { exec.start.calls.size == exec.start_detached.calls.size }
 
-  // The program is started once, and watched as this job, with the time limit. Its arguments are
-  // only tested. The only other start is its recorder's, which is detached.
+  // The program is started once, and watched as this command, with the time limit. Its arguments
+  // are only tested. The only other start is its recorder's, which is detached.
   claim exec.start.calls.size == 1 + exec.start_detached.calls.size
   claim exec.start_detached.calls.size <= 1
-  claim any Children<Job>.add(_, key, _, limit, _) returned _ { key == job and limit == @timeout }
+  claim any Children<Command>.add(_, key, _, limit, _) returned _ {
+    key == command and limit == @timeout
+  }
 
-  // A command that's cut short loses all that it started, which could otherwise withhold the link
-  // after we've restored it. One that ends by itself may leave a service running, as ifup does.
+  // If a command is cut short, the process that tracks it kills all that it started, which could
+  // otherwise withhold the link after we've restored it. If the tracker is killed too, that may run
+  // on as a stray. A command that ends by itself may leave a service running, as ifup does.
   options = exec.Start {
     group: :tree_until_exit,
     output: @recorder.begin(),
@@ -99,10 +108,12 @@ pub fn Hook.start(edit self, job: Job) {
 
   program = @program.setting()
   @started_at = clocks.uptime()
-  started =
-    exec.start("{program} {any_argument(job.action.name)} {any_argument(job.link)}", options)
-  _ = @running.add(job, started, @timeout, exec.StopOptions { grace: 1s })
-  if job.action is :withhold { @held = proof_only(@held.with_key(job.link)) }
+  started = exec.start(
+    "{program} {any_argument(command.action.name)} {any_argument(command.link)}",
+    options,
+  )
+  _ = @running.add(command, started, @timeout, exec.StopOptions { grace: 1s })
+  if command.action is :withhold { @held = proof_only(@held.with_key(command.link)) }
 }
 
 // Waits for the command to end, or to be canceled.
@@ -112,13 +123,16 @@ pub fn Hook.wait(edit self) { @running.wait() }
 pub fn Hook.outcome(edit self) -> Outcome? {
   // A command has only succeeded if it exited with 0.
   claim if result is some(ended) {
-    last Children<Job>.next returned some(:exited(key, run))
-      and ended
-        == Outcome { job: key, is_done: run.status is :exited(0), stray_end: @strays.end(key.link) }
+    last Children<Command>.next returned some(:exited(key, run))
+      and ended == Outcome {
+        command: key,
+        is_done: run.status is :exited(0),
+        stray_end: @strays.end(key.link),
+      }
   }
 
   // A withhold that's killed gets all of the timeout to end in.
-  claim after Children<Job>.next returned some(:exited(key, run)) {
+  claim after Children<Command>.next returned some(:exited(key, run)) {
     if key.action is :withhold and run.status is :killed(_) {
       last clocks.uptime returned now
         and @strays.end(key.link) is some(end)
@@ -129,35 +143,41 @@ pub fn Hook.outcome(edit self) -> Outcome? {
   // A stray is only forgotten for a restore of its link that started after its end, and succeeded.
   claim every link, stray in (old @strays).by_link {
     (@strays.end(link) is some(end) and end >= stray.ends_at)
-      or (result == Outcome { job: Job { action: :restore, link }, is_done: true, stray_end: none }
+      or (result
+          == Outcome { command: Command { action: :restore, link }, is_done: true, stray_end: none }
         and stray.ends_at <= @started_at)
   }
 
   claim every link: Text {
-    restored = Outcome { job: Job { action: :restore, link }, is_done: true, stray_end: none }
+    restored = Outcome {
+      command: Command { action: :restore, link },
+      is_done: true,
+      stray_end: none,
+    }
+
     @held.has(link) == ((old @held).has(link) and result != restored)
   }
 
-  :exited(job, result) = try @running.next() else panic("the command has no pipes")
-  Log.line("{job.link}: {job.action.name} {describe(result.status)}")
+  :exited(command, result) = try @running.next() else panic("the command has no pipes")
+  Log.line("{command.link}: {command.action.name} {describe(result.status)}")
   is_done = result.status is :exited(0)
-  log_last_words(job, @recorder.end(if is_done { :print } else { :send_back }))
+  log_output(command, @recorder.end(if is_done { :print } else { :send_back }))
 
   // The process that tracks a command may be the one that was killed, or that failed as it started.
-  if job.action is :withhold and result.status is :killed(_) | :failed(_) {
-    @strays.add(job.link, @timeout, clocks.uptime())
+  if command.action is :withhold and result.status is :killed(_) | :failed(_) {
+    @strays.add(command.link, @timeout, clocks.uptime())
   }
 
-  if is_done and job.action is :restore {
-    @strays.undo(job.link, @started_at)
-    if @strays.end(job.link) is none {
-      @held = proof_only(@held.without(job.link))
+  if is_done and command.action is :restore {
+    @strays.undo(command.link, @started_at)
+    if @strays.end(command.link) is none {
+      @held = proof_only(@held.without(command.link))
     } else {
-      Log.line("{job.link}: a stray withhold may undo that, so it needs another restore")
+      Log.line("{command.link}: a stray withhold may undo that, so it needs another restore")
     }
   }
 
-  Outcome { job, is_done, stray_end: @strays.end(job.link) }
+  Outcome { command, is_done, stray_end: @strays.end(command.link) }
 }
 
 // Waits for the command, if one is running, and returns how it ended.
@@ -166,9 +186,9 @@ pub fn Hook.finish(edit self) -> Outcome? {
   @outcome()
 }
 
-fn log_last_words(job: Job, last_words: [u8]) {
-  for line in last_words.utf8_lossy().lines() {
-    Log.line("{job.link}: {job.action.name} printed: {system.unquoted_line(line)}")
+fn log_output(command: Command, output: [u8]) {
+  for line in output.utf8_lossy().lines() {
+    Log.line("{command.link}: {command.action.name} printed: {system.unquoted_line(line)}")
   }
 }
 

@@ -10,7 +10,7 @@ import tasks
 import ./client
 import ./clocks
 import ./daemon { UncleanStop }
-import ./detours { cuts_nobody_off }
+import ./ways_round { cuts_nobody_off }
 import ./hook { Hook }
 import ./layout
 import ./monitors
@@ -22,26 +22,28 @@ import ./store { Store }
 import ./words { State }
 
 // A link is never withheld until the disk says that it may be, and the status knows of it.
-claim before Hook.start(_, job) {
-  job.action is :restore
+claim before Hook.start(_, command) {
+  command.action is :restore
     or (last Store.save(_, mesh, _, _) returned _
-      and mesh.any(link => link.name == job.link and link.service is :withholding))
+      and mesh.any(link => link.name == command.link and link.service is :withholding))
 }
 
 // Nor until the disk says how long it may take, in case it outlives a kill.
-claim before Hook.start(command, job) {
-  job.action is :restore
+claim before Hook.start(hook, command) {
+  command.action is :restore
     or (last Store.save(_, _, _, strays) returned _
-      and strays.get(job.link) is some(limit)
-      and limit >= command.timeout)
+      and strays.get(command.link) is some(limit)
+      and limit >= hook.timeout)
 }
 
 // A withhold only starts if other links, which are still up and in use, join the link's ends.
-claim before Hook.start(_, job) {
-  job.action is :restore
+claim before Hook.start(_, command) {
+  command.action is :restore
     or (last Store.save(_, mesh, _, _) returned _
       and last clocks.uptime returned now
-      and any at in 0..mesh.size { mesh[at].name == job.link and cuts_nobody_off(mesh, at, now) })
+      and any at in 0..mesh.size {
+        mesh[at].name == command.link and cuts_nobody_off(mesh, at, now)
+      })
 }
 
 // No command can get round those rules.
@@ -175,8 +177,8 @@ fn print_monitors(options: Listing) {
   io.write_stdout(if options.json { "{json.encode(rows)}\n" } else { monitors.as_table(rows) })
 }
 
-fn run(command: Calm) -> u8 {
-  match command {
+fn run(subcommand: Calm) -> u8 {
+  match subcommand {
     :serve(options) => return serve(options)
     :report(options) =>
       client.report(options.socket.path(), options.from, options.link, options.state)
@@ -189,12 +191,12 @@ fn run(command: Calm) -> u8 {
 }
 
 fn main() -> u8 {
-  command = cli.read<Calm>("calm") catch e { return cli.report(e) }
+  subcommand = cli.read<Calm>("calm") catch e { return cli.report(e) }
 
   // As a `where` on Serve, this would hide from the limits which option each path is from.
-  if command is :serve(options) and options.restore_at >= options.withhold_at {
+  if subcommand is :serve(options) and options.restore_at >= options.withhold_at {
     return cli.report(cli.invalid("calm", "--restore-at has to be below --withhold-at"))
   }
 
-  run(command) catch e { io.report(1, "calm: {e}") }
+  run(subcommand) catch e { io.report(1, "calm: {e}") }
 }

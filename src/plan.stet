@@ -1,6 +1,6 @@
 // Decides which command to run next. Each choice is made afresh from what the commands have really
 // done, so one link is never withheld on the strength of another that has yet to be restored.
-import ./detours { cuts_nobody_off, has_detour }
+import ./ways_round { cuts_nobody_off, has_way_round }
 import ./links { Action, Link, Service, retry_delay }
 import ./penalty { Policy, Uptime }
 
@@ -37,7 +37,7 @@ fn is_waiting_to_retry(link: Link, action: Action, now: Uptime) -> Bool {
 fn should_be_withheld(mesh: [Link], at: Size, policy: Policy, now: Uptime) -> Bool {
   require at < mesh.size
 
-  mesh[at].penalty.is_flapping(policy, now) and has_detour(mesh, at, now)
+  mesh[at].penalty.is_flapping(policy, now) and has_way_round(mesh, at, now)
 }
 
 // When the link will have waited out `--min-hold`, or none if it isn't waiting.
@@ -51,7 +51,7 @@ fn should_stay_out(mesh: [Link], at: Size, policy: Policy, now: Uptime) -> Bool 
 
   link = mesh[at]
   (link.penalty.is_flapping(policy, now) or held_until(link, policy, now) is not none)
-    and has_detour(mesh, at, now)
+    and has_way_round(mesh, at, now)
 }
 
 // The positions of the links that need this command now.
@@ -118,7 +118,7 @@ pub fn next_restore(mesh: [Link], policy: Policy, now: Uptime) -> Size? {
     link = mesh[at]
     (
       turn(link, :restore),
-      has_detour(mesh, at, now),
+      has_way_round(mesh, at, now),
       not link.is_known_up(now),
       link.penalty.points(policy, now),
     )
@@ -186,7 +186,7 @@ pub proof fn each_restore_shortens_the_line(
   }
 }
 
-// The next time at which a step may become due without any news, or `forever`.
+// The next time at which a command may become due without any news, or `forever`.
 pub fn next_deadline(mesh: [Link], policy: Policy, now: Uptime) -> Uptime {
   claim every link in mesh {
     if link.penalty.is_flapping(policy, now) { result <= link.penalty.steady_at(policy) }

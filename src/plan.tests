@@ -25,31 +25,31 @@ fn Network.flap(edit self, name: Str, times: Int = 3) {
   }
 }
 
-data Step { action: Action, at: Size }
+data Command { action: Action, at: Size }
 
-fn Network.next_step(self) -> Step? {
-  if next_restore(@mesh, @policy, @now) is some(at) { return Step { action: :restore, at } }
-  Step { action: :withhold, at: try next_withhold(@mesh, @policy, @now) }
+fn Network.next_command(self) -> Command? {
+  if next_restore(@mesh, @policy, @now) is some(at) { return Command { action: :restore, at } }
+  Command { action: :withhold, at: try next_withhold(@mesh, @policy, @now) }
 }
 
-// Takes every step that's due, and lists them.
+// Runs every command that's due, and lists them.
 fn Network.settle(edit self) -> Text {
-  var steps = List<Text>()
-  while @next_step() is some(step) {
-    edit link = @mesh[step.at]
-    line = "{step.action.name} {link.name}"
-    expect not steps.has(line)  // The daemon never makes a link flap by itself.
-    steps.push(line)
+  var commands = List<Text>()
+  while @next_command() is some(command) {
+    edit link = @mesh[command.at]
+    line = "{command.action.name} {link.name}"
+    expect not commands.has(line)  // The daemon never makes a link flap by itself.
+    commands.push(line)
     link.service = if @broken.has(link.name) {
-      :failed(step.action, @now + 5s)
-    } else if step.action is :withhold {
+      :failed(command.action, @now + 5s)
+    } else if command.action is :withhold {
       :withheld
     } else {
       :in_use
     }
   }
 
-  steps.join(", ")
+  commands.join(", ")
 }
 
 const ring_with_spur = "a hall hill\nb hill mill\nc mill hall\nspur mill farm"
@@ -69,7 +69,7 @@ test "a flapping link is withheld until its deadline, unless it's the only way" 
   expect next_deadline(network.mesh, usual_policy, 30m) == forever
 }
 
-test "a withheld link is lent back while its detour is down" {
+test "a withheld link is lent back while its way round is down" {
   var network = Network(ring_with_spur)
   network.flap("a")
   expect network.settle() == "withhold a"
@@ -79,7 +79,7 @@ test "a withheld link is lent back while its detour is down" {
   expect network.settle() == "withhold a"
 }
 
-test "a withheld link is lent back from the moment that its detour goes silent" {
+test "a withheld link is lent back from the moment that its way round goes silent" {
   var network = Network(ring_with_spur, 5m)
   network.flap("a")
   expect network.settle() == "withhold a"

@@ -11,8 +11,8 @@ import unix { Stderr }
 
 const kept_bytes = 4096
 
-// What to do with a command's last words. The mark also says that it has ended, which the end of
-// the pipe can't, since a service may hold that open.
+// What to do with the end of a command's output. The mark also says that the command has ended,
+// which the end of the pipe can't, since a service may hold that open.
 pub table Order | mark: Str {
   print         | "\0calm: print that\0"
   send_back     | "\0calm: send that back\0"
@@ -46,7 +46,7 @@ pub fn Recorder.end(edit self, order: Order) -> List<u8> {
   @unreaped.retain(process => Exec.pid(process) != 0)
   recording = @current.take() else return []
   @unreaped.push(recording.process)
-  recording.last_words(order)
+  recording.end(order)
 }
 
 fn Recording.start() -> Recording? {
@@ -63,18 +63,18 @@ fn Recording.start() -> Recording? {
   Recording { process, pipe }
 }
 
-fn Recording.last_words(self, order: Order) -> List<u8> {
+fn Recording.end(self, order: Order) -> List<u8> {
   answer = Exec.stream(@process, :error) else panic("its answer comes by a pipe")
-  var words = List<u8>()
+  var tail = List<u8>()
   tasks.limit_waits(patience, () => {
     @pipe.add(order.mark)
-    while not words.ends_with(order.mark) and answer.next() is some(bytes) { words.extend(bytes) }
+    while not tail.ends_with(order.mark) and answer.next() is some(bytes) { tail.extend(bytes) }
   }) catch e {
     Log.line("the command's output was lost: {e}")
   }
 
   Net.close(answer)
-  copy words.cut_bytes(order.mark).0
+  copy tail.cut_bytes(order.mark).0
 }
 
 // The work of the process, which ends when nobody is left to print to it.
@@ -94,17 +94,14 @@ pub fn record() {
 }
 
 // It ignores failures, since a service still needs its reader if the daemon or its output has gone.
-fn pass_on(last_words: [u8], order: Order) {
+fn pass_on(tail: [u8], order: Order) {
   // What can't be written at once is lost.
-  if order is :print and not last_words.is_empty() {
-    _ = tasks.cancel_when(
-      () => Stdout.write_unbuffered(last_words, 0),
-      () => { _ = tasks.sleep(0s) },
-    )
+  if order is :print and not tail.is_empty() {
+    _ = tasks.cancel_when(() => Stdout.write_unbuffered(tail, 0), () => { _ = tasks.sleep(0s) })
   }
 
   // Whatever reads the daemon's output mustn't have to wait for a service to end.
   if Exec.standard_stream(:output) is :ok(output) { Net.close(output) }
 
-  _ = Stderr.write(concat([if order is :print { [] } else { last_words }, order.mark]))
+  _ = Stderr.write(concat([if order is :print { [] } else { tail }, order.mark]))
 }

@@ -2,7 +2,7 @@
 import json { Json }
 import time
 import unicode
-import ./detours { cuts_nobody_off, has_detour }
+import ./ways_round { cuts_nobody_off, has_way_round }
 import ./links { Link }
 import ./penalty { Policy, Uptime, is_plausible }
 import ./plan { is_owed_restore }
@@ -40,7 +40,7 @@ fn condition_of(link: Link, now: Uptime) -> Condition? {
 
 fn use_of(mesh: [Link], at: Size, policy: Policy, now: Uptime) -> Use {
   match mesh[at].service {
-    :in_use if mesh[at].penalty.is_flapping(policy, now) and not has_detour(mesh, at, now) =>
+    :in_use if mesh[at].penalty.is_flapping(policy, now) and not has_way_round(mesh, at, now) =>
       :needed
     :in_use => :in_use
     :withheld => :withheld

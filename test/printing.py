@@ -120,7 +120,7 @@ with services_allowed(), started(stdout=subprocess.PIPE, stderr=subprocess.DEVNU
     daemon.communicate(timeout=10)
     expect_beats()
 
-# A failing command's last words reach the log, from either output, however it ends.
+# The end of a failing command's output reaches the log, from either output, however it ends.
 quiet_service = "(while [ -e alive ]; do sleep 0.1; done) &"
 for ending in ["exit 1", "sleep 60", "kill -9 $$", f"{quiet_service} exit 1"]:
     new_farm()

@@ -62,7 +62,7 @@ eventually shows '^spur .* needed'
 # The command has the operator's variables, and may use sudo if the operator may.
 [ "$(cat inherited)" = "hall $(grep NoNewPrivs /proc/self/status)" ]
 
-# After a kill, it's restored until its detour has been heard from.
+# After a kill, it's restored until its way round has been heard from.
 kill -9 $daemon
 wait $daemon || true
 start --timeout 2s

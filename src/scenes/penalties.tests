@@ -73,7 +73,7 @@ test "a penalty keeps fading while the daemon is away" {
     wait(15m - 1s)
     _ = start_daemon()
 
-    // The detour may have dropped meanwhile, so it isn't relied on until it's heard from.
+    // The way round may have dropped meanwhile, so it isn't relied on until it's heard from.
     expect row("a").penalty == 2000 and commands() == "restore a"
     report("a", :down)
     report_all_up()

@@ -45,7 +45,7 @@ test "a link whose withhold is running or has failed shows when it returns" {
   })
 }
 
-test "a withheld link is lent back while its detour is down" {
+test "a withheld link is lent back while its way round is down" {
   with_ring(() => {
     _ = start_with_a_withheld()
     report("b", :down)
@@ -55,7 +55,7 @@ test "a withheld link is lent back while its detour is down" {
   })
 }
 
-test "a detour that drops during a slow withhold is heard, and undoes it" {
+test "a way round that drops during a slow withhold is heard, and undoes it" {
   with_ring(() => {
     Exec.register("route", Script { steps: [:sleep(3s)] }, ["withhold"])
     _ = start_with_a_withheld()

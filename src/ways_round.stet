@@ -9,7 +9,7 @@ pub spec fn leads_out(link: Link, places: List<Place>) -> Bool {
   places.has(link.from) != places.has(link.to)
 }
 
-// Whether these places have a way out, other than `links[without]`, that's known to be working and
+// Whether these places have a way out, other than `mesh[without]`, that's known to be working and
 // in use.
 pub spec fn has_way_out(places: List<Place>, mesh: [Link], without: Int, now: Uptime) -> Bool {
   any at in 0..mesh.size {
@@ -30,7 +30,7 @@ pub spec fn cuts_nobody_off(mesh: [Link], at: Int, now: Uptime) -> Bool {
 }
 
 // Whether other links that are carrying traffic join this one's ends.
-pub fn has_detour(mesh: [Link], at: Size, now: Uptime) -> Bool {
+pub fn has_way_round(mesh: [Link], at: Size, now: Uptime) -> Bool {
   require at < mesh.size
   claim result == cuts_nobody_off(mesh, at, now)
 

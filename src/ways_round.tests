@@ -4,16 +4,16 @@ fn working(text: Str) -> List<Link> { layout.parse(text).map(entry => told(Link.
 
 const ring_with_spur = "a hall hill\nb hill mill\nc mill hall\nspur mill farm"
 
-test "a link in a ring has a detour, and a spur doesn't" {
+test "a link in a ring has a way round, and a spur doesn't" {
   mesh = working(ring_with_spur)
-  expect [0, 1, 2, 3].map(at => has_detour(mesh, at, 0s)) == [true, true, true, false]
+  expect [0, 1, 2, 3].map(at => has_way_round(mesh, at, 0s)) == [true, true, true, false]
 }
 
-test "a second link between the same places is a detour" {
-  expect has_detour(working("a hall hill\nb hill hall"), 0, 0s)
+test "a second link between the same places is a way round" {
+  expect has_way_round(working("a hall hill\nb hill hall"), 0, 0s)
 }
 
-test "a detour can't use a link that's down, silent, unheard or perhaps withheld" {
+test "a way round can't use a link that's down, silent, unheard or perhaps withheld" {
   var mesh = working(ring_with_spur)
   mesh[1] = each(
     told(mesh[1], :down),
@@ -23,5 +23,5 @@ test "a detour can't use a link that's down, silent, unheard or perhaps withheld
     Link { ..mesh[1], service: :unsure },
     Link { ..mesh[1], service: :failed(:withhold, 0s) },
   )
-  expect not has_detour(mesh, 0, 0s)
+  expect not has_way_round(mesh, 0, 0s)
 }
