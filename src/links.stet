@@ -41,13 +41,15 @@ pub fn Service.retry_at(self, action: Action) -> Uptime? {
   }
 }
 
+// In which run of the daemon a link was last reported.
+pub type Heard = not_yet | in_earlier_run | in_this_run
+
 pub data Link {
   name: Text,
   from: Place,
   to: Place,
   words: Words = Words(),
-  was_ever_heard: Bool = false,
-  is_heard: Bool = false,  // whether it has been reported since the daemon started
+  heard: Heard = :not_yet,
   penalty: Penalty = Penalty {},
   service: Service = :in_use,
   withheld_at: Uptime = 0s,  // when its latest withhold started, not counting retries
@@ -77,8 +79,7 @@ pub fn Link.hear(
   claim if result is :refused {
     self == old self
   } else {
-    self
-      == Link { ..old self, words: @words, was_ever_heard: true, is_heard: true, penalty: @penalty }
+    self == Link { ..old self, words: @words, heard: :in_this_run, penalty: @penalty }
   }
 
   // The report becomes its monitor's last word, and an up lasts for just the policy's time.
@@ -97,7 +98,7 @@ pub fn Link.hear(
   }
 
   // A drop adds a penalty, and no other report does.
-  claim if state == :down and old @was_ever_heard and before.all(word => word.state is :up) {
+  claim if state == :down and old @heard != :not_yet and before.all(word => word.state is :up) {
     @penalty.dropped_at == now
       and @penalty.points_at_drop == (old @penalty).points(policy, now) + points_per_drop
   } else {
@@ -116,31 +117,25 @@ pub fn Link.hear(
 
   // It can only keep the link up for longer.
   claim if result is :repeat {
-    old @is_heard and every time: Uptime {
+    old @heard == :in_this_run and every time: Uptime {
       if (old @words).is_up(time) { @words.is_up(time) }
     }
   }
 
   expires_at = if state is :up { now + policy.stale_after } else { forever }
-  is_repeat = @is_heard
+  is_repeat = @heard is :in_this_run
     and @words.last_from(monitor) is some(earlier)
     and earlier.state == state
     and now < earlier.expires_at <= expires_at
-  is_drop = state is :down and @reported() == :up
+  is_drop = state is :down and @heard is not :not_yet and not @words.has_down()
   if not @words.put(Word { monitor, state, said_at: now, expires_at }) { return :refused }
 
   if is_drop { @penalty = @penalty.after_drop(policy, now) }
-  @was_ever_heard = true
-  @is_heard = true
+  @heard = :in_this_run
   if is_repeat { :repeat } else { :news }
 }
 
-// Whether any monitor has the link down, or none if it has never been reported.
-pub fn Link.reported(self) -> State? {
-  if @words.has_down() { :down } else if @was_ever_heard { :up } else { none }
-}
-
-pub fn Link.is_known_up(self, now: Uptime) -> Bool { @is_heard and @words.is_up(now) }
+pub fn Link.is_known_up(self, now: Uptime) -> Bool { @heard is :in_this_run and @words.is_up(now) }
 
 // When `--min-hold` lets the link back if its latest withhold works, or none without that option.
 // `--max-hold` comes first, so that a steady link is still back within a fixed limit.

@@ -21,9 +21,15 @@ pub data SavedLink {
   may_be_withheld: Bool,
 }
 
+// The file says `up` for any link that has been reported and has no down, even if it's silent. No
+// up outlasts a restart, so that only tells the next run that a down would be a drop.
+fn reported_field(link: Link) -> State? {
+  if link.words.has_down() { :down } else if link.heard is :not_yet { none } else { :up }
+}
+
 fn SavedLink.of(link: Link, now: Uptime) -> SavedLink {
   SavedLink {
-    reported: link.reported(),
+    reported: reported_field(link),
     down_by: link.words.down_by(),
     points_at_drop: link.penalty.points_at_drop,
     ms_since_drop: now - link.penalty.dropped_at,
@@ -39,7 +45,7 @@ fn SavedLink.resume(self, entry: layout.Entry, saved_at: Uptime) -> Link {
   Link {
     ..Link.of(entry),
     words: Words.of_downs(down_by),
-    was_ever_heard: @reported is not none,
+    heard: if @reported is none { :not_yet } else { :in_earlier_run },
     penalty: Penalty {
       dropped_at: saved_at - @ms_since_drop,
       points_at_drop: @points_at_drop,
@@ -63,10 +69,10 @@ pub proof fn penalty_outlasts_restart(
     started - resumed.penalty.dropped_at == stopped - link.penalty.dropped_at + away
       and resumed.penalty.points_at_drop == link.penalty.points_at_drop
       and resumed.penalty.was_flapping == link.penalty.was_flapping
-      and resumed.reported() == link.reported()
+      and reported_field(resumed) == reported_field(link)
       and resumed.words.down_by() == link.words.down_by()
       and (resumed.service is :in_use) == (link.service is :in_use)
-      and not resumed.is_heard
+      and resumed.heard is not :in_this_run
   }
 }
 
@@ -137,7 +143,7 @@ pub fn Snapshot.resume(self, entries: [layout.Entry], now: Stamp) -> List<Link> 
     link.name == entries[at].name
       and link.from == entries[at].from
       and link.to == entries[at].to
-      and not link.is_heard
+      and link.heard is not :in_this_run
       and link.words.all.all(word => word.state is :down)
   }
 
@@ -186,7 +192,7 @@ pub proof fn snapshot_keeps_every_penalty(
               == stopped.uptime - link.penalty.dropped_at + started.since(stopped)
             and back.penalty.points_at_drop == link.penalty.points_at_drop
             and back.penalty.was_flapping == link.penalty.was_flapping
-            and back.reported() == link.reported()
+            and reported_field(back) == reported_field(link)
             and back.words.down_by() == link.words.down_by()
         }
       }

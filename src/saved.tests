@@ -22,7 +22,8 @@ test "a penalty fades through a reboot, and follows its link's name in a new lay
   expect mesh[0] == Link { name: "new", from: 0, to: 1 }
   expect mesh[1].penalty.points(usual_policy, started.uptime) == 1500
   expect mesh[1].penalty.steady_at(usual_policy) == started.uptime + 15m
-  expect mesh[1].reported() == :down and not mesh[1].is_heard and mesh[1].service is :unsure
+  expect mesh[1].words.has_down() and mesh[1].heard is :in_earlier_run
+  expect mesh[1].service is :unsure
 }
 
 test "a withheld link that has left the layout isn't forgotten" {

@@ -33,7 +33,7 @@ pub data Return { at: Moment, in_seconds: Int }
 pub Row is Json { writes_null = true }
 
 fn condition_of(link: Link, now: Uptime) -> Condition? {
-  if not link.is_heard { return none }
+  if link.heard is not :in_this_run { return none }
   if link.words.has_down() { return :down }
   if link.is_known_up(now) { :up } else { :silent }
 }
@@ -108,7 +108,7 @@ pub fn rows(mesh: [Link], policy: Policy, now: Uptime, date: Moment) -> List<Row
   // A link's state is the first of these that fits.
   claim every at, row in result {
     said = mesh[at].words.all
-    if not mesh[at].is_heard {
+    if mesh[at].heard is not :in_this_run {
       row.state is none
     } else if said.any(word => word.state is :down) {
       row.state == :down

@@ -12,7 +12,7 @@ fn flapping(name: Str, service: links.Service, state: State = :up) -> Link {
 test "the table shows what has become of each link" {
   mesh = [
     told(Link { name: "steady", from: 0, to: 1 }, :up, 14m),
-    Link { name: "untold", from: 0, to: 1, was_ever_heard: true },
+    Link { name: "untold", from: 0, to: 1, heard: :in_earlier_run },
     told(Link { name: "quiet", from: 0, to: 1 }, :up),
     flapping("gusty", :withheld),
     Link { ..flapping("spur", :in_use), to: 2 },

@@ -48,7 +48,7 @@ pub fn Store.load(self, entries: [layout.Entry]) -> Loaded {
       link.name == entries[at].name
         and link.from == entries[at].from
         and link.to == entries[at].to
-        and not link.is_heard
+        and link.heard is not :in_this_run
         and not result.abandoned.has(link.name)
     }
   }

@@ -29,8 +29,8 @@ data Radio {
   temper: Temper,
   down_by: Set<Reporter> = Set(),
   expires_at: Moment? = none,  // of the latest up that this run of the daemon has heard
-  was_ever_heard: Bool = false,
-  is_heard: Bool = false,  // by this run
+  is_heard_in_any_run: Bool = false,
+  is_heard_in_this_run: Bool = false,
   drops: List<Moment> = [],
   is_held: Bool = false,  // from when a withhold starts until a restore succeeds
   withholding_since: Moment? = none,  // from a withhold's start until a restore's, or a stop
@@ -49,7 +49,7 @@ fn Radio.is_up(self, now: Moment) -> Bool {
 }
 
 fn Radio.state(self, now: Moment) -> Str {
-  if not @is_heard { return "unknown" }
+  if not @is_heard_in_this_run { return "unknown" }
   if not @down_by.is_empty() { return "down" }
   if @is_up(now) { "up" } else { "silent" }
 }
@@ -209,10 +209,10 @@ pub fn Model.note_report(edit self, link: Name, reporter: Reporter, is_up: Bool,
   }
 
   edit radio = @radios[Int(link)]
-  if not is_up and radio.down_by.is_empty() and radio.was_ever_heard {
+  if not is_up and radio.down_by.is_empty() and radio.is_heard_in_any_run {
     radio.drops.push(now)
     radio.promised_at = none
-    if radio.is_heard { @unanswered_drop = link }
+    if radio.is_heard_in_this_run { @unanswered_drop = link }
   }
 
   if is_up {
@@ -222,15 +222,15 @@ pub fn Model.note_report(edit self, link: Name, reporter: Reporter, is_up: Bool,
     radio.down_by.add(reporter)
   }
 
-  radio.was_ever_heard = true
-  radio.is_heard = true
+  radio.is_heard_in_any_run = true
+  radio.is_heard_in_this_run = true
 }
 
 pub fn Model.note_answer(edit self) { @unanswered_drop = none }
 
 pub fn Model.note_stop(edit self) {
   for edit radio in @radios {
-    radio.is_heard = false
+    radio.is_heard_in_this_run = false
     radio.expires_at = none
     radio.withholding_since = none
     if @min_hold > 0s { radio.promised_at = none }

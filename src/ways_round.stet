@@ -15,7 +15,7 @@ pub spec fn has_way_out(places: List<Place>, mesh: [Link], without: Int, now: Up
   any at in 0..mesh.size {
     at != without
       and leads_out(mesh[at], places)
-      and mesh[at].is_heard
+      and mesh[at].heard is :in_this_run
       and mesh[at].words.up_until is some(end)
       and now < end
       and mesh[at].service is :in_use

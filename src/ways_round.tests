@@ -18,7 +18,7 @@ test "a way round can't use a link that's down, silent, unheard or perhaps withh
   mesh[1] = each(
     told(mesh[1], :down),
     told(mesh[1], :up, -5m),
-    Link { ..mesh[1], is_heard: false },
+    Link { ..mesh[1], heard: :in_earlier_run },
     Link { ..mesh[1], service: :withheld },
     Link { ..mesh[1], service: :unsure },
     Link { ..mesh[1], service: :failed(:withhold, 0s) },
