@@ -146,7 +146,7 @@ fn Daemon.run_round(edit self, edit clients: Callers, signals: SignalQueue) -> S
   @save_if_due()
 
   signal = @wait_for_news(edit clients, signals, clocks.uptime())
-  if @hook.outcome() is some(outcome) { @end_command(outcome, clocks.uptime()) }
+  if @hook.outcome() is some(outcome) { @end_command(outcome) }
 
   // All the reports that have come share one save, however many callers sent them.
   var unanswered = List<(Batch, Set<Size>)>()
@@ -304,45 +304,32 @@ fn Daemon.start_abandoned(edit self, now: Uptime) -> Bool {
   true
 }
 
-fn Daemon.end_command(edit self, outcome: Outcome, now: Uptime) {
-  proved require if outcome.is_done
-      and outcome.command.action is :restore
-      and outcome.stray_end is none {
-    not @hook.held.has(outcome.command.link)
-  }
+fn Daemon.end_command(edit self, outcome: Outcome) {
+  proved require if outcome.service is :in_use { not @hook.held.has(outcome.link) }
 
   // The outcome is recorded for the command's own link, and then planned on and saved.
   claim @mesh.size == (old @mesh).size and every at, link in old @mesh {
     @mesh[at]
-      == if link.name == outcome.command.link {
-        Link {
-          ..link,
-          service: Service.after(outcome.command.action, outcome.is_done, outcome.stray_end, now),
-        }
-      } else {
-        link
-      }
+      == if link.name == outcome.link { Link { ..link, service: outcome.service } } else { link }
   }
 
   claim every name in old @abandoned {
-    @abandoned.has(name)
-      == not (outcome.is_done and outcome.stray_end is none and name == outcome.command.link)
+    @abandoned.has(name) == not (outcome.service is :in_use and name == outcome.link)
   }
 
   claim @plan_at == at_once and @save_at == at_once
 
-  if @positions.get(outcome.command.link) is some(at) {
-    @mesh[at].service =
-      Service.after(outcome.command.action, outcome.is_done, outcome.stray_end, now)
-  } else if outcome.is_done and outcome.stray_end is none {
-    @abandoned.retain(name => name != outcome.command.link)
+  if @positions.get(outcome.link) is some(at) {
+    @mesh[at].service = outcome.service
+  } else if outcome.service is :in_use {
+    @abandoned.retain(name => name != outcome.link)
   }
 
   (@plan_at, @save_at) = (at_once, at_once)
 }
 
 fn Daemon.finish_command(edit self) {
-  if @hook.finish() is some(outcome) { @end_command(outcome, clocks.uptime()) }
+  if @hook.finish() is some(outcome) { @end_command(outcome) }
 }
 
 fn Daemon.log_silence(edit self, now: Uptime) {

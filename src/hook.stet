@@ -7,7 +7,7 @@ import exec { any_argument }
 import system
 import tasks
 import ./clocks
-import ./links { Action }
+import ./links { Action, Service }
 import ./penalty { Uptime }
 import ./recorder { Recorder }
 import ./strays { Limits, Strays }
@@ -27,11 +27,8 @@ pub type Hook {
 // One run of the operator's program.
 pub data Command { action: Action, link: Text }
 
-pub data Outcome {
-  command: Command,
-  is_done: Bool,
-  stray_end: Uptime?,  // if the link has a stray that's yet to be undone
-}
+// What a command that has ended has done to its link.
+pub data Outcome { link: Text, service: Service }
 
 pub fn Hook.new(program: cli.Setting, timeout: Duration) -> Hook {
   Hook {
@@ -119,23 +116,22 @@ pub fn Hook.start(edit self, command: Command) {
 // Waits for the command to end, or to be canceled.
 pub fn Hook.wait(edit self) { @running.wait() }
 
-// Logs and returns how the command ended, if `wait` has seen it end.
+// Returns how the command ended, if `wait` has seen it end.
 pub fn Hook.outcome(edit self) -> Outcome? {
   // A command has only succeeded if it exited with 0.
-  claim if result is some(ended) {
-    last Children<Command>.next returned some(:exited(key, run))
-      and ended == Outcome {
-        command: key,
-        is_done: run.status is :exited(0),
-        stray_end: @strays.end(key.link),
-      }
+  claim if result is some(outcome) {
+    last Children<Command>.next returned some(:exited(command, run))
+      and last clocks.uptime returned now
+      and outcome.link == command.link
+      and outcome.service
+        == Service.after(command.action, run.status is :exited(0), @strays.end(command.link), now)
   }
 
   // A withhold that's killed gets all of the timeout to end in.
-  claim after Children<Command>.next returned some(:exited(key, run)) {
-    if key.action is :withhold and run.status is :killed(_) {
+  claim after Children<Command>.next returned some(:exited(command, run)) {
+    if command.action is :withhold and run.status is :killed(_) {
       last clocks.uptime returned now
-        and @strays.end(key.link) is some(end)
+        and @strays.end(command.link) is some(end)
         and end >= now + @timeout
     }
   }
@@ -143,53 +139,50 @@ pub fn Hook.outcome(edit self) -> Outcome? {
   // A stray is only forgotten for a restore of its link that started after its end, and succeeded.
   claim every link, stray in (old @strays).by_link {
     (@strays.end(link) is some(end) and end >= stray.ends_at)
-      or (result
-          == Outcome { command: Command { action: :restore, link }, is_done: true, stray_end: none }
-        and stray.ends_at <= @started_at)
+      or (result == Outcome { link, service: :in_use } and stray.ends_at <= @started_at)
   }
 
   claim every link: Text {
-    restored = Outcome {
-      command: Command { action: :restore, link },
-      is_done: true,
-      stray_end: none,
-    }
-
-    @held.has(link) == ((old @held).has(link) and result != restored)
+    @held.has(link) == ((old @held).has(link) and result != Outcome { link, service: :in_use })
   }
 
-  :exited(command, result) = try @running.next() else panic("the command has no pipes")
-  Log.line("{command.link}: {command.action.name} {describe(result.status)}")
-  is_done = result.status is :exited(0)
-  log_output(command, @recorder.end(if is_done { :print } else { :send_back }))
+  :exited(command, run) = try @running.next() else panic("the command has no pipes")
+  Command { action, link } = command
+  @report_end(command, run.status)
 
-  // The process that tracks a command may be the one that was killed, or that failed as it started.
-  if command.action is :withhold and result.status is :killed(_) | :failed(_) {
-    @strays.add(command.link, @timeout, clocks.uptime())
+  now = clocks.uptime()
+  @track_strays(command, run.status, now)
+  service = Service.after(action, run.status is :exited(0), @strays.end(link), now)
+  if service is :in_use { @held = proof_only(@held.without(link)) }
+  if service is :doubted(_) {
+    Log.line("{link}: a stray withhold may undo that, so it needs another restore")
   }
 
-  if is_done and command.action is :restore {
-    @strays.undo(command.link, @started_at)
-    if @strays.end(command.link) is none {
-      @held = proof_only(@held.without(command.link))
-    } else {
-      Log.line("{command.link}: a stray withhold may undo that, so it needs another restore")
-    }
-  }
+  Outcome { link, service }
+}
 
-  Outcome { command, is_done, stray_end: @strays.end(command.link) }
+// Logs how the command ended. Its output is printed if it succeeded, and logged if it didn't.
+fn Hook.report_end(edit self, command: Command, status: exec.ExitStatus) {
+  Log.line("{command.link}: {command.action.name} {describe(status)}")
+  output = @recorder.end(if status is :exited(0) { :print } else { :send_back })
+  for line in output.utf8_lossy().lines() {
+    Log.line("{command.link}: {command.action.name} printed: {system.unquoted_line(line)}")
+  }
+}
+
+fn Hook.track_strays(edit self, command: Command, status: exec.ExitStatus, now: Uptime) {
+  match (command.action, status) {
+    // The process that tracks a command may be the one that was killed, or failed as it started.
+    (:withhold, :killed(_) | :failed(_)) => @strays.add(command.link, @timeout, now)
+    (:restore, :exited(0)) => @strays.undo(command.link, @started_at)
+    else => {}
+  }
 }
 
 // Waits for the command, if one is running, and returns how it ended.
 pub fn Hook.finish(edit self) -> Outcome? {
   if @is_busy() { @wait() }
   @outcome()
-}
-
-fn log_output(command: Command, output: [u8]) {
-  for line in output.utf8_lossy().lines() {
-    Log.line("{command.link}: {command.action.name} printed: {system.unquoted_line(line)}")
-  }
 }
 
 fn describe(status: exec.ExitStatus) -> LogLine {

@@ -17,7 +17,8 @@ pub type Service =
 
 pub const retry_delay = 5s
 
-// What has become of a link whose command has just ended.
+// What has become of a link whose command has just ended. This alone decides whether a restore
+// counts.
 pub fn Service.after(action: Action, is_done: Bool, stray_end: Uptime?, now: Uptime) -> Service {
   // A command is only believed if it succeeded, and no stray can undo it.
   claim (result is :in_use) == (is_done and action is :restore and stray_end is none)

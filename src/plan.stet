@@ -72,12 +72,16 @@ fn turn(link: Link, action: Action) -> Uptime { link.service.retry_at(action) el
 
 // Whether this link's restore has failed since restores last gave way to another command. If so,
 // they have to give way again before it's retried, or two that hang would shut out all other work.
+// A doubted link's second restore is a retry too, and is treated as if the first had failed
+// `retry_delay` before its stray's end.
 pub fn must_give_way(link: Link, gave_way_at: Uptime) -> Bool {
   // A first try never does, and nor does a retry that was already due when they last gave way.
   claim if result and gave_way_at >= 0s {
     link.service is :failed(:restore, retry_at) | :doubted(retry_at) and retry_at > gave_way_at
   }
 
+  // A retry's turn comes `retry_delay` after the failure, so this asks if that was after they gave
+  // way.
   turn(link, :restore) > gave_way_at + retry_delay
 }
 
