@@ -2,6 +2,7 @@
 import sockets { SignalQueue }
 import tasks
 import unix { SignalKind }
+import ./abandoned { Abandoned }
 import ./callers { Batch, Callers }
 import ./clocks
 import ./ways_round { cuts_nobody_off, has_way_round }
@@ -43,8 +44,7 @@ type Daemon {
   policy: Policy,
   mesh: List<Link>,
   positions: Map<Text, Size>,  // where each link is in `mesh`
-  abandoned: List<Text>,       // links that may be withheld, and are no longer in the layout
-  untried: List<Text>,         // those of them that this run has yet to try, with the next one last
+  abandoned: Abandoned,
   hook: Hook,
   store: Store,
   plan_at: Uptime = at_once,  // no command is due before this
@@ -56,7 +56,7 @@ type Daemon {
 }
   claim every at, link in @mesh { @positions.get(link.name) == at }
   claim every name, at in @positions { at < @mesh.size and @mesh[at].name == name }
-  claim every name in @abandoned + @untried { not @positions.has(name) }
+  claim every name, _ in @abandoned.by_name { not @positions.has(name) }
 
   // A link never counts as in use while the operator's command may have left it withheld.
   claim every name: Text {
@@ -103,8 +103,7 @@ fn Daemon.new(entries: [layout.Entry], options: Options, take hook: Hook) -> Dae
   hook.expect_strays(strays)
   var positions = Map<Text, Size>()
   for at, link in mesh { positions[link.name] = at }
-  untried = abandoned.reversed()
-  Daemon { policy: options.policy, mesh, positions, abandoned, untried, hook, store }
+  Daemon { policy: options.policy, mesh, positions, abandoned, hook, store }
 }
 
 fn Daemon.serve(edit self, take clients: Callers, signals: SignalQueue) {
@@ -231,7 +230,7 @@ fn Daemon.start_next_command(edit self, now: Uptime) {
     match command.action {
       :withhold => last plan.next_withhold(old @mesh, old @policy, now) returned some(at)
         and command.link == (old @mesh).get(at)?.name
-      :restore => (old @untried).has(command.link)
+      :restore => (old @abandoned).by_name.get(command.link) == :untried
         or (last plan.next_restore(old @mesh, old @policy, now) returned some(at)
           and command.link == (old @mesh).get(at)?.name)
     }
@@ -251,8 +250,7 @@ fn Daemon.start_next_command(edit self, now: Uptime) {
   if withhold is some(at) and @start_withhold(at) { return }
   if restore is some(at) { return @start_restore(at) }
 
-  var deadline = plan.next_deadline(@mesh, @policy, now)
-  for link in @untried { deadline = min(deadline, @ready_at(link)) }
+  deadline = min(plan.next_deadline(@mesh, @policy, now), @abandoned.next_ready_at(@hook.strays))
   @plan_at = if withhold is none { deadline } else { min(now + retry_delay, deadline) }
 }
 
@@ -292,14 +290,9 @@ fn Daemon.start_withhold(edit self, at: Size) -> Bool {
   true
 }
 
-// A link that has left the layout gets one try in each run, since its radio may be gone for good.
-// So that has to come after any stray withhold.
-fn Daemon.ready_at(self, abandoned: Str) -> Uptime { @hook.strays.end(abandoned) else at_once }
-
 // Starts to restore a link that has left the layout, or returns false if none is ready for its try.
 fn Daemon.start_abandoned(edit self, now: Uptime) -> Bool {
-  at = @untried.find_last_where(name => @ready_at(name) <= now) else return false
-  link = @untried.remove(at)
+  link = @abandoned.take_ready(@hook.strays, now) else return false
   @hook.start(Command { action: :restore, link })
   true
 }
@@ -313,7 +306,7 @@ fn Daemon.end_command(edit self, outcome: Outcome) {
       == if link.name == outcome.link { Link { ..link, service: outcome.service } } else { link }
   }
 
-  claim every name in old @abandoned {
+  claim every name, _ in (old @abandoned).by_name {
     @abandoned.has(name) == not (outcome.service is :in_use and name == outcome.link)
   }
 
@@ -322,7 +315,7 @@ fn Daemon.end_command(edit self, outcome: Outcome) {
   if @positions.get(outcome.link) is some(at) {
     @mesh[at].service = outcome.service
   } else if outcome.service is :in_use {
-    @abandoned.retain(name => name != outcome.link)
+    @abandoned.remove(outcome.link)
   }
 
   (@plan_at, @save_at) = (at_once, at_once)

@@ -34,7 +34,7 @@ pub fn restore_withheld(folder: Path, socket: Path, take hook: Hook) {
 
   _lock = store.lock(folder) catch _ { return }
   snapshot = store.read_snapshot(folder) else return
-  marked = snapshot.abandoned([])
+  marked = snapshot.marked()
   hook.expect_strays(snapshot.strays)
   if not restore_each(marked, socket, edit hook) { return }
 

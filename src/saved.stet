@@ -1,6 +1,7 @@
 // What one run of the daemon leaves for the next.
 import json { Json }
 import time
+import ./abandoned { Abandoned }
 import ./clocks { Stamp }
 import ./layout
 import ./links { Link }
@@ -76,15 +77,15 @@ pub proof fn penalty_outlasts_restart(
   }
 }
 
-pub spec fn are_named_once(mesh: [Link], abandoned: [Text]) -> Bool {
+pub spec fn are_named_once(mesh: [Link], abandoned: Abandoned) -> Bool {
   mesh.all_distinct(link => link.name) and every link in mesh { not abandoned.has(link.name) }
 }
 
-pub spec fn may_be_withheld(name: Text, mesh: [Link], abandoned: [Text]) -> Bool {
+pub spec fn may_be_withheld(name: Text, mesh: [Link], abandoned: Abandoned) -> Bool {
   abandoned.has(name) or any link in mesh { link.name == name and link.service is not :in_use }
 }
 
-pub fn Snapshot.of(mesh: [Link], abandoned: [Text], strays: Limits, now: Stamp) -> Snapshot {
+pub fn Snapshot.of(mesh: [Link], abandoned: Abandoned, strays: Limits, now: Stamp) -> Snapshot {
   claim result.at == now and result.strays == strays
   claim if are_named_once(mesh, abandoned) {
     every link in mesh {
@@ -92,10 +93,10 @@ pub fn Snapshot.of(mesh: [Link], abandoned: [Text], strays: Limits, now: Stamp) 
     }
   }
 
-  claim every name in abandoned { result.links.get(name)?.may_be_withheld == true }
+  claim every name, _ in abandoned.by_name { result.links.get(name)?.may_be_withheld == true }
 
   var by_name = Map.of(mesh, link => (link.name, SavedLink.of(link, now.uptime)))
-  for name in abandoned {
+  for name, _ in abandoned.by_name {
     by_name[name] = SavedLink {
       reported: none,
       points_at_drop: 0,
@@ -154,8 +155,17 @@ pub fn Snapshot.resume(self, entries: [layout.Entry], now: Stamp) -> List<Link> 
   })
 }
 
-// The links that may still be withheld, though they've been taken out of the layout.
-pub fn Snapshot.abandoned(self, entries: [layout.Entry]) -> List<Text> {
+// Every link that may be withheld, whatever the layout says.
+pub fn Snapshot.marked(self) -> List<Text> {
+  claim every name: Text {
+    result.has(name) == (@links.get(name)?.may_be_withheld == true)
+  }
+
+  @links.filter_map((name, link) => if link.may_be_withheld { name } else { none })
+}
+
+// Those of them that have been taken out of the layout.
+pub fn Snapshot.abandoned(self, entries: [layout.Entry]) -> Abandoned {
   claim every name: Text {
     result.has(name)
       == (@links.get(name)?.may_be_withheld == true
@@ -163,17 +173,13 @@ pub fn Snapshot.abandoned(self, entries: [layout.Entry]) -> List<Text> {
   }
 
   names = Set.of(entries.map(entry => entry.name))
-  @links.filter_map((name, link) => if link.may_be_withheld and not names.has(name) {
-    name
-  } else {
-    none
-  })
+  Abandoned.of(@marked().filter(name => not names.has(name)))
 }
 
 // Every link that's still in the layout gets its own penalty and downs, wherever it's listed now.
 pub proof fn snapshot_keeps_every_penalty(
   mesh: [Link],
-  abandoned: [Text],
+  abandoned: Abandoned,
   strays: Limits,
   stopped: Stamp,
   entries: [layout.Entry],
@@ -203,7 +209,7 @@ pub proof fn snapshot_keeps_every_penalty(
 // The next run knows of every link that may be withheld, however the layout has changed.
 pub proof fn snapshot_forgets_no_withheld_link(
   mesh: [Link],
-  abandoned: [Text],
+  abandoned: Abandoned,
   strays: Limits,
   stopped: Stamp,
   entries: [layout.Entry],

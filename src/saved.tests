@@ -10,7 +10,7 @@ fn saved_file() -> Text {
     told(Link { name: "a", from: 0, to: 1, penalty, service: :withheld }, :down),
     Link { name: "b", from: 0, to: 1 },
   ]
-  json.encode(Snapshot.of(mesh, [], Map(), stopped))
+  json.encode(Snapshot.of(mesh, Abandoned.of([]), Map(), stopped))
 }
 
 fn read_back() -> Snapshot {
@@ -27,8 +27,8 @@ test "a penalty fades through a reboot, and follows its link's name in a new lay
 }
 
 test "a withheld link that has left the layout isn't forgotten" {
-  expect read_back().abandoned([]) == ["a"]
-  expect read_back().abandoned(layout.parse("a hall farm")).is_empty()
+  expect read_back().marked() == ["a"] and read_back().abandoned([]) == Abandoned.of(["a"])
+  expect read_back().abandoned(layout.parse("a hall farm")) == Abandoned.of([])
 }
 
 test "a file that's cut short or has impossible numbers is damaged" {
@@ -44,8 +44,8 @@ test "each monitor's down outlasts a restart, and no up does" {
     _ = link.hear(monitor, state, usual_policy, 0s)
   }
 
-  snapshot =
-    Snapshot.decode(json.encode(Snapshot.of([link], [], Map(), stopped))) else panic("it's sound")
+  snapshot = Snapshot.decode(json.encode(Snapshot.of([link], Abandoned.of([]), Map(), stopped)))
+    else panic("it's sound")
   expect snapshot.resume(layout.parse("a hall farm"), started)[0].words
     == Words.of_downs([none, "farm"])
 }

@@ -2,6 +2,7 @@
 import error
 import io
 import json
+import ./abandoned { Abandoned }
 import ./clocks { Stamp }
 import ./layout
 import ./links { Link }
@@ -12,7 +13,7 @@ pub type Store { folder: Path, boot_id: Text, _lock: io.Lock }
 
 pub data Loaded {
   mesh: List<Link>,
-  abandoned: List<Text> = [],  // links that may be withheld, and are no longer in the layout
+  abandoned: Abandoned = Abandoned.of([]),
   strays: Limits = Map(),
 }
 
@@ -89,7 +90,7 @@ pub fn Store.load(self, entries: [layout.Entry]) -> Loaded {
   Loaded.unknown(entries)
 }
 
-pub fn Store.save(self, mesh: [Link], abandoned: [Text], strays: Limits) {
+pub fn Store.save(self, mesh: [Link], abandoned: Abandoned, strays: Limits) {
   proved require are_named_once(mesh, abandoned)
 
   // The file holds the snapshot of just these links.

@@ -7,6 +7,7 @@ import tasks
 import server/scenarios {
   CommandResult, HostProcess, main_host, read_file, run_command, start_command, wait, write_file,
 }
+import ../abandoned { Abandoned }
 import ../clocks { Stamp }
 import ../main
 import ../monitors
@@ -25,7 +26,7 @@ pub type Tenths = Int where 0 <= it <= 35  // of a second
 
 // What a daemon leaves if nothing has happened. Without it, a start restores every link.
 pub fn blank_state() -> Text {
-  json.encode(saved.Snapshot.of([], [], Map(), Stamp {
+  json.encode(saved.Snapshot.of([], Abandoned.of([]), Map(), Stamp {
     boot_id: "1",
     uptime: 0s,
     date: Moment.epoch(),
