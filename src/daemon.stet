@@ -2,7 +2,6 @@
 import sockets { SignalQueue }
 import tasks
 import unix { SignalKind }
-import ./abandoned { Abandoned }
 import ./callers { Batch, Callers }
 import ./clocks
 import ./ways_round { cuts_nobody_off, has_way_round }
@@ -13,8 +12,9 @@ import ./monitors
 import ./penalty { Policy, Uptime }
 import ./plan { is_any_restore_owed, is_owed_restore }
 import ./protocol { Reply, Request, bad_monitor_message }
+import ./saved { Ledger }
 import ./status
-import ./store { Loaded, Store }
+import ./store { Store }
 import ./words { Monitor, State }
 
 // Waits stand still while the machine is suspended, and penalties don't.
@@ -42,9 +42,8 @@ UncleanStop is Shown {
 
 type Daemon {
   policy: Policy,
-  mesh: List<Link>,
-  positions: Map<Text, Size>,  // where each link is in `mesh`
-  abandoned: Abandoned,
+  ledger: Ledger,
+  positions: Map<Text, Size>,  // where each link is in the ledger's mesh
   hook: Hook,
   store: Store,
   plan_at: Uptime = at_once,  // no command is due before this
@@ -54,20 +53,20 @@ type Daemon {
   silence_logged_to: Uptime = 0s,  // the log names each link that had gone silent by then
   silence_at: Uptime = forever,  // and no other goes silent before this
 }
-  claim every at, link in @mesh { @positions.get(link.name) == at }
-  claim every name, at in @positions { at < @mesh.size and @mesh[at].name == name }
-  claim every name, _ in @abandoned.by_name { not @positions.has(name) }
+  claim every at, link in @ledger.mesh { @positions.get(link.name) == at }
+  claim every name, at in @positions { at < @ledger.mesh.size and @ledger.mesh[at].name == name }
+  claim every name, _ in @ledger.abandoned.by_name { not @positions.has(name) }
 
   // A link never counts as in use while the operator's command may have left it withheld.
   claim every name: Text {
     if @hook.held.has(name) {
-      @positions.get(name) is some(at) and @mesh.get(at)?.service != :in_use
+      @positions.get(name) is some(at) and @ledger.mesh.get(at)?.service != :in_use
     }
   }
 
   // Whatever changes the mesh, the next plan is never put off until after a restore is owed.
   claim every time: Uptime {
-    if 0s <= time < @plan_at { not is_any_restore_owed(@mesh, @policy, time) }
+    if 0s <= time < @plan_at { not is_any_restore_owed(@ledger.mesh, @policy, time) }
   }
 
 // Runs until a signal arrives, and then restores every link.
@@ -93,21 +92,20 @@ fn Daemon.new(entries: [layout.Entry], options: Options, take hook: Hook) -> Dae
   // It starts from just what the last run left.
   claim if succeeds {
     last Store.load(_, entries) returned loaded
-      and result.mesh == loaded.mesh
-      and result.abandoned == loaded.abandoned
+      and result.ledger == loaded
       and Hook.expect_strays(_, loaded.strays) called
   }
 
   store = Store.open(options.folder)
-  Loaded { mesh, abandoned, strays } = store.load(entries)
-  hook.expect_strays(strays)
+  ledger = store.load(entries)
+  hook.expect_strays(ledger.strays)
   var positions = Map<Text, Size>()
-  for at, link in mesh { positions[link.name] = at }
-  Daemon { policy: options.policy, mesh, positions, abandoned, hook, store }
+  for at, link in ledger.mesh { positions[link.name] = at }
+  Daemon { policy: options.policy, ledger, positions, hook, store }
 }
 
 fn Daemon.serve(edit self, take clients: Callers, signals: SignalQueue) {
-  Log.line("watching {@mesh.size} links")
+  Log.line("watching {@ledger.mesh.size} links")
   while @run_round(edit clients, signals) is none {}
 }
 
@@ -137,7 +135,7 @@ fn Daemon.run_round(edit self, edit clients: Callers, signals: SignalQueue) -> S
 
   // No reply is given between taking a report and the save that's due for it.
   claim before Daemon.reply_to(daemon, _, _) {
-    last Daemon.save_if_due(saved) returned _ and saved.mesh == daemon.mesh
+    last Daemon.save_if_due(after_save) returned _ and after_save.ledger.mesh == daemon.ledger.mesh
   }
 
   @log_silence(clocks.uptime())
@@ -174,7 +172,9 @@ fn Daemon.wait_for_news(
   // Unless a command is running, it never asks to sleep through a time when a restore is owed.
   claim before SignalQueue.next(_, limit) {
     (old @hook).is_busy() or every time: Uptime {
-      if 0s <= now <= time < now + limit { not is_any_restore_owed(old @mesh, old @policy, time) }
+      if 0s <= now <= time < now + limit {
+        not is_any_restore_owed(old @ledger.mesh, old @policy, time)
+      }
     }
   }
 
@@ -194,15 +194,15 @@ fn Daemon.start_next_command(edit self, now: Uptime) {
   // If a restore is owed, some command starts unless one is running, even if the disk has failed.
   claim if not (old @hook).is_busy()
       and now >= 0s
-      and is_any_restore_owed(old @mesh, @policy, now) {
+      and is_any_restore_owed(old @ledger.mesh, @policy, now) {
     Hook.start returned _
   }
 
   // It's a restore in the layout, if the owed one is a first try or has already given way once.
-  claim every at, link in old @mesh {
+  claim every at, link in old @ledger.mesh {
     if not (old @hook).is_busy()
         and now >= 0s
-        and is_owed_restore(old @mesh, at, @policy, now)
+        and is_owed_restore(old @ledger.mesh, at, @policy, now)
         and not plan.must_give_way(link, old @gave_way_at) {
       any Hook.start(_, command) returned _ {
         command.action is :restore and @positions.has(command.link)
@@ -222,77 +222,80 @@ fn Daemon.start_next_command(edit self, now: Uptime) {
   claim after plan.next_withhold returned some(at) {
     Hook.start called
       or Store.save failed _
-      or (last clocks.uptime returned later and not cuts_nobody_off(old @mesh, at, later))
+      or (last clocks.uptime returned later and not cuts_nobody_off(old @ledger.mesh, at, later))
   }
 
   // It's a planned command, on the planned link, or the restore of one that has left the layout.
   claim before Hook.start(_, command) {
     match command.action {
-      :withhold => last plan.next_withhold(old @mesh, old @policy, now) returned some(at)
-        and command.link == (old @mesh).get(at)?.name
-      :restore => (old @abandoned).by_name.get(command.link) == :untried
-        or (last plan.next_restore(old @mesh, old @policy, now) returned some(at)
-          and command.link == (old @mesh).get(at)?.name)
+      :withhold => last plan.next_withhold(old @ledger.mesh, old @policy, now) returned some(at)
+        and command.link == (old @ledger.mesh).get(at)?.name
+      :restore => (old @ledger.abandoned).by_name.get(command.link) == :untried
+        or (last plan.next_restore(old @ledger.mesh, old @policy, now) returned some(at)
+          and command.link == (old @ledger.mesh).get(at)?.name)
     }
   }
 
   if @hook.is_busy() or now < @plan_at { return }
 
-  restore = plan.next_restore(@mesh, @policy, now)
-  if restore is some(at) and not plan.must_give_way(@mesh[at], @gave_way_at) {
+  restore = plan.next_restore(@ledger.mesh, @policy, now)
+  if restore is some(at) and not plan.must_give_way(@ledger.mesh[at], @gave_way_at) {
     return @start_restore(at)
   }
 
   @gave_way_at = now
   if @start_abandoned(now) { return }
 
-  withhold = plan.next_withhold(@mesh, @policy, now)
+  withhold = plan.next_withhold(@ledger.mesh, @policy, now)
   if withhold is some(at) and @start_withhold(at) { return }
   if restore is some(at) { return @start_restore(at) }
 
-  deadline = min(plan.next_deadline(@mesh, @policy, now), @abandoned.next_ready_at(@hook.strays))
+  deadline = min(
+    plan.next_deadline(@ledger.mesh, @policy, now),
+    @ledger.abandoned.next_ready_at(@hook.strays),
+  )
   @plan_at = if withhold is none { deadline } else { min(now + retry_delay, deadline) }
 }
 
 fn Daemon.start_restore(edit self, at: Size) {
   @plan_at = at_once
-  @mesh[at].service = :unsure
-  @hook.start(Command { action: :restore, link: @mesh[at].name })
+  @ledger.mesh[at].service = :unsure
+  @hook.start(Command { action: :restore, link: @ledger.mesh[at].name })
 }
 
 // Returns whether it started.
 fn Daemon.start_withhold(edit self, at: Size) -> Bool {
   // `--min-hold` counts from when the command has started, unless it's a retry.
   claim after Hook.start returned _ {
-    (old @mesh).get(at)?.service is some(:failed(:withhold, _)) or clocks.uptime called
+    (old @ledger.mesh).get(at)?.service is some(:failed(:withhold, _)) or clocks.uptime called
   }
 
-  claim @mesh.size == (old @mesh).size and every other, link in old @mesh {
+  claim @ledger.mesh.size == (old @ledger.mesh).size and every other, link in old @ledger.mesh {
     if result and other == at and link.service is not :failed(:withhold, _) {
-      last clocks.uptime returned now and @mesh[other].withheld_at == now
+      last clocks.uptime returned now and @ledger.mesh[other].withheld_at == now
     } else {
-      @mesh[other].withheld_at == link.withheld_at
+      @ledger.mesh[other].withheld_at == link.withheld_at
     }
   }
 
   @plan_at = at_once
-  previous = replace(edit @mesh[at].service, :withholding)
+  previous = replace(edit @ledger.mesh[at].service, :withholding)
 
   // The next run has to know what to restore if this one is killed. Planning and saving take time,
   // in which the way round may have gone silent.
-  if not @save() or not has_way_round(@mesh, at, clocks.uptime()) {
-    @mesh[at].service = previous
+  if not @save() or not has_way_round(@ledger.mesh, at, clocks.uptime()) {
+    @ledger.mesh[at].service = previous
     return false
   }
 
-  @hook.start(Command { action: :withhold, link: @mesh[at].name })
-  if previous is not :failed(:withhold, _) { @mesh[at].withheld_at = clocks.uptime() }
+  @hook.start(Command { action: :withhold, link: @ledger.mesh[at].name })
+  if previous is not :failed(:withhold, _) { @ledger.mesh[at].withheld_at = clocks.uptime() }
   true
 }
 
 // Starts to restore a link that has left the layout, or returns false if none is ready for its try.
 fn Daemon.start_abandoned(edit self, now: Uptime) -> Bool {
-  link = @abandoned.take_ready(@hook.strays, now) else return false
+  link = @ledger.abandoned.take_ready(@hook.strays, now) else return false
   @hook.start(Command { action: :restore, link })
   true
 }
@@ -301,21 +304,21 @@ fn Daemon.end_command(edit self, outcome: Outcome) {
   proved require if outcome.service is :in_use { not @hook.held.has(outcome.link) }
 
   // The outcome is recorded for the command's own link, and then planned on and saved.
-  claim @mesh.size == (old @mesh).size and every at, link in old @mesh {
-    @mesh[at]
+  claim @ledger.mesh.size == (old @ledger.mesh).size and every at, link in old @ledger.mesh {
+    @ledger.mesh[at]
       == if link.name == outcome.link { Link { ..link, service: outcome.service } } else { link }
   }
 
-  claim every name, _ in (old @abandoned).by_name {
-    @abandoned.has(name) == not (outcome.service is :in_use and name == outcome.link)
+  claim every name, _ in (old @ledger.abandoned).by_name {
+    @ledger.abandoned.has(name) == not (outcome.service is :in_use and name == outcome.link)
   }
 
   claim @plan_at == at_once and @save_at == at_once
 
   if @positions.get(outcome.link) is some(at) {
-    @mesh[at].service = outcome.service
+    @ledger.mesh[at].service = outcome.service
   } else if outcome.service is :in_use {
-    @abandoned.remove(outcome.link)
+    @ledger.abandoned.remove(outcome.link)
   }
 
   (@plan_at, @save_at) = (at_once, at_once)
@@ -329,7 +332,7 @@ fn Daemon.log_silence(edit self, now: Uptime) {
   if now < @silence_at { return }
 
   @silence_at = forever
-  for link in @mesh {
+  for link in @ledger.mesh {
     end = link.words.up_until else continue
     if now < end {
       @silence_at = min(@silence_at, end)
@@ -349,18 +352,23 @@ fn Daemon.save_if_due(edit self) {
 
 // Returns whether it worked. A bad disk mustn't stop the daemon, which has links to restore.
 fn Daemon.save(edit self) -> Bool {
-  claim result == (Store.save(_, old @mesh, old @abandoned, _) returned _)
+  claim result
+    == any Store.save(_, ledger) returned _ {
+      ledger.mesh == old @ledger.mesh and ledger.abandoned == old @ledger.abandoned
+    }
+
   claim @is_saving_broken == not result
 
   // The next run learns of every stray that this one has yet to undo.
-  claim before Store.save(_, _, _, limits) {
+  claim before Store.save(_, ledger) {
     every link, stray in (old @hook).strays.by_link {
-      limits.get(link) is some(limit) and limit >= stray.limit
+      ledger.strays.get(link) is some(limit) and limit >= stray.limit
     }
   }
 
   now = clocks.uptime()
-  @store.save(@mesh, @abandoned, @hook.strays.limits(@mesh, @hook.timeout)) catch e {
+  @ledger.strays = @hook.strays.limits(@ledger.mesh, @hook.timeout)
+  @store.save(@ledger) catch e {
     if not @is_saving_broken {
       Log.line("can't save, so no more links will be withheld: {e}")
     }
@@ -372,7 +380,7 @@ fn Daemon.save(edit self) -> Bool {
 
   if @is_saving_broken { Log.line("saving works again") }
   @is_saving_broken = false
-  is_any_fading = @mesh.any(link => link.penalty.points(@policy, now) > 0)
+  is_any_fading = @ledger.mesh.any(link => link.penalty.points(@policy, now) > 0)
   @save_at = if is_any_fading { now + checkpoint_interval } else { forever }
   true
 }
@@ -381,7 +389,7 @@ fn Daemon.save(edit self) -> Bool {
 fn Daemon.restore_all(edit self) {
   claim before Hook.start(_, command) { command.action is :restore }
   claim if succeeds {
-    every link in @mesh { link.service is :in_use }
+    every link in @ledger.mesh { link.service is :in_use }
   }
 
   @finish_command()
@@ -390,15 +398,15 @@ fn Daemon.restore_all(edit self) {
   @restore_each(service => service is :doubted(_))
 
   is_saved = @save()
-  count = @mesh.count(link => link.service is not :in_use)
+  count = @ledger.mesh.count(link => link.service is not :in_use)
   if count > 0 { fail UncleanStop.withheld(count) }
   if not is_saved { fail UncleanStop.unsaved }
 }
 
 // Restores these links in the layout, and then those that have left it and are ready.
 fn Daemon.restore_each(edit self, is_chosen: fn(Service) -> Bool) {
-  for at in 0..@mesh.size {
-    if not is_chosen(@mesh[at].service) { continue }
+  for at in 0..@ledger.mesh.size {
+    if not is_chosen(@ledger.mesh[at].service) { continue }
 
     @start_restore(at)
     @finish_command()
@@ -418,8 +426,8 @@ fn Daemon.take_reports(edit self, batch: Batch, now: Uptime) -> Set<Size> {
 
   claim before Daemon.hear(daemon, at, monitor, state, time) {
     time == now
-      and at < daemon.mesh.size
-      and batch.requests.has(:report(monitor, daemon.mesh[at].name, state))
+      and at < daemon.ledger.mesh.size
+      and batch.requests.has(:report(monitor, daemon.ledger.mesh[at].name, state))
   }
 
   var refused = Set<Size>()
@@ -436,18 +444,21 @@ fn Daemon.hear(edit self, at: Size, monitor: Monitor, state: State, now: Uptime)
   // The link hears the report once, and any news is planned on and saved.
   claim Link.hear.calls.size == 1
   claim before Link.hear(link, sender, heard, policy, time) {
-    (old @mesh).get(at) == link
+    (old @ledger.mesh).get(at) == link
       and sender == monitor
       and heard == state
       and policy == old @policy
       and time == now
   }
 
-  claim every Link.hear(link) returned _ { @mesh == (old @mesh).with_item_at(at, link) }
+  claim every Link.hear(link) returned _ {
+    @ledger.mesh == (old @ledger.mesh).with_item_at(at, link)
+  }
+
   claim last Link.hear returned hearing and hearing == result
   claim if result is :news { @plan_at == at_once and @save_at == at_once }
 
-  edit link = @mesh[at]
+  edit link = @ledger.mesh[at]
   hearing = link.hear(monitor, state, @policy, now)
   if hearing is not :news { return hearing }
 
@@ -467,8 +478,8 @@ fn Daemon.reply_to(self, request: Request, is_refused: Bool) -> Reply {
     :report(_, _, _) if is_refused => :error("eight other monitors have this link down")
     :report(_, _, _) if @is_saving_broken => :error("the report was taken, but couldn't be saved")
     :report(_, _, _) => :done
-    :status => Reply.of_rows(status.rows(@mesh, @policy, clocks.uptime(), Clock.now()))
-    :monitors => Reply.of_rows(monitors.rows(@mesh, clocks.uptime()))
+    :status => Reply.of_rows(status.rows(@ledger.mesh, @policy, clocks.uptime(), Clock.now()))
+    :monitors => Reply.of_rows(monitors.rows(@ledger.mesh, clocks.uptime()))
     :bad_monitor => :error(bad_monitor_message)
     :malformed => :error("expected [from MONITOR] LINK up or down, status or monitors")
   }

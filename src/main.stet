@@ -24,25 +24,25 @@ import ./words { State }
 // A link is never withheld until the disk says that it may be, and the status knows of it.
 claim before Hook.start(_, command) {
   command.action is :restore
-    or (last Store.save(_, mesh, _, _) returned _
-      and mesh.any(link => link.name == command.link and link.service is :withholding))
+    or (last Store.save(_, ledger) returned _
+      and ledger.mesh.any(link => link.name == command.link and link.service is :withholding))
 }
 
 // Nor until the disk says how long it may take, in case it outlives a kill.
 claim before Hook.start(hook, command) {
   command.action is :restore
-    or (last Store.save(_, _, _, strays) returned _
-      and strays.get(command.link) is some(limit)
+    or (last Store.save(_, ledger) returned _
+      and ledger.strays.get(command.link) is some(limit)
       and limit >= hook.timeout)
 }
 
 // A withhold only starts if other links, which are still up and in use, join the link's ends.
 claim before Hook.start(_, command) {
   command.action is :restore
-    or (last Store.save(_, mesh, _, _) returned _
+    or (last Store.save(_, ledger) returned _
       and last clocks.uptime returned now
-      and any at in 0..mesh.size {
-        mesh[at].name == command.link and cuts_nobody_off(mesh, at, now)
+      and any at in 0..ledger.mesh.size {
+        ledger.mesh[at].name == command.link and cuts_nobody_off(ledger.mesh, at, now)
       })
 }
 

@@ -9,6 +9,14 @@ import ./penalty { Penalty, Points, Uptime, is_plausible }
 import ./strays { Limits }
 import ./words { Monitors, State, Words }
 
+// All that the daemon saves, and all that it starts from.
+pub data Ledger {
+  mesh: List<Link>,
+  abandoned: Abandoned = Abandoned.of([]),
+  strays: Limits = Map(),
+}
+
+// A ledger as state.json holds it.
 pub data Snapshot { at: Stamp, links: Map<Text, SavedLink>, strays: Limits = Map() }
 
 pub Snapshot is Json { is_saved = true }
@@ -77,26 +85,30 @@ pub proof fn penalty_outlasts_restart(
   }
 }
 
-pub spec fn are_named_once(mesh: [Link], abandoned: Abandoned) -> Bool {
-  mesh.all_distinct(link => link.name) and every link in mesh { not abandoned.has(link.name) }
+pub spec fn are_named_once(ledger: Ledger) -> Bool {
+  ledger.mesh.all_distinct(link => link.name)
+    and every link in ledger.mesh { not ledger.abandoned.has(link.name) }
 }
 
-pub spec fn may_be_withheld(name: Text, mesh: [Link], abandoned: Abandoned) -> Bool {
-  abandoned.has(name) or any link in mesh { link.name == name and link.service is not :in_use }
+pub spec fn may_be_withheld(name: Text, ledger: Ledger) -> Bool {
+  ledger.abandoned.has(name)
+    or any link in ledger.mesh { link.name == name and link.service is not :in_use }
 }
 
-pub fn Snapshot.of(mesh: [Link], abandoned: Abandoned, strays: Limits, now: Stamp) -> Snapshot {
-  claim result.at == now and result.strays == strays
-  claim if are_named_once(mesh, abandoned) {
-    every link in mesh {
+pub fn Snapshot.of(ledger: Ledger, now: Stamp) -> Snapshot {
+  claim result.at == now and result.strays == ledger.strays
+  claim if are_named_once(ledger) {
+    every link in ledger.mesh {
       result.links.get(link.name) == SavedLink.of(link, now.uptime)
     }
   }
 
-  claim every name, _ in abandoned.by_name { result.links.get(name)?.may_be_withheld == true }
+  claim every name, _ in ledger.abandoned.by_name {
+    result.links.get(name)?.may_be_withheld == true
+  }
 
-  var by_name = Map.of(mesh, link => (link.name, SavedLink.of(link, now.uptime)))
-  for name, _ in abandoned.by_name {
+  var by_name = Map.of(ledger.mesh, link => (link.name, SavedLink.of(link, now.uptime)))
+  for name, _ in ledger.abandoned.by_name {
     by_name[name] = SavedLink {
       reported: none,
       points_at_drop: 0,
@@ -106,7 +118,7 @@ pub fn Snapshot.of(mesh: [Link], abandoned: Abandoned, strays: Limits, now: Stam
     }
   }
 
-  Snapshot { at: now, links: by_name, strays }
+  Snapshot { at: now, links: by_name, strays: ledger.strays }
 }
 
 // No link drops a trillion times, and a number near Int's limit would overflow at the next drop.
@@ -139,8 +151,8 @@ pub fn Snapshot.decode(file: [u8]) -> Snapshot? {
   snapshot
 }
 
-pub fn Snapshot.resume(self, entries: [layout.Entry], now: Stamp) -> List<Link> {
-  claim result.size == entries.size and every at, link in result {
+pub fn Snapshot.resume(self, entries: [layout.Entry], now: Stamp) -> Ledger {
+  claim result.mesh.size == entries.size and every at, link in result.mesh {
     link.name == entries[at].name
       and link.from == entries[at].from
       and link.to == entries[at].to
@@ -148,11 +160,15 @@ pub fn Snapshot.resume(self, entries: [layout.Entry], now: Stamp) -> List<Link> 
       and link.words.all.all(word => word.state is :down)
   }
 
+  claim result.abandoned == @abandoned(entries) and result.strays == @strays
+
   saved_at = now.uptime - now.since(@at)
-  entries.map(entry => match @links.get(entry.name) {
+  mesh = entries.map(entry => match @links.get(entry.name) {
     some(link) => link.resume(entry, saved_at)
     none => Link.of(entry)
   })
+
+  Ledger { mesh, abandoned: @abandoned(entries), strays: @strays }
 }
 
 // Every link that may be withheld, whatever the layout says.
@@ -165,7 +181,7 @@ pub fn Snapshot.marked(self) -> List<Text> {
 }
 
 // Those of them that have been taken out of the layout.
-pub fn Snapshot.abandoned(self, entries: [layout.Entry]) -> Abandoned {
+fn Snapshot.abandoned(self, entries: [layout.Entry]) -> Abandoned {
   claim every name: Text {
     result.has(name)
       == (@links.get(name)?.may_be_withheld == true
@@ -178,21 +194,19 @@ pub fn Snapshot.abandoned(self, entries: [layout.Entry]) -> Abandoned {
 
 // Every link that's still in the layout gets its own penalty and downs, wherever it's listed now.
 pub proof fn snapshot_keeps_every_penalty(
-  mesh: [Link],
-  abandoned: Abandoned,
-  strays: Limits,
+  ledger: Ledger,
   stopped: Stamp,
   entries: [layout.Entry],
   started: Stamp,
 ) {
-  require are_named_once(mesh, abandoned)
+  require are_named_once(ledger)
   require every time in [stopped.uptime, started.uptime, started.since(stopped)] {
     is_plausible(time)
   }
 
-  claim if Snapshot.of(mesh, abandoned, strays, stopped).resume(entries, started) returns resumed {
-    every link in mesh {
-      every back in resumed {
+  claim if Snapshot.of(ledger, stopped).resume(entries, started) returns resumed {
+    every link in ledger.mesh {
+      every back in resumed.mesh {
         if back.name == link.name and is_plausible(link.penalty.dropped_at) {
           started.uptime - back.penalty.dropped_at
               == stopped.uptime - link.penalty.dropped_at + started.since(stopped)
@@ -208,17 +222,15 @@ pub proof fn snapshot_keeps_every_penalty(
 
 // The next run knows of every link that may be withheld, however the layout has changed.
 pub proof fn snapshot_forgets_no_withheld_link(
-  mesh: [Link],
-  abandoned: Abandoned,
-  strays: Limits,
+  ledger: Ledger,
   stopped: Stamp,
   entries: [layout.Entry],
   started: Stamp,
   name: Text,
 ) {
-  require are_named_once(mesh, abandoned), may_be_withheld(name, mesh, abandoned)
+  require are_named_once(ledger), may_be_withheld(name, ledger)
 
-  claim if Snapshot.of(mesh, abandoned, strays, stopped) returns snapshot {
-    may_be_withheld(name, snapshot.resume(entries, started), snapshot.abandoned(entries))
+  claim if Snapshot.of(ledger, stopped).resume(entries, started) returns resumed {
+    may_be_withheld(name, resumed)
   }
 }

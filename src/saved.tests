@@ -10,7 +10,7 @@ fn saved_file() -> Text {
     told(Link { name: "a", from: 0, to: 1, penalty, service: :withheld }, :down),
     Link { name: "b", from: 0, to: 1 },
   ]
-  json.encode(Snapshot.of(mesh, Abandoned.of([]), Map(), stopped))
+  json.encode(Snapshot.of(Ledger { mesh }, stopped))
 }
 
 fn read_back() -> Snapshot {
@@ -18,7 +18,7 @@ fn read_back() -> Snapshot {
 }
 
 test "a penalty fades through a reboot, and follows its link's name in a new layout" {
-  mesh = read_back().resume(layout.parse("new hall mill\na hall farm"), started)
+  mesh = read_back().resume(layout.parse("new hall mill\na hall farm"), started).mesh
   expect mesh[0] == Link { name: "new", from: 0, to: 1 }
   expect mesh[1].penalty.points(usual_policy, started.uptime) == 1500
   expect mesh[1].penalty.steady_at(usual_policy) == started.uptime + 15m
@@ -44,9 +44,9 @@ test "each monitor's down outlasts a restart, and no up does" {
     _ = link.hear(monitor, state, usual_policy, 0s)
   }
 
-  snapshot = Snapshot.decode(json.encode(Snapshot.of([link], Abandoned.of([]), Map(), stopped)))
+  snapshot = Snapshot.decode(json.encode(Snapshot.of(Ledger { mesh: [link] }, stopped)))
     else panic("it's sound")
-  expect snapshot.resume(layout.parse("a hall farm"), started)[0].words
+  expect snapshot.resume(layout.parse("a hall farm"), started).mesh[0].words
     == Words.of_downs([none, "farm"])
 }
 

@@ -2,24 +2,16 @@
 import error
 import io
 import json
-import ./abandoned { Abandoned }
 import ./clocks { Stamp }
 import ./layout
 import ./links { Link }
-import ./saved { Snapshot, are_named_once }
-import ./strays { Limits }
+import ./saved { Ledger, Snapshot, are_named_once }
 
 pub type Store { folder: Path, boot_id: Text, _lock: io.Lock }
 
-pub data Loaded {
-  mesh: List<Link>,
-  abandoned: Abandoned = Abandoned.of([]),
-  strays: Limits = Map(),
-}
-
 // With no snapshot to go by, any link may be withheld.
-fn Loaded.unknown(entries: [layout.Entry]) -> Loaded {
-  Loaded { mesh: entries.map(entry => Link { ..Link.of(entry), service: :unsure }) }
+fn unknown_ledger(entries: [layout.Entry]) -> Ledger {
+  Ledger { mesh: entries.map(entry => Link { ..Link.of(entry), service: :unsure }) }
 }
 
 // The system releases the lock however this process ends, so it's never left stale.
@@ -42,7 +34,7 @@ pub fn Store.open(folder: Path) -> Store {
   Store { folder, _lock: lock(folder), boot_id: clocks.boot_id() }
 }
 
-pub fn Store.load(self, entries: [layout.Entry]) -> Loaded {
+pub fn Store.load(self, entries: [layout.Entry]) -> Ledger {
   // The mesh is the layout, and no link counts as a way round yet.
   claim if succeeds {
     result.mesh.size == entries.size and every at, link in result.mesh {
@@ -60,9 +52,7 @@ pub fn Store.load(self, entries: [layout.Entry]) -> Loaded {
     Snapshot.decode never returned some(_)
       or (last Snapshot.decode returned some(snapshot)
         and last Stamp.now returned now
-        and result.mesh == snapshot.resume(entries, now)
-        and result.abandoned == snapshot.abandoned(entries)
-        and result.strays == snapshot.strays)
+        and result == snapshot.resume(entries, now))
   }
 
   claim if succeeds and Snapshot.decode never returned some(_) {
@@ -76,31 +66,28 @@ pub fn Store.load(self, entries: [layout.Entry]) -> Loaded {
 
   // A first start can't be told from one whose file was lost while links were withheld.
   file = io.read("{@folder}/state.json") catch io.Error { reason: :missing, .. } {
-    return Loaded.unknown(entries)
+    return unknown_ledger(entries)
   }
 
   if Snapshot.decode(file) is some(snapshot) {
-    mesh = snapshot.resume(entries, Stamp.now(@boot_id))
-    return Loaded { mesh, abandoned: snapshot.abandoned(entries), strays: snapshot.strays }
+    return snapshot.resume(entries, Stamp.now(@boot_id))
   }
 
   // Refusing to start would leave links withheld until somebody came to mend the file.
   Log.line("state.json is damaged, so its penalties are lost and every link will be restored")
   io.save("{@folder}/damaged.json", file) catch e { Log.line("couldn't keep a copy of it: {e}") }
-  Loaded.unknown(entries)
+  unknown_ledger(entries)
 }
 
-pub fn Store.save(self, mesh: [Link], abandoned: Abandoned, strays: Limits) {
-  proved require are_named_once(mesh, abandoned)
+pub fn Store.save(self, ledger: Ledger) {
+  proved require are_named_once(ledger)
 
-  // The file holds the snapshot of just these links.
+  // The file holds the snapshot of just this ledger.
   claim if succeeds { io.save returned _ }
   claim before io.save(_, file, is_durable) {
-    is_durable
-      and last Snapshot.of(mesh, abandoned, strays, _) returned snapshot
-      and json.spells(file, snapshot)
+    is_durable and last Snapshot.of(ledger, _) returned snapshot and json.spells(file, snapshot)
   }
 
-  snapshot = Snapshot.of(mesh, abandoned, strays, Stamp.now(@boot_id))
+  snapshot = Snapshot.of(ledger, Stamp.now(@boot_id))
   io.save("{@folder}/state.json", json.encode(snapshot))
 }

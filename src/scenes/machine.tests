@@ -7,7 +7,6 @@ import tasks
 import server/scenarios {
   CommandResult, HostProcess, main_host, read_file, run_command, start_command, wait, write_file,
 }
-import ../abandoned { Abandoned }
 import ../clocks { Stamp }
 import ../main
 import ../monitors
@@ -26,11 +25,12 @@ pub type Tenths = Int where 0 <= it <= 35  // of a second
 
 // What a daemon leaves if nothing has happened. Without it, a start restores every link.
 pub fn blank_state() -> Text {
-  json.encode(saved.Snapshot.of([], Abandoned.of([]), Map(), Stamp {
-    boot_id: "1",
-    uptime: 0s,
-    date: Moment.epoch(),
-  }))
+  json.encode(
+    saved.Snapshot.of(
+      saved.Ledger { mesh: [] },
+      Stamp { boot_id: "1", uptime: 0s, date: Moment.epoch() },
+    )
+  )
 }
 
 // Runs the scene on a machine with this layout, where `route` plays the operator's command.

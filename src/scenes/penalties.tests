@@ -125,7 +125,7 @@ fn penalty_after_power_cut() -> Int {
   power_loss()
   snapshot = saved.Snapshot.decode(read_file("state/state.json") else "") else panic("it's damaged")
   boot = Stamp { boot_id: "2", uptime: 0s, date: Moment.epoch() }
-  snapshot.resume(layout.parse(ring_with_spur), boot)[0].penalty.points(usual_policy, 0s)
+  snapshot.resume(layout.parse(ring_with_spur), boot).mesh[0].penalty.points(usual_policy, 0s)
 }
 
 test "a power cut doesn't bring back the penalty of drops that never counted as flapping" {
