@@ -13,16 +13,14 @@ import ./penalty { Policy, Uptime }
 import ./plan { is_any_restore_owed, is_owed_restore }
 import ./protocol { Reply, Request, bad_monitor_message }
 import ./saved { Ledger }
+import ./saver { Saver }
+import ./silence { SilenceLog }
 import ./status
 import ./store { Store }
 import ./words { Monitor, State }
 
 // Waits stand still while the machine is suspended, and penalties don't.
 const longest_wait = 1m
-
-// After a reboot that loses the date, the time since the last save is lost too. So we save this
-// often while any link has a penalty, or a power cut would bring back points that had faded.
-const checkpoint_interval = 5m
 
 const at_once: Uptime = 0s
 
@@ -45,13 +43,10 @@ type Daemon {
   ledger: Ledger,
   positions: Map<Text, Size>,  // where each link is in the ledger's mesh
   hook: Hook,
-  store: Store,
+  saver: Saver,
+  silence: SilenceLog = SilenceLog(),
   plan_at: Uptime = at_once,  // no command is due before this
-  save_at: Uptime = at_once,  // nor a save before this
-  is_saving_broken: Bool = false,
-  gave_way_at: Uptime = 0s,  // when a command other than a restore in the layout last had a chance
-  silence_logged_to: Uptime = 0s,  // the log names each link that had gone silent by then
-  silence_at: Uptime = forever,  // and no other goes silent before this
+  gave_way_at: Uptime = 0s,   // when a command other than a restore in the layout last had a chance
 }
   claim every at, link in @ledger.mesh { @positions.get(link.name) == at }
   claim every name, at in @positions { at < @ledger.mesh.size and @ledger.mesh[at].name == name }
@@ -101,7 +96,7 @@ fn Daemon.new(entries: [layout.Entry], options: Options, take hook: Hook) -> Dae
   hook.expect_strays(ledger.strays)
   var positions = Map<Text, Size>()
   for at, link in ledger.mesh { positions[link.name] = at }
-  Daemon { policy: options.policy, ledger, positions, hook, store }
+  Daemon { policy: options.policy, ledger, positions, hook, saver: Saver(store) }
 }
 
 fn Daemon.serve(edit self, take clients: Callers, signals: SignalQueue) {
@@ -138,7 +133,7 @@ fn Daemon.run_round(edit self, edit clients: Callers, signals: SignalQueue) -> S
     last Daemon.save_if_due(after_save) returned _ and after_save.ledger.mesh == daemon.ledger.mesh
   }
 
-  @log_silence(clocks.uptime())
+  @silence.update(@ledger.mesh, clocks.uptime())
   @start_next_command(clocks.uptime())
   @save_if_due()
 
@@ -146,19 +141,17 @@ fn Daemon.run_round(edit self, edit clients: Callers, signals: SignalQueue) -> S
   if @hook.outcome() is some(outcome) { @end_command(outcome) }
 
   // All the reports that have come share one save, however many callers sent them.
-  var unanswered = List<(Batch, Set<Size>)>()
+  var unanswered = List<TakenBatch>()
   while clients.next() is some(batch) {
     now = clocks.uptime()
-    @log_silence(now)  // A report may be about to end one.
+    @silence.update(@ledger.mesh, now)  // A report may be about to end one.
     refused = @take_reports(batch, now)
-    unanswered.push((batch, refused))
+    unanswered.push(TakenBatch { batch, refused })
   }
 
   // A command's end is saved in the next round, once the next command has started.
   if not unanswered.is_empty() { @save_if_due() }
-  for (batch, refused) in unanswered {
-    clients.answer(batch, at => @reply_to(batch.requests[at], refused.has(at)))
-  }
+  for taken in unanswered { @answer(taken, edit clients) }
 
   signal
 }
@@ -178,7 +171,7 @@ fn Daemon.wait_for_news(
     }
   }
 
-  chore_at = min(@save_at, @silence_at)
+  chore_at = min(@saver.due_at, @silence.due_at)
   wake_at = if @hook.is_busy() { chore_at } else { min(@plan_at, chore_at) }
   patience = (wake_at - now).clamp(0s, longest_wait)
   (_, signal) = tasks.cancel_when_with(
@@ -313,7 +306,7 @@ fn Daemon.end_command(edit self, outcome: Outcome) {
     @ledger.abandoned.has(name) == not (outcome.service is :in_use and name == outcome.link)
   }
 
-  claim @plan_at == at_once and @save_at == at_once
+  claim @plan_at == at_once and @saver.due_at == at_once
 
   if @positions.get(outcome.link) is some(at) {
     @ledger.mesh[at].service = outcome.service
@@ -321,43 +314,28 @@ fn Daemon.end_command(edit self, outcome: Outcome) {
     @ledger.abandoned.remove(outcome.link)
   }
 
-  (@plan_at, @save_at) = (at_once, at_once)
+  @plan_at = at_once
+  @saver.note_change()
 }
 
 fn Daemon.finish_command(edit self) {
   if @hook.finish() is some(outcome) { @end_command(outcome) }
 }
 
-fn Daemon.log_silence(edit self, now: Uptime) {
-  if now < @silence_at { return }
-
-  @silence_at = forever
-  for link in @ledger.mesh {
-    end = link.words.up_until else continue
-    if now < end {
-      @silence_at = min(@silence_at, end)
-    } else if @silence_logged_to < end {
-      Log.line("{link.name}: silent")
-    }
-  }
-
-  @silence_logged_to = now
-}
-
 fn Daemon.save_if_due(edit self) {
-  claim Daemon.save called or (last clocks.uptime returned now and now < old @save_at)
+  claim Daemon.save called or (last clocks.uptime returned now and now < old @saver.due_at)
 
-  if clocks.uptime() >= @save_at { _ = @save() }
+  if clocks.uptime() >= @saver.due_at { _ = @save() }
 }
 
-// Returns whether it worked. A bad disk mustn't stop the daemon, which has links to restore.
+// Returns whether it worked.
 fn Daemon.save(edit self) -> Bool {
   claim result
     == any Store.save(_, ledger) returned _ {
       ledger.mesh == old @ledger.mesh and ledger.abandoned == old @ledger.abandoned
     }
 
-  claim @is_saving_broken == not result
+  claim @saver.is_broken == not result
 
   // The next run learns of every stray that this one has yet to undo.
   claim before Store.save(_, ledger) {
@@ -366,23 +344,8 @@ fn Daemon.save(edit self) -> Bool {
     }
   }
 
-  now = clocks.uptime()
   @ledger.strays = @hook.strays.limits(@ledger.mesh, @hook.timeout)
-  @store.save(@ledger) catch e {
-    if not @is_saving_broken {
-      Log.line("can't save, so no more links will be withheld: {e}")
-    }
-
-    @is_saving_broken = true
-    @save_at = now + retry_delay
-    return false
-  }
-
-  if @is_saving_broken { Log.line("saving works again") }
-  @is_saving_broken = false
-  is_any_fading = @ledger.mesh.any(link => link.penalty.points(@policy, now) > 0)
-  @save_at = if is_any_fading { now + checkpoint_interval } else { forever }
-  true
+  @saver.save(@ledger, @policy)
 }
 
 // Once we've stopped, nothing would bring a link back when it's needed or its time is up.
@@ -413,6 +376,12 @@ fn Daemon.restore_each(edit self, is_chosen: fn(Service) -> Bool) {
   }
 
   while @start_abandoned(clocks.uptime()) { @finish_command() }
+}
+
+// A batch whose reports have been taken, and whose replies wait for the save.
+data TakenBatch {
+  batch: Batch,
+  refused: Set<Size>,  // the positions of the reports that a link had no room for
 }
 
 // Returns the positions of the requests that a link had no room for.
@@ -456,7 +425,7 @@ fn Daemon.hear(edit self, at: Size, monitor: Monitor, state: State, now: Uptime)
   }
 
   claim last Link.hear returned hearing and hearing == result
-  claim if result is :news { @plan_at == at_once and @save_at == at_once }
+  claim if result is :news { @plan_at == at_once and @saver.due_at == at_once }
 
   edit link = @ledger.mesh[at]
   hearing = link.hear(monitor, state, @policy, now)
@@ -468,15 +437,21 @@ fn Daemon.hear(edit self, at: Size, monitor: Monitor, state: State, now: Uptime)
     none => Log.line("{link.name}: {state.name}, penalty {points}")
   }
 
-  (@plan_at, @save_at, @silence_at) = (at_once, at_once, at_once)
+  @plan_at = at_once
+  @saver.note_change()
+  @silence.note_change()
   :news
+}
+
+fn Daemon.answer(self, taken: TakenBatch, edit clients: Callers) {
+  clients.answer(taken.batch, at => @reply_to(taken.batch.requests[at], taken.refused.has(at)))
 }
 
 fn Daemon.reply_to(self, request: Request, is_refused: Bool) -> Reply {
   match request {
     :report(_, name, _) if not @positions.has(name) => :error("the layout has no such link")
     :report(_, _, _) if is_refused => :error("eight other monitors have this link down")
-    :report(_, _, _) if @is_saving_broken => :error("the report was taken, but couldn't be saved")
+    :report(_, _, _) if @saver.is_broken => :error("the report was taken, but couldn't be saved")
     :report(_, _, _) => :done
     :status => Reply.of_rows(status.rows(@ledger.mesh, @policy, clocks.uptime(), Clock.now()))
     :monitors => Reply.of_rows(monitors.rows(@ledger.mesh, clocks.uptime()))
