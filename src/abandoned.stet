@@ -18,13 +18,11 @@ pub fn Abandoned.of(names: [Text]) -> Abandoned {
 
 pub fn Abandoned.has(self, name: Str) -> Bool { @by_name.has(name) }
 
-fn ready_at(name: Str, strays: Strays) -> Uptime { strays.end(name) else 0s }
-
 // When the next link is ready for its try, or `forever` if all have had theirs.
 pub fn Abandoned.next_ready_at(self, strays: Strays) -> Uptime {
   var earliest = forever
   for name, progress in @by_name {
-    if progress is :untried { earliest = min(earliest, ready_at(name, strays)) }
+    if progress is :untried { earliest = min(earliest, strays.clear_at(name)) }
   }
 
   earliest
@@ -36,7 +34,7 @@ pub fn Abandoned.take_ready(edit self, strays: Strays, now: Uptime) -> Text? {
   claim every name: Text { @has(name) == (old self).has(name) }
 
   for name, edit progress in @by_name {
-    if progress is :untried and ready_at(name, strays) <= now {
+    if progress is :untried and strays.clear_at(name) <= now {
       progress = :tried
       return name
     }

@@ -17,6 +17,7 @@ import ./saver { Saver }
 import ./silence { SilenceLog }
 import ./status
 import ./store { Store }
+import ./sweep
 import ./words { Monitor, State }
 
 // Waits stand still while the machine is suspended, and penalties don't.
@@ -318,10 +319,6 @@ fn Daemon.end_command(edit self, outcome: Outcome) {
   @saver.note_change()
 }
 
-fn Daemon.finish_command(edit self) {
-  if @hook.finish() is some(outcome) { @end_command(outcome) }
-}
-
 fn Daemon.save_if_due(edit self) {
   claim Daemon.save called or (last clocks.uptime returned now and now < old @saver.due_at)
 
@@ -355,10 +352,9 @@ fn Daemon.restore_all(edit self) {
     every link in @ledger.mesh { link.service is :in_use }
   }
 
-  @finish_command()
-  @restore_each(service => service is not :in_use | :doubted(_))
-  @hook.outwait_strays()
-  @restore_each(service => service is :doubted(_))
+  if @hook.finish() is some(outcome) { @end_command(outcome) }
+  outcomes = sweep.run(edit @hook, @last_restores(), () => false)
+  for outcome in outcomes { @end_command(outcome) }
 
   is_saved = @save()
   count = @ledger.mesh.count(link => link.service is not :in_use)
@@ -366,16 +362,22 @@ fn Daemon.restore_all(edit self) {
   if not is_saved { fail UncleanStop.unsaved }
 }
 
-// Restores these links in the layout, and then those that have left it and are ready.
-fn Daemon.restore_each(edit self, is_chosen: fn(Service) -> Bool) {
-  for at in 0..@ledger.mesh.size {
-    if not is_chosen(@ledger.mesh[at].service) { continue }
+// The links in the layout go before those that have left it.
+fn Daemon.last_restores(self) -> List<sweep.Entry> {
+  var entries = List<sweep.Entry>()
+  for link in @ledger.mesh {
+    if link.service is :in_use { continue }
 
-    @start_restore(at)
-    @finish_command()
+    due: sweep.Due = if link.service is :doubted(_) { :after_wait } else { :now }
+
+    entries.push(sweep.Entry { link: link.name, due })
   }
 
-  while @start_abandoned(clocks.uptime()) { @finish_command() }
+  for link, progress in @ledger.abandoned.by_name {
+    if progress is :untried { entries.push(sweep.Entry { link, due: :after_own_stray }) }
+  }
+
+  entries
 }
 
 // A batch whose reports have been taken, and whose replies wait for the save.

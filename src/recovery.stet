@@ -1,7 +1,8 @@
 // After a start has failed, nothing will watch the links that the last run left withheld.
 import ./client
-import ./hook { Hook, Command }
+import ./hook { Hook }
 import ./store
+import ./sweep
 
 // Tries once to restore each of them, and once more after any stray withhold. It saves nothing, so
 // the next start finds every penalty as it was, and restores the same links again.
@@ -34,34 +35,15 @@ pub fn restore_withheld(folder: Path, socket: Path, take hook: Hook) {
 
   _lock = store.lock(folder) catch _ { return }
   snapshot = store.read_snapshot(folder) else return
-  marked = snapshot.marked()
   hook.expect_strays(snapshot.strays)
-  if not restore_each(marked, socket, edit hook) { return }
-
-  hook.outwait_strays()
-  doubted = marked.filter(link => hook.strays.end(link) is not none)
-  _ = restore_each(doubted, socket, edit hook)
+  entries = snapshot.marked().map(link => sweep.Entry { link, due: :now_and_again })
+  _ = sweep.run(edit hook, entries, () => is_taken(socket))
 }
 
-// Returns false if it has left them to a daemon on the socket, which may come at any time.
-fn restore_each(links: [Text], socket: Path, edit hook: Hook) -> Bool {
-  claim if result {
-    every name in links {
-      any Hook.start(_, command) returned _ { command.link == name }
-    }
-  }
+// A daemon may come to the socket at any time, and the links are then left to it.
+fn is_taken(socket: Path) -> Bool {
+  if not client.may_be_listening(socket) { return false }
 
-  for link in links {
-    if client.may_be_listening(socket) {
-      Log.line(
-        "a daemon may be listening on {socket.display()}, so this start runs no more commands"
-      )
-      return false
-    }
-
-    hook.start(Command { action: :restore, link })
-    _ = hook.finish()
-  }
-
+  Log.line("a daemon may be listening on {socket.display()}, so this start runs no more commands")
   true
 }

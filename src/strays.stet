@@ -41,6 +41,9 @@ pub fn Strays.undo(edit self, link: Str, started_at: Uptime) {
 // When the link's stray must have ended, or none if it has none left to undo.
 pub fn Strays.end(self, link: Str) -> Uptime? { @by_link.get(link)?.ends_at }
 
+// The earliest start for a restore of the link that no stray can undo.
+pub fn Strays.clear_at(self, link: Str) -> Uptime { @end(link) else 0s }
+
 // What the next run has to allow for. That includes a withhold that's running, in case of a kill.
 pub fn Strays.limits(self, mesh: [Link], timeout: Duration) -> Limits {
   claim every link in mesh {

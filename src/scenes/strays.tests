@@ -78,6 +78,23 @@ test "a link that's withheld again isn't restored when its stray's time ends" {
   })
 }
 
+test "after a stray, a failed start repeats a restore that failed, but a stop doesn't" {
+  with_farm(() => {
+    Exec.register("route", Script { steps: [:sleep(1s)], code: 1 }, ["restore"])
+    is_stopped = each(false, true)
+    trial = restart_during_withhold(if is_stopped { two_to_the_farm } else { "c hall" })
+    trial.expect_command("restore a", 0s)
+    if is_stopped {
+      trial.process.signal(:term)
+      trial.expect_command("restore a", 1s)
+    } else {
+      trial.expect_command("restore a", 3s)
+    }
+
+    expect trial.process.wait_for_exit(1m) == 1 and commands() == ""
+  })
+}
+
 type Side = a | b
 
 // How the daemon is started again.
