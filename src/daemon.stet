@@ -1,13 +1,14 @@
-// The event loop, which owns all the state.
+// The event loop, which owns all the state, from its start to its stop.
+part dispatch, requests
+
 import sockets { SignalQueue }
 import tasks
 import unix { SignalKind }
 import ./callers { Batch, Callers }
 import ./clocks
-import ./ways_round { cuts_nobody_off, has_way_round }
-import ./hook { Hook, Command, Outcome }
+import ./hook { Command, Hook, Outcome }
 import ./layout
-import ./links { Hearing, Link, Service, retry_delay }
+import ./links { Hearing, Link, retry_delay }
 import ./monitors
 import ./penalty { Policy, Uptime }
 import ./plan { is_any_restore_owed, is_owed_restore }
@@ -18,6 +19,7 @@ import ./silence { SilenceLog }
 import ./status
 import ./store { Store }
 import ./sweep
+import ./ways_round { cuts_nobody_off, has_way_round }
 import ./words { Monitor, State }
 
 // Waits stand still while the machine is suspended, and penalties don't.
@@ -184,141 +186,6 @@ fn Daemon.wait_for_news(
   signal
 }
 
-fn Daemon.start_next_command(edit self, now: Uptime) {
-  // If a restore is owed, some command starts unless one is running, even if the disk has failed.
-  claim if not (old @hook).is_busy()
-      and now >= 0s
-      and is_any_restore_owed(old @ledger.mesh, @policy, now) {
-    Hook.start returned _
-  }
-
-  // It's a restore in the layout, if the owed one is a first try or has already given way once.
-  claim every at, link in old @ledger.mesh {
-    if not (old @hook).is_busy()
-        and now >= 0s
-        and is_owed_restore(old @ledger.mesh, at, @policy, now)
-        and not plan.must_give_way(link, old @gave_way_at) {
-      any Hook.start(_, command) returned _ {
-        command.action is :restore and @positions.has(command.link)
-      }
-    }
-  }
-
-  claim @gave_way_at == old @gave_way_at or @gave_way_at == now
-  claim if plan.next_withhold called or Daemon.start_abandoned called { @gave_way_at == now }
-
-  // It asks the planner when that's due, and only a failed save or a way round that has gone
-  // silent meanwhile keeps it from starting a withhold.
-  claim if not (old @hook).is_busy() and now >= old @plan_at {
-    Hook.start called or plan.next_withhold called
-  }
-
-  claim after plan.next_withhold returned some(at) {
-    Hook.start called
-      or Store.save failed _
-      or (last clocks.uptime returned later and not cuts_nobody_off(old @ledger.mesh, at, later))
-  }
-
-  // It's a planned command, on the planned link, or the restore of one that has left the layout.
-  claim before Hook.start(_, command) {
-    match command.action {
-      :withhold => last plan.next_withhold(old @ledger.mesh, old @policy, now) returned some(at)
-        and command.link == (old @ledger.mesh).get(at)?.name
-      :restore => (old @ledger.abandoned).by_name.get(command.link) == :untried
-        or (last plan.next_restore(old @ledger.mesh, old @policy, now) returned some(at)
-          and command.link == (old @ledger.mesh).get(at)?.name)
-    }
-  }
-
-  if @hook.is_busy() or now < @plan_at { return }
-
-  restore = plan.next_restore(@ledger.mesh, @policy, now)
-  if restore is some(at) and not plan.must_give_way(@ledger.mesh[at], @gave_way_at) {
-    return @start_restore(at)
-  }
-
-  @gave_way_at = now
-  if @start_abandoned(now) { return }
-
-  withhold = plan.next_withhold(@ledger.mesh, @policy, now)
-  if withhold is some(at) and @start_withhold(at) { return }
-  if restore is some(at) { return @start_restore(at) }
-
-  deadline = min(
-    plan.next_deadline(@ledger.mesh, @policy, now),
-    @ledger.abandoned.next_ready_at(@hook.strays),
-  )
-  @plan_at = if withhold is none { deadline } else { min(now + retry_delay, deadline) }
-}
-
-fn Daemon.start_restore(edit self, at: Size) {
-  @plan_at = at_once
-  @ledger.mesh[at].service = :unsure
-  @hook.start(Command { action: :restore, link: @ledger.mesh[at].name })
-}
-
-// Returns whether it started.
-fn Daemon.start_withhold(edit self, at: Size) -> Bool {
-  // `--min-hold` counts from when the command has started, unless it's a retry.
-  claim after Hook.start returned _ {
-    (old @ledger.mesh).get(at)?.service is some(:failed(:withhold, _)) or clocks.uptime called
-  }
-
-  claim @ledger.mesh.size == (old @ledger.mesh).size and every other, link in old @ledger.mesh {
-    if result and other == at and link.service is not :failed(:withhold, _) {
-      last clocks.uptime returned now and @ledger.mesh[other].withheld_at == now
-    } else {
-      @ledger.mesh[other].withheld_at == link.withheld_at
-    }
-  }
-
-  @plan_at = at_once
-  previous = replace(edit @ledger.mesh[at].service, :withholding)
-
-  // The next run has to know what to restore if this one is killed. Planning and saving take time,
-  // in which the way round may have gone silent.
-  if not @save() or not has_way_round(@ledger.mesh, at, clocks.uptime()) {
-    @ledger.mesh[at].service = previous
-    return false
-  }
-
-  @hook.start(Command { action: :withhold, link: @ledger.mesh[at].name })
-  if previous is not :failed(:withhold, _) { @ledger.mesh[at].withheld_at = clocks.uptime() }
-  true
-}
-
-// Starts to restore a link that has left the layout, or returns false if none is ready for its try.
-fn Daemon.start_abandoned(edit self, now: Uptime) -> Bool {
-  link = @ledger.abandoned.take_ready(@hook.strays, now) else return false
-  @hook.start(Command { action: :restore, link })
-  true
-}
-
-fn Daemon.end_command(edit self, outcome: Outcome) {
-  proved require if outcome.service is :in_use { not @hook.held.has(outcome.link) }
-
-  // The outcome is recorded for the command's own link, and then planned on and saved.
-  claim @ledger.mesh.size == (old @ledger.mesh).size and every at, link in old @ledger.mesh {
-    @ledger.mesh[at]
-      == if link.name == outcome.link { Link { ..link, service: outcome.service } } else { link }
-  }
-
-  claim every name, _ in (old @ledger.abandoned).by_name {
-    @ledger.abandoned.has(name) == not (outcome.service is :in_use and name == outcome.link)
-  }
-
-  claim @plan_at == at_once and @saver.due_at == at_once
-
-  if @positions.get(outcome.link) is some(at) {
-    @ledger.mesh[at].service = outcome.service
-  } else if outcome.service is :in_use {
-    @ledger.abandoned.remove(outcome.link)
-  }
-
-  @plan_at = at_once
-  @saver.note_change()
-}
-
 fn Daemon.save_if_due(edit self) {
   claim Daemon.save called or (last clocks.uptime returned now and now < old @saver.due_at)
 
@@ -378,86 +245,4 @@ fn Daemon.last_restores(self) -> List<sweep.Entry> {
   }
 
   entries
-}
-
-// A batch whose reports have been taken, and whose replies wait for the save.
-data TakenBatch {
-  batch: Batch,
-  refused: Set<Size>,  // the positions of the reports that a link had no room for
-}
-
-// Returns the positions of the requests that a link had no room for.
-fn Daemon.take_reports(edit self, batch: Batch, now: Uptime) -> Set<Size> {
-  // Every report goes to the link that it names, and no other link is touched.
-  claim every request in batch.requests {
-    if request is :report(monitor, name, state) and (old @positions).get(name) is some(at) {
-      Daemon.hear(_, at, monitor, state, now) called
-    }
-  }
-
-  claim before Daemon.hear(daemon, at, monitor, state, time) {
-    time == now
-      and at < daemon.ledger.mesh.size
-      and batch.requests.has(:report(monitor, daemon.ledger.mesh[at].name, state))
-  }
-
-  var refused = Set<Size>()
-  for number, request in batch.requests {
-    :report(monitor, name, state) = request else continue
-    at = @positions.get(name) else continue
-    if @hear(at, monitor, state, now) is :refused { refused.add(number) }
-  }
-
-  refused
-}
-
-fn Daemon.hear(edit self, at: Size, monitor: Monitor, state: State, now: Uptime) -> Hearing {
-  // The link hears the report once, and any news is planned on and saved.
-  claim Link.hear.calls.size == 1
-  claim before Link.hear(link, sender, heard, policy, time) {
-    (old @ledger.mesh).get(at) == link
-      and sender == monitor
-      and heard == state
-      and policy == old @policy
-      and time == now
-  }
-
-  claim every Link.hear(link) returned _ {
-    @ledger.mesh == (old @ledger.mesh).with_item_at(at, link)
-  }
-
-  claim last Link.hear returned hearing and hearing == result
-  claim if result is :news { @plan_at == at_once and @saver.due_at == at_once }
-
-  edit link = @ledger.mesh[at]
-  hearing = link.hear(monitor, state, @policy, now)
-  if hearing is not :news { return hearing }
-
-  points = link.penalty.points(@policy, now)
-  match monitor {
-    some(name) => Log.line("{link.name}: {state.name} from {name}, penalty {points}")
-    none => Log.line("{link.name}: {state.name}, penalty {points}")
-  }
-
-  @plan_at = at_once
-  @saver.note_change()
-  @silence.note_change()
-  :news
-}
-
-fn Daemon.answer(self, taken: TakenBatch, edit clients: Callers) {
-  clients.answer(taken.batch, at => @reply_to(taken.batch.requests[at], taken.refused.has(at)))
-}
-
-fn Daemon.reply_to(self, request: Request, is_refused: Bool) -> Reply {
-  match request {
-    :report(_, name, _) if not @positions.has(name) => :error("the layout has no such link")
-    :report(_, _, _) if is_refused => :error("eight other monitors have this link down")
-    :report(_, _, _) if @saver.is_broken => :error("the report was taken, but couldn't be saved")
-    :report(_, _, _) => :done
-    :status => Reply.of_rows(status.rows(@ledger.mesh, @policy, clocks.uptime(), Clock.now()))
-    :monitors => Reply.of_rows(monitors.rows(@ledger.mesh, clocks.uptime()))
-    :bad_monitor => :error(bad_monitor_message)
-    :malformed => :error("expected [from MONITOR] LINK up or down, status or monitors")
-  }
 }

@@ -10,7 +10,6 @@ import tasks
 import ./client
 import ./clocks
 import ./daemon { UncleanStop }
-import ./ways_round { cuts_nobody_off }
 import ./hook { Hook }
 import ./layout
 import ./monitors
@@ -19,6 +18,7 @@ import ./recorder
 import ./recovery
 import ./status
 import ./store { Store }
+import ./ways_round { cuts_nobody_off }
 import ./words { State }
 
 // A link is never withheld until the disk says that it may be, and the status knows of it.

@@ -1,8 +1,8 @@
 // Decides which command to run next. Each choice is made afresh from what the commands have really
 // done, so one link is never withheld on the strength of another that has yet to be restored.
-import ./ways_round { cuts_nobody_off, has_way_round }
 import ./links { Action, Link, Service, retry_delay }
 import ./penalty { Policy, Uptime }
+import ./ways_round { cuts_nobody_off, has_way_round }
 
 // Whether the link's withhold hasn't failed, and started less than `--min-hold` ago.
 spec fn is_within_min_hold(link: Link, policy: Policy, now: Uptime) -> Bool {

@@ -2,10 +2,10 @@
 import json { Json }
 import time
 import unicode
-import ./ways_round { cuts_nobody_off, has_way_round }
 import ./links { Link }
 import ./penalty { Policy, Uptime, is_plausible }
 import ./plan { is_owed_restore }
+import ./ways_round { cuts_nobody_off, has_way_round }
 
 pub table Use     | label: Str {
   in_use          | "in use"
