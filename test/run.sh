@@ -45,13 +45,20 @@ expect_commands() {
   : > commands
 }
 
-trap 'kill -9 $daemon 2> /dev/null || true' EXIT
+scene() { current_scene=$1; }
 
-# With no saved state, any link may have been left withheld.
+finish() {
+  [ $? = 0 ] || echo "this scene failed: $current_scene"
+  kill -9 $daemon 2> /dev/null || true
+}
+
+trap finish EXIT
+
+scene 'a start with no saved state restores every link'
 start
 expect_commands 'restore a,restore b,restore c,restore spur'
 
-# A link in the ring is withheld, and the farm's only link isn't.
+scene "a link in the ring is withheld, and the farm's only link isn't"
 report_all_up
 flap spur
 flap a
@@ -59,10 +66,10 @@ expect_commands 'withhold a'
 eventually shows '^a .* withheld .*Z (in '
 eventually shows '^spur .* needed'
 
-# The command has the operator's variables, and may use sudo if the operator may.
+scene "the command has the operator's variables, and may use sudo if the operator may"
 [ "$(cat inherited)" = "hall $(grep NoNewPrivs /proc/self/status)" ]
 
-# After a kill, it's restored until its way round has been heard from.
+scene 'after a kill, a link is restored until its way round has been heard from'
 kill -9 $daemon
 wait $daemon || true
 start --timeout 2s
@@ -71,7 +78,7 @@ report_all_up
 expect_commands 'withhold a'
 eventually shows '^a .* withheld'
 
-# A command that hangs is stopped, with all that it started, and tried again.
+scene 'a command that hangs is stopped, with all that it started, and tried again'
 touch hang
 report b down
 expect_commands 'restore a,restore a'
@@ -79,11 +86,12 @@ expect_commands 'restore a,restore a'
 report b up
 expect_commands 'withhold a'
 
+scene 'a stop restores the withheld link'
 kill $daemon
 wait $daemon
 expect_commands 'restore a'
 
-# A withhold dies with the daemon. The next run can't know that, so it restores the link twice.
+scene "a withhold dies with the daemon, but the next run can't know that, and restores twice"
 start
 touch hang
 rm sleeper
@@ -99,7 +107,7 @@ kill $daemon
 wait $daemon
 expect_commands 'restore a'
 
-# The limit brings a link back, with no report to prompt it.
+scene 'the limit brings a link back, with no report to prompt it'
 start --max-hold 3s
 report_all_up
 flap c
@@ -107,7 +115,7 @@ expect_commands 'withhold c,restore c'
 kill $daemon
 wait $daemon
 
-# A link that's steady after 4 s stays out for the minimum, and then needs no report either.
+scene "a link that's steady after 4 s stays out for the minimum, and then needs no report"
 rm state/state.json
 start --half-life 2s --min-hold 8s --withhold-at 1500
 expect_commands 'restore a,restore b,restore c,restore spur'

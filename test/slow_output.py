@@ -1,31 +1,21 @@
 #!/usr/bin/env python3
 # What restores print neither holds them up nor spoils a clean stop, however slow the output is.
-import os
-import socket
-import sys
-import threading
-import time
+from itertools import product
 
-sys.dont_write_bytecode = True
-from farm import *
+from farm import (
+    commands, flaps, read, report, scene, scenes, started, uses, wait_until, write, write_route,
+)
+from outputs import close, full_pipe, leave, narrow_connection, read_slowly, terminal
 
 links = [f"link{number}" for number in range(11)]
 
 
-def read_slowly(reader):
-    """Reads 960 bytes a second, as a serial console does."""
-    with contextlib.suppress(OSError):
-        while os.read(reader, 96):
-            time.sleep(0.1)
-
-
 def stop_with_ten_withheld(output):
-    new_farm()
     write("layout", "".join(f"{link} hall farm\n" for link in links))
     with open("log", "w") as log, started(stdout=output, stderr=log) as daemon:
         wait_until(lambda: uses() == ["in_use"] * 11)
         report(*(f"{link} up" for link in links))
-        report(*(f"{link} {state}" for link in links[:10] for state in ["down", "up"] * 3))
+        report(*(line for link in links[:10] for line in flaps(link)))
         wait_until(lambda: uses() == ["withheld"] * 10 + ["in_use"])
 
         write("commands", "")
@@ -35,30 +25,15 @@ def stop_with_ten_withheld(output):
         assert daemon.wait(4) == 0
 
 
-def narrow_connection():
-    with socket.create_server(("127.0.0.1", 0)) as listener:
-        listener.setsockopt(socket.SOL_SOCKET, socket.SO_RCVBUF, 1)
-        output = socket.create_connection(listener.getsockname())
-        output.setsockopt(socket.SOL_SOCKET, socket.SO_SNDBUF, 1)
-        return listener.accept()[0].detach(), output.detach()
-
-
-def full_pipe():
-    reader, output = os.pipe()
-    fill(output)
-    return reader, output
-
-
-for make in [os.openpty, narrow_connection, full_pipe]:
-    for pace in ["slow", "unread", "closed"]:
-        print(make.__name__, pace, flush=True)
-        reader, output = make()
-        if pace == "slow":
-            threading.Thread(target=read_slowly, args=[reader], daemon=True).start()
-        elif pace == "closed":
-            os.close(reader)
-        stop_with_ten_withheld(output)
-
-with open(f"{top}/printed", "w") as output:
+@scenes(product([terminal, narrow_connection, full_pipe], [read_slowly, leave, close]))
+def a_stop_is_quick_and_clean(open_output, spoil):
+    reader, output = open_output()
+    spoil(reader, output)
     stop_with_ten_withheld(output)
-assert read(f"{top}/printed") == "".join(f"{number}\n" for number in range(1, 901)) * 10
+
+
+@scene
+def a_file_gets_all_that_is_printed():
+    with open("printed", "w") as output:
+        stop_with_ten_withheld(output)
+    assert read("printed") == "".join(f"{number}\n" for number in range(1, 901)) * 10

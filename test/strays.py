@@ -3,11 +3,11 @@
 import contextlib
 import os
 import signal
-import sys
 import time
 
-sys.dont_write_bytecode = True
-from farm import *
+from farm import (
+    flaps, program, read, report, rows, scene, started, uses, wait_until, write, write_route,
+)
 
 helper = """#!/bin/sh
 if [ "$1" = withhold ]; then : > begun; sleep 2; fi
@@ -16,7 +16,7 @@ echo "$1 $2" >> done
 
 
 def daemon_on_the_farm():
-    return started("--timeout", "3s", stderr=subprocess.DEVNULL)
+    return started("--timeout", "3s")
 
 
 def processes():
@@ -31,13 +31,12 @@ def processes():
 
 @contextlib.contextmanager
 def withholding_a():
-    new_farm()
     write("helper", helper, 0o755)
     write_route('./helper "$1" "$2"')
     with daemon_on_the_farm():
         wait_until(lambda: uses() == ["in_use", "in_use"])
         write("done", "")
-        report("a up", "b up", *["a down", "a up"] * 3)
+        report("a up", "b up", *flaps("a"))
         wait_until(lambda: os.path.exists("begun"))
         time.sleep(0.5)
         yield
@@ -59,33 +58,43 @@ def is_withhold_undone():
     return "withhold a" in done and done[-1] == "restore a"
 
 
-with withholding_a():
-    kill_everything()
-with daemon_on_the_farm():
-    time.sleep(3)
-    report("a up", "b down")
-    wait_until(lambda: is_withhold_undone() and uses() == ["needed", "in_use"], 6.5)
-    assert 2950 < rows()[0]["penalty"] < 3000
+@scene
+def the_next_daemon_undoes_the_stray():
+    with withholding_a():
+        kill_everything()
+    with daemon_on_the_farm():
+        time.sleep(3)
+        report("a up", "b down")
+        wait_until(lambda: is_withhold_undone() and uses() == ["needed", "in_use"], 6.5)
+        assert 2950 < rows()[0]["penalty"] < 3000
 
-# A stop sees to it too, and so does a start that fails, since there may never be another.
-with withholding_a():
-    kill_everything()
-with daemon_on_the_farm() as daemon:
-    wait_until(uses)
-    daemon.terminate()
-    assert daemon.wait(10) == 0 and is_withhold_undone()
-with daemon_on_the_farm():
-    wait_until(lambda: uses() == ["needed", "in_use"])
-    assert is_withhold_undone()
 
-with withholding_a():
-    kill_everything()
-write("layout", "c hall\n")
-with daemon_on_the_farm() as daemon:
-    assert daemon.wait(10) == 1 and is_withhold_undone()
+@scene
+def a_stop_waits_to_undo_it():
+    with withholding_a():
+        kill_everything()
+    with daemon_on_the_farm() as daemon:
+        wait_until(uses)
+        daemon.terminate()
+        assert daemon.wait(10) == 0 and is_withhold_undone()
+    with daemon_on_the_farm():
+        wait_until(lambda: uses() == ["needed", "in_use"])
+        assert is_withhold_undone()
 
-with withholding_a():
-    [tracker] = [pid for pid, name in processes().items() if name == "stet-exec"]
-    os.kill(tracker, signal.SIGKILL)
-    report("b down")
-    wait_until(lambda: is_withhold_undone() and uses() == ["needed", "in_use"], 9.5)
+
+@scene
+def a_failed_start_waits_to_undo_it():
+    with withholding_a():
+        kill_everything()
+    write("layout", "c hall\n")
+    with daemon_on_the_farm() as daemon:
+        assert daemon.wait(10) == 1 and is_withhold_undone()
+
+
+@scene
+def a_daemon_undoes_it_if_only_the_tracker_is_killed():
+    with withholding_a():
+        [tracker] = [pid for pid, name in processes().items() if name == "stet-exec"]
+        os.kill(tracker, signal.SIGKILL)
+        report("b down")
+        wait_until(lambda: is_withhold_undone() and uses() == ["needed", "in_use"], 9.5)
