@@ -1,12 +1,17 @@
 # calm
 
-A Linux daemon that keeps flapping radio links out of a village's mesh. Each drop adds to a link's
-penalty, which fades with time. A link with a high penalty is withheld, by a command that you
-supply, unless that would cut somebody off.
+Wind can make a radio link in a village's mesh go up and down all day, and each change disrupts
+everyone. calm is a Linux daemon that keeps such links out of use until they settle. Your monitors
+tell it when a link drops, and each drop adds to a penalty that fades with time. When the penalty is
+high, calm runs a command of yours to *withhold* the link, and later runs it again to *restore* it.
+
+It only withholds a link that has a *way round*, which means that other links join its two ends, and
+each of them is up and in use.
 
 ## Try it
 
-`stet build` writes the program to tmp/main. Put that on your PATH as `calm`, and in an empty folder:
+`stet build` writes the program to tmp/main. Put that on your PATH as `calm`, and run this in an empty
+folder. It uses `echo` as the command, so it changes nothing on your network.
 
 ```sh
 cat > layout <<END
@@ -28,6 +33,7 @@ done
 sleep 1
 calm status --socket calm.sock
 kill $!
+wait
 ```
 
 ```text
@@ -44,232 +50,206 @@ lane   up        2998  flapping, but needed
 restore ridge
 ```
 
+The date will be half an hour from now. The two penalties and the time left may differ a little.
+
 The daemon had no saved state, so it began by restoring every link. Two links flapped, but the lane
-is the farm's only one. The ridge came back because the daemon was stopped.
+is the farm's only one, so it stayed in use. The ridge came back because the daemon was stopped.
 
-## Running it
+## Set it up
 
-| Option of `serve` | Default | Meaning |
+**Write the layout** with a line for each link, as above. Restart the daemon when you change it.
+
+**Write your command,** which is run as `PROGRAM withhold LINK` or `PROGRAM restore LINK`. It should
+take the link out of the routing or put it back, and leave the radio on for the monitors to see. It
+should exit with 0 once that's so, even if it was so already. If it fails or takes too long, it's due
+again 5 seconds later. When it ends, the last 4,096 bytes that it printed go to the daemon's standard
+output if it succeeded, and to the log (standard error) if it didn't.
+
+**Have your monitors report** each change, and repeat it every minute or so, by running
+`calm report --socket PATH --from MONITOR LINK up`, or `down`. Give each monitor its own name, since
+reports with no `--from` all count as one unnamed monitor's. The daemon keeps each monitor's last
+word. An up expires, and doesn't outlast a restart. A down stands until the same monitor says up.
+
+**Run `calm serve`** as in the example, under something that restarts it after a crash, since links
+stay withheld until then. Keep the `--state` folder on a disk that outlasts a reboot. `--run` takes a
+path or a name on the PATH, which has to be an executable file outside that folder.
+
+| Option | Default | Meaning |
 |-|-|-|
 | `--half-life` | 15m | How long a penalty takes to fade by half. A drop adds 1000. |
 | `--withhold-at` | 2500 | The penalty at which a link counts as flapping. |
 | `--restore-at` | 750 | The penalty at which it counts as steady again. |
 | `--max-hold` | 1h | It also counts as steady this long after its last drop, whatever its penalty. |
-| `--min-hold` | none | How long a withheld link stays out, even if it turns steady. See below for the exceptions. |
+| `--min-hold` | none | How long a withheld link stays out, even if it turns steady. |
 | `--stale-after` | 5m | How long a monitor's up lasts, unless it's repeated. |
 | `--timeout` | 10s | How long your command may take. |
 
-**Your command** (`--run PROGRAM`) is run as `PROGRAM withhold LINK` or `PROGRAM restore LINK`. It
-should exit with 0 once that's so, even if it was so already. One that fails or takes too long is
-due again 5 seconds later. Withhold a link by taking it out of the routing, and leave its radio on
-for the monitor to see. The program may be a bare name on the PATH. The daemon refuses to start if
-it's missing, isn't executable or lies in the `--state` folder. A script's `#!` line isn't checked.
+Make `--stale-after` a few times the gap between your slowest monitor's repeats. If it's too short,
+working links go silent between repeats. If it's too long, a household waits that long for a restore
+when a mast dies along with its monitor.
 
-**What your command prints,** on either of its outputs, goes to a `calm record` process that keeps
-the last 4,096 bytes. When the command ends, those go to the log (standard error) if it failed, and
-to the daemon's standard output if it succeeded. What that can't take at once is lost, which no command
-notices, and nor does the exit code. A service that it leaves running may go on printing, even after the
-daemon has gone, but its words are dropped. Its `calm record` lasts as long as it does, and shows in
-`ps` as `/proc/self/exe record`. Don't kill that, or the service loses its reader.
+Make `--min-hold` several times as long as your routers take to settle, such as 5m if they take half
+a minute, and keep it well below `--max-hold`. If it's too long, steady links sit idle.
 
-**A kill during a withhold** may leave a *stray*: a part of your command that runs on, and takes effect
-after the link's restore. So the daemon restores the link as usual, and again once the withhold's
-`--timeout` has passed since the kill or the restart. In between, the link shows as `changing` and is
-no way round. A stop or a failed start waits for that second restore. This only covers a stray that ends
-within `--timeout` of its start, and after a restart, only if state.json has been kept.
+**Stop it** with SIGTERM, SIGINT or SIGHUP, and it restores every link first. Any other fatal signal
+is a crash. It exits with 1 for a failure, and with 2 for a wrong command line.
 
-**A link's restore falls due** when it's steady and has waited out any `--min-hold`, which is the time
-under RETURNS, or sooner if it loses its way round. Commands run one at a time, so it may then wait
-for the one that's running, and for one restore of each other link that's out of use. If ten fall due
-together and each takes 1 s, the last is back 10 s after its RETURNS. At worst, with N links out of
-use, a steady link's restore has ended `--max-hold` + (N + 1) × (`--timeout` + 1 s) after its last
-drop, plus the time that the daemon spends planning, saving and logging. If it fails, its retry may
-wait for two commands more, so that restores which keep failing can't stop every withhold.
+## Watch it
 
-**`--min-hold`** counts from when a link's withhold command starts. A retry or a further drop doesn't
-start the count again, but a new withhold after a restore does. The link shows as `withheld` while it
-waits, and RETURNS allows for the wait. It comes back sooner if:
-- it loses its way round,
-- `--max-hold` has passed since its last drop,
-- it's steady and its withhold has failed, or
-- the daemon stops or restarts.
+`calm status` lists the links, and `calm monitors` lists each monitor's last word and its age. Both
+take `--socket` and `--json`. A link's STATE is the first of these that fits.
 
-**Choose `--min-hold`** to be the shortest calm that's worth two upsets: several times as long as your
-routers take to settle, such as 5m if they take half a minute. If it's too long, steady links sit idle,
-and can't stand in for others that begin to flap. Keep it well below `--max-hold`, which cuts it short.
-
-**Your monitors** run `calm report --from MONITOR LINK up`, or `down`, at each change, and again every
-minute or so. Give each its own name, which follows the rules for a link's. Reports with no `--from`
-all come from one unnamed monitor. The daemon keeps each monitor's last word, for up to eight monitors
-on a link. An up expires, and doesn't outlast a restart. A down stands until the same monitor says up.
-Only an up link is a way round.
-
-| A link's state | The first of these that fits |
+| STATE | Meaning |
 |-|-|
 | `unknown` (null in JSON) | Nobody has reported it in this run. |
 | `down` | Some monitor's last word is down. |
 | `up` | Some monitor's up hasn't expired. |
-| `silent` | Every up has expired. This adds no penalty, and the log names the link. |
+| `silent` | Every up has expired. This adds no penalty. |
 
-**Choose `--stale-after`** to be a few times the gap between your slowest monitor's repeats, so that
-one or two can go missing: 5m suits a repeat each minute. If it's too short, working links go silent
-between repeats, and the flapping links that they stand in for are restored and withheld again. If
-it's too long, a household waits that long for a restore when a mast dies along with its monitor.
+RETURNS is when a withheld link's restore falls due, which is when it's steady and has waited out any
+`--min-hold`, counted from the start of its withhold. The restore falls due sooner if the link loses
+its way round, if `--max-hold` has passed since its last drop, if it's steady and its withhold has
+failed, or if the daemon stops or restarts.
 
-**`calm monitors --socket PATH`** shows which monitor needs a visit, and takes `--json` too. AGE is
-the time since the word was last said, which is unknown for an earlier run's down until it's repeated.
+## When things go wrong
 
-```text
-LINK   MONITOR  SAYS         AGE
-ridge  -        down         unknown
-ridge  hill     up           42s
-ridge  mill     up, expired  913s
-```
+**A retired monitor's down** keeps its link down for good. Find it with `calm monitors`, and report up
+in that monitor's name. Leave out `--from` for the unnamed monitor, which is listed as `-`.
 
-**A retired monitor's down** keeps its link down for good. Clear it by reporting up in its name, as in
-`calm report --socket calm.sock --from mill ridge up`. Leave out `--from` for the unnamed monitor,
-which is listed as `-`. It owns any down from before your monitors had names.
+**If state.json is missing or damaged,** the daemon restores every link in the layout, and any
+penalties and downs are lost.
 
-**The socket** can be used directly, by anyone who may write to it, under any monitor's name. The
-daemon's umask sets its mode. Send the line `LINK up`, `LINK down`, either of those after
-`from MONITOR`, `status` or `monitors`, and read a line back: `ok`, `error MESSAGE`, or for the last
-two, `ok` and the JSON that `--json` prints. If 512 connections are open, a new one displaces the one
-that has been idle longest. Reports that come together share a save, and each is answered after it.
+**If a start fails,** it gives its error, tries to restore each link that the saved state says may be
+withheld, and exits with 1. It runs no command if it can't read that state, if another daemon is using
+it, or if anything is listening on its socket.
 
-**SIGTERM, SIGINT or SIGHUP** restores every link and stops the daemon. Restart it to change the
-layout. Have it restarted after a crash, since links stay withheld until then, and keep `--state` on
-a disk that outlasts a reboot. Any other fatal signal is a crash, and under `nohup`, SIGHUP is ignored.
-Exit codes are 1 for a failure and 2 for a wrong command line.
+**A kill during a withhold** may leave a *stray*, which is a part of your command that runs on, and
+could withhold the link after its restore. So the daemon restores the link as usual, and again once
+that withhold's `--timeout` has passed since the kill or the restart. In between, the link shows as
+`changing` and is no way round. A stop or a failed start waits for the second restore.
 
-**A start with no saved state** restores every link in the layout, since a first start can't be told
-from one whose state.json was lost. Any penalties and downs are lost then.
+## Use the socket directly
 
-**A start that fails** gives its error, tries once to restore each link that the saved state says may
-be withheld, and exits with 1. It keeps every penalty, and the next start tries those restores again.
-It runs no command if another daemon is using the state, if anything is listening on its `--socket`, or
-if there's no readable saved state. It can't know of a daemon with another socket and another folder.
+Send the line `LINK up` or `LINK down`, which may begin with `from MONITOR`, and read back `ok` or
+`error MESSAGE`. The lines `status` and `monitors` get `ok` and the JSON that `--json` prints. Anyone
+who may write to the socket can report under any name, and the daemon's umask sets its mode.
 
-**Other limits:**
-- The hard limit on open files should be at least 1,024.
-- A caller is cut off if the replies to what it sends at once exceed 1 MB.
-- A saved state that's well formed is trusted, even an older copy.
-- The `--state` folder mustn't be removed while the daemon runs.
-- A new `--max-hold` or `--half-life` applies to past drops, so a penalty that had faded can come back.
+## Limits
 
-## How sure it is
+- The daemon only knows what it's told. If a way round drops, a household is cut off until that's
+  reported or its last up expires, and the restore has run.
+- Commands run one at a time, so ten restores that fall due together and take 1 s each need 10 s.
+  With N links out of use, a restore has ended within (N + 1) × (`--timeout` + 1 s) of falling due,
+  plus the time spent planning, saving and logging. A retry may wait for two commands more.
+- A stray can cut a household off until the second restore. It's only undone if it ends within
+  `--timeout` of its start, and state.json is kept. A restore that outlives a kill isn't allowed for,
+  and could put a link back while it shows as withheld.
+- A disk that hangs holds up the daemon, and a command that even SIGKILL can't end takes 10 s more.
+  If the log is a slow terminal, the daemon waits up to 250 ms each time that it fills.
+- After the machine is suspended, an expiry may be noticed up to a minute late. A reboot trusts the
+  date, so penalties are forgiven if the last save had one that was far too early.
+- A new `--max-hold` or `--half-life` applies to past drops, so a faded penalty can come back.
+- A saved state that's well formed is trusted, even an older copy. Don't remove its folder while the
+  daemon runs. A start can't know of a daemon that has another socket and another folder.
+- A link keeps the words of eight monitors at most.
+- The daemon serves 512 connections, and needs a hard limit of at least 1,024 open files. It cuts off
+  a caller if the replies to what that sends at once exceed 1 MB.
+- What standard output can't take at once is lost. A service that your command leaves running prints
+  to a process that `ps` shows as `/proc/self/exe record`, which drops it all. Don't kill that.
+- The daemon doesn't check your command's `#!` line, and under `nohup` it ignores SIGHUP.
 
-The numbers are those of the rules in NOTES.md.
+## What is proved, and what is only tested
 
-A link has a *way round* if other links join its two ends, and each of them is in use and up. Here up
-means that no monitor has it down, and that an up from this run hadn't expired at the daemon's last
-look at the clock.
+The numbers are those of the rules in NOTES.md. The proofs hold for every layout, and for times within
+1,000 years. They go by the daemon's last look at the clock, and none says that it can't crash or
+hang. Each start of a command checks, as it runs, that no other is still being watched.
 
-### Proved, for every layout
-- **Nobody is cut off (1, 11).** A withhold only starts if the link has a way round, and was flapping
-  when the daemon chose it. The link then doesn't count as in use until a restore exits with 0.
-- **A restore falls due (1, 3, 11)** once a link that may be withheld has no way round, or is steady
-  and isn't waiting out `--min-hold`, or last dropped `--max-hold` ago. One that has failed waits 5 s,
-  and one that a stray may undo waits for the stray's time.
-- **A restore starts when it's due.** If no command is running, the daemon never asks to sleep past
-  that time, and it then starts a restore, even if the disk has failed. Only a retry may let one other
-  command go first.
-- **Restores take turns (7).** Each restore that goes ahead of a link's own leaves one fewer that can,
-  even if it fails.
-- **A flapping link that has a way round isn't restored** until the daemon stops.
-- **A command's outcome is recorded for its own link alone.**
-- **No flapping link is overlooked.** When the daemon looks for a link to withhold, it only finds none
-  if no flapping link that's in use has a way round.
-- **The minimum hold (12).** The count begins when a withhold starts, and no retry or report moves it.
-  Until `--min-hold` has passed, the link is only restored if it has no way round, its withhold has
-  failed, it last dropped `--max-hold` ago, or the daemon stops or restarts. The option has no effect
-  on a penalty, or on whether a link is flapping.
-- **A report becomes its monitor's last word.** An up lasts for just `--stale-after`. A report renews
-  no other monitor's up, and ends no other's down. A link keeps eight monitors at most, so a ninth
-  displaces an up. It's only refused if all eight say down, and then the link is unchanged.
-- **Only a drop costs anything (2).** A down for a link that no monitor had down adds one drop's
-  points, unless it's the link's first report ever. No other report changes the penalty, so one that
-  repeats its monitor's last word never does.
-- **The thresholds.** A drop only makes a steady link flap if its penalty reaches `--withhold-at`.
-  One that reaches it, or that finds the link flapping, leaves it flapping until the time worked out
-  for fading to `--restore-at`, or for `--max-hold` if that's less.
-- **STATE and RETURNS (6).** STATE is the first that fits in the table above. A link has a RETURNS just
-  while this run has it withheld, or its withhold is running or has failed. Its restore is due by
-  then, unless it drops again. RETURNS allows for no more than its fading and any `--min-hold`, within
-  `--max-hold`, and is rounded up by less than a second. If the restore is already due and the link has
-  a way round, RETURNS is now.
-- **A restart keeps each saved penalty and down (2, 4).** What's saved reads back the same, unless it
-  has impossible numbers or names. Each link that's still in the layout gets back its downs, no up, and
-  its penalty as of its last drop, older by the time away. Within one boot, that time is exact. Across
-  a reboot it's the change in the date, or the time since the boot if that's more.
-- **The next run knows what may be withheld (5).** A withhold only starts once the saved state marks
-  its link. A run that reads that state knows of every marked link, even one that has left the layout.
-  One that finds it missing or damaged marks every link in the layout.
-- **A stray is allowed for (5).** A withhold only starts once the saved state has its `--timeout`, and
-  the next daemon counts that from its own start. A withhold that's seen to be killed gets as long. Only
-  a restore that starts after that time, and succeeds, puts the link back in use or drops the stray.
-- **Reports share a save (13).** A round of the daemon saves at most three times, however many callers
-  it hears, and makes any save that's due before it answers them. That callers who come together are
-  heard in the same round is only tested.
-- **The daemon never writes to standard output itself (9).** That its `calm record` does so without
-  waiting is only tested.
-- **A stop only succeeds if every link in the layout is in use (5).** One that has left the layout may
-  still be withheld.
-- **A failed start only restores (5, part of 10).** It withholds nothing, saves no penalty and exits
-  with 1. If it can lock its `--state` folder and read the saved state, it starts a restore of each
-  marked link, unless it finds a listener on its socket. Otherwise it starts no command, and it only
-  ever starts one if its latest look found no listener. This doesn't cover a wrong command line, which
-  exits with 2 and restores nothing.
+### Nobody is cut off (rule 1)
 
-The proofs that add times together are for times within 1,000 years. None says that the daemon can't
-crash or hang.
+It's proved that a withhold only starts if the link has a way round, and was flapping when it was
+chosen. The link then doesn't count as in use until a restore exits with 0. A restore falls due once
+the way round is lost, unless one has just failed or has to wait for a stray.
 
-### Only tested
-- That a drop adds 1000, the arithmetic of fading, and that the time worked out for it really reaches
-  `--restore-at`.
-- That reports which are sent together are each taken once, and in order.
-- The status's PENALTY and USE.
-- That a state.json which is cut short or garbled counts as damaged.
-- That a withhold which failed, or couldn't be saved, is tried again.
-- That RETURNS leaves out `--min-hold` once a failed withhold can't be retried in time, and that the
-  count doesn't outlast a restart.
-- Rule 7's limit in seconds. That needs a wait to end on time, or as soon as a report comes or a
-  command ends, and a command to be stopped at `--timeout`.
-- That your command gets its job's action and link as arguments, that an exit is matched to the job
-  that was started, and that a command dies if the daemon alone is killed.
-- That a stop, a failed start and the restore of a link that has left the layout all wait for a stray.
-- That each down, and the up that ends it, is saved before it's answered `ok`, that a fading penalty
-  is saved every five minutes, and that a save outlasts a power cut.
-- That failing restores give way (8), and that a link which has left the layout gets its restore.
-- That a failed start finds the saved snapshot, holds the lock to its end, and tries each restore just
-  once if there's no stray. That it looks at the socket before each, and can tell a listener from a dead
-  daemon's socket. That a `--run` which can't be run is refused.
-- That a ninth monitor displaces the oldest up, that a refused report is answered with an error, and
-  that a down in an older saved state is the unnamed monitor's.
-- That a mere repeat writes nothing, that the log names a silent link, and what `calm monitors` lists.
-- That a new caller displaces the one that has been idle longest.
-- Reading the options, the layout, the clocks and the socket's lines.
-- That a log which nobody reads doesn't hold up the daemon, that printing harms no command or
-  service, that a slow output neither delays a restore nor spoils a stop, and that a failing command's
-  last words are logged.
-- That the status which is printed comes from the daemon's current state.
+It's only tested that your command gets the right arguments, and that its exit is matched to the
+command that was started.
 
-The whole daemon is run through drawn weather on drawn layouts of six links, with three monitors,
-expiring reports, minimum holds, slow, failing and hanging commands, stops, kills, power cuts and lost
-state. A separate model (src/village.tests) judges it. Other simulated runs cover a full or slow disk,
-a changed date or layout, failed starts, strays, and monitors that report at once. The scripts in test/
-run the real program. A real reboot hasn't been tried.
+### A flapping link is kept out (rule 11)
 
-### Checked as it runs
-Each start of a command checks that no other is still being watched, and panics if one is.
+It's proved that when the daemon looks for a link to withhold, it finds one if any flapping link in
+use has a way round. Until the daemon stops, it restores no flapping link that has a way round. Nor does
+it restore a link within `--min-hold`, except for the reasons under "Watch it", and no retry or report
+moves the start of that count. The option has no effect on a penalty, or on whether a link is flapping.
 
-### Not covered
-The daemon only knows what it's told, so a household can be cut off from when its way round drops
-until that's reported, or its last up expires, and the restore has run. After the machine is
-suspended, an expiry may be noticed up to a minute late. A disk that hangs holds up the daemon, and a
-command that even SIGKILL can't end takes 10 s more to give up on. A reboot trusts the date, so if the
-last save had one that was far too early, and the next start has the right one, penalties are
-forgiven.
+It's only tested that a withhold which failed or couldn't be saved is tried again, and that the count
+doesn't outlast a restart.
 
-A stray that does take effect can cut a household off until the second restore. A restore that outlives
-a kill isn't allowed for, and could put a link back in the routing while it shows as withheld. If the
-log is a slow terminal, the daemon waits up to 250 ms each time that it fills.
+### A steady link comes back when the status says (rules 3, 6, 7 and 8)
+
+It's proved that a restore falls due at most `--max-hold` after the last drop, unless one has just
+failed or has to wait for a stray. A link that this run has withheld has a RETURNS, and its restore is
+due by then unless it drops again. RETURNS allows for no more than fading and `--min-hold`, and is
+rounded up by less than a second. If no command is running, the daemon never asks to sleep past a
+restore that's due, and then starts one even if the disk has failed. Only a retry may let some other
+command go first, and each restore that goes ahead of a link's own leaves one fewer that can.
+
+The limit in seconds is only tested, since it needs waits to end on time and commands to be stopped at
+`--timeout`. It's also only tested that failing restores give way, that RETURNS leaves out `--min-hold`
+once a failed withhold can't be retried in time, and that the printed status is current and has the
+right PENALTY and USE.
+
+### Only a drop costs anything (rule 2)
+
+It's proved that a down adds one drop's points if no monitor had the link down, unless it's the link's
+first report ever, and that no other report changes the penalty. A steady link only begins to flap at
+`--withhold-at`. It then flaps until the time worked out for fading, or for `--max-hold` if that's less.
+A report becomes its monitor's last word, renews no other monitor's up and ends no other's down. It's
+only refused if eight other monitors say down. An up lasts for just `--stale-after`, and STATE follows
+the table above.
+
+It's only tested that a drop adds 1000, that the arithmetic of fading is right, and that a ninth monitor
+displaces the oldest up. The same goes for reading the options, the layout, the clocks and the socket's
+lines, for taking each report once and in order, and for the replies, the log and `calm monitors`.
+
+### A restart forgives nothing (rules 2 and 4)
+
+It's proved that what's saved reads back the same, unless it has impossible numbers or names. Each link
+that's still in the layout gets back its downs and no up, and its penalty is older by the time away.
+Within one boot that time is exact. Across a reboot it's the change in the date, or the time since the
+boot if that's more.
+
+It's only tested that each down, and the up that ends it, is saved before it's answered `ok`, that a
+fading penalty is saved every five minutes, that a save outlasts a power cut, and that older files open.
+
+### No link is left withheld and forgotten (rules 5 and 10)
+
+It's proved that a withhold only starts once the saved state marks its link and has its `--timeout`.
+The next run knows of every marked link, even one that has left the layout, and marks the whole layout
+if it finds the state missing or damaged. A withhold that's seen to be killed, or was running at the
+last save, counts as a stray until a restore that starts after its time has succeeded. A stop only
+succeeds if every link in the layout is in use.
+
+It's also proved that a start which fails, other than for a wrong command line, withholds nothing, saves
+no penalty and exits with 1. If it can lock its folder and read the state, it starts a restore of each
+marked link, unless it finds a listener on its socket. It starts no other command, and none unless its
+latest look found no listener.
+
+It's only tested that a garbled state.json counts as damaged, that a command dies if the daemon alone
+is killed, that a link which has left the layout gets its restore, and that this restore, a stop and a
+failed start all wait for a stray. So is the rest of a failed start: finding the state, holding the
+lock, telling a listener from a dead daemon's socket, and refusing a `--run` that can't be run.
+
+### Crowds and slow outputs don't hold it up (rules 9 and 12)
+
+It's proved that one round of the daemon's loop saves at most three times, however many callers it
+hears, and makes any save that's due before it answers them. The daemon itself never writes to standard
+output.
+
+It's only tested that callers who come together share a round, that idle ones don't shut out a report,
+and that printing, a slow output and an unread log harm no command, service, restore or stop.
+
+### How it's tested
+
+`stet prove` checks the proofs, and `stet test --scripts` runs the tests. Those in src/scenes/ run the
+whole daemon on a simulated machine, with a file for each subject. In weather.tests it meets drawn
+layouts, reports, failing commands, kills and power cuts, and a separate model judges it. The scripts
+in test/ run the real program. A real reboot hasn't been tried.
